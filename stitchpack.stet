@@ -1,0 +1,3 @@
+// Packs and unpacks an embroidery machine's needle moves in four kilobytes of working memory.
+
+pub module
