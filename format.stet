@@ -1,0 +1,32 @@
+// The packed stream. It has no header, and is a series of codes:
+//
+//   0 to 255      that byte
+//   256           reset: empty the dictionary
+//   257           the end of the stream. The rest of its last byte is padding
+//   258 to 1023   an entry of the dictionary
+//
+// Each code for a byte or an entry adds an entry, until there are 766. The new entry is that code's
+// phrase plus the first byte of the next phrase, and the very next code may already use it.
+//
+// Codes are written lowest bit first, and are just wide enough for the newest entry: 9 bits while
+// there are up to 254 entries, and 10 after that. A code above the newest entry is impossible.
+//
+// Wider codes would need a dictionary that doesn't fit in four kilobytes.
+
+pub const reset_code = 256
+pub const end_code = 257
+pub const first_entry_code = 258
+pub const code_count = 1024
+pub const max_entries = code_count - first_entry_code
+
+pub type Code = Int where 0 <= it < code_count
+pub type EntryCount = Int where 0 <= it <= max_entries
+pub type Width = Int where 9 <= it <= 10
+
+// Returns the width in bits of the next code, given how many entries the dictionary has.
+pub fn code_width(entries: EntryCount) -> Width {
+  // Every possible code fits, and no bit is wasted.
+  claim 1 << (result - 1) <= end_code + entries < 1 << result
+
+  if first_entry_code + entries <= 512 { 9 } else { 10 }
+}

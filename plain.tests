@@ -1,0 +1,106 @@
+// A slow and obvious version of the format, for other tests to compare the package with. It's
+// written from the description in format.stet, and shares no code or constant with the package.
+
+// Returns the codes for the input. After each phrase but the last, `should_reset` is given the
+// lengths of the phrases since the last reset.
+pub fn to_codes(input: [u8], should_reset: fn([Int]) -> Bool) -> List<Int> {
+  var codes = List<Int>(), entries = Map<List<u8>, Int>(), lengths = List<Int>(), start = 0
+  while start < input.size {
+    var end = start + 1, code = Int(input[start])
+    while end < input.size {
+      code = entries.get(input[start..end + 1]) else break
+      end += 1
+    }
+
+    codes.push(code)
+    if end == input.size { break }
+
+    if entries.size < 766 { entries.put(copy input[start..end + 1], 258 + entries.size) }
+    lengths.push(end - start)
+    if should_reset(lengths) {
+      codes.push(256)
+      entries = Map()
+      lengths.clear()
+    }
+
+    start = end
+  }
+
+  codes + [257]
+}
+
+// Writes any codes, possible or not, one bit at a time.
+pub fn to_stream(codes: [Int]) -> List<u8> {
+  var stream = List<u8>(), position = 0, phrases = 0
+  for code in codes {
+    for bit in 0..width_after(phrases) {
+      if position % 8 == 0 { stream.push(0) }
+      stream[position / 8] |= u8((code >> bit) & 1) << (position % 8)
+      position += 1
+    }
+
+    phrases = if code == 256 { 0 } else { phrases + 1 }
+  }
+
+  stream
+}
+
+fn width_after(phrases: Int) -> Int {
+  if phrases <= 254 { 9 } else { 10 }
+}
+
+// Each offset is that of the byte in which the problem shows.
+pub type Ending = complete | ended_early | impossible_code(offset: Int) | trailing(offset: Int)
+
+// Returns all that can be unpacked from any bytes, and how they ended.
+pub fn unpack(stream: [u8]) -> (List<u8>, Ending) {
+  var output = List<u8>(), phrases = List<List<u8>>(), position = 0
+  loop {
+    width = width_after(phrases.size)
+    if position + width > stream.size * 8 { return (output, :ended_early) }
+
+    var code = 0
+    for bit in 0..width {
+      code += Int((stream[position / 8] >> (position % 8)) & 1) << bit
+      position += 1
+    }
+
+    used = position.ceil_div(8)
+    if code == 257 {
+      return (output, if used < stream.size { :trailing(used) } else { :complete })
+    }
+
+    if code - 258 >= phrases.size { return (output, :impossible_code(used - 1)) }
+    if code == 256 {
+      phrases.clear()
+      continue
+    }
+
+    phrase = phrase_for(code, phrases)
+    output.extend(phrase)
+    phrases.push(phrase)
+  }
+}
+
+// Entry n is phrase n plus the first byte of phrase n + 1. If there's no such phrase yet, it's the
+// one that is being read, which starts as phrase n does.
+fn phrase_for(code: Int, phrases: [List<u8>]) -> List<u8> {
+  if code < 256 { return [u8(code)] }
+
+  n = code - 258
+  phrases[n] + [phrases[min(n + 1, phrases.size - 1)][0]]
+}
+
+test "the plain version, worked by hand" {
+  // The phrases are a, b, ab and aba, whose entry is used as soon as it's made.
+  codes = to_codes("abababa", _ => false)
+  expect codes == [97, 98, 258, 260, 257]
+  expect to_stream(codes) == [0x61, 0xc4, 0x08, 0x24, 0x18, 0x10]
+  expect unpack(to_stream(codes)) == (copy "abababa".bytes, :complete)
+}
+
+test "the plain version starts afresh after a reset" {
+  codes = to_codes("aaabbb", lengths => lengths.size == 2)
+  expect codes == [97, 258, 256, 98, 258, 257]
+  expect unpack(to_stream(codes)) == (copy "aaabbb".bytes, :complete)
+}
