@@ -30,3 +30,6 @@ pub fn code_width(entries: EntryCount) -> Width {
 
   if first_entry_code + entries <= 512 { 9 } else { 10 }
 }
+
+// How many bytes a call read from the start of its input, and wrote at the start of its output.
+pub data Progress { consumed: Size, written: Size }

@@ -1,0 +1,113 @@
+import ./plain
+import ./samples { Cut, Sample, bytes_of, noise }
+
+// Returns what the plain version does: all that can be unpacked, and how the stream ended.
+fn unpack_in_pieces(stream: [u8], piece_size: Size, room: Size) -> (List<u8>, plain.Ending) {
+  var decoder = Decoder(), buffer = List.filled(room, u8(0)), output = List<u8>()
+  {
+    for piece in stream.chunks(piece_size) {
+      var rest = piece
+      loop {
+        progress = decoder.unpack_some(rest, edit buffer)
+        if progress.consumed == 0 and progress.written == 0 { break }
+        output.extend(buffer[..progress.written])
+        rest = rest[progress.consumed..]
+      }
+    }
+
+    decoder.finish()
+  } catch damage {
+    return (
+      output,
+      match damage {
+        :ended_early => :ended_early
+        :impossible_code(offset) => :impossible_code(offset)
+        :trailing_bytes(offset) => :trailing(offset)
+      },
+    )
+  }
+
+  (output, :complete)
+}
+
+test "a stream that was worked by hand" {
+  stream: [u8] = [0x61, 0xc4, 0x08, 0x24, 0x18, 0x10]
+  expect unpack_in_pieces(stream, each(1, 6), each(1, 2, 7)) == (copy "abababa".bytes, :complete)
+}
+
+test "a stream may reset at any point" (sample: Sample, period: u16, piece: Cut, room: Cut) {
+  input = bytes_of(sample)
+  stream = plain.to_stream(plain.to_codes(input, lengths => lengths.size > period))
+  expect unpack_in_pieces(stream, piece, room) == (input, :complete)
+}
+
+test "a reset just where the codes widen, or the dictionary fills" {
+  input = noise(1, 1700)
+  period = each(254, 255, 256, 765, 766, 767)
+  stream = plain.to_stream(plain.to_codes(input, lengths => lengths.size == period))
+  expect unpack_in_pieces(stream, 100, 100) == (input, :complete)
+}
+
+test "the longest possible phrase" {
+  // Each code uses the entry that the one before it made, and then the last is used again.
+  codes = [7] + List.filled_by(766, i => 258 + i) + [1023, 257]
+  (output, ending) = unpack_in_pieces(plain.to_stream(codes), 9, each(100, 766, 767))
+  expect ending == :complete
+  expect output.size == 767 * 768 / 2 + 767 and output.all(byte => byte == 7)
+}
+
+test "a stream that's cut short anywhere ends early" {
+  stream = plain.to_stream(plain.to_codes(noise(2, 400), lengths => lengths.size == 300))
+  for size in 0..stream.size {
+    expect unpack_in_pieces(stream[..size], 64, 64).1 == :ended_early
+  }
+}
+
+test "the newest entry is possible, and the code after it isn't" {
+  phrases = each(1, 2, 253, 255, 256, 765)
+  start = List.filled(phrases, 65)
+  expect unpack_in_pieces(plain.to_stream(start + [257 + phrases, 257]), 64, 64).1 == :complete
+
+  (output, ending) = unpack_in_pieces(plain.to_stream(start + [258 + phrases, 257]), 64, 64)
+  expect ending is :impossible_code(_)
+  expect output.size == phrases
+}
+
+test "no entry exists at the start, or after a reset" {
+  expect unpack_in_pieces(plain.to_stream([258, 257]), 9, 9).1 == :impossible_code(1)
+  expect unpack_in_pieces(plain.to_stream([1, 2, 256, 258, 257]), 9, 9).1 == :impossible_code(4)
+}
+
+test "a decoder that has met an impossible code keeps failing" {
+  var decoder = Decoder(), buffer = [u8(0); 9]
+  progress = decoder.unpack_some(plain.to_stream([65, 300]), edit buffer)
+  expect progress == Progress { consumed: 3, written: 1 }
+  expect decoder.unpack_some(plain.to_stream([257]), edit buffer) fails :impossible_code(2)
+  expect decoder.unpack_some([], edit buffer) fails :impossible_code(2)
+  expect decoder.finish() fails :impossible_code(2)
+}
+
+test "it stops at the end of the stream, so that other data can follow" {
+  stream = plain.to_stream(List.filled(each(0..9), 65) + [257])
+  var decoder = Decoder(), buffer = [u8(0); 9]
+  expect not decoder.is_finished()
+  expect decoder.unpack_some(stream + [1, 2, 3], edit buffer).consumed == stream.size
+  expect decoder.is_finished()
+  expect decoder.unpack_some([1, 2, 3], edit buffer) fails :trailing_bytes(_)
+}
+
+test "any bytes are read as the plain version reads them" (stream: [u8], piece: Cut, room: Cut) {
+  expect unpack_in_pieces(stream, piece, room) == plain.unpack(stream)
+}
+
+test "so is a stream with a flipped bit" (sample: Sample, bit: u16, piece: Cut, room: Cut) {
+  var stream = plain.to_stream(plain.to_codes(bytes_of(sample), lengths => lengths.size == 900))
+  stream[Int(bit) / 8 % stream.size] ^= u8(1) << (bit % 8)
+  expect unpack_in_pieces(stream, piece, room) == plain.unpack(stream)
+}
+
+test "each kind of damage has a message" {
+  expect "{Damaged.ended_early}" == "the packed stream ends early"
+  expect "{Damaged.impossible_code(4)}" == "the packed stream has an impossible code at byte 4"
+  expect "{Damaged.trailing_bytes(2)}" == "there's more data after the packed stream, at byte 2"
+}

@@ -1,0 +1,71 @@
+// The decoder's dictionary, which turns a code into its phrase.
+
+import ./format { Code, EntryCount, first_entry_code, max_entries }
+
+// Each entry is at most one byte longer than the longest before it.
+pub const max_length = max_entries + 1
+
+// An earlier phrase's code in the low 10 bits, the byte that follows it in the next 8, and above
+// those the length of the two together.
+type Entry { bits: u32 }
+
+fn Entry.new(prefix: Code, last_byte: u8, length: Int) -> Entry {
+  Entry { bits: u32(prefix + (Int(last_byte) << 10) + (length << 18)) }
+}
+
+fn Entry.prefix(self) -> Code { Int(@bits) & 1023 }
+fn Entry.last_byte(self) -> u8 { u8.wrap(@bits >> 10) }
+fn Entry.length(self) -> Int { Int(@bits) >> 18 }
+
+pub type Phrases {
+  entries: [Entry; max_entries],
+  pub readonly count: EntryCount,
+  // Whether the newest entry is waiting for its last byte, which is the first of the next phrase.
+  is_newest_open: Bool,
+}
+
+pub fn Phrases.new() -> Phrases {
+  Phrases { entries: [Entry { bits: 0 }; max_entries], count: 0, is_newest_open: false }
+}
+
+pub fn Phrases.clear(edit self) {
+  @count = 0
+  @is_newest_open = false
+}
+
+pub fn Phrases.has(self, code: Code) -> Bool {
+  code < 256 or first_entry_code <= code < first_entry_code + @count
+}
+
+pub fn Phrases.length(self, code: Code) -> Int {
+  if code < 256 { 1 } else { @entries[code - first_entry_code].length() }
+}
+
+// Writes the code's phrase, which has to fill `output` exactly, and adds the entry that it starts.
+pub fn Phrases.expand(edit self, code: Code, edit output: [u8]) {
+  // An entry knows only its last byte, so the phrase is written from its end.
+  var rest = code
+  for at in reverse 1..output.size {
+    entry = @entries[rest - first_entry_code]
+    output[at] = entry.last_byte()
+    rest = entry.prefix()
+  }
+
+  output[0] = u8(rest)
+  @learn(code, output[0], output.size)
+}
+
+fn Phrases.learn(edit self, code: Code, first_byte: u8, length: Int) {
+  if @is_newest_open {
+    newest = @entries[@count - 1]
+    @entries[@count - 1] = Entry(newest.prefix(), first_byte, newest.length())
+  }
+
+  @is_newest_open = @count < max_entries
+  if @is_newest_open {
+    // If the next code uses this entry while it's open, the next phrase starts as this one does.
+    // So this phrase's first byte is the right one to hold until then.
+    @entries[@count] = Entry(code, first_byte, length + 1)
+    @count += 1
+  }
+}
