@@ -3,8 +3,10 @@
 pub module
 
 import ./decoder
+import ./encoder
 import ./format
 
+pub type Encoder = encoder.Encoder
 pub type Decoder = decoder.Decoder
 pub type Damaged = decoder.Damaged
 pub type Progress = format.Progress

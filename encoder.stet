@@ -1,0 +1,96 @@
+// Turns bytes into a packed stream, in whatever pieces they arrive.
+
+import ./format { Code, Progress, Width, code_width, end_code, max_entries }
+import ./trie { Trie }
+
+pub type Encoder { trie: Trie, writer: CodeWriter, stage: Stage }
+
+// A phrase isn't written until a byte comes that doesn't extend it. So the end of a piece decides
+// nothing, and the stream is the same however the input is cut.
+type Stage = empty | matching(phrase: Code) | ending
+
+pub fn Encoder.new() -> Encoder {
+  Encoder { trie: Trie(), writer: CodeWriter {}, stage: :empty }
+}
+
+// Packs until the input runs out or the output is full. Call it again with the input that's left.
+// It panics if the stream is already being finished.
+pub fn Encoder.pack_some(edit self, input: [u8], edit output: [u8]) -> Progress {
+  var consumed: Size = 0, written: Size = 0
+  var phrase: Code = match @stage {
+    :matching(so_far) => so_far
+    :empty => {
+      first = input.first() else return Progress { consumed, written }
+      consumed = 1
+      first
+    }
+    :ending => panic("an encoder was given input after it was told to finish")
+  }
+
+  loop {
+    if @writer.is_full() {
+      written += @writer.drain(edit output[written..])
+      if @writer.is_full() { break }
+    }
+
+    consumed = @trie.follow(edit phrase, input, consumed)
+    if consumed == input.size { break }
+
+    @writer.write(phrase, code_width(@trie.count))
+    @trie.add(phrase, input[consumed])
+    phrase = input[consumed]
+    consumed += 1
+  }
+
+  @stage = :matching(phrase)
+  written += @writer.drain(edit output[written..])
+  Progress { consumed, written }
+}
+
+// Ends the stream, writes as much of what's left as fits, and returns the size written. Call it
+// until `is_finished`.
+pub fn Encoder.finish_some(edit self, edit output: [u8]) -> Size {
+  written = @writer.drain(edit output)
+  if @stage is :ending or @writer.is_full() { return written }
+
+  var entries = @trie.count
+  if @stage is :matching(phrase) {
+    @writer.write(phrase, code_width(entries))
+
+    // The decoder starts an entry for every phrase, even the last.
+    entries = min(entries + 1, max_entries)
+  }
+
+  @writer.write(end_code, code_width(entries))
+  @writer.pad()
+  @stage = :ending
+  written + @writer.drain(edit output[written..])
+}
+
+// Whether the whole stream has been written.
+pub fn Encoder.is_finished(self) -> Bool { @stage is :ending and @writer.bit_count == 0 }
+
+// Holds the bits that haven't been written yet.
+type CodeWriter { bits: u64 = 0, bit_count: Int = 0 }
+
+// A writer that isn't full has room for two more codes, and padding.
+fn CodeWriter.is_full(self) -> Bool { @bit_count >= 32 }
+
+fn CodeWriter.write(edit self, code: Code, width: Width) {
+  @bits |= u64(code) << @bit_count
+  @bit_count += width
+}
+
+fn CodeWriter.pad(edit self) { @bit_count = @bit_count.round_up(8) }
+
+// Writes as many whole bytes as fit, and returns how many that was.
+fn CodeWriter.drain(edit self, edit output: [u8]) -> Size {
+  size = min(@bit_count / 8, output.size)
+  for at in 0..size {
+    output[at] = u8.wrap(@bits)
+    @bits >>= 8
+  }
+
+  @bit_count -= 8 * size
+  size
+}

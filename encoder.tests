@@ -1,0 +1,75 @@
+import sim
+import tasks
+import ./plain
+import ./samples { Cut, Sample, bytes_of, noise }
+
+// Takes the sizes of the pieces from `cuts`, over and over, and gives an empty piece after each.
+fn pack_in_pieces(input: [u8], cuts: [Int], room: Size) -> List<u8> {
+  var encoder = Encoder(), buffer = List.filled(room, u8(0)), stream = List<u8>()
+  var at = 0, calls = 0
+  while at < input.size {
+    size = if calls % 2 == 0 { cuts[calls / 2 % cuts.size] } else { 0 }
+    progress = encoder.pack_some(input[at..].first_items(size), edit buffer)
+    stream.extend(buffer[..progress.written])
+    at += progress.consumed
+    calls += 1
+  }
+
+  while not encoder.is_finished() {
+    written = encoder.finish_some(edit buffer)
+    stream.extend(buffer[..written])
+  }
+
+  stream
+}
+
+fn plain_stream(input: [u8]) -> List<u8> { plain.to_stream(plain.to_codes(input, _ => false)) }
+
+test "streams that were worked by hand" {
+  expect pack_in_pieces("", [1], 1) == [0x01, 0x01]
+  expect pack_in_pieces("a", [1], 1) == [0x61, 0x02, 0x02]
+  expect pack_in_pieces("abababa", [each(1, 7)], each(1, 9)) == [0x61, 0xc4, 0x08, 0x24, 0x18, 0x10]
+}
+
+test "however the input is cut, the stream is the plain version's" (
+  sample: Sample,
+  cuts: List<Cut>,
+  room: Cut,
+) {
+  input = bytes_of(sample)
+  expect pack_in_pieces(input, cuts.map(cut => Int(cut)) + [1000], room) == plain_stream(input)
+}
+
+test "a stream may end just where the codes widen, or the dictionary fills" {
+  // No pair of bytes comes twice, so each byte is a phrase.
+  size = each(253, 254, 255, 256, 257, 765, 766, 767, 768, 769)
+  input = List.filled_by(size, i => u8.wrap(i * (2 * (i / 256) + 1)))
+  expect plain.to_codes(input, _ => false).size == size + 1
+  expect pack_in_pieces(input, [each(1, 1000)], 1) == plain_stream(input)
+}
+
+test "one phrase may be extended by every byte" {
+  input = noise(3, 1500).flat_map(byte => [byte, 0])
+  expect pack_in_pieces(input, [100], 100) == plain_stream(input)
+}
+
+test "with no room for output it stops, and loses nothing" {
+  input = noise(4, 50)
+  var encoder = Encoder(), buffer = [u8(0); 100]
+  progress = encoder.pack_some(input, edit buffer[..0])
+  expect progress.consumed < input.size and progress.written == 0
+  expect encoder.finish_some(edit buffer[..0]) == 0 and not encoder.is_finished()
+
+  written = encoder.finish_some(edit buffer)
+  expect buffer[..written] == plain_stream(input[..progress.consumed])
+  expect encoder.is_finished() and encoder.finish_some(edit buffer) == 0
+}
+
+test "input after the end is the caller's mistake" {
+  sim.allow_panics(1)
+  expect tasks.isolated(() => {
+    var encoder = Encoder(), buffer = [u8(0); 9]
+    _ = encoder.finish_some(edit buffer)
+    encoder.pack_some("a", edit buffer)
+  }) fails tasks.StopReport { .. }
+}
