@@ -10,5 +10,5 @@
 3. A stream that ends early or uses an impossible code is reported as an error, and never passes for a whole design.
 4. No input, however damaged, crashes or hangs my controller.
 5. The encoder and the decoder each work in 4,096 bytes, and never use the heap.
-6. When the design changes, the encoder starts afresh, so an old pattern doesn't spoil the packing of a new one.
+6. When the ratio slips, the encoder starts afresh, and an old pattern never spoils the packing of a new one for long.
 7. Tens of megabytes take seconds at most.

@@ -1,7 +1,7 @@
 // Turns a packed stream back into its bytes, in whatever pieces it arrives.
 
-import ./format { Code, Progress, Width, code_width, end_code, reset_code }
-import ./phrases { Phrases, max_length }
+import ./format { Code, Progress, Width, code_width, end_code, max_length, reset_code }
+import ./phrases { Phrases }
 
 // Each offset counts from the start of the stream, and is that of the byte where the damage shows.
 pub type Damaged = ended_early | impossible_code(offset: Int) | trailing_bytes(offset: Int)

@@ -1,28 +1,29 @@
 // Turns bytes into a packed stream, in whatever pieces they arrive.
 
-import ./format { Code, Progress, Width, code_width, end_code, max_entries }
+import ./format { Code, Length, Progress, Width, code_width, end_code, max_entries, reset_code }
+import ./ratio { RatioWatch }
 import ./trie { Trie }
 
-pub type Encoder { trie: Trie, writer: CodeWriter, stage: Stage }
+pub type Encoder { trie: Trie, watch: RatioWatch, writer: CodeWriter, stage: Stage }
 
 // A phrase isn't written until a byte comes that doesn't extend it. So the end of a piece decides
 // nothing, and the stream is the same however the input is cut.
-type Stage = empty | matching(phrase: Code) | ending
+type Stage = empty | matching(phrase: Code, length: Length) | ending
 
 pub fn Encoder.new() -> Encoder {
-  Encoder { trie: Trie(), writer: CodeWriter {}, stage: :empty }
+  Encoder { trie: Trie(), watch: RatioWatch(), writer: CodeWriter {}, stage: :empty }
 }
 
 // Packs until the input runs out or the output is full. Call it again with the input that's left.
 // It panics if the stream is already being finished.
 pub fn Encoder.pack_some(edit self, input: [u8], edit output: [u8]) -> Progress {
   var consumed: Size = 0, written: Size = 0
-  var phrase: Code = match @stage {
-    :matching(so_far) => so_far
+  var phrase: Code = 0, length: Length = 1
+  match @stage {
+    :matching(code, size) => (phrase, length) = (code, size)
     :empty => {
-      first = input.first() else return Progress { consumed, written }
+      phrase = input.first() else return Progress { consumed, written }
       consumed = 1
-      first
     }
     :ending => panic("an encoder was given input after it was told to finish")
   }
@@ -33,18 +34,28 @@ pub fn Encoder.pack_some(edit self, input: [u8], edit output: [u8]) -> Progress 
       if @writer.is_full() { break }
     }
 
-    consumed = @trie.follow(edit phrase, input, consumed)
+    end = @trie.follow(edit phrase, input, consumed)
+    length += end - consumed
+    consumed = end
     if consumed == input.size { break }
 
-    @writer.write(phrase, code_width(@trie.count))
-    @trie.add(phrase, input[consumed])
-    phrase = input[consumed]
+    @end_phrase(phrase, length, input[consumed])
+    (phrase, length) = (input[consumed], 1)
     consumed += 1
   }
 
-  @stage = :matching(phrase)
+  @stage = :matching(phrase, length)
   written += @writer.drain(edit output[written..])
   Progress { consumed, written }
+}
+
+fn Encoder.end_phrase(edit self, phrase: Code, length: Length, next_byte: u8) {
+  @writer.write(phrase, code_width(@trie.count))
+  @trie.add(phrase, next_byte)
+  if @watch.should_reset_after(length) {
+    @writer.write(reset_code, code_width(@trie.count))
+    @trie.clear()
+  }
 }
 
 // Ends the stream, writes as much of what's left as fits, and returns the size written. Call it
@@ -54,7 +65,7 @@ pub fn Encoder.finish_some(edit self, edit output: [u8]) -> Size {
   if @stage is :ending or @writer.is_full() { return written }
 
   var entries = @trie.count
-  if @stage is :matching(phrase) {
+  if @stage is :matching(phrase, _) {
     @writer.write(phrase, code_width(entries))
 
     // The decoder starts an entry for every phrase, even the last.

@@ -1,5 +1,6 @@
 import sim
 import tasks
+import ./demo/designs
 import ./plain
 import ./samples { Cut, Sample, bytes_of, noise }
 
@@ -23,8 +24,6 @@ fn pack_in_pieces(input: [u8], cuts: [Int], room: Size) -> List<u8> {
   stream
 }
 
-fn plain_stream(input: [u8]) -> List<u8> { plain.to_stream(plain.to_codes(input, _ => false)) }
-
 test "streams that were worked by hand" {
   expect pack_in_pieces("", [1], 1) == [0x01, 0x01]
   expect pack_in_pieces("a", [1], 1) == [0x61, 0x02, 0x02]
@@ -37,7 +36,7 @@ test "however the input is cut, the stream is the plain version's" (
   room: Cut,
 ) {
   input = bytes_of(sample)
-  expect pack_in_pieces(input, cuts.map(cut => Int(cut)) + [1000], room) == plain_stream(input)
+  expect pack_in_pieces(input, cuts.map(cut => Int(cut)) + [1000], room) == plain.pack(input)
 }
 
 test "a stream may end just where the codes widen, or the dictionary fills" {
@@ -45,12 +44,37 @@ test "a stream may end just where the codes widen, or the dictionary fills" {
   size = each(253, 254, 255, 256, 257, 765, 766, 767, 768, 769)
   input = List.filled_by(size, i => u8.wrap(i * (2 * (i / 256) + 1)))
   expect plain.to_codes(input, _ => false).size == size + 1
-  expect pack_in_pieces(input, [each(1, 1000)], 1) == plain_stream(input)
+  expect pack_in_pieces(input, [each(1, 1000)], 1) == plain.pack(input)
+}
+
+test "a long design, with many resets" {
+  input = designs.made_up(5, 200_000)
+  expect plain.to_codes(input, plain.has_slipped).count(code => code == 256) >= 10
+  expect pack_in_pieces(input, [each(1, 4096)], 3) == plain.pack(input)
+}
+
+fn packed_size(input: [u8]) -> Size { pack_in_pieces(input, [999], 99).size }
+
+// How many more bytes it takes to pack the two together than apart.
+fn waste(before: [u8], after: [u8]) -> Int {
+  packed_size(before + after) - packed_size(before) - packed_size(after)
+}
+
+test "an old pattern that's no use wastes at most one dictionary's worth of codes" {
+  before = each(noise(6, 5000), noise(7, 12).repeat(1000))
+  expect waste(before, noise(9, 10).repeat(3000)) <= 766 * 10 / 8
+}
+
+// The ratio rises here and then stays put, far below what a fresh dictionary would give.
+test "a dictionary that's only a little use is replaced once it's old" {
+  // This design ends when the dictionary has room for only a little of the next pattern.
+  expect waste(designs.made_up(8, 20_000), noise(9, 10).repeat(20_000)) <= 4096 * 10 / 8
+  expect waste(noise(10, 4000).map(byte => byte % 4), List.filled(200_000, u8(0))) <= 4096 * 10 / 8
 }
 
 test "one phrase may be extended by every byte" {
   input = noise(3, 1500).flat_map(byte => [byte, 0])
-  expect pack_in_pieces(input, [100], 100) == plain_stream(input)
+  expect pack_in_pieces(input, [100], 100) == plain.pack(input)
 }
 
 test "with no room for output it stops, and loses nothing" {
@@ -61,7 +85,7 @@ test "with no room for output it stops, and loses nothing" {
   expect encoder.finish_some(edit buffer[..0]) == 0 and not encoder.is_finished()
 
   written = encoder.finish_some(edit buffer)
-  expect buffer[..written] == plain_stream(input[..progress.consumed])
+  expect buffer[..written] == plain.pack(input[..progress.consumed])
   expect encoder.is_finished() and encoder.finish_some(edit buffer) == 0
 }
 

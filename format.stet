@@ -19,8 +19,12 @@ pub const first_entry_code = 258
 pub const code_count = 1024
 pub const max_entries = code_count - first_entry_code
 
+// Each entry is at most one byte longer than the longest before it.
+pub const max_length = max_entries + 1
+
 pub type Code = Int where 0 <= it < code_count
 pub type EntryCount = Int where 0 <= it <= max_entries
+pub type Length = Int where 1 <= it <= max_length
 pub type Width = Int where 9 <= it <= 10
 
 // Returns the width in bits of the next code, given how many entries the dictionary has.

@@ -2,9 +2,6 @@
 
 import ./format { Code, EntryCount, first_entry_code, max_entries }
 
-// Each entry is at most one byte longer than the longest before it.
-pub const max_length = max_entries + 1
-
 // An earlier phrase's code in the low 10 bits, the byte that follows it in the next 8, and above
 // those the length of the two together.
 type Entry { bits: u32 }

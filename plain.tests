@@ -29,6 +29,17 @@ pub fn to_codes(input: [u8], should_reset: fn([Int]) -> Bool) -> List<Int> {
   codes + [257]
 }
 
+// The encoder's rule for a slipping ratio, in README.md's words.
+pub fn has_slipped(lengths: [Int]) -> Bool {
+  if lengths.size < 766 or lengths.size % 32 != 0 { return false }
+
+  recent = lengths.last_items(32).sum()
+  is_below_average = 8 * recent * lengths.size < 7 * 32 * lengths.sum()
+  is_below_average or recent <= 40 or lengths.size >= 4096
+}
+
+pub fn pack(input: [u8]) -> List<u8> { to_stream(to_codes(input, has_slipped)) }
+
 // Writes any codes, possible or not, one bit at a time.
 pub fn to_stream(codes: [Int]) -> List<u8> {
   var stream = List<u8>(), position = 0, phrases = 0

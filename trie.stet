@@ -35,6 +35,11 @@ pub fn Trie.new() -> Trie {
   Trie { roots: [no_link; 256], nodes: [Node(no_link, no_link, 0); max_entries], count: 0 }
 }
 
+pub fn Trie.clear(edit self) {
+  @roots.fill(no_link)
+  @count = 0
+}
+
 // Extends `phrase` by as many bytes of `input[start..]` as it can, and returns where it stopped.
 pub fn Trie.follow(self, edit phrase: Code, input: [u8], start: Size) -> Size {
   var link = @first_child(phrase), at = start

@@ -1,0 +1,42 @@
+// Judges when the compression ratio has slipped, so that the dictionary should start afresh.
+//
+// It counts phrases, and never pieces of input, so its verdicts don't depend on how the input is
+// cut. The decoder just obeys the reset code, so this rule can change without breaking old streams.
+
+import ./format { Length, code_width, max_entries }
+
+// The ratio is judged after each window of this many phrases, once the dictionary is full.
+const window = 32
+
+// A dictionary that was mostly learned from rough stitches gives a poor but steady ratio on smooth
+// ones that follow. No slip would ever show that, so none is kept for more phrases than this.
+const max_age = 4096
+
+// It's all counted since the last reset.
+pub type RatioWatch { phrases: Int = 0, bytes: Int = 0, window_bytes: Int = 0 }
+
+pub fn RatioWatch.new() -> RatioWatch { RatioWatch {} }
+
+// Counts a phrase that was written. Returns true, and starts counting again, if it's time to reset.
+pub fn RatioWatch.should_reset_after(edit self, length: Length) -> Bool {
+  @phrases += 1
+  @window_bytes += length
+  if @phrases % window != 0 { return false }
+
+  recent = replace(edit @window_bytes, 0)
+  @bytes += recent
+  if @phrases < max_entries { return false }
+  if not (@has_slipped(recent) or saves_nothing(recent) or @phrases == max_age) { return false }
+
+  self = RatioWatch()
+  true
+}
+
+// Whether a window's bytes are below 7/8 of the average window's. That average includes the time
+// spent learning, so it's about what a fresh start would give.
+fn RatioWatch.has_slipped(self, recent: Int) -> Bool {
+  8 * recent * (@phrases / window) < 7 * @bytes
+}
+
+// A dictionary that was learned from noise has no ratio to slip from, and is worth nothing.
+fn saves_nothing(recent: Int) -> Bool { 8 * recent <= window * code_width(max_entries) }
