@@ -37,6 +37,21 @@ pub fn Decoder.new() -> Decoder {
   }
 }
 
+// Unpacks the whole piece, and passes `send` the bytes, at most a buffer at a time. If `send`
+// fails, the stream can't be continued.
+pub fn Decoder.push<E>(edit self, piece: [u8], edit buffer: [u8], send: fn([u8]) fails E)
+    fails E | Damaged {
+  require buffer.size > 0
+
+  var at: Size = 0
+  loop {
+    progress = @unpack_some(piece[at..], edit buffer)
+    if progress.consumed == 0 and progress.written == 0 { return }
+    if progress.written > 0 { send(buffer[..progress.written]) }
+    at += progress.consumed
+  }
+}
+
 // Unpacks until the input runs out, the output is full or the stream ends, and never reads past
 // that end. Call it again with the input that's left, until it neither consumes nor writes.
 //

@@ -6,13 +6,7 @@ fn unpack_in_pieces(stream: [u8], piece_size: Size, room: Size) -> (List<u8>, pl
   var decoder = Decoder(), buffer = List.filled(room, u8(0)), output = List<u8>()
   {
     for piece in stream.chunks(piece_size) {
-      var rest = piece
-      loop {
-        progress = decoder.unpack_some(rest, edit buffer)
-        if progress.consumed == 0 and progress.written == 0 { break }
-        output.extend(buffer[..progress.written])
-        rest = rest[progress.consumed..]
-      }
+      decoder.push(piece, edit buffer, bytes => output.extend(bytes))
     }
 
     decoder.finish()

@@ -14,6 +14,29 @@ pub fn Encoder.new() -> Encoder {
   Encoder { trie: Trie(), watch: RatioWatch(), writer: CodeWriter {}, stage: :empty }
 }
 
+// Packs the whole piece, and passes `send` the packed bytes, at most a buffer at a time. If `send`
+// fails, the stream can't be continued.
+pub fn Encoder.push<E>(edit self, piece: [u8], edit buffer: [u8], send: fn([u8]) fails E) fails E {
+  require buffer.size > 0
+
+  var at: Size = 0
+  while at < piece.size {
+    progress = @pack_some(piece[at..], edit buffer)
+    if progress.written > 0 { send(buffer[..progress.written]) }
+    at += progress.consumed
+  }
+}
+
+// Ends the stream, and passes `send` what's left of it.
+pub fn Encoder.finish<E>(edit self, edit buffer: [u8], send: fn([u8]) fails E) fails E {
+  require buffer.size > 0
+
+  while not @is_finished() {
+    written = @finish_some(edit buffer)
+    send(buffer[..written])
+  }
+}
+
 // Packs until the input runs out or the output is full. Call it again with the input that's left.
 // It panics if the stream is already being finished.
 pub fn Encoder.pack_some(edit self, input: [u8], edit output: [u8]) -> Progress {

@@ -1,7 +1,11 @@
 // Packs and unpacks an embroidery machine's needle moves in four kilobytes of working memory.
+//
+// An Encoder and a Decoder take a stream in pieces, and never use the heap. `pack` and `unpack` are
+// for a computer with room for a whole design. format.stet describes the packed stream.
 
 pub module
 
+import system
 import ./decoder
 import ./encoder
 import ./format
@@ -10,3 +14,35 @@ pub type Encoder = encoder.Encoder
 pub type Decoder = decoder.Decoder
 pub type Damaged = decoder.Damaged
 pub type Progress = format.Progress
+
+pub data TooLarge { max_size: Size }
+
+TooLarge is Shown {
+  fn text(self) -> Text {
+    "the stream unpacks to more than max_size, which is {@max_size} bytes"
+  }
+}
+
+const buffer_size = 4096
+
+pub fn pack(design: [u8]) -> List<u8> {
+  tested claim unpack(result) == design
+
+  var packer = Encoder(), buffer = [u8(0); buffer_size], stream = List<u8>()
+  packer.push(design, edit buffer, bytes => stream.extend(bytes))
+  packer.finish(edit buffer, bytes => stream.extend(bytes))
+  stream
+}
+
+// A stream can unpack to over 600 times its size, so pass `max_size` if you don't trust it.
+pub fn unpack(stream: [u8], max_size: Size = system.default_decode_limit) -> List<u8>
+    fails Damaged | TooLarge {
+  var unpacker = Decoder(), buffer = [u8(0); buffer_size], design = List<u8>()
+  unpacker.push(stream, edit buffer, bytes => {
+    if bytes.size > max_size - design.size { fail TooLarge { max_size } }
+    design.extend(bytes)
+  })
+
+  unpacker.finish()
+  design
+}
