@@ -1,0 +1,40 @@
+// Takes 30 MB of each kind of input through the encoder and back, and times both.
+
+import random
+import stitchpack
+import ../demo/designs
+
+const size = 30_000_000
+
+// The slowest kind takes about two seconds. This leaves room for a slow and busy machine.
+const time_limit = 30s
+
+fn main() -> u8 {
+  var rng = random.new(1)
+  noise = rng.bytes(size)
+  results = [
+    round_trip("stitches", designs.made_up(1, size)),
+    round_trip("one byte", List.filled(size, u8(7))),
+    round_trip("noise", noise),
+    // One phrase is followed by every byte, which makes the encoder's lists as long as they get.
+    round_trip("wide lists", List.filled_by(size, i => if i % 2 == 0 { 0 } else { noise[i] })),
+  ]
+
+  if results.has(false) { 1 } else { 0 }
+}
+
+fn round_trip(name: Str, design: [u8]) -> Bool {
+  started = Clock.monotonic()
+  stream = stitchpack.pack(design)
+  packed = Clock.monotonic()
+  unpacked = stitchpack.unpack(stream) catch e {
+    Console.print("{name}: {e}")
+    return false
+  }
+
+  ended = Clock.monotonic()
+  Console.print(
+    "{name}: {stream.size} bytes, packed in {packed - started}, unpacked in {ended - packed}"
+  )
+  unpacked == design and ended - started < time_limit
+}
