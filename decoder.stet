@@ -1,5 +1,7 @@
 // Turns a packed stream back into its bytes, in whatever pieces it arrives.
 
+must only panic explicitly
+
 import ./format { Code, Progress, Width, code_width, end_code, max_length, reset_code }
 import ./phrases { Phrases }
 
@@ -16,6 +18,7 @@ Damaged is Shown {
   }
 }
 
+type HeldSize = Int where 0 <= it <= max_length
 type Stage = reading | finished | hit_impossible_code
 
 pub type Decoder {
@@ -23,11 +26,15 @@ pub type Decoder {
   reader: CodeReader,
   // A phrase that didn't fit in the caller's output. The last `held_size` bytes are still owed.
   held: [u8; max_length],
-  held_size: Size,
+  held_size: HeldSize,
   stage: Stage,
 }
+  // No whole code is left waiting, so nothing is read ahead.
+  claim @reader.bit_count < code_width(@phrases.count)
 
 pub fn Decoder.new() -> Decoder {
+  claim never allocates
+
   Decoder {
     phrases: Phrases(),
     reader: CodeReader {},
@@ -45,6 +52,8 @@ pub fn Decoder.push<E>(edit self, piece: [u8], edit buffer: [u8], send: fn([u8])
 
   var at: Size = 0
   loop {
+    decreases (piece.size - at, @held_size)
+
     progress = @unpack_some(piece[at..], edit buffer)
     if progress.consumed == 0 and progress.written == 0 { return }
     if progress.written > 0 { send(buffer[..progress.written]) }
@@ -58,11 +67,23 @@ pub fn Decoder.push<E>(edit self, piece: [u8], edit buffer: [u8], send: fn([u8])
 // All that comes before an impossible code is delivered first, by calls that succeed. Every call
 // after those fails.
 pub fn Decoder.unpack_some(edit self, input: [u8], edit output: [u8]) -> Progress fails Damaged {
+  claim never allocates
+  claim terminates
+  claim if succeeds {
+    result.consumed <= input.size and result.written <= output.size
+  }
+
+  // It never stalls, and it can't write forever without input.
+  claim if succeeds and input.size > 0 and output.size > 0 { result.consumed + result.written > 0 }
+  claim if succeeds and result.consumed == 0 { @held_size == old @held_size - result.written }
+
   if @stage is :hit_impossible_code { fail :impossible_code(@reader.offset - 1) }
   if @stage is :finished and input.size > 0 { fail :trailing_bytes(@reader.offset) }
 
   var consumed: Size = 0, written = @release_held(edit output)
   while @held_size == 0 and @stage is :reading {
+    decreases input.size - consumed
+
     code = @reader.read(input, edit consumed, code_width(@phrases.count)) else break
     if @phrases.has(code) {
       written += @deliver(code, edit output[written..])
@@ -90,6 +111,8 @@ pub fn Decoder.finish(self) fails Damaged {
 
 // Writes as much of the code's phrase as fits, holds the rest, and returns the size written.
 fn Decoder.deliver(edit self, code: Code, edit output: [u8]) -> Size {
+  proved require @phrases.has(code)
+
   length = @phrases.length(code)
   if length <= output.size {
     @phrases.expand(code, edit output[..length])
@@ -111,9 +134,16 @@ fn Decoder.release_held(edit self, edit output: [u8]) -> Size {
 
 // Holds the bits that have been read but not yet used, and the number of bytes read so far.
 type CodeReader { bits: u32 = 0, bit_count: Int = 0, offset: Int = 0 }
+  claim 0 <= @bit_count <= 9 and @offset >= 0
 
 // Reads the next code from `input[at..]`, or returns none after keeping all that there was of it.
 fn CodeReader.read(edit self, input: [u8], edit at: Size, width: Width) -> Code? {
+  require at <= input.size
+  proved require @bit_count < width
+  claim old at <= at <= input.size
+  claim @bit_count == old @bit_count + 8 * (at - old at) - if result is none { 0 } else { width }
+  claim if result is none { at == input.size and @bit_count < width } else { @bit_count < 8 }
+
   while @bit_count < width {
     if at == input.size { return none }
     @bits |= u32(input[at]) << @bit_count

@@ -37,6 +37,9 @@ pub fn pack(design: [u8]) -> List<u8> {
 // A stream can unpack to over 600 times its size, so pass `max_size` if you don't trust it.
 pub fn unpack(stream: [u8], max_size: Size = system.default_decode_limit) -> List<u8>
     fails Damaged | TooLarge {
+  claim terminates
+  claim if succeeds { result.size <= max_size }
+
   var unpacker = Decoder(), buffer = [u8(0); buffer_size], design = List<u8>()
   unpacker.push(stream, edit buffer, bytes => {
     if bytes.size > max_size - design.size { fail TooLarge { max_size } }
