@@ -1,7 +1,5 @@
 // Turns a packed stream back into its bytes, in whatever pieces it arrives.
 
-must only panic explicitly
-
 import ./format { Code, Progress, Width, code_width, end_code, max_length, reset_code }
 import ./phrases { Phrases }
 

@@ -2,15 +2,21 @@
 
 import ./format { Code, Length, Progress, Width, code_width, end_code, max_entries, reset_code }
 import ./ratio { RatioWatch }
-import ./trie { Trie }
+import ./trie { Trie, length_limit }
 
 pub type Encoder { trie: Trie, watch: RatioWatch, writer: CodeWriter, stage: Stage }
+  claim if @stage is :matching(phrase, length) {
+    @trie.has(phrase) and length <= length_limit(phrase)
+  }
+  claim if @stage is :ending { @writer.bit_count % 8 == 0 }
 
 // A phrase isn't written until a byte comes that doesn't extend it. So the end of a piece decides
 // nothing, and the stream is the same however the input is cut.
 type Stage = empty | matching(phrase: Code, length: Length) | ending
 
 pub fn Encoder.new() -> Encoder {
+  claim never allocates
+
   Encoder { trie: Trie(), watch: RatioWatch(), writer: CodeWriter {}, stage: :empty }
 }
 
@@ -21,6 +27,8 @@ pub fn Encoder.push<E>(edit self, piece: [u8], edit buffer: [u8], send: fn([u8])
 
   var at: Size = 0
   while at < piece.size {
+    decreases (piece.size - at, @writer.bit_count)
+
     progress = @pack_some(piece[at..], edit buffer)
     if progress.written > 0 { send(buffer[..progress.written]) }
     at += progress.consumed
@@ -32,6 +40,8 @@ pub fn Encoder.finish<E>(edit self, edit buffer: [u8], send: fn([u8]) fails E) f
   require buffer.size > 0
 
   while not @is_finished() {
+    decreases (Int(@stage is not :ending), @writer.bit_count)
+
     written = @finish_some(edit buffer)
     send(buffer[..written])
   }
@@ -40,6 +50,15 @@ pub fn Encoder.finish<E>(edit self, edit buffer: [u8], send: fn([u8]) fails E) f
 // Packs until the input runs out or the output is full. Call it again with the input that's left.
 // It panics if the stream is already being finished.
 pub fn Encoder.pack_some(edit self, input: [u8], edit output: [u8]) -> Progress {
+  claim never allocates
+  claim terminates
+  claim result.consumed <= input.size and result.written <= output.size
+
+  // It never stalls.
+  claim if input.size > 0 and output.size > 0 {
+    result.consumed > 0 or @writer.bit_count < old @writer.bit_count
+  }
+
   var consumed: Size = 0, written: Size = 0
   var phrase: Code = 0, length: Length = 1
   match @stage {
@@ -52,6 +71,9 @@ pub fn Encoder.pack_some(edit self, input: [u8], edit output: [u8]) -> Progress 
   }
 
   loop {
+    invariant @trie.has(phrase) and length <= length_limit(phrase)
+    decreases input.size - consumed
+
     if @writer.is_full() {
       written += @writer.drain(edit output[written..])
       if @writer.is_full() { break }
@@ -62,7 +84,13 @@ pub fn Encoder.pack_some(edit self, input: [u8], edit output: [u8]) -> Progress 
     consumed = end
     if consumed == input.size { break }
 
-    @end_phrase(phrase, length, input[consumed])
+    @writer.write(phrase, code_width(@trie.count))
+    @trie.add(phrase, input[consumed])
+    if @watch.should_reset_after(length) {
+      @writer.write(reset_code, code_width(@trie.count))
+      @trie.clear()
+    }
+
     (phrase, length) = (input[consumed], 1)
     consumed += 1
   }
@@ -72,18 +100,13 @@ pub fn Encoder.pack_some(edit self, input: [u8], edit output: [u8]) -> Progress 
   Progress { consumed, written }
 }
 
-fn Encoder.end_phrase(edit self, phrase: Code, length: Length, next_byte: u8) {
-  @writer.write(phrase, code_width(@trie.count))
-  @trie.add(phrase, next_byte)
-  if @watch.should_reset_after(length) {
-    @writer.write(reset_code, code_width(@trie.count))
-    @trie.clear()
-  }
-}
-
 // Ends the stream, writes as much of what's left as fits, and returns the size written. Call it
 // until `is_finished`.
 pub fn Encoder.finish_some(edit self, edit output: [u8]) -> Size {
+  claim never allocates
+  claim terminates
+  claim result <= output.size
+
   written = @writer.drain(edit output)
   if @stage is :ending or @writer.is_full() { return written }
 
@@ -106,11 +129,15 @@ pub fn Encoder.is_finished(self) -> Bool { @stage is :ending and @writer.bit_cou
 
 // Holds the bits that haven't been written yet.
 type CodeWriter { bits: u64 = 0, bit_count: Int = 0 }
+  claim 0 <= @bit_count <= 56
 
 // A writer that isn't full has room for two more codes, and padding.
 fn CodeWriter.is_full(self) -> Bool { @bit_count >= 32 }
 
 fn CodeWriter.write(edit self, code: Code, width: Width) {
+  // No code loses a bit, or spills into the next.
+  proved require code < 1 << width, @bit_count + width <= 56
+
   @bits |= u64(code) << @bit_count
   @bit_count += width
 }

@@ -1,7 +1,5 @@
 // The decoder's dictionary, which turns a code into its phrase.
 
-must only panic explicitly
-
 import ./format { Code, EntryCount, Length, first_entry_code, max_entries }
 
 // An earlier phrase's code in the low 10 bits, the byte that follows it in the next 8, and above

@@ -3,7 +3,7 @@
 // It counts phrases, and never pieces of input, so its verdicts don't depend on how the input is
 // cut. The decoder just obeys the reset code, so this rule can change without breaking old streams.
 
-import ./format { Length, code_width, max_entries }
+import ./format { Length, code_width, max_entries, max_length }
 
 // The ratio is judged after each window of this many phrases, once the dictionary is full.
 const window = 32
@@ -12,8 +12,13 @@ const window = 32
 // ones that follow. No slip would ever show that, so none is kept for more phrases than this.
 const max_age = 4096
 
+type ByteCount = Int where 0 <= it <= max_age * max_length
+
 // It's all counted since the last reset.
 pub type RatioWatch { phrases: Int = 0, bytes: Int = 0, window_bytes: Int = 0 }
+  // So no stream is long enough to overflow a count.
+  claim 0 <= @phrases < max_age and @bytes >= 0 and @window_bytes >= 0
+  claim @bytes + @window_bytes <= @phrases * max_length
 
 pub fn RatioWatch.new() -> RatioWatch { RatioWatch {} }
 
@@ -26,7 +31,11 @@ pub fn RatioWatch.should_reset_after(edit self, length: Length) -> Bool {
   recent = replace(edit @window_bytes, 0)
   @bytes += recent
   if @phrases < max_entries { return false }
-  if not (@has_slipped(recent) or saves_nothing(recent) or @phrases == max_age) { return false }
+  if not (has_slipped(recent, @bytes, @phrases / window)
+      or saves_nothing(recent)
+      or @phrases == max_age) {
+    return false
+  }
 
   self = RatioWatch()
   true
@@ -34,9 +43,11 @@ pub fn RatioWatch.should_reset_after(edit self, length: Length) -> Bool {
 
 // Whether a window's bytes are below 7/8 of the average window's. That average includes the time
 // spent learning, so it's about what a fresh start would give.
-fn RatioWatch.has_slipped(self, recent: Int) -> Bool {
-  8 * recent * (@phrases / window) < 7 * @bytes
+fn has_slipped(recent: ByteCount, total: ByteCount, windows: Int) -> Bool {
+  require 0 <= windows <= max_age / window
+
+  8 * recent * windows < 7 * total
 }
 
 // A dictionary that was learned from noise has no ratio to slip from, and is worth nothing.
-fn saves_nothing(recent: Int) -> Bool { 8 * recent <= window * code_width(max_entries) }
+fn saves_nothing(recent: ByteCount) -> Bool { 8 * recent <= window * code_width(max_entries) }

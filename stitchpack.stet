@@ -5,6 +5,9 @@
 
 pub module
 
+// This covers every module below, so each index, shift and sum has to be proved safe.
+must only panic explicitly
+
 import system
 import ./decoder
 import ./encoder
@@ -26,6 +29,7 @@ TooLarge is Shown {
 const buffer_size = 4096
 
 pub fn pack(design: [u8]) -> List<u8> {
+  claim terminates
   tested claim unpack(result) == design
 
   var packer = Encoder(), buffer = [u8(0); buffer_size], stream = List<u8>()

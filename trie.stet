@@ -17,6 +17,8 @@ const no_link = 1023
 type Node { bits: u32 }
 
 fn Node.new(child: Link, sibling: Link, byte: u8) -> Node {
+  claim result.child() == child and result.sibling() == sibling and result.byte() == byte
+
   Node { bits: u32(child + (sibling << 10) + (Int(byte) << 24)) }
 }
 
@@ -30,6 +32,25 @@ pub type Trie {
   nodes: [Node; max_entries],
   pub readonly count: EntryCount,
 }
+  // Links only lead to later entries, so no search can go round in circles.
+  claim every root in @roots { is_link_between(root, -1, @count) }
+  claim every i in 0..@count {
+    is_link_between(@nodes[i].child(), i, @count)
+      and is_link_between(@nodes[i].sibling(), i, @count)
+  }
+
+spec fn is_link_between(link: Int, low: Int, high: Int) -> Bool {
+  link == no_link or low < link < high
+}
+
+pub spec fn Trie.has(self, phrase: Int) -> Bool {
+  0 <= phrase < 256 or first_entry_code <= phrase < first_entry_code + @count
+}
+
+// The most bytes that a code's phrase can have.
+pub spec fn length_limit(phrase: Int) -> Int {
+  if phrase < 256 { 1 } else { phrase - first_entry_code + 2 }
+}
 
 pub fn Trie.new() -> Trie {
   Trie { roots: [no_link; 256], nodes: [Node(no_link, no_link, 0); max_entries], count: 0 }
@@ -42,8 +63,16 @@ pub fn Trie.clear(edit self) {
 
 // Extends `phrase` by as many bytes of `input[start..]` as it can, and returns where it stopped.
 pub fn Trie.follow(self, edit phrase: Code, input: [u8], start: Size) -> Size {
+  proved require @has(phrase), start <= input.size
+  claim @has(phrase) and start <= result <= input.size
+  claim result - start <= length_limit(phrase) - length_limit(old phrase)
+
   var link = @first_child(phrase), at = start
   while link < max_entries and at < input.size {
+    invariant @has(phrase) and is_link_between(link, length_limit(phrase) - 2, @count)
+    invariant at - start <= length_limit(phrase) - length_limit(old phrase)
+    decreases no_link - link
+
     node = @nodes[link]
     if node.byte() == input[at] {
       phrase = first_entry_code + link
@@ -59,16 +88,24 @@ pub fn Trie.follow(self, edit phrase: Code, input: [u8], start: Size) -> Size {
 
 // Adds an entry for the phrase plus the byte, unless the dictionary is full.
 pub fn Trie.add(edit self, phrase: Code, byte: u8) {
+  proved require @has(phrase)
+
   if @count == max_entries { return }
 
+  var last = @first_child(phrase)
   added = @count
   @nodes[added] = Node(no_link, no_link, byte)
   @count += 1
 
   // It goes last in its list, since the entries that were made first tend to be used most.
-  var last = @first_child(phrase)
   if last < max_entries {
-    while @nodes[last].sibling() < max_entries { last = @nodes[last].sibling() }
+    while @nodes[last].sibling() < max_entries {
+      invariant last < added
+      decreases added - last
+
+      last = @nodes[last].sibling()
+    }
+
     @nodes[last] = Node(@nodes[last].child(), added, @nodes[last].byte())
   } else if phrase < 256 {
     @roots[phrase] = u16(added)
@@ -79,5 +116,7 @@ pub fn Trie.add(edit self, phrase: Code, byte: u8) {
 }
 
 fn Trie.first_child(self, phrase: Code) -> Link {
+  proved require @has(phrase)
+
   if phrase < 256 { Int(@roots[phrase]) } else { @nodes[phrase - first_entry_code].child() }
 }
