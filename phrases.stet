@@ -61,6 +61,7 @@ pub fn Phrases.expand(edit self, code: Code, edit output: [u8]) {
   // An entry knows only its last byte, so the phrase is written from its end.
   var rest = code
   for at in reverse 1..output.size {
+    // `rest` is the code for the part that is still to be written.
     invariant @has(rest) and @length(rest) == at
 
     entry = @entries[rest - first_entry_code]

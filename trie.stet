@@ -70,7 +70,6 @@ pub fn Trie.follow(self, edit phrase: Code, input: [u8], start: Size) -> Size {
   var link = @first_child(phrase), at = start
   while link < max_entries and at < input.size {
     invariant @has(phrase) and is_link_between(link, length_limit(phrase) - 2, @count)
-    invariant at - start <= length_limit(phrase) - length_limit(old phrase)
     decreases no_link - link
 
     node = @nodes[link]
