@@ -42,12 +42,16 @@ test "a reset just where the codes widen, or the dictionary fills" {
   expect unpack_in_pieces(stream, 100, 100) == (input, :complete)
 }
 
-test "the longest possible phrase" {
-  // Each code uses the entry that the one before it made, and then the last is used again.
-  codes = [7] + List.filled_by(766, i => 258 + i) + [1023, 257]
-  (output, ending) = unpack_in_pieces(plain.to_stream(codes), 9, each(100, 766, 767))
-  expect ending == :complete
-  expect output.size == 767 * 768 / 2 + 767 and output.all(byte => byte == 7)
+test "the longest possible phrase, and one that's a byte longer" {
+  // Each code uses the entry that the one before it made, so code 512 has 256 bytes.
+  start = [7] + List.filled_by(255, i => 258 + i)
+  room = each(100, 255, 256)
+  so_far = List.filled(256 * 257 / 2, u8(7))
+  again = unpack_in_pieces(plain.to_stream(start + [512, 257]), 9, room)
+  expect again == (so_far + so_far[..256], :complete)
+
+  too_long = unpack_in_pieces(plain.to_stream(start + [513, 257]), 9, room)
+  expect too_long == (so_far, :impossible_code(289))
 }
 
 test "a stream that's cut short anywhere ends early" {

@@ -1,13 +1,13 @@
 // Turns bytes into a packed stream, in whatever pieces they arrive.
 
-import ./format { Code, Length, Progress, Width, code_width, end_code, max_entries, reset_code }
+import ./format {
+  Code, Length, Progress, Width, code_width, end_code, max_entries, max_length, reset_code,
+}
 import ./ratio { RatioWatch }
-import ./trie { Trie, length_limit }
+import ./trie { Trie }
 
 pub type Encoder { trie: Trie, watch: RatioWatch, writer: CodeWriter, stage: Stage }
-  claim if @stage is :matching(phrase, length) {
-    @trie.has(phrase) and length <= length_limit(phrase)
-  }
+  claim if @stage is :matching(phrase, _) { @trie.has(phrase) }
   claim if @stage is :ending { @writer.bit_count % 8 == 0 }
 
 // A phrase isn't written until a byte comes that doesn't extend it. So the end of a piece decides
@@ -71,7 +71,7 @@ pub fn Encoder.pack_some(edit self, input: [u8], edit output: [u8]) -> Progress 
   }
 
   loop {
-    invariant @trie.has(phrase) and length <= length_limit(phrase)
+    invariant @trie.has(phrase)
     decreases input.size - consumed
 
     if @writer.is_full() {
@@ -79,7 +79,8 @@ pub fn Encoder.pack_some(edit self, input: [u8], edit output: [u8]) -> Progress 
       if @writer.is_full() { break }
     }
 
-    end = @trie.follow(edit phrase, input, consumed)
+    reach = input.first_items(consumed + max_length - length)
+    end = @trie.follow(edit phrase, reach, consumed)
     length += end - consumed
     consumed = end
     if consumed == input.size { break }

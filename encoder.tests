@@ -72,6 +72,11 @@ test "a dictionary that's only a little use is replaced once it's old" {
   expect waste(noise(10, 4000).map(byte => byte % 4), List.filled(200_000, u8(0))) <= 4096 * 10 / 8
 }
 
+test "a run that reaches the longest phrase, and one that then changes" {
+  input = List.filled(40_000, u8(7)) + [8] + List.filled(each(255, 256, 257, 1000), u8(7))
+  expect pack_in_pieces(input, [each(1, 256, 50_000)], 5) == plain.pack(input)
+}
+
 test "one phrase may be extended by every byte" {
   input = noise(3, 1500).flat_map(byte => [byte, 0])
   expect pack_in_pieces(input, [100], 100) == plain.pack(input)

@@ -11,6 +11,9 @@
 // Codes are written lowest bit first, and are just wide enough for the newest entry: 9 bits while
 // there are up to 254 entries, and 10 after that. A code above the newest entry is impossible.
 //
+// No phrase is longer than 256 bytes. An entry that would be still takes up a code, but that code
+// is impossible too.
+//
 // Wider codes would need a dictionary that doesn't fit in four kilobytes.
 
 pub const reset_code = 256
@@ -19,8 +22,8 @@ pub const first_entry_code = 258
 pub const code_count = 1024
 pub const max_entries = code_count - first_entry_code
 
-// Each entry is at most one byte longer than the longest before it.
-pub const max_length = max_entries + 1
+// The decoder has to be able to hold a whole phrase, and still leave room for its stack.
+pub const max_length = 256
 
 pub type Code = Int where 0 <= it < code_count
 pub type EntryCount = Int where 0 <= it <= max_entries

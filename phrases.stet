@@ -1,12 +1,15 @@
 // The decoder's dictionary, which turns a code into its phrase.
 
-import ./format { Code, EntryCount, Length, first_entry_code, max_entries }
+import ./format { Code, EntryCount, Length, first_entry_code, max_entries, max_length }
+
+// An entry may be one byte too long to use.
+type EntryLength = Int where 2 <= it <= max_length + 1
 
 // An earlier phrase's code in the low 10 bits, the byte that follows it in the next 8, and above
 // those the length of the two together.
 type Entry { bits: u32 }
 
-fn Entry.new(prefix: Code, last_byte: u8, length: Length) -> Entry {
+fn Entry.new(prefix: Code, last_byte: u8, length: EntryLength) -> Entry {
   claim result.prefix() == prefix and result.last_byte() == last_byte and result.length() == length
 
   Entry { bits: u32(prefix + (Int(last_byte) << 10) + (length << 18)) }
@@ -32,7 +35,7 @@ spec fn extends_earlier_phrase(entries: [Entry; max_entries], i: Int) -> Bool {
   if prefix < 256 { return length == 2 }
 
   earlier = prefix - first_entry_code
-  0 <= earlier < i and 2 < length <= i + 2 and length == entries[earlier].length() + 1
+  0 <= earlier < i and 2 < length <= max_length + 1 and length == entries[earlier].length() + 1
 }
 
 pub fn Phrases.new() -> Phrases {
@@ -45,7 +48,8 @@ pub fn Phrases.clear(edit self) {
 }
 
 pub fn Phrases.has(self, code: Code) -> Bool {
-  code < 256 or first_entry_code <= code < first_entry_code + @count
+  index = code - first_entry_code
+  code < 256 or (0 <= index < @count and @entries[index].length() <= max_length)
 }
 
 pub fn Phrases.length(self, code: Code) -> Length {

@@ -7,7 +7,7 @@ pub fn to_codes(input: [u8], should_reset: fn([Int]) -> Bool) -> List<Int> {
   var codes = List<Int>(), entries = Map<List<u8>, Int>(), lengths = List<Int>(), start = 0
   while start < input.size {
     var end = start + 1, code = Int(input[start])
-    while end < input.size {
+    while end < input.size and end - start < 256 {
       code = entries.get(input[start..end + 1]) else break
       end += 1
     }
@@ -15,7 +15,7 @@ pub fn to_codes(input: [u8], should_reset: fn([Int]) -> Bool) -> List<Int> {
     codes.push(code)
     if end == input.size { break }
 
-    if entries.size < 766 { entries.put(copy input[start..end + 1], 258 + entries.size) }
+    if lengths.size < 766 { entries.put(copy input[start..end + 1], 258 + lengths.size) }
     lengths.push(end - start)
     if should_reset(lengths) {
       codes.push(256)
@@ -88,6 +88,7 @@ pub fn unpack(stream: [u8]) -> (List<u8>, Ending) {
     }
 
     phrase = phrase_for(code, phrases)
+    if phrase.size > 256 { return (output, :impossible_code(used - 1)) }
     output.extend(phrase)
     phrases.push(phrase)
   }

@@ -34,5 +34,5 @@ test "a full dictionary has to save something" {
 }
 
 test "a steady ratio is left alone until the dictionary is old" {
-  expect first_reset([(10_000, each(2, 767))]) == 4096
+  expect first_reset([(10_000, each(2, 256))]) == 4096
 }

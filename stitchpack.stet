@@ -38,7 +38,7 @@ pub fn pack(design: [u8]) -> List<u8> {
   stream
 }
 
-// A stream can unpack to over 600 times its size, so pass `max_size` if you don't trust it.
+// A stream can unpack to over 200 times its size, so pass `max_size` if you don't trust it.
 pub fn unpack(stream: [u8], max_size: Size = system.default_decode_limit) -> List<u8>
     fails Damaged | TooLarge {
   claim terminates

@@ -47,11 +47,6 @@ pub spec fn Trie.has(self, phrase: Int) -> Bool {
   0 <= phrase < 256 or first_entry_code <= phrase < first_entry_code + @count
 }
 
-// The most bytes that a code's phrase can have.
-pub spec fn length_limit(phrase: Int) -> Int {
-  if phrase < 256 { 1 } else { phrase - first_entry_code + 2 }
-}
-
 pub fn Trie.new() -> Trie {
   Trie { roots: [no_link; 256], nodes: [Node(no_link, no_link, 0); max_entries], count: 0 }
 }
@@ -65,11 +60,10 @@ pub fn Trie.clear(edit self) {
 pub fn Trie.follow(self, edit phrase: Code, input: [u8], start: Size) -> Size {
   proved require @has(phrase), start <= input.size
   claim @has(phrase) and start <= result <= input.size
-  claim result - start <= length_limit(phrase) - length_limit(old phrase)
 
   var link = @first_child(phrase), at = start
   while link < max_entries and at < input.size {
-    invariant @has(phrase) and is_link_between(link, length_limit(phrase) - 2, @count)
+    invariant @has(phrase) and is_link_between(link, -1, @count)
     decreases no_link - link
 
     node = @nodes[link]
