@@ -71,6 +71,10 @@ pub fn Decoder.unpack_some(edit self, input: [u8], edit output: [u8]) -> Progres
     result.consumed <= input.size and result.written <= output.size
   }
 
+  // It fails only for damage, and never gets past an impossible code.
+  claim fails == (old @stage is :hit_impossible_code or (old @is_finished() and input.size > 0))
+  claim if fails { @stage == old @stage }
+
   // It never stalls, and it can't write forever without input.
   claim if succeeds and input.size > 0 and output.size > 0 { result.consumed + result.written > 0 }
   claim if succeeds and result.consumed == 0 { @held_size == old @held_size - result.written }
@@ -100,6 +104,8 @@ pub fn Decoder.is_finished(self) -> Bool { @stage is :finished }
 
 // Call this when there's no more input. It fails unless the stream was whole.
 pub fn Decoder.finish(self) fails Damaged {
+  claim succeeds == @is_finished()
+
   match @stage {
     :finished => {}
     :reading => fail :ended_early

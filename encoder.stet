@@ -48,7 +48,7 @@ pub fn Encoder.finish<E>(edit self, edit buffer: [u8], send: fn([u8]) fails E) f
 }
 
 // Packs until the input runs out or the output is full. Call it again with the input that's left.
-// It panics if the stream is already being finished.
+// It panics if `finish_some` has already ended the stream.
 pub fn Encoder.pack_some(edit self, input: [u8], edit output: [u8]) -> Progress {
   claim never allocates
   claim terminates
