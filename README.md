@@ -1,2 +1,68 @@
 # stitchpack
-Packs and unpacks an embroidery machine's needle moves in four kilobytes of working memory. SPEC.md describes it, and NOTES.md has its rules.
+Packs and unpacks an embroidery machine's needle moves, in whatever pieces they arrive, in four kilobytes of working memory. It's a Lempel-Ziv coder (LZW) with 766 dictionary entries and codes that widen from 9 bits to 10. It takes any bytes, and stitch.stet has a two-byte stitch format that packs well.
+
+Add it to your project with `stet add PATH/TO/stitchpack local/stitchpack`.
+
+```stet
+import local/stitchpack { Decoder, Encoder }
+import local/stitchpack/stitch { Step }
+
+fn main() {
+  // Pack a zigzag, a step at a time. The closure could write to a file or a serial line.
+  var encoder = Encoder(), buffer = [u8(0); 64], stream = List<u8>()
+  for i in 0..10_000 {
+    step = Step.move(if i % 2 == 0 { 40 } else { -40 }, 3)
+    encoder.push(step.to_bytes(), edit buffer, bytes => stream.extend(bytes))
+  }
+
+  encoder.finish(edit buffer, bytes => stream.extend(bytes))
+
+  // Unpack it as it might arrive, 16 bytes at a time.
+  var decoder = Decoder(), size = 0
+  for packet in stream.chunks(16) {
+    decoder.push(packet, edit buffer, bytes => { size += bytes.size })
+  }
+
+  decoder.finish()  // This fails if the stream was cut short.
+  Console.print("{stream.size} bytes unpacked to {size}")  // 467 bytes unpacked to 20000
+}
+```
+
+| To | Call |
+|-|-|
+| Stream, and be handed the output | `push` for each piece, and then `finish` |
+| Fill a buffer and get control back, as a controller that sews one step at a time does | `pack_some`, `finish_some` and `unpack_some`, with `is_finished` |
+| Do a whole design at once, on the heap | `pack(design)` and `unpack(stream, max_size)` |
+
+Pieces and buffers can be as small as one byte, and output may be cut in the middle of a step. Unpacking fails with `ended_early`, `impossible_code` or `trailing_bytes`. **There's no checksum,** so damage that leaves only possible codes gives wrong stitches and no error. format.stet describes the stream.
+
+## When it starts afresh
+Once the dictionary is full, the encoder judges each window of 32 phrases. It signals a reset if the window covered less than 7/8 of the bytes that the average window has since the last reset, if its codes saved nothing, or if the dictionary has been used for 4,096 phrases.
+
+## Memory and speed
+These were measured on x86-64, on one core at 2.1 GHz.
+
+| | State | Stack in a call | Made-up stitches | Noise |
+|-|-|-|-|-|
+| Encoder | 3,648 bytes | about 210 bytes | 220 MB/s | 50 MB/s |
+| Decoder | 3,376 bytes | about 300 bytes | 400 MB/s | 140 MB/s |
+
+Made-up stitches pack to about an eighth of their size, and noise grows by about a fifth. The slowest input that was tried, in which one phrase is followed by every byte, packs at 20 MB/s. The demo streams 40 MB of made-up stitches there and back:
+
+    stet build demo/main.stet -o tmp/demo && tmp/demo
+
+## What's proved
+- No input, however damaged, makes the encoder or the decoder index out of range or overflow, short of a stream of 2^63 bytes. They panic only if you give `push` or the encoder's `finish` an empty buffer, or give an encoder more input after its stream has ended.
+- `pack`, `unpack` and the three `_some` calls always come to an end, and `unpack` never returns more than `max_size` bytes.
+- Once the decoder has found an impossible code, it refuses all further input, and `finish` fails. Spotting such a code, or the end of the stream, is only tested.
+- A step that's written as bytes reads back the same.
+
+The compiler checks that making an encoder or a decoder, and the `_some` calls, never allocate. `push` and `finish` only add loops around those, and your closure.
+
+## What's only tested
+- Whatever goes in comes back exactly, including across width changes and resets.
+- The packed bytes are the same however the input and the output are cut, and the resets follow the rule above.
+- A stream that's cut short, or has an impossible code, is reported.
+- Each one's state fits in 4,096 bytes. The stack was measured by hand.
+
+The tests compare both directions with a slow, plain version (plain.tests), on generated inputs, cuts and damage. test/large.stet takes 30 MB each of stitches, noise and two extreme inputs there and back, against the clock.
