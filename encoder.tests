@@ -82,6 +82,13 @@ test "one phrase may be extended by every byte" {
   expect pack_in_pieces(input, [100], 100) == plain.pack(input)
 }
 
+test "an empty piece at the start changes nothing" {
+  var encoder = Encoder(), buffer = [u8(0); 9]
+  expect encoder.pack_some([], edit buffer) == Progress { consumed: 0, written: 0 }
+  written = encoder.finish_some(edit buffer)
+  expect buffer[..written] == plain.pack([])
+}
+
 test "with no room for output it stops, and loses nothing" {
   input = noise(4, 50)
   var encoder = Encoder(), buffer = [u8(0); 100]
