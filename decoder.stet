@@ -28,7 +28,7 @@ pub type Decoder {
   stage: Stage,
 }
   // No whole code is left waiting, so nothing is read ahead.
-  claim @reader.bit_count < code_width(@phrases.count)
+  claim @reader.bit_count < code_width(@phrases.count())
 
 pub fn Decoder.new() -> Decoder {
   claim never allocates
@@ -86,9 +86,10 @@ pub fn Decoder.unpack_some(edit self, input: [u8], edit output: [u8]) -> Progres
   while @held_size == 0 and @stage is :reading {
     decreases input.size - consumed
 
-    code = @reader.read(input, edit consumed, code_width(@phrases.count)) else break
-    if @phrases.has(code) {
-      written += @deliver(code, edit output[written..])
+    code = @reader.read(input, edit consumed, code_width(@phrases.count())) else break
+    if @phrases.has(code) and @phrases.expand(code, edit @held) is some(length) {
+      @held_size = length
+      written += @release_held(edit output[written..])
     } else if code == reset_code {
       @phrases.clear()
     } else {
@@ -111,21 +112,6 @@ pub fn Decoder.finish(self) fails Damaged {
     :reading => fail :ended_early
     :hit_impossible_code => fail :impossible_code(@reader.offset - 1)
   }
-}
-
-// Writes as much of the code's phrase as fits, holds the rest, and returns the size written.
-fn Decoder.deliver(edit self, code: Code, edit output: [u8]) -> Size {
-  proved require @phrases.has(code)
-
-  length = @phrases.length(code)
-  if length <= output.size {
-    @phrases.expand(code, edit output[..length])
-    return length
-  }
-
-  @phrases.expand(code, edit @held[max_length - length..])
-  @held_size = length
-  @release_held(edit output)
 }
 
 fn Decoder.release_held(edit self, edit output: [u8]) -> Size {

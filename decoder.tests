@@ -54,6 +54,13 @@ test "the longest possible phrase, and one that's a byte longer" {
   expect too_long == (so_far, :impossible_code(289))
 }
 
+test "phrases of every length, with any room for them" {
+  // The phrases grow by a byte at a time, to about 150.
+  input = noise(5, 3).repeat(11_000)
+  stream = plain.to_stream(plain.to_codes(input, _ => false))
+  expect unpack_in_pieces(stream, each(5, 1000), each(8, 9, 10, 61, 62, 256)) == (input, :complete)
+}
+
 test "a stream that's cut short anywhere ends early" {
   stream = plain.to_stream(plain.to_codes(noise(2, 400), lengths => lengths.size == 300))
   for size in 0..stream.size {

@@ -1,95 +1,111 @@
 // The decoder's dictionary, which turns a code into its phrase.
+//
+// An entry holds its phrase's last two bytes, and a link to its stem, which is the longest earlier
+// part of it that has an even length. So a phrase is written from its end, two bytes at a step:
+//
+//   abcde ("de")  ->  abcd ("cd")  ->  ab ("ab")  ->  ab ("ab")  -> …
+//
+// A phrase of one or two bytes is its own stem, so a step too many does no harm.
 
-import ./format { Code, EntryCount, Length, first_entry_code, max_entries, max_length }
+import ./format { Code, EntryCount, Length, end_code, max_entries, max_length }
 
-// An entry may be one byte too long to use.
-type EntryLength = Int where 2 <= it <= max_length + 1
+// An entry's slot is its code less `end_code`. There's one spare slot before the entries and two
+// after them, so that `learn` needn't ask whether the dictionary is empty or full.
+const slot_count = max_entries + 3
 
-// An earlier phrase's code in the low 10 bits, the byte that follows it in the next 8, and above
-// those the length of the two together.
-type Entry { bits: u32 }
+type Slot = Int where 0 <= it < slot_count
 
-fn Entry.new(prefix: Code, last_byte: u8, length: EntryLength) -> Entry {
-  claim result.prefix() == prefix and result.last_byte() == last_byte and result.length() == length
+// A stem's slot in the high 10 bits, and a length in the low 6. A length above 61 is stored as 62
+// if it's even, and 63 if it's odd.
+type Link = u16 where it < slot_count * 64
+type StoredLength = Int where 0 <= it < 64
 
-  Entry { bits: u32(prefix + (Int(last_byte) << 10) + (length << 18)) }
+fn make_link(stem: Slot, length: StoredLength) -> Link { u16(stem * 64 + length) }
+fn stem_of(link: Link) -> Slot { Int(link) >> 6 }
+fn length_of(link: Link) -> StoredLength { Int(link) & 63 }
+
+// Returns the link for a phrase that's one byte longer than the one in `slot`.
+inline fn extended(link: Link, slot: Slot) -> Link {
+  length = length_of(link)
+  if length == 63 { return link - 1 }
+
+  as_stem = make_link(slot, length)
+  (if length & 1 == 0 { as_stem } else { link }) + 1
 }
-
-fn Entry.prefix(self) -> Code { Int(@bits) & 1023 }
-fn Entry.last_byte(self) -> u8 { u8.wrap(@bits >> 10) }
-fn Entry.length(self) -> Int { Int(@bits) >> 18 }
 
 pub type Phrases {
-  entries: [Entry; max_entries],
-  pub readonly count: EntryCount,
-  // Whether the newest entry is waiting for its last byte, which is the first of the next phrase.
-  is_newest_open: Bool,
-}
-  claim if @is_newest_open { @count > 0 }
-  claim every i in 0..@count { extends_earlier_phrase(@entries, i) }
+  // These are apart so that following links never has to wait for a byte that's being learned.
+  links: [Link; slot_count],
+  pairs: [u16; slot_count],
+  // The slot that's filled next. The entry before it is still waiting for its last byte, which is
+  // the first of the next phrase.
+  next: Slot,
+} where next > 0
+  tested claim every slot in 1..@next { has_earlier_stem(@links, slot) }
 
-// So following prefixes always leads to a single byte, in as many steps as the length says.
-spec fn extends_earlier_phrase(entries: [Entry; max_entries], i: Int) -> Bool {
-  prefix = entries[i].prefix()
-  length = entries[i].length()
-  if prefix < 256 { return length == 2 }
+// So following stems always leads to a phrase's first two bytes, in as many steps as its length
+// says.
+spec fn has_earlier_stem(links: [Link; slot_count], slot: Slot) -> Bool {
+  stem = stem_of(links[slot])
+  length = length_of(links[slot])
+  if length <= 2 { return length == 2 and stem == slot }
 
-  earlier = prefix - first_entry_code
-  0 <= earlier < i and 2 < length <= max_length + 1 and length == entries[earlier].length() + 1
+  stem_length = length_of(links[stem])
+  0 < stem < slot and (stem_length == (length - 1) / 2 * 2 or length == stem_length == 62)
 }
 
 pub fn Phrases.new() -> Phrases {
-  Phrases { entries: [Entry { bits: 0 }; max_entries], count: 0, is_newest_open: false }
+  Phrases { links: [0; slot_count], pairs: [0; slot_count], next: 1 }
 }
 
-pub fn Phrases.clear(edit self) {
-  @count = 0
-  @is_newest_open = false
-}
+pub fn Phrases.clear(edit self) { @next = 1 }
+pub fn Phrases.count(self) -> EntryCount { min(@next - 1, max_entries) }
 
-pub fn Phrases.has(self, code: Code) -> Bool {
-  index = code - first_entry_code
-  code < 256 or (0 <= index < @count and @entries[index].length() <= max_length)
-}
+// Whether the code stands for a byte or an entry, though that entry may be too long to use.
+pub fn Phrases.has(self, code: Code) -> Bool { code < 256 or 0 < code - end_code < @next }
 
-pub fn Phrases.length(self, code: Code) -> Length {
+// Writes the code's phrase at the end of `output`, adds the entry that it starts, and returns its
+// length. Returns none if it's too long to use.
+pub fn Phrases.expand(edit self, code: Code, edit output: [u8; max_length]) -> Length? {
   proved require @has(code)
 
-  if code < 256 { 1 } else { @entries[code - first_entry_code].length() }
+  slot = @find(code)
+  output.store_le16(max_length - 2, @pairs[slot])
+  var part = slot, length: Length = 2 - length_of(@links[slot]) % 2
+  while stem_of(@links[part]) != part {
+    decreases max_length - length
+
+    if length + 2 > max_length { return none }
+    part = stem_of(@links[part])
+    length += 2
+    output.store_le16(max_length - length, @pairs[part])
+  }
+
+  @learn(slot, @pairs[part])
+  length
 }
 
-// Writes the code's phrase, which has to fill `output` exactly, and adds the entry that it starts.
-pub fn Phrases.expand(edit self, code: Code, edit output: [u8]) {
-  proved require @has(code), output.size == @length(code)
+// Returns the slot that has the code's phrase. A single byte is put in the next slot for the time
+// being, so that it can be treated like any entry, with no branch to mispredict.
+inline fn Phrases.find(edit self, code: Code) -> Slot {
+  proved require @has(code)
 
-  // An entry knows only its last byte, so the phrase is written from its end.
-  var rest = code
-  for at in reverse 1..output.size {
-    // `rest` is the code for the part that is still to be written.
-    invariant @has(rest) and @length(rest) == at
-
-    entry = @entries[rest - first_entry_code]
-    output[at] = entry.last_byte()
-    rest = entry.prefix()
-  }
-
-  output[0] = u8(rest)
-  @learn(code, output[0], output.size)
+  @links[@next] = make_link(@next, 1)
+  @pairs[@next] = u16.wrap(code * 0x0101)
+  if code < 256 { @next } else { code - end_code }
 }
 
-fn Phrases.learn(edit self, code: Code, first_byte: u8, length: Length) {
-  proved require @has(code), length == @length(code)
+// Completes the newest entry and starts another, given a phrase's slot and its first two bytes.
+inline fn Phrases.learn(edit self, slot: Slot, first_pair: u16) {
+  proved require 0 < slot < @next or (slot == @next and @links[slot] == make_link(slot, 1))
 
-  if @is_newest_open {
-    newest = @entries[@count - 1]
-    @entries[@count - 1] = Entry(newest.prefix(), first_byte, newest.length())
-  }
+  (link, last_pair) = (@links[slot], @pairs[slot])
+  first_byte = first_pair <<% 8
+  @pairs[@next - 1] = (@pairs[@next - 1] & 0xff) | first_byte
 
-  @is_newest_open = @count < max_entries
-  if @is_newest_open {
-    // If the next code uses this entry while it's open, the next phrase starts as this one does.
-    // So this phrase's first byte is the right one to hold until then.
-    @entries[@count] = Entry(code, first_byte, length + 1)
-    @count += 1
-  }
+  // If the next code uses the new entry before it's complete, the next phrase starts as this one
+  // does. So this phrase's first byte is the right one to hold until then.
+  @pairs[@next] = (last_pair >> 8) | first_byte
+  @links[@next] = extended(link, slot)
+  @next = min(@next + 1, slot_count - 1)
 }
