@@ -1,7 +1,10 @@
 // Turns a packed stream back into its bytes, in whatever pieces it arrives.
 
-import ./format { Code, Progress, Width, code_width, end_code, max_length, reset_code }
-import ./phrases { Phrases }
+import hint
+import ./format {
+  Code, Progress, Width, code_width, end_code, max_length, narrow_codes, reset_code,
+}
+import ./phrases { Phrases, max_short_length }
 
 // Each offset counts from the start of the stream, and is that of the byte where the damage shows.
 pub type Damaged = ended_early | impossible_code(offset: Int) | trailing_bytes(offset: Int)
@@ -16,30 +19,16 @@ Damaged is Shown {
   }
 }
 
-type HeldSize = Int where 0 <= it <= max_length
 type Stage = reading | finished | hit_impossible_code
 
-pub type Decoder {
-  phrases: Phrases,
-  reader: CodeReader,
-  // A phrase that didn't fit in the caller's output. The last `held_size` bytes are still owed.
-  held: [u8; max_length],
-  held_size: HeldSize,
-  stage: Stage,
-}
+pub type Decoder { phrases: Phrases, reader: CodeReader, held: Held, stage: Stage }
   // No whole code is left waiting, so nothing is read ahead.
   claim @reader.bit_count < code_width(@phrases.count())
 
 pub fn Decoder.new() -> Decoder {
   claim never allocates
 
-  Decoder {
-    phrases: Phrases(),
-    reader: CodeReader {},
-    held: [0; max_length],
-    held_size: 0,
-    stage: :reading,
-  }
+  Decoder { phrases: Phrases(), reader: CodeReader {}, held: Held {}, stage: :reading }
 }
 
 // Unpacks the whole piece, and passes `send` the bytes, at most a buffer at a time. If `send`
@@ -50,7 +39,7 @@ pub fn Decoder.push<E>(edit self, piece: [u8], edit buffer: [u8], send: fn([u8])
 
   var at: Size = 0
   loop {
-    decreases (piece.size - at, @held_size)
+    decreases (piece.size - at, @held.size())
 
     progress = @unpack_some(piece[at..], edit buffer)
     if progress.consumed == 0 and progress.written == 0 { return }
@@ -77,24 +66,23 @@ pub fn Decoder.unpack_some(edit self, input: [u8], edit output: [u8]) -> Progres
 
   // It never stalls, and it can't write forever without input.
   claim if succeeds and input.size > 0 and output.size > 0 { result.consumed + result.written > 0 }
-  claim if succeeds and result.consumed == 0 { @held_size == old @held_size - result.written }
+  claim if succeeds and result.consumed == 0 { @held.size() == (old @held).size() - result.written }
 
   if @stage is :hit_impossible_code { fail :impossible_code(@reader.offset - 1) }
   if @stage is :finished and input.size > 0 { fail :trailing_bytes(@reader.offset) }
 
-  var consumed: Size = 0, written = @release_held(edit output)
-  while @held_size == 0 and @stage is :reading {
+  var consumed: Size = 0, written: Size = 0
+  loop {
     decreases input.size - consumed
 
+    run_size = @unpack_run(input[consumed..], output.size - written)
+    consumed += run_size
+    written += @held.release(edit output[written..])
+    if @held.size() > 0 or @stage is not :reading { break }
+    if run_size > 0 { continue }
+
     code = @reader.read(input, edit consumed, code_width(@phrases.count())) else break
-    if @phrases.has(code) and @phrases.expand(code, edit @held) is some(length) {
-      @held_size = length
-      written += @release_held(edit output[written..])
-    } else if code == reset_code {
-      @phrases.clear()
-    } else {
-      @stage = if code == end_code { :finished } else { :hit_impossible_code }
-    }
+    @unpack_code(code)
   }
 
   Progress { consumed, written }
@@ -114,17 +102,89 @@ pub fn Decoder.finish(self) fails Damaged {
   }
 }
 
-fn Decoder.release_held(edit self, edit output: [u8]) -> Size {
-  size = min(@held_size, output.size)
-  start = max_length - @held_size
-  output[..size].copy_from(@held[start..start + size])
-  @held_size -= size
+// Handles any one code.
+fn Decoder.unpack_code(edit self, code: Code) {
+  hint.no_inline()
+  if code == reset_code {
+    @phrases.clear()
+  } else if code == end_code {
+    @stage = :finished
+  } else if @phrases.expand(code, edit @held.bytes[..max_length]) is some(length) {
+    (@held.start, @held.end) = (max_length - length, max_length)
+  } else {
+    @stage = :hit_impossible_code
+  }
+}
+
+// Unpacks the codes of short phrases, until it holds more than `room` bytes or has no more space,
+// and returns how much input that took. It leaves any other code, and the input's last few bytes,
+// to `unpack_code`. Being `simd` gets it the processor's newer shift instructions.
+simd fn Decoder.unpack_run(edit self, input: [u8], room: Size) -> Size {
+  claim result <= input.size
+
+  hint.no_inline()
+  if @stage is not :reading or input.size < 4 or @held.size() > min(room, overrun) { return 0 }
+
+  @held.move_to_front()
+  limit = min(@held.start + room, max_length)
+  width = code_width(@phrases.count())
+  mask = (1 << width) - 1
+
+  // These count bits from the start of the input. A run ends where the codes widen.
+  var at = -@reader.bit_count, end = 8 * (input.size - 3)
+  if width == 9 { end = min(end, at + 9 * (narrow_codes - @phrases.count())) }
+
+  var bits = (input.load_le32(0) <<% @reader.bit_count) | @reader.bits
+  var filled: HeldOffset = @held.end
+  loop {
+    invariant filled <= max_length and at >= -9
+    decreases end - at
+
+    filled += @phrases.expand_short(Int(bits) & mask, edit @held.bytes[filled..]) else break
+    at += width
+    if at >= end or filled > limit { break }
+    bits = input.load_le32(at / 8) >> (at % 8)
+  }
+
+  @held.end = filled
+  if at > 0 { @reader.skip_to(input, at) } else { 0 }
+}
+
+// A run may go on for one short phrase after it has filled `max_length` bytes. The rest rounds it
+// up to 64.
+const overrun = max_short_length + 3
+
+type HeldOffset = Int where 0 <= it <= max_length + overrun
+
+// Phrases are written here, and then copied out. The caller is still owed `bytes[start..end]`.
+type Held {
+  bytes: [u8; max_length + overrun] = [0; max_length + overrun],
+  start: HeldOffset = 0,
+  end: HeldOffset = 0,
+} where start <= end
+
+fn Held.size(self) -> Size { @end - @start }
+
+// Writes as many bytes as fit, and returns how many that was.
+fn Held.release(edit self, edit output: [u8]) -> Size {
+  size = min(@size(), output.size)
+  output[..size].copy_from(@bytes[@start..@start + size])
+  @start += size
   size
 }
 
+// A copy of a fixed size has no branch to mispredict.
+inline fn Held.move_to_front(edit self) {
+  require @size() <= overrun
+
+  from = min(@start, max_length)
+  @bytes.copy_items(from, 0, overrun)
+  (@start, @end) = (@start - from, @end - from)
+}
+
 // Holds the bits that have been read but not yet used, and the number of bytes read so far.
-type CodeReader { bits: u32 = 0, bit_count: Int = 0, offset: Int = 0 }
-  claim 0 <= @bit_count <= 9 and @offset >= 0
+type CodeReader { bits: u32 = 0, bit_count: Int = 0, offset: Int = 0 } where 0 <= bit_count <= 9
+  claim @offset >= 0
 
 // Reads the next code from `input[at..]`, or returns none after keeping all that there was of it.
 fn CodeReader.read(edit self, input: [u8], edit at: Size, width: Width) -> Code? {
@@ -146,4 +206,16 @@ fn CodeReader.read(edit self, input: [u8], edit at: Size, width: Width) -> Code?
   @bits >>= width
   @bit_count -= width
   code
+}
+
+// Moves on to a bit of the input, as if all the codes before it had been read. Returns how many
+// bytes that takes.
+inline fn CodeReader.skip_to(edit self, input: [u8], position: Size) -> Size {
+  require 0 < position <= 8 * input.size
+
+  size = (position + 7) / 8
+  @bit_count = 8 * size - position
+  @bits = u32(input[size - 1]) >> (8 - @bit_count)
+  @offset += size
+  size
 }

@@ -101,6 +101,18 @@ test "it stops at the end of the stream, so that other data can follow" {
   expect decoder.unpack_some([1, 2, 3], edit buffer) fails :trailing_bytes(_)
 }
 
+test "a call reads only the codes that it needs, and leaves the rest of the output alone" (
+  sample: Sample,
+  room: u16,
+) {
+  stream = plain.pack(bytes_of(sample))
+  var decoder = Decoder(), buffer = List.filled(room % 1000, u8(0xaa))
+  progress = decoder.unpack_some(stream, edit buffer)
+  expect buffer[..progress.written] == bytes_of(sample).first_items(buffer.size)
+  expect buffer[progress.written..].all(byte => byte == 0xaa)
+  expect plain.unpack(stream[..progress.consumed - 1]).0.size <= buffer.size
+}
+
 test "any bytes are read as the plain version reads them" (stream: [u8], piece: Cut, room: Cut) {
   expect unpack_in_pieces(stream, piece, room) == plain.unpack(stream)
 }

@@ -22,6 +22,9 @@ pub const first_entry_code = 258
 pub const code_count = 1024
 pub const max_entries = code_count - first_entry_code
 
+// This many codes have 9 bits, at the start and after each reset.
+pub const narrow_codes = 512 - end_code
+
 // The decoder has to be able to hold a whole phrase, and still leave room for its stack.
 pub const max_length = 256
 
@@ -35,7 +38,7 @@ pub fn code_width(entries: EntryCount) -> Width {
   // Every possible code fits, and no bit is wasted.
   claim 1 << (result - 1) <= end_code + entries < 1 << result
 
-  if first_entry_code + entries <= 512 { 9 } else { 10 }
+  if entries < narrow_codes { 9 } else { 10 }
 }
 
 // How many bytes a call read from the start of its input, and wrote at the start of its output.

@@ -7,11 +7,12 @@
 //
 // A phrase of one or two bytes is its own stem, so a step too many does no harm.
 
-import ./format { Code, EntryCount, Length, end_code, max_entries, max_length }
+import ./format { Code, EntryCount, Length, first_entry_code, max_entries, max_length }
 
-// An entry's slot is its code less `end_code`. There's one spare slot before the entries and two
-// after them, so that `learn` needn't ask whether the dictionary is empty or full.
-const slot_count = max_entries + 3
+// A code's slot is its number less 256. The reset and end codes have slots, and two spare ones
+// follow the entries, so that `learn` needn't ask whether the dictionary is empty or full.
+const first_entry_slot = first_entry_code - 256
+const slot_count = first_entry_slot + max_entries + 2
 
 type Slot = Int where 0 <= it < slot_count
 
@@ -20,17 +21,19 @@ type Slot = Int where 0 <= it < slot_count
 type Link = u16 where it < slot_count * 64
 type StoredLength = Int where 0 <= it < 64
 
+pub const max_short_length = 61
+pub type ShortLength = Int where 0 <= it <= max_short_length
+
 fn make_link(stem: Slot, length: StoredLength) -> Link { u16(stem * 64 + length) }
 fn stem_of(link: Link) -> Slot { Int(link) >> 6 }
 fn length_of(link: Link) -> StoredLength { Int(link) & 63 }
 
 // Returns the link for a phrase that's one byte longer than the one in `slot`.
 inline fn extended(link: Link, slot: Slot) -> Link {
-  length = length_of(link)
-  if length == 63 { return link - 1 }
+  proved require length_of(link) < 63
 
-  as_stem = make_link(slot, length)
-  (if length & 1 == 0 { as_stem } else { link }) + 1
+  as_stem = slot * 64 + length_of(link)
+  u16((if link & 1 == 0 { as_stem } else { Int(link) }) + 1)
 }
 
 pub type Phrases {
@@ -40,38 +43,42 @@ pub type Phrases {
   // The slot that's filled next. The entry before it is still waiting for its last byte, which is
   // the first of the next phrase.
   next: Slot,
-} where next > 0
-  tested claim every slot in 1..@next { has_earlier_stem(@links, slot) }
+} where next >= first_entry_slot
+  // The reset and end codes pass for long phrases, which spares `expand_short` a test for them.
+  tested claim every slot in 0..first_entry_slot { length_of(@links[slot]) > max_short_length }
+  tested claim every slot in first_entry_slot..@next {
+    has_earlier_stem(@links, slot, @links[slot])
+  }
 
 // So following stems always leads to a phrase's first two bytes, in as many steps as its length
 // says.
-spec fn has_earlier_stem(links: [Link; slot_count], slot: Slot) -> Bool {
-  stem = stem_of(links[slot])
-  length = length_of(links[slot])
+spec fn has_earlier_stem(links: [Link; slot_count], slot: Slot, link: Link) -> Bool {
+  stem = stem_of(link)
+  length = length_of(link)
   if length <= 2 { return length == 2 and stem == slot }
 
   stem_length = length_of(links[stem])
-  0 < stem < slot and (stem_length == (length - 1) / 2 * 2 or length == stem_length == 62)
+  first_entry_slot <= stem < slot
+    and (stem_length == (length - 1) / 2 * 2 or length == stem_length == 62)
 }
 
 pub fn Phrases.new() -> Phrases {
-  Phrases { links: [0; slot_count], pairs: [0; slot_count], next: 1 }
+  Phrases { links: [make_link(0, 63); slot_count], pairs: [0; slot_count], next: first_entry_slot }
 }
 
-pub fn Phrases.clear(edit self) { @next = 1 }
-pub fn Phrases.count(self) -> EntryCount { min(@next - 1, max_entries) }
-
-// Whether the code stands for a byte or an entry, though that entry may be too long to use.
-pub fn Phrases.has(self, code: Code) -> Bool { code < 256 or 0 < code - end_code < @next }
+pub fn Phrases.clear(edit self) { @next = first_entry_slot }
+pub fn Phrases.count(self) -> EntryCount { min(@next - first_entry_slot, max_entries) }
 
 // Writes the code's phrase at the end of `output`, adds the entry that it starts, and returns its
-// length. Returns none if it's too long to use.
-pub fn Phrases.expand(edit self, code: Code, edit output: [u8; max_length]) -> Length? {
-  proved require @has(code)
+// length. Returns none if the code is impossible.
+pub fn Phrases.expand(edit self, code: Code, edit output: [u8]) -> Length? {
+  require output.size == max_length
+  proved require code < 256 or code >= first_entry_code
 
-  slot = @find(code)
+  slot = try @find(code)
+  link = @links[slot]
   output.store_le16(max_length - 2, @pairs[slot])
-  var part = slot, length: Length = 2 - length_of(@links[slot]) % 2
+  var part = slot, length: Length = 2 - length_of(link) % 2
   while stem_of(@links[part]) != part {
     decreases max_length - length
 
@@ -81,31 +88,80 @@ pub fn Phrases.expand(edit self, code: Code, edit output: [u8; max_length]) -> L
     output.store_le16(max_length - length, @pairs[part])
   }
 
-  @learn(slot, @pairs[part])
+  longer = if length_of(link) == 63 { link - 1 } else { extended(link, slot) }
+  @learn(longer, @pairs[slot], @pairs[part])
   length
 }
 
-// Returns the slot that has the code's phrase. A single byte is put in the next slot for the time
+// Like `expand`, but it writes at the start of `output`, and may spoil the byte after the phrase.
+// It returns none, and adds no entry, for any code but that of a short phrase.
+pub inline fn Phrases.expand_short(edit self, code: Code, edit output: [u8]) -> ShortLength? {
+  require output.size >= max_short_length
+
+  slot = try @find(code)
+  link = @links[slot]
+  length = length_of(link)
+  var part = slot, rest = length
+  if length > 8 {
+    if length > max_short_length { return none }
+
+    // Four steps at a time, so that there are fewer ways for the loop to end.
+    while rest > 8 {
+      invariant 0 <= rest <= max_short_length
+
+      second = stem_of(@links[part])
+      third = stem_of(@links[second])
+      fourth = stem_of(@links[third])
+      output.store_le16(rest - 2, @pairs[part])
+      rest = (rest - 7) & ~1
+      output.store_le16(rest + 4, @pairs[second])
+      output.store_le16(rest + 2, @pairs[third])
+      output.store_le16(rest, @pairs[fourth])
+      part = stem_of(@links[fourth])
+    }
+  }
+
+  // The first eight bytes take four steps, however few they are. A loop would mispredict its end.
+  second = stem_of(@links[part])
+  third = stem_of(@links[second])
+  first_pair = @pairs[stem_of(@links[third])]
+  output.store_le16(pair_offsets[0][rest], @pairs[part])
+  output.store_le16(pair_offsets[1][rest], @pairs[second])
+  output.store_le16(pair_offsets[2][rest], @pairs[third])
+  output.store_le16(0, first_pair)
+  @learn(extended(link, slot), @pairs[slot], first_pair)
+  length
+}
+
+type PairOffset = u8 where it <= 6
+
+// For each length of up to 8, where its last pair goes, and then those of its next two stems.
+const pair_offsets: [[PairOffset; 9]; 3] = [
+  [0, 0, 0, 1, 2, 3, 4, 5, 6],
+  [0, 0, 0, 0, 0, 2, 2, 4, 4],
+  [0, 0, 0, 0, 0, 0, 0, 2, 2],
+]
+
+// Returns the code's slot, if it has one yet. A single byte is put in the next slot for the time
 // being, so that it can be treated like any entry, with no branch to mispredict.
-inline fn Phrases.find(edit self, code: Code) -> Slot {
-  proved require @has(code)
+inline fn Phrases.find(edit self, code: Code) -> Slot? {
+  if code - 256 >= @next { return none }
 
   @links[@next] = make_link(@next, 1)
   @pairs[@next] = u16.wrap(code * 0x0101)
-  if code < 256 { @next } else { code - end_code }
+  if code < 256 { @next } else { code - 256 }
 }
 
-// Completes the newest entry and starts another, given a phrase's slot and its first two bytes.
-inline fn Phrases.learn(edit self, slot: Slot, first_pair: u16) {
-  proved require 0 < slot < @next or (slot == @next and @links[slot] == make_link(slot, 1))
+// Completes the newest entry and starts another, given a phrase's last two bytes and first two.
+inline fn Phrases.learn(edit self, link: Link, last_pair: u16, first_pair: u16) {
+  proved require has_earlier_stem(@links, @next, link)
 
-  (link, last_pair) = (@links[slot], @pairs[slot])
   first_byte = first_pair <<% 8
   @pairs[@next - 1] = (@pairs[@next - 1] & 0xff) | first_byte
 
   // If the next code uses the new entry before it's complete, the next phrase starts as this one
   // does. So this phrase's first byte is the right one to hold until then.
   @pairs[@next] = (last_pair >> 8) | first_byte
-  @links[@next] = extended(link, slot)
+  @links[@next] = link
   @next = min(@next + 1, slot_count - 1)
 }
