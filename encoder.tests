@@ -82,6 +82,11 @@ test "one phrase may be extended by every byte" {
   expect pack_in_pieces(input, [100], 100) == plain.pack(input)
 }
 
+test "two-byte phrases may all have the same hash" {
+  input = noise(3, 1500).flat_map(byte => [byte *% 248, byte])
+  expect pack_in_pieces(input, [100], 100) == plain.pack(input)
+}
+
 test "an empty piece at the start changes nothing" {
   var encoder = Encoder(), buffer = [u8(0); 9]
   expect encoder.pack_some([], edit buffer) == Progress { consumed: 0, written: 0 }

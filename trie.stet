@@ -2,7 +2,10 @@
 //
 // It's a trie, in which each phrase has a list of the entries that extend it. Stitches repeat, so
 // most lists have one entry, and a step is one load. In trials that was about twice as fast as the
-// hash tables that fit in this space, which have to run nearly full.
+// hash tables that fit in this space, which have to run nearly full. A list has its newest entry
+// first, since a design's stitches drift.
+//
+// Single bytes would have the longest lists, so two-byte phrases are listed by a hash instead.
 
 import ./format { Code, EntryCount, first_entry_code, max_entries }
 
@@ -27,21 +30,18 @@ fn Node.sibling(self) -> Link { (Int(@bits) >> 10) & 1023 }
 fn Node.byte(self) -> u8 { u8(@bits >> 24) }
 
 pub type Trie {
-  // The first child of each single byte.
+  // The first two-byte phrase that has each hash.
   roots: [u16; 256],
   nodes: [Node; max_entries],
   pub readonly count: EntryCount,
 }
-  // Links only lead to later entries, so no search can go round in circles.
-  claim every root in @roots { is_link_between(root, -1, @count) }
-  claim every i in 0..@count {
-    is_link_between(@nodes[i].child(), i, @count)
-      and is_link_between(@nodes[i].sibling(), i, @count)
+  // Links only lead to entries, and siblings to earlier ones, so no search can go round in circles.
+  tested claim every root in @roots { is_link_below(root, @count) }
+  tested claim every i in 0..@count {
+    is_link_below(@nodes[i].child(), @count) and is_link_below(@nodes[i].sibling(), i)
   }
 
-spec fn is_link_between(link: Int, low: Int, high: Int) -> Bool {
-  link == no_link or low < link < high
-}
+spec fn is_link_below(link: Int, limit: Int) -> Bool { link == no_link or link < limit }
 
 pub spec fn Trie.has(self, phrase: Int) -> Bool {
   0 <= phrase < 256 or first_entry_code <= phrase < first_entry_code + @count
@@ -59,12 +59,14 @@ pub fn Trie.clear(edit self) {
 // Extends `phrase` by as many bytes of `input[start..]` as it can, and returns where it stopped.
 pub fn Trie.follow(self, edit phrase: Code, input: [u8], start: Size) -> Size {
   proved require @has(phrase), start <= input.size
-  claim @has(phrase) and start <= result <= input.size
+  tested claim @has(phrase) and start <= result <= input.size
 
-  var link = @first_child(phrase), at = start
+  if start == input.size { return start }
+
+  var link = @first_child(phrase, input[start]), at = start
   while link < max_entries and at < input.size {
-    invariant @has(phrase) and is_link_between(link, -1, @count)
-    decreases no_link - link
+    invariant @has(phrase) and is_link_below(link, @count)
+    decreases (input.size - at, if link == no_link { -1 } else { link })
 
     node = @nodes[link]
     if node.byte() == input[at] {
@@ -85,31 +87,28 @@ pub fn Trie.add(edit self, phrase: Code, byte: u8) {
 
   if @count == max_entries { return }
 
-  var last = @first_child(phrase)
-  added = @count
-  @nodes[added] = Node(no_link, no_link, byte)
-  @count += 1
-
-  // It goes last in its list, since the entries that were made first tend to be used most.
-  if last < max_entries {
-    while @nodes[last].sibling() < max_entries {
-      invariant last < added
-      decreases added - last
-
-      last = @nodes[last].sibling()
-    }
-
-    @nodes[last] = Node(@nodes[last].child(), added, @nodes[last].byte())
-  } else if phrase < 256 {
-    @roots[phrase] = u16(added)
+  @nodes[@count] = Node(no_link, @first_child(phrase, byte), byte)
+  if phrase < 256 {
+    @roots[hash(u8(phrase), byte)] = u16(@count)
   } else {
     parent = phrase - first_entry_code
-    @nodes[parent] = Node(added, @nodes[parent].sibling(), @nodes[parent].byte())
+    @nodes[parent] = Node(@count, @nodes[parent].sibling(), @nodes[parent].byte())
   }
+
+  @count += 1
 }
 
-fn Trie.first_child(self, phrase: Code) -> Link {
+// Returns the start of the list that would have the phrase plus the byte.
+fn Trie.first_child(self, phrase: Code, byte: u8) -> Link {
   proved require @has(phrase)
 
-  if phrase < 256 { Int(@roots[phrase]) } else { @nodes[phrase - first_entry_code].child() }
+  if phrase < 256 { return Int(@roots[hash(u8(phrase), byte)]) }
+  @nodes[phrase - first_entry_code].child()
+}
+
+fn hash(first: u8, second: u8) -> u8 {
+  // So within a list, the second byte is enough to tell phrases apart.
+  tested claim result -% 8 *% second == first
+
+  first +% 8 *% second
 }
