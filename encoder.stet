@@ -1,18 +1,26 @@
 // Turns bytes into a packed stream, in whatever pieces they arrive.
 
+import hint
 import ./format {
   Code, Length, Progress, Width, code_width, end_code, max_entries, max_length, reset_code,
 }
 import ./ratio { RatioWatch }
-import ./trie { Trie }
+import ./trie { Phrase, Trie }
 
-pub type Encoder { trie: Trie, watch: RatioWatch, writer: CodeWriter, stage: Stage }
-  claim if @stage is :matching(phrase, _) { @trie.has(phrase) }
+pub type Encoder {
+  trie: Trie,
+  watch: RatioWatch,
+  writer: CodeWriter,
+  // A phrase isn't written until a byte comes that doesn't extend it. So the end of a piece decides
+  // nothing, and the stream is the same however the input is cut.
+  phrase: Phrase = 0,
+  length: Length = 1,
+  stage: Stage,
+}
+  claim @trie.has(@phrase)
   claim if @stage is :ending { @writer.bit_count % 8 == 0 }
 
-// A phrase isn't written until a byte comes that doesn't extend it. So the end of a piece decides
-// nothing, and the stream is the same however the input is cut.
-type Stage = empty | matching(phrase: Code, length: Length) | ending
+type Stage = empty | matching | ending
 
 pub fn Encoder.new() -> Encoder {
   claim never allocates
@@ -60,45 +68,64 @@ pub fn Encoder.pack_some(edit self, input: [u8], edit output: [u8]) -> Progress 
   }
 
   var consumed: Size = 0, written: Size = 0
-  var phrase: Code = 0, length: Length = 1
   match @stage {
-    :matching(code, size) => (phrase, length) = (code, size)
+    :matching => {}
     :empty => {
-      phrase = input.first() else return Progress { consumed, written }
+      @phrase = input.first() else return Progress { consumed, written }
+      @stage = :matching
       consumed = 1
     }
     :ending => panic("an encoder was given input after it was told to finish")
   }
 
   loop {
-    invariant @trie.has(phrase)
     decreases input.size - consumed
 
-    if @writer.is_full() {
-      written += @writer.drain(edit output[written..])
-      if @writer.is_full() { break }
-    }
+    written += @writer.drain(edit output[written..])
+    if consumed == input.size or @writer.is_full() { return Progress { consumed, written } }
 
-    reach = input.first_items(consumed + max_length - length)
-    end = @trie.follow(edit phrase, reach, consumed)
-    length += end - consumed
-    consumed = end
-    if consumed == input.size { break }
+    run = @pack_run(input[consumed..], edit output[written..])
+    consumed += run.consumed
+    written += run.written
+  }
+}
+
+// Packs until the input runs out, the output is nearly full or it's time to judge the ratio. Being
+// `simd` gets it the processor's newer shift instructions.
+simd fn Encoder.pack_run(edit self, input: [u8], edit output: [u8]) -> Progress {
+  require input.size > 0, not @writer.is_full(), @writer.bit_count < 8 or output.size == 0
+  proved require @stage is :matching
+  tested claim 0 < result.consumed <= input.size and result.written <= output.size
+
+  hint.no_inline()
+  limit = @watch.phrases_until_verdict()
+  var at: Size = 0, written: Size = 0, phrase: Phrase = @phrase, start = -@length, left = limit
+  loop {
+    invariant at < input.size and start < at <= start + max_length and written <= output.size
+    invariant 0 < left <= limit
+    invariant not @writer.is_full() and (@writer.bit_count < 8 or output.size == 0)
+
+    at = @trie.follow(edit phrase, input.first_items(start + max_length), at)
+    if at == input.size { break }
 
     @writer.write(phrase, code_width(@trie.count))
-    @trie.add(phrase, input[consumed])
-    if @watch.should_reset_after(length) {
-      @writer.write(reset_code, code_width(@trie.count))
-      @trie.clear()
-    }
+    @trie.add(phrase, input[at])
+    (phrase, start) = (input[at], at)
+    at += 1
+    left -= 1
+    if written + 2 > output.size { break }
 
-    (phrase, length) = (input[consumed], 1)
-    consumed += 1
+    written += @writer.drain_code(edit output[written..])
+    if left == 0 or at == input.size { break }
   }
 
-  @stage = :matching(phrase, length)
-  written += @writer.drain(edit output[written..])
-  Progress { consumed, written }
+  if @watch.should_reset_after(limit - left, start + @length) {
+    @writer.write(reset_code, code_width(@trie.count))
+    @trie.clear()
+  }
+
+  (@phrase, @length) = (phrase, at - start)
+  Progress { consumed: at, written }
 }
 
 // Ends the stream, writes as much of what's left as fits, and returns the size written. Call it
@@ -112,8 +139,8 @@ pub fn Encoder.finish_some(edit self, edit output: [u8]) -> Size {
   if @stage is :ending or @writer.is_full() { return written }
 
   var entries = @trie.count
-  if @stage is :matching(phrase, _) {
-    @writer.write(phrase, code_width(entries))
+  if @stage is :matching {
+    @writer.write(@phrase, code_width(entries))
 
     // The decoder starts an entry for every phrase, even the last.
     entries = min(entries + 1, max_entries)
@@ -129,15 +156,15 @@ pub fn Encoder.finish_some(edit self, edit output: [u8]) -> Size {
 pub fn Encoder.is_finished(self) -> Bool { @stage is :ending and @writer.bit_count == 0 }
 
 // Holds the bits that haven't been written yet.
-type CodeWriter { bits: u64 = 0, bit_count: Int = 0 }
-  claim 0 <= @bit_count <= 56
+type CodeWriter { bits: u64 = 0, bit_count: Int = 0 } where 0 <= bit_count <= 56
 
 // A writer that isn't full has room for two more codes, and padding.
 fn CodeWriter.is_full(self) -> Bool { @bit_count >= 32 }
 
-fn CodeWriter.write(edit self, code: Code, width: Width) {
+inline fn CodeWriter.write(edit self, code: Code, width: Width) {
   // No code loses a bit, or spills into the next.
-  proved require code < 1 << width, @bit_count + width <= 56
+  require @bit_count + width <= 56
+  proved require code < 1 << width
 
   @bits |= u64(code) << @bit_count
   @bit_count += width
@@ -154,5 +181,17 @@ fn CodeWriter.drain(edit self, edit output: [u8]) -> Size {
   }
 
   @bit_count -= 8 * size
+  size
+}
+
+// Like `drain`, but with no branch, for a writer that has one code and at most part of a byte.
+inline fn CodeWriter.drain_code(edit self, edit output: [u8]) -> Size {
+  require output.size >= 2, 8 <= @bit_count < 24
+
+  size = @bit_count >> 3
+  output[size - 1] = u8.wrap(@bits >> 8)
+  output[0] = u8.wrap(@bits)
+  @bits >>= 8 * size
+  @bit_count &= 7
   size
 }

@@ -106,6 +106,16 @@ test "with no room for output it stops, and loses nothing" {
   expect encoder.is_finished() and encoder.finish_some(edit buffer) == 0
 }
 
+test "a call leaves the rest of the output alone" (sample: Sample, cut: Cut) {
+  var encoder = Encoder()
+  for piece in bytes_of(sample).chunks(cut) {
+    var buffer = [u8(0xaa); 64]
+    progress = encoder.pack_some(piece, edit buffer)
+    expect progress.consumed == piece.size
+    expect buffer[progress.written..].all(byte => byte == 0xaa)
+  }
+}
+
 test "input after the end is the caller's mistake" {
   sim.allow_panics(1)
   expect tasks.isolated(() => {

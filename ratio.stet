@@ -3,10 +3,11 @@
 // It counts phrases, and never pieces of input, so its verdicts don't depend on how the input is
 // cut. The decoder just obeys the reset code, so this rule can change without breaking old streams.
 
-import ./format { Length, code_width, max_entries, max_length }
+import ./format { code_width, max_entries, max_length }
 
 // The ratio is judged after each window of this many phrases, once the dictionary is full.
 const window = 32
+const first_window_start = max_entries / window * window
 
 // A dictionary that was mostly learned from rough stitches gives a poor but steady ratio on smooth
 // ones that follow. No slip would ever show that, so none is kept for more phrases than this.
@@ -22,11 +23,21 @@ pub type RatioWatch { phrases: Int = 0, bytes: Int = 0, window_bytes: Int = 0 }
 
 pub fn RatioWatch.new() -> RatioWatch { RatioWatch {} }
 
-// Counts a phrase that was written. Returns true, and starts counting again, if it's time to reset.
-pub fn RatioWatch.should_reset_after(edit self, length: Length) -> Bool {
-  @phrases += 1
-  @window_bytes += length
-  if @phrases % window != 0 { return false }
+// Returns how many phrases can be counted at once. Those before the first window that's judged are
+// all counted as one window.
+pub fn RatioWatch.phrases_until_verdict(self) -> Int {
+  max(@phrases / window * window + window, first_window_start) - @phrases
+}
+
+// Counts phrases that were written, and the bytes that they covered. Returns true, and starts
+// counting again, if it's time to reset.
+pub fn RatioWatch.should_reset_after(edit self, phrases: Int, bytes: Int) -> Bool {
+  proved require 0 <= phrases <= @phrases_until_verdict(), 0 <= bytes <= phrases * max_length
+
+  is_window_over = phrases == @phrases_until_verdict()
+  @phrases += phrases
+  @window_bytes += bytes
+  if not is_window_over { return false }
 
   recent = replace(edit @window_bytes, 0)
   @bytes += recent

@@ -4,7 +4,7 @@ fn first_reset(runs: [(Int, Int)]) -> Int? {
   for (count, length) in runs {
     for _ in 0..count {
       phrases += 1
-      if watch.should_reset_after(length) { return phrases }
+      if watch.should_reset_after(1, length) { return phrases }
     }
   }
 
@@ -35,4 +35,14 @@ test "a full dictionary has to save something" {
 
 test "a steady ratio is left alone until the dictionary is old" {
   expect first_reset([(10_000, each(2, 256))]) == 4096
+}
+
+test "phrases can be counted together, up to the next verdict" {
+  var watch = RatioWatch()
+  expect watch.phrases_until_verdict() == 736
+  expect not watch.should_reset_after(700, 7000) and watch.phrases_until_verdict() == 36
+  expect not watch.should_reset_after(36, 360) and watch.phrases_until_verdict() == 32
+  expect not watch.should_reset_after(32, 320)
+  expect not watch.should_reset_after(0, 0)
+  expect watch.should_reset_after(32, 256) and watch.phrases_until_verdict() == 736
 }

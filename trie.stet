@@ -9,9 +9,13 @@
 
 import ./format { Code, EntryCount, first_entry_code, max_entries }
 
+// The code for a byte or an entry.
+pub type Phrase = Code where it < 256 or it >= first_entry_code
+
 // The index of an entry. Any number past the last entry stands for none, so that the test for the
 // end of a list is also the test of the index.
 type Link = Int where 0 <= it <= no_link
+type RootLink = u16 where it <= no_link
 
 const no_link = 1023
 
@@ -31,7 +35,7 @@ fn Node.byte(self) -> u8 { u8(@bits >> 24) }
 
 pub type Trie {
   // The first two-byte phrase that has each hash.
-  roots: [u16; 256],
+  roots: [RootLink; 256],
   nodes: [Node; max_entries],
   pub readonly count: EntryCount,
 }
@@ -57,7 +61,7 @@ pub fn Trie.clear(edit self) {
 }
 
 // Extends `phrase` by as many bytes of `input[start..]` as it can, and returns where it stopped.
-pub fn Trie.follow(self, edit phrase: Code, input: [u8], start: Size) -> Size {
+pub inline fn Trie.follow(self, edit phrase: Phrase, input: [u8], start: Size) -> Size {
   proved require @has(phrase), start <= input.size
   tested claim @has(phrase) and start <= result <= input.size
 
@@ -82,7 +86,7 @@ pub fn Trie.follow(self, edit phrase: Code, input: [u8], start: Size) -> Size {
 }
 
 // Adds an entry for the phrase plus the byte, unless the dictionary is full.
-pub fn Trie.add(edit self, phrase: Code, byte: u8) {
+pub inline fn Trie.add(edit self, phrase: Phrase, byte: u8) {
   proved require @has(phrase)
 
   if @count == max_entries { return }
@@ -99,7 +103,7 @@ pub fn Trie.add(edit self, phrase: Code, byte: u8) {
 }
 
 // Returns the start of the list that would have the phrase plus the byte.
-fn Trie.first_child(self, phrase: Code, byte: u8) -> Link {
+fn Trie.first_child(self, phrase: Phrase, byte: u8) -> Link {
   proved require @has(phrase)
 
   if phrase < 256 { return Int(@roots[hash(u8(phrase), byte)]) }
