@@ -2,10 +2,11 @@
 
 import hint
 import ./format {
-  Code, Length, Progress, Width, code_width, end_code, max_entries, max_length, reset_code,
+  Code, Length, Progress, Width, code_width, end_code, max_entries, max_length, narrow_codes,
+  reset_code,
 }
 import ./ratio { RatioWatch }
-import ./trie { Phrase, Trie }
+import ./trie { Link, Phrase, Trie }
 
 pub type Encoder {
   trie: Trie,
@@ -90,41 +91,71 @@ pub fn Encoder.pack_some(edit self, input: [u8], edit output: [u8]) -> Progress 
   }
 }
 
-// Packs until the input runs out, the output is nearly full or it's time to judge the ratio. Being
-// `simd` gets it the processor's newer shift instructions.
+// Packs until the input runs out, the output is nearly full, the codes widen or it's time to judge
+// the ratio. Being `simd` gets it the processor's newer shift instructions.
 simd fn Encoder.pack_run(edit self, input: [u8], edit output: [u8]) -> Progress {
   require input.size > 0, not @writer.is_full(), @writer.bit_count < 8 or output.size == 0
   proved require @stage is :matching
   tested claim 0 < result.consumed <= input.size and result.written <= output.size
 
   hint.no_inline()
-  limit = @watch.phrases_until_verdict()
-  var at: Size = 0, written: Size = 0, phrase: Phrase = @phrase, start = -@length, left = limit
+  if @trie.is_rough {
+    @pack_phrases(input, edit output, is_rough: true)
+  } else {
+    @pack_phrases(input, edit output, is_rough: false)
+  }
+}
+
+// Each kind of dictionary gets its own copy of this loop.
+inline fn Encoder.pack_phrases(
+  edit self,
+  input: [u8],
+  edit output: [u8],
+  is_rough: Bool,
+) -> Progress {
+  width = code_width(@trie.count)
+  same_width = if width == 9 { narrow_codes - @trie.count } else { Int.max_value() }
+  limit = min(same_width, @watch.phrases_until_verdict())
+  var at: Size = 0, written: Size = 0, writer = @writer, left = limit
+
+  // The phrase may have started in an earlier piece. It can't go past `end`.
+  var phrase: Phrase = @phrase, start = -@length, end = min(input.size, start + max_length)
+  var list: Link = @trie.list_for(phrase, input[0])
   loop {
-    invariant at < input.size and start < at <= start + max_length and written <= output.size
-    invariant 0 < left <= limit
-    invariant not @writer.is_full() and (@writer.bit_count < 8 or output.size == 0)
+    invariant at < input.size and start < at <= end <= start + max_length and end <= input.size
+    invariant written <= output.size and 0 < left <= limit
+    invariant not writer.is_full() and (writer.bit_count < 8 or output.size == 0)
 
-    at = @trie.follow(edit phrase, input.first_items(start + max_length), at)
-    if at == input.size { break }
+    if at < end and is_rough {
+      at = @trie.follow_rough(edit phrase, edit list, input, at, end)
+    } else if at < end {
+      at = @trie.follow_smooth(edit phrase, list, input, at, end)
+    }
 
-    @writer.write(phrase, code_width(@trie.count))
-    @trie.add(phrase, input[at])
+    if at >= end {
+      if at == input.size { break }
+      @trie.skip_entry()
+      list = @trie.list_at(input, at)
+    }
+
+    writer.write(phrase, width)
     (phrase, start) = (input[at], at)
     at += 1
     left -= 1
-    if written + 2 > output.size { break }
+    if written >= output.size - 1 { break }
 
-    written += @writer.drain_code(edit output[written..])
-    if left == 0 or at == input.size { break }
+    written += writer.drain_code(edit output[written..])
+    if left == 0 or at >= input.size { break }
+    if not is_rough { list = @trie.list_for(phrase, input[at]) }
+    end = min(input.size, start + max_length)
   }
 
   if @watch.should_reset_after(limit - left, start + @length) {
-    @writer.write(reset_code, code_width(@trie.count))
+    writer.write(reset_code, code_width(@trie.count))
     @trie.clear()
   }
 
-  (@phrase, @length) = (phrase, at - start)
+  (@phrase, @length, @writer) = (phrase, at - start, writer)
   Progress { consumed: at, written }
 }
 

@@ -1,6 +1,8 @@
+import random
 import sim
 import tasks
 import ./demo/designs
+import ./demo/shop
 import ./plain
 import ./samples { Cut, Sample, bytes_of, noise }
 
@@ -30,12 +32,37 @@ test "streams that were worked by hand" {
   expect pack_in_pieces("abababa", [each(1, 7)], each(1, 9)) == [0x61, 0xc4, 0x08, 0x24, 0x18, 0x10]
 }
 
+// An encoder starts out expecting rough stitches. After these, it has a new dictionary for smooth
+// ones.
+fn smooth_start() -> List<u8> { noise(11, 60).repeat(110) + noise(12, 60) }
+
+fn each_start() -> List<u8> {
+  if each(false, true) { smooth_start() } else { [] }
+}
+
+fn is_rough_after(input: [u8]) -> Bool {
+  var encoder = Encoder(), buffer = [u8(0); 99]
+  encoder.push(input, edit buffer, _ => {})
+  expect encoder.trie.count < 100
+  encoder.trie.is_rough
+}
+
+test "each dictionary is arranged for stitches like the last one's" {
+  expect is_rough_after([])
+  expect not is_rough_after(smooth_start())
+  expect is_rough_after(smooth_start() + noise(13, 780))
+
+  // Most of these entries are too long to use, and so have no children.
+  expect not is_rough_after(List.filled(170_000, u8(7)) + noise(14, 80))
+}
+
 test "however the input is cut, the stream is the plain version's" (
   sample: Sample,
+  starts_smooth: Bool,
   cuts: List<Cut>,
   room: Cut,
 ) {
-  input = bytes_of(sample)
+  input = (if starts_smooth { smooth_start() } else { [] }) + bytes_of(sample)
   expect pack_in_pieces(input, cuts.map(cut => Int(cut)) + [1000], room) == plain.pack(input)
 }
 
@@ -51,6 +78,12 @@ test "a long design, with many resets" {
   input = designs.made_up(5, 200_000)
   expect plain.to_codes(input, plain.has_slipped).count(code => code == 256) >= 10
   expect pack_in_pieces(input, [each(1, 4096)], 3) == plain.pack(input)
+}
+
+test "a shop's straight and curved designs" (seed: u8, is_curved: Bool) {
+  var rng = random.new(seed)
+  input = shop.design(edit rng, 20_000, is_curved)
+  expect pack_in_pieces(input, [256], 256) == plain.pack(input)
 }
 
 fn packed_size(input: [u8]) -> Size { pack_in_pieces(input, [999], 99).size }
@@ -73,17 +106,18 @@ test "a dictionary that's only a little use is replaced once it's old" {
 }
 
 test "a run that reaches the longest phrase, and one that then changes" {
-  input = List.filled(40_000, u8(7)) + [8] + List.filled(each(255, 256, 257, 1000), u8(7))
+  last_run = List.filled(each(255, 256, 257, 1000), u8(7))
+  input = each_start() + List.filled(40_000, u8(7)) + [8] + last_run
   expect pack_in_pieces(input, [each(1, 256, 50_000)], 5) == plain.pack(input)
 }
 
 test "one phrase may be extended by every byte" {
-  input = noise(3, 1500).flat_map(byte => [byte, 0])
+  input = each_start() + noise(3, 1500).flat_map(byte => [byte, 0])
   expect pack_in_pieces(input, [100], 100) == plain.pack(input)
 }
 
 test "two-byte phrases may all have the same hash" {
-  input = noise(3, 1500).flat_map(byte => [byte *% 248, byte])
+  input = each_start() + noise(3, 1500).flat_map(byte => [byte *% 248, byte])
   expect pack_in_pieces(input, [100], 100) == plain.pack(input)
 }
 

@@ -1,11 +1,18 @@
 // The encoder's dictionary, which follows the input to find the longest phrase that it has.
 //
 // It's a trie, in which each phrase has a list of the entries that extend it. Stitches repeat, so
-// most lists have one entry, and a step is one load. In trials that was about twice as fast as the
-// hash tables that fit in this space, which have to run nearly full. A list has its newest entry
-// first, since a design's stitches drift.
+// most lists have one entry, and a step is one load. In trials that beat the hash tables that fit
+// in this space, which have to run nearly full. Single bytes would have the longest lists, so
+// two-byte phrases are listed by a hash instead.
 //
-// Single bytes would have the longest lists, so two-byte phrases are listed by a hash instead.
+// Most of the time goes on mispredicted branches, and there's a way to arrange the lists for each
+// kind of design. Both find the same phrases, so the choice only affects the speed.
+//
+// - Smooth stitches give long phrases with few alternatives. Each list has its oldest entry first.
+// - Rough stitches come from a curve or a slant, where rounding makes each byte one of two
+//   neighbors. Each list has its newest entry first, since such stitches drift. An entry that has
+//   no sibling is a fork, and uses that link for a second list, of its children whose bytes are
+//   odd. Choosing between the two takes no branch, though it makes each step a little longer.
 
 import ./format { Code, EntryCount, first_entry_code, max_entries }
 
@@ -14,100 +21,246 @@ pub type Phrase = Code where it < 256 or it >= first_entry_code
 
 // The index of an entry. Any number past the last entry stands for none, so that the test for the
 // end of a list is also the test of the index.
-type Link = Int where 0 <= it <= no_link
+pub type Link = Int where 0 <= it <= no_link
+
 type RootLink = u16 where it <= no_link
 
 const no_link = 1023
 
-// An entry's first child in the low 10 bits, its next sibling in the next 10, and its last byte in
-// the top 8.
+// An entry has its last byte in the low 8 bits, and these are where the rest starts. The spare link
+// is to its next sibling, or to a fork's odd children.
+const spare_bit = 8
+const fork_bit = 18
+const child_bit = 22
+
+type LinkBit = Int where it == spare_bit or it == child_bit
+
 type Node { bits: u32 }
 
-fn Node.new(child: Link, sibling: Link, byte: u8) -> Node {
-  claim result.child() == child and result.sibling() == sibling and result.byte() == byte
+inline fn Node.new(byte: u8, spare: Link, is_fork: Bool) -> Node {
+  tested claim result.link(child_bit) == no_link and result.link(spare_bit) == spare
+  tested claim result.byte() == byte and result.is_fork() == is_fork
 
-  Node { bits: u32(child + (sibling << 10) + (Int(byte) << 24)) }
+  links = (no_link << child_bit) | (spare << spare_bit)
+  Node { bits: u32(links | (Int(is_fork) << fork_bit) | byte) }
 }
 
-fn Node.child(self) -> Link { Int(@bits) & 1023 }
-fn Node.sibling(self) -> Link { (Int(@bits) >> 10) & 1023 }
-fn Node.byte(self) -> u8 { u8(@bits >> 24) }
+inline fn Node.with_link(self, which: LinkBit, link: Link) -> Node {
+  tested claim every bit: LinkBit {
+    result.link(bit) == if bit == which { link } else { @link(bit) }
+  }
+
+  tested claim result.byte() == @byte() and result.is_fork() == @is_fork()
+
+  Node { bits: (@bits & ~(u32(no_link) << which)) | (u32(link) << which) }
+}
+
+inline fn Node.link(self, which: LinkBit) -> Link { Int((@bits >> which) & no_link) }
+fn Node.byte(self) -> u8 { u8.wrap(@bits) }
+fn Node.is_fork(self) -> Bool { @bits & (1 << fork_bit) != 0 }
+
+// Whether a child that ends in this byte would be in the spare link's list.
+fn Node.forks_on(self, byte: u8) -> Bool {
+  tested claim result == (@is_fork() and byte % 2 == 1)
+
+  @bits & (u32(byte & 1) << fork_bit) != 0
+}
+
+inline fn Node.children(self, byte: u8) -> Link {
+  (child, spare) = (@link(child_bit), @link(spare_bit))
+  if @forks_on(byte) { spare } else { child }
+}
+
+// Which link `children` follows. An `if` here would become a branch.
+inline fn Node.children_bit(self, byte: u8) -> LinkBit {
+  child_bit - Int(@forks_on(byte)) * (child_bit - spare_bit)
+}
+
+fn Node.is_leaf(self) -> Bool { (@children(0) == no_link) & (@children(1) == no_link) }
 
 pub type Trie {
   // The first two-byte phrase that has each hash.
   roots: [RootLink; 256],
   nodes: [Node; max_entries],
   pub readonly count: EntryCount,
-}
-  // Links only lead to entries, and siblings to earlier ones, so no search can go round in circles.
-  tested claim every root in @roots { is_link_below(root, @count) }
-  tested claim every i in 0..@count {
-    is_link_below(@nodes[i].child(), @count) and is_link_below(@nodes[i].sibling(), i)
-  }
+  // How many of those are too long to use.
+  skipped: Int,
+  pub readonly is_rough: Bool,
+} where 0 <= skipped <= count
+  // Links only lead to entries, and a list only runs one way, so no search can go round in circles.
+  tested claim every root in @roots { is_link_between(root, -1, @count) }
+  tested claim every i in 0..@count { is_in_order(@nodes[i], i, @count, @is_rough) }
 
-spec fn is_link_below(link: Int, limit: Int) -> Bool { link == no_link or link < limit }
+spec fn is_in_order(node: Node, index: Int, count: Int, is_rough: Bool) -> Bool {
+  if not is_link_between(node.link(child_bit), index, count) { return false }
+  if is_rough and not node.is_fork() { return is_link_between(node.link(spare_bit), -1, index) }
+
+  node.is_fork() == is_rough and is_link_between(node.link(spare_bit), index, count)
+}
+
+spec fn is_link_between(link: Int, low: Int, high: Int) -> Bool {
+  link == no_link or low < link < high
+}
 
 pub spec fn Trie.has(self, phrase: Int) -> Bool {
   0 <= phrase < 256 or first_entry_code <= phrase < first_entry_code + @count
 }
 
 pub fn Trie.new() -> Trie {
-  Trie { roots: [no_link; 256], nodes: [Node(no_link, no_link, 0); max_entries], count: 0 }
+  nodes = [Node(0, no_link, false); max_entries]
+  Trie { roots: [no_link; 256], nodes, count: 0, skipped: 0, is_rough: true }
 }
 
+// About a seventh of a full dictionary's entries have no children if its stitches were smooth, and
+// about two fifths if they were rough.
+const max_smooth_leaves = 200
+
+// Empties the dictionary, and expects the next stitches to be as rough as the last.
 pub fn Trie.clear(edit self) {
+  var leaves: u32 = 0
+  for node in @nodes { leaves += u32(node.is_leaf()) }
+
+  @is_rough = leaves > max_smooth_leaves + @skipped
   @roots.fill(no_link)
-  @count = 0
-}
-
-// Extends `phrase` by as many bytes of `input[start..]` as it can, and returns where it stopped.
-pub inline fn Trie.follow(self, edit phrase: Phrase, input: [u8], start: Size) -> Size {
-  proved require @has(phrase), start <= input.size
-  tested claim @has(phrase) and start <= result <= input.size
-
-  if start == input.size { return start }
-
-  var link = @first_child(phrase, input[start]), at = start
-  while link < max_entries and at < input.size {
-    invariant @has(phrase) and is_link_below(link, @count)
-    decreases (input.size - at, if link == no_link { -1 } else { link })
-
-    node = @nodes[link]
-    if node.byte() == input[at] {
-      phrase = first_entry_code + link
-      link = node.child()
-      at += 1
-    } else {
-      link = node.sibling()
-    }
-  }
-
-  at
-}
-
-// Adds an entry for the phrase plus the byte, unless the dictionary is full.
-pub inline fn Trie.add(edit self, phrase: Phrase, byte: u8) {
-  proved require @has(phrase)
-
-  if @count == max_entries { return }
-
-  @nodes[@count] = Node(no_link, @first_child(phrase, byte), byte)
-  if phrase < 256 {
-    @roots[hash(u8(phrase), byte)] = u16(@count)
-  } else {
-    parent = phrase - first_entry_code
-    @nodes[parent] = Node(@count, @nodes[parent].sibling(), @nodes[parent].byte())
-  }
-
-  @count += 1
+  (@count, @skipped) = (0, 0)
 }
 
 // Returns the start of the list that would have the phrase plus the byte.
-fn Trie.first_child(self, phrase: Phrase, byte: u8) -> Link {
-  proved require @has(phrase)
-
+pub inline fn Trie.list_for(self, phrase: Phrase, byte: u8) -> Link {
   if phrase < 256 { return Int(@roots[hash(u8(phrase), byte)]) }
-  @nodes[phrase - first_entry_code].child()
+  @nodes[phrase - first_entry_code].children(byte)
+}
+
+// Returns the list for a phrase that starts at `input[at]`. It means nothing at the last byte.
+pub inline fn Trie.list_at(self, input: [u8], at: Size) -> Link {
+  require at < input.size
+
+  @list_for(input[at], input[min(at + 1, input.size - 1)])
+}
+
+// Extends `phrase` by as many bytes of `input[start..end]` as it can, starting from its `list`, and
+// returns where it stopped. If that's before `end`, it adds the entry that was missing.
+pub inline fn Trie.follow_smooth(
+  edit self,
+  edit phrase: Phrase,
+  list: Link,
+  input: [u8],
+  start: Size,
+  end: Size,
+) -> Size {
+  require start < end <= input.size
+
+  if list >= max_entries {
+    @add_first(phrase, input[start], is_rough: false)
+    return start
+  }
+
+  var index: Link = list, at: Size = start
+  loop {
+    invariant at < end and index < max_entries
+    decreases no_link - index
+
+    node = @nodes[index]
+    if node.byte() == input[at] {
+      phrase = first_entry_code + index
+      at += 1
+      if at >= end { return at }
+      if node.link(child_bit) >= max_entries {
+        @add_last(index, child_bit, input[at], is_rough: false)
+        return at
+      }
+
+      index = node.link(child_bit)
+    } else {
+      if node.link(spare_bit) >= max_entries {
+        @add_last(index, spare_bit, input[at], is_rough: false)
+        return at
+      }
+
+      index = node.link(spare_bit)
+    }
+  }
+}
+
+// Like `follow_smooth`, but if it stops before `end`, it also sets `list` to the next phrase's.
+// That's fetched at every step, so that it's ready when the last branch turns out to be wrong.
+pub inline fn Trie.follow_rough(
+  edit self,
+  edit phrase: Phrase,
+  edit list: Link,
+  input: [u8],
+  start: Size,
+  end: Size,
+) -> Size {
+  require start < end <= input.size
+
+  var index: Link = list, at: Size = start
+  list = @list_at(input, at)
+  while index < max_entries {
+    invariant at < end
+    decreases (end - at, if index == no_link { -1 } else { index })
+
+    node = @nodes[index]
+    if node.byte() != input[at] {
+      if node.is_fork() { break }
+      index = node.link(spare_bit)
+      continue
+    }
+
+    phrase = first_entry_code + index
+    at += 1
+    if at >= end { return at }
+
+    list = @list_at(input, at)
+    index = node.children(input[at])
+    if index >= max_entries {
+      // Most phrases end here, and this is quicker than `add_first`.
+      @add_last(phrase - first_entry_code, node.children_bit(input[at]), input[at], is_rough: true)
+      return at
+    }
+  }
+
+  @add_first(phrase, input[at], is_rough: true)
+  if phrase < 256 { list = @list_at(input, at) }
+  at
+}
+
+// Uses up the code of an entry that would be too long. Like the next two, it does nothing if the
+// dictionary is full.
+pub inline fn Trie.skip_entry(edit self) {
+  if @count == max_entries { return }
+
+  @nodes[@count] = Node(0, no_link, @is_rough)
+  @count += 1
+  @skipped += 1
+}
+
+// Puts an entry for the phrase plus the byte first in its list.
+inline fn Trie.add_first(edit self, phrase: Phrase, byte: u8, is_rough: Bool) {
+  if @count == max_entries { return }
+
+  var sibling: Link = no_link
+  if phrase < 256 {
+    sibling = Int(replace(edit @roots[hash(u8(phrase), byte)], u16(@count)))
+  } else {
+    parent = @nodes[phrase - first_entry_code]
+    sibling = parent.children(byte)
+    @nodes[phrase - first_entry_code] = parent.with_link(parent.children_bit(byte), @count)
+  }
+
+  @nodes[@count] = Node(byte, sibling, is_rough and sibling == no_link)
+  @count += 1
+}
+
+// Puts an entry for the byte last in a list, given the link where that list ends.
+inline fn Trie.add_last(edit self, index: Link, which: LinkBit, byte: u8, is_rough: Bool) {
+  require index < max_entries
+
+  if @count == max_entries { return }
+
+  @nodes[index] = @nodes[index].with_link(which, @count)
+  @nodes[@count] = Node(byte, no_link, is_rough)
+  @count += 1
 }
 
 fn hash(first: u8, second: u8) -> u8 {

@@ -6,7 +6,7 @@ import ../demo/designs
 
 const size = 30_000_000
 
-// The slowest kind takes about two seconds. This leaves room for a slow and busy machine.
+// The slowest kind takes about five seconds. This leaves room for a slow and busy machine.
 const time_limit = 30s
 
 fn main() -> u8 {
@@ -16,8 +16,10 @@ fn main() -> u8 {
     round_trip("stitches", designs.made_up(1, size)),
     round_trip("one byte", List.filled(size, u8(7))),
     round_trip("noise", noise),
-    // One phrase is followed by every byte, which makes the encoder's lists as long as they get.
+    // One phrase is followed by every byte.
     round_trip("wide lists", List.filled_by(size, i => if i % 2 == 0 { 0 } else { noise[i] })),
+    // Every step has the same hash, which makes the encoder's lists as long as they get.
+    round_trip("one hash", noise[..size / 2].flat_map(byte => [byte *% 248, byte])),
   ]
 
   if results.has(false) { 1 } else { 0 }
