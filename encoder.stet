@@ -79,6 +79,16 @@ pub fn Encoder.pack_some(edit self, input: [u8], edit output: [u8]) -> Progress 
     :ending => panic("an encoder was given input after it was told to finish")
   }
 
+  // A step or two usually just extend the phrase, which is less work than setting up a run.
+  while input.size <= 4
+      and consumed < input.size
+      and @length < max_length
+      and not @writer.is_full() {
+    @phrase = @trie.find(@phrase, input[consumed]) else break
+    @length += 1
+    consumed += 1
+  }
+
   loop {
     decreases input.size - consumed
 

@@ -13,12 +13,13 @@ const first_window_start = max_entries / window * window
 // ones that follow. No slip would ever show that, so none is kept for more phrases than this.
 const max_age = 4096
 
+type PhraseCount = Int where 0 <= it <= max_age
 type ByteCount = Int where 0 <= it <= max_age * max_length
 
 // It's all counted since the last reset.
-pub type RatioWatch { phrases: Int = 0, bytes: Int = 0, window_bytes: Int = 0 }
+pub type RatioWatch { phrases: PhraseCount = 0, bytes: ByteCount = 0, window_bytes: ByteCount = 0 }
   // So no stream is long enough to overflow a count.
-  claim 0 <= @phrases < max_age and @bytes >= 0 and @window_bytes >= 0
+  claim @phrases < max_age
   claim @bytes + @window_bytes <= @phrases * max_length
 
 pub fn RatioWatch.new() -> RatioWatch { RatioWatch {} }

@@ -14,6 +14,7 @@
 //   no sibling is a fork, and uses that link for a second list, of its children whose bytes are
 //   odd. Choosing between the two takes no branch, though it makes each step a little longer.
 
+import hint
 import ./format { Code, EntryCount, first_entry_code, max_entries }
 
 // The code for a byte or an entry.
@@ -117,6 +118,7 @@ const max_smooth_leaves = 200
 
 // Empties the dictionary, and expects the next stitches to be as rough as the last.
 pub fn Trie.clear(edit self) {
+  hint.no_inline()
   var leaves: u32 = 0
   for node in @nodes { leaves += u32(node.is_leaf()) }
 
@@ -136,6 +138,19 @@ pub inline fn Trie.list_at(self, input: [u8], at: Size) -> Link {
   require at < input.size
 
   @list_for(input[at], input[min(at + 1, input.size - 1)])
+}
+
+// Returns the entry for the phrase plus the byte.
+pub fn Trie.find(self, phrase: Phrase, byte: u8) -> Phrase? {
+  var index: Link = @list_for(phrase, byte)
+  while index < max_entries {
+    node = @nodes[index]
+    if node.byte() == byte { return first_entry_code + index }
+    if node.is_fork() { break }
+    index = node.link(spare_bit)
+  }
+
+  none
 }
 
 // Extends `phrase` by as many bytes of `input[start..end]` as it can, starting from its `list`, and
