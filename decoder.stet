@@ -110,7 +110,7 @@ fn Decoder.unpack_code(edit self, code: Code) {
   } else if code == end_code {
     @stage = :finished
   } else if @phrases.expand(code, edit @held.bytes[..max_length]) is some(length) {
-    (@held.start, @held.end) = (max_length - length, max_length)
+    (@held.start, @held.end) = (u16(max_length - length), max_length)
   } else {
     @stage = :hit_impossible_code
   }
@@ -126,12 +126,12 @@ simd fn Decoder.unpack_run(edit self, input: [u8], room: Size) -> Size {
   if @stage is not :reading or input.size < 4 or @held.size() > min(room, overrun) { return 0 }
 
   @held.move_to_front()
-  limit = min(@held.start + room, max_length)
+  limit = min(Int(@held.start) + room, max_length)
   width = code_width(@phrases.count())
   mask = (1 << width) - 1
 
   // These count bits from the start of the input. A run ends where the codes widen.
-  var at = -@reader.bit_count, end = 8 * (input.size - 3)
+  var at = -Int(@reader.bit_count), end = 8 * (input.size - 3)
   if width == 9 { end = min(end, at + 9 * (narrow_codes - @phrases.count())) }
 
   var bits = (input.load_le32(0) <<% @reader.bit_count) | @reader.bits
@@ -146,30 +146,29 @@ simd fn Decoder.unpack_run(edit self, input: [u8], room: Size) -> Size {
     bits = input.load_le32(at / 8) >> (at % 8)
   }
 
-  @held.end = filled
+  @held.end = u16(filled)
   if at > 0 { @reader.skip_to(input, at) } else { 0 }
 }
 
-// A run may go on for one short phrase after it has filled `max_length` bytes. The rest rounds it
-// up to 64.
-const overrun = max_short_length + 3
+// A run may go on for one short phrase after it has filled `max_length` bytes.
+const overrun = max_short_length
 
 type HeldOffset = Int where 0 <= it <= max_length + overrun
 
 // Phrases are written here, and then copied out. The caller is still owed `bytes[start..end]`.
 type Held {
   bytes: [u8; max_length + overrun] = [0; max_length + overrun],
-  start: HeldOffset = 0,
-  end: HeldOffset = 0,
-} where start <= end
+  start: u16 = 0,
+  end: u16 = 0,
+} where start <= end <= max_length + overrun
 
 fn Held.size(self) -> Size { @end - @start }
 
 // Writes as many bytes as fit, and returns how many that was.
 fn Held.release(edit self, edit output: [u8]) -> Size {
   size = min(@size(), output.size)
-  output[..size].copy_from(@bytes[@start..@start + size])
-  @start += size
+  output[..size].copy_from(@bytes[@start..Int(@start) + size])
+  @start += u16(size)
   size
 }
 
@@ -183,7 +182,7 @@ inline fn Held.move_to_front(edit self) {
 }
 
 // Holds the bits that have been read but not yet used, and the number of bytes read so far.
-type CodeReader { bits: u32 = 0, bit_count: Int = 0, offset: Int = 0 } where 0 <= bit_count <= 9
+type CodeReader { bits: u32 = 0, bit_count: i32 = 0, offset: Int = 0 } where 0 <= bit_count <= 9
   claim @offset >= 0
 
 // Reads the next code from `input[at..]`, or returns none after keeping all that there was of it.
@@ -204,7 +203,7 @@ fn CodeReader.read(edit self, input: [u8], edit at: Size, width: Width) -> Code?
 
   code = Int(@bits) & ((1 << width) - 1)
   @bits >>= width
-  @bit_count -= width
+  @bit_count -= i32(width)
   code
 }
 
@@ -214,7 +213,7 @@ inline fn CodeReader.skip_to(edit self, input: [u8], position: Size) -> Size {
   require 0 < position <= 8 * input.size
 
   size = (position + 7) / 8
-  @bit_count = 8 * size - position
+  @bit_count = i32(8 * size - position)
   @bits = u32(input[size - 1]) >> (8 - @bit_count)
   @offset += size
   size

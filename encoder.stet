@@ -2,8 +2,8 @@
 
 import hint
 import ./format {
-  Code, Length, Progress, Width, code_width, end_code, max_entries, max_length, narrow_codes,
-  reset_code,
+  Code, Progress, Width, code_count, code_width, end_code, first_entry_code, max_entries,
+  max_length, narrow_codes, reset_code,
 }
 import ./ratio { RatioWatch }
 import ./trie { Link, Phrase, Trie }
@@ -14,13 +14,15 @@ pub type Encoder {
   writer: CodeWriter,
   // A phrase isn't written until a byte comes that doesn't extend it. So the end of a piece decides
   // nothing, and the stream is the same however the input is cut.
-  phrase: Phrase = 0,
-  length: Length = 1,
+  phrase: StoredPhrase = 0,
+  length: StoredLength = 1,
   stage: Stage,
 }
   claim @trie.has(@phrase)
   claim if @stage is :ending { @writer.bit_count % 8 == 0 }
 
+type StoredPhrase = u16 where it < 256 or first_entry_code <= it < code_count
+type StoredLength = u16 where 1 <= it <= max_length
 type Stage = empty | matching | ending
 
 pub fn Encoder.new() -> Encoder {
@@ -84,7 +86,8 @@ pub fn Encoder.pack_some(edit self, input: [u8], edit output: [u8]) -> Progress 
       and consumed < input.size
       and @length < max_length
       and not @writer.is_full() {
-    @phrase = @trie.find(@phrase, input[consumed]) else break
+    longer = @trie.find(@phrase, input[consumed]) else break
+    @phrase = u16(longer)
     @length += 1
     consumed += 1
   }
@@ -129,7 +132,7 @@ inline fn Encoder.pack_phrases(
   var at: Size = 0, written: Size = 0, writer = @writer, left = limit
 
   // The phrase may have started in an earlier piece. It can't go past `end`.
-  var phrase: Phrase = @phrase, start = -@length, end = min(input.size, start + max_length)
+  var phrase: Phrase = @phrase, start = -Int(@length), end = min(input.size, start + max_length)
   var list: Link = @trie.list_for(phrase, input[0])
   loop {
     invariant at < input.size and start < at <= end <= start + max_length and end <= input.size
@@ -165,7 +168,7 @@ inline fn Encoder.pack_phrases(
     @trie.clear()
   }
 
-  (@phrase, @length, @writer) = (phrase, at - start, writer)
+  (@phrase, @length, @writer) = (u16(phrase), u16(at - start), writer)
   Progress { consumed: at, written }
 }
 

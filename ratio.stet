@@ -13,8 +13,8 @@ const first_window_start = max_entries / window * window
 // ones that follow. No slip would ever show that, so none is kept for more phrases than this.
 const max_age = 4096
 
-type PhraseCount = Int where 0 <= it <= max_age
-type ByteCount = Int where 0 <= it <= max_age * max_length
+type PhraseCount = u16 where it <= max_age
+type ByteCount = u32 where it <= max_age * max_length
 
 // It's all counted since the last reset.
 pub type RatioWatch { phrases: PhraseCount = 0, bytes: ByteCount = 0, window_bytes: ByteCount = 0 }
@@ -27,7 +27,8 @@ pub fn RatioWatch.new() -> RatioWatch { RatioWatch {} }
 // Returns how many phrases can be counted at once. Those before the first window that's judged are
 // all counted as one window.
 pub fn RatioWatch.phrases_until_verdict(self) -> Int {
-  max(@phrases / window * window + window, first_window_start) - @phrases
+  phrases = Int(@phrases)
+  max(phrases / window * window + window, first_window_start) - phrases
 }
 
 // Counts phrases that were written, and the bytes that they covered. Returns true, and starts
@@ -36,8 +37,8 @@ pub fn RatioWatch.should_reset_after(edit self, phrases: Int, bytes: Int) -> Boo
   proved require 0 <= phrases <= @phrases_until_verdict(), 0 <= bytes <= phrases * max_length
 
   is_window_over = phrases == @phrases_until_verdict()
-  @phrases += phrases
-  @window_bytes += bytes
+  @phrases += u16(phrases)
+  @window_bytes += u32(bytes)
   if not is_window_over { return false }
 
   recent = replace(edit @window_bytes, 0)
@@ -58,8 +59,8 @@ pub fn RatioWatch.should_reset_after(edit self, phrases: Int, bytes: Int) -> Boo
 fn has_slipped(recent: ByteCount, total: ByteCount, windows: Int) -> Bool {
   require 0 <= windows <= max_age / window
 
-  8 * recent * windows < 7 * total
+  8 * Int(recent) * windows < 7 * Int(total)
 }
 
 // A dictionary that was learned from noise has no ratio to slip from, and is worth nothing.
-fn saves_nothing(recent: ByteCount) -> Bool { 8 * recent <= window * code_width(max_entries) }
+fn saves_nothing(recent: ByteCount) -> Bool { 8 * Int(recent) <= window * code_width(max_entries) }

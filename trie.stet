@@ -85,9 +85,9 @@ pub type Trie {
   nodes: [Node; max_entries],
   pub readonly count: EntryCount,
   // How many of those are too long to use.
-  skipped: Int,
+  skipped: u16,
   pub readonly is_rough: Bool,
-} where 0 <= skipped <= count
+} where skipped <= count
   // Links only lead to entries, and a list only runs one way, so no search can go round in circles.
   tested claim every root in @roots { is_link_between(root, -1, @count) }
   tested claim every i in 0..@count { is_in_order(@nodes[i], i, @count, @is_rough) }
