@@ -73,6 +73,10 @@ pub fn Decoder.unpack_some(edit self, input: [u8], edit output: [u8]) -> Progres
 
   var consumed: Size = 0, written: Size = 0
   loop {
+    invariant if consumed == 0 {
+      written == 0 and @held.size() == (old @held).size() and @stage == old @stage
+    }
+
     decreases input.size - consumed
 
     run_size = @unpack_run(input[consumed..], output.size - written)
@@ -104,6 +108,8 @@ pub fn Decoder.finish(self) fails Damaged {
 
 // Handles any one code.
 fn Decoder.unpack_code(edit self, code: Code) {
+  proved require @reader.bit_count < 8
+
   hint.no_inline()
   if code == reset_code {
     @phrases.clear()
@@ -120,7 +126,8 @@ fn Decoder.unpack_code(edit self, code: Code) {
 // and returns how much input that took. It leaves any other code, and the input's last few bytes,
 // to `unpack_code`. Being `simd` gets it the processor's newer shift instructions.
 simd fn Decoder.unpack_run(edit self, input: [u8], room: Size) -> Size {
-  claim result <= input.size
+  claim result <= input.size and @stage == old @stage
+  claim if result == 0 { @held.size() == (old @held).size() }
 
   hint.no_inline()
   if @stage is not :reading or input.size < 4 or @held.size() > min(room, overrun) { return 0 }
@@ -138,6 +145,7 @@ simd fn Decoder.unpack_run(edit self, input: [u8], room: Size) -> Size {
   var filled: HeldOffset = @held.end
   loop {
     invariant filled <= max_length and at >= -9
+    invariant at > 0 or (at == -@reader.bit_count and filled == @held.end)
     decreases end - at
 
     filled += @phrases.expand_short(Int(bits) & mask, edit @held.bytes[filled..]) else break
@@ -215,6 +223,6 @@ inline fn CodeReader.skip_to(edit self, input: [u8], position: Size) -> Size {
   size = (position + 7) / 8
   @bit_count = i32(8 * size - position)
   @bits = u32(input[size - 1]) >> (8 - @bit_count)
-  @offset += size
+  @offset = @offset.checked_add(size) else panic("no stream has 2^63 bytes")
   size
 }

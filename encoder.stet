@@ -109,7 +109,7 @@ pub fn Encoder.pack_some(edit self, input: [u8], edit output: [u8]) -> Progress 
 simd fn Encoder.pack_run(edit self, input: [u8], edit output: [u8]) -> Progress {
   require input.size > 0, not @writer.is_full(), @writer.bit_count < 8 or output.size == 0
   proved require @stage is :matching
-  tested claim 0 < result.consumed <= input.size and result.written <= output.size
+  claim 0 < result.consumed <= input.size and result.written <= output.size
 
   hint.no_inline()
   if @trie.is_rough {
@@ -126,6 +126,10 @@ inline fn Encoder.pack_phrases(
   edit output: [u8],
   is_rough: Bool,
 ) -> Progress {
+  require input.size > 0, not @writer.is_full(), @writer.bit_count < 8 or output.size == 0
+  proved require @stage is :matching, is_rough == @trie.is_rough
+  claim 0 < result.consumed <= input.size and result.written <= output.size
+
   width = code_width(@trie.count)
   same_width = if width == 9 { narrow_codes - @trie.count } else { Int.max_value() }
   limit = min(same_width, @watch.phrases_until_verdict())
@@ -137,7 +141,13 @@ inline fn Encoder.pack_phrases(
   loop {
     invariant at < input.size and start < at <= end <= start + max_length and end <= input.size
     invariant written <= output.size and 0 < left <= limit
+    invariant 0 <= start + @length <= (limit - left) * max_length
+    invariant width == code_width(@trie.count)
+      and (width == 10 or @trie.count + left <= narrow_codes)
+    invariant @trie.is_rough == is_rough and @trie.has(phrase) and @trie.has_list(list)
+    invariant is_rough or list == @trie.list_for(phrase, input[at])
     invariant not writer.is_full() and (writer.bit_count < 8 or output.size == 0)
+    decreases left
 
     if at < end and is_rough {
       at = @trie.follow_rough(edit phrase, edit list, input, at, end)

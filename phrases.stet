@@ -45,10 +45,8 @@ pub type Phrases {
   next: Slot,
 } where next >= first_entry_slot
   // The reset and end codes pass for long phrases, which spares `expand_short` a test for them.
-  tested claim every slot in 0..first_entry_slot { length_of(@links[slot]) > max_short_length }
-  tested claim every slot in first_entry_slot..@next {
-    has_earlier_stem(@links, slot, @links[slot])
-  }
+  claim every slot in 0..first_entry_slot { length_of(@links[slot]) > max_short_length }
+  claim every slot in first_entry_slot..@next { has_earlier_stem(@links, slot, @links[slot]) }
 
 // So following stems always leads to a phrase's first two bytes, in as many steps as its length
 // says.

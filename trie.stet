@@ -39,19 +39,19 @@ type LinkBit = Int where it == spare_bit or it == child_bit
 type Node { bits: u32 }
 
 inline fn Node.new(byte: u8, spare: Link, is_fork: Bool) -> Node {
-  tested claim result.link(child_bit) == no_link and result.link(spare_bit) == spare
-  tested claim result.byte() == byte and result.is_fork() == is_fork
+  claim result.link(child_bit) == no_link and result.link(spare_bit) == spare
+  claim result.byte() == byte and result.is_fork() == is_fork
 
   links = (no_link << child_bit) | (spare << spare_bit)
   Node { bits: u32(links | (Int(is_fork) << fork_bit) | byte) }
 }
 
 inline fn Node.with_link(self, which: LinkBit, link: Link) -> Node {
-  tested claim every bit: LinkBit {
+  claim every bit: LinkBit {
     result.link(bit) == if bit == which { link } else { @link(bit) }
   }
 
-  tested claim result.byte() == @byte() and result.is_fork() == @is_fork()
+  claim result.byte() == @byte() and result.is_fork() == @is_fork()
 
   Node { bits: (@bits & ~(u32(no_link) << which)) | (u32(link) << which) }
 }
@@ -62,7 +62,7 @@ fn Node.is_fork(self) -> Bool { @bits & (1 << fork_bit) != 0 }
 
 // Whether a child that ends in this byte would be in the spare link's list.
 fn Node.forks_on(self, byte: u8) -> Bool {
-  tested claim result == (@is_fork() and byte % 2 == 1)
+  claim result == (@is_fork() and byte % 2 == 1)
 
   @bits & (u32(byte & 1) << fork_bit) != 0
 }
@@ -89,8 +89,8 @@ pub type Trie {
   pub readonly is_rough: Bool,
 } where skipped <= count
   // Links only lead to entries, and a list only runs one way, so no search can go round in circles.
-  tested claim every root in @roots { is_link_between(root, -1, @count) }
-  tested claim every i in 0..@count { is_in_order(@nodes[i], i, @count, @is_rough) }
+  claim every root in @roots { is_link_between(root, -1, @count) }
+  claim every i in 0..@count { is_in_order(@nodes[i], i, @count, @is_rough) }
 
 spec fn is_in_order(node: Node, index: Int, count: Int, is_rough: Bool) -> Bool {
   if not is_link_between(node.link(child_bit), index, count) { return false }
@@ -106,6 +106,9 @@ spec fn is_link_between(link: Int, low: Int, high: Int) -> Bool {
 pub spec fn Trie.has(self, phrase: Int) -> Bool {
   0 <= phrase < 256 or first_entry_code <= phrase < first_entry_code + @count
 }
+
+// Whether it's the start of a list, which may be empty.
+pub spec fn Trie.has_list(self, list: Link) -> Bool { is_link_between(list, -1, @count) }
 
 pub fn Trie.new() -> Trie {
   nodes = [Node(0, no_link, false); max_entries]
@@ -129,6 +132,9 @@ pub fn Trie.clear(edit self) {
 
 // Returns the start of the list that would have the phrase plus the byte.
 pub inline fn Trie.list_for(self, phrase: Phrase, byte: u8) -> Link {
+  proved require @has(phrase)
+  claim @has_list(result)
+
   if phrase < 256 { return Int(@roots[hash(u8(phrase), byte)]) }
   @nodes[phrase - first_entry_code].children(byte)
 }
@@ -136,14 +142,21 @@ pub inline fn Trie.list_for(self, phrase: Phrase, byte: u8) -> Link {
 // Returns the list for a phrase that starts at `input[at]`. It means nothing at the last byte.
 pub inline fn Trie.list_at(self, input: [u8], at: Size) -> Link {
   require at < input.size
+  claim @has_list(result)
 
   @list_for(input[at], input[min(at + 1, input.size - 1)])
 }
 
 // Returns the entry for the phrase plus the byte.
 pub fn Trie.find(self, phrase: Phrase, byte: u8) -> Phrase? {
+  proved require @has(phrase)
+  claim if result is some(longer) { @has(longer) }
+
   var index: Link = @list_for(phrase, byte)
   while index < max_entries {
+    invariant @has_list(index)
+    decreases if index == no_link { -1 } else if @is_rough { index } else { no_link - index }
+
     node = @nodes[index]
     if node.byte() == byte { return first_entry_code + index }
     if node.is_fork() { break }
@@ -164,6 +177,9 @@ pub inline fn Trie.follow_smooth(
   end: Size,
 ) -> Size {
   require start < end <= input.size
+  proved require not @is_rough, @has(phrase), list == @list_for(phrase, input[start])
+  claim start <= result <= end and (old self).has(phrase) and @is_rough == old @is_rough
+  claim @count == min(old @count + Int(result < end), max_entries)
 
   if list >= max_entries {
     @add_first(phrase, input[start], is_rough: false)
@@ -172,7 +188,7 @@ pub inline fn Trie.follow_smooth(
 
   var index: Link = list, at: Size = start
   loop {
-    invariant at < end and index < max_entries
+    invariant start <= at < end and index < @count and @has(phrase)
     decreases no_link - index
 
     node = @nodes[index]
@@ -208,11 +224,15 @@ pub inline fn Trie.follow_rough(
   end: Size,
 ) -> Size {
   require start < end <= input.size
+  proved require @is_rough, @has(phrase), @has_list(list)
+  claim start <= result <= end and (old self).has(phrase) and @is_rough == old @is_rough
+  claim @count == min(old @count + Int(result < end), max_entries)
+  claim @has_list(list)
 
   var index: Link = list, at: Size = start
   list = @list_at(input, at)
   while index < max_entries {
-    invariant at < end
+    invariant start <= at < end and @has(phrase) and @has_list(index) and @has_list(list)
     decreases (end - at, if index == no_link { -1 } else { index })
 
     node = @nodes[index]
@@ -252,6 +272,8 @@ pub inline fn Trie.skip_entry(edit self) {
 
 // Puts an entry for the phrase plus the byte first in its list.
 inline fn Trie.add_first(edit self, phrase: Phrase, byte: u8, is_rough: Bool) {
+  proved require @has(phrase), is_rough == @is_rough, is_rough or @list_for(phrase, byte) == no_link
+
   if @count == max_entries { return }
 
   var sibling: Link = no_link
@@ -270,6 +292,8 @@ inline fn Trie.add_first(edit self, phrase: Phrase, byte: u8, is_rough: Bool) {
 // Puts an entry for the byte last in a list, given the link where that list ends.
 inline fn Trie.add_last(edit self, index: Link, which: LinkBit, byte: u8, is_rough: Bool) {
   require index < max_entries
+  proved require index < @count, is_rough == @is_rough
+  proved require which == child_bit or @nodes[index].is_fork() == is_rough
 
   if @count == max_entries { return }
 
@@ -280,7 +304,7 @@ inline fn Trie.add_last(edit self, index: Link, which: LinkBit, byte: u8, is_rou
 
 fn hash(first: u8, second: u8) -> u8 {
   // So within a list, the second byte is enough to tell phrases apart.
-  tested claim result -% 8 *% second == first
+  claim result -% 8 *% second == first
 
   first +% 8 *% second
 }
