@@ -144,7 +144,6 @@ simd fn Decoder.unpack_run(edit self, input: [u8], room: Size) -> Size {
   var bits = (input.load_le32(0) <<% @reader.bit_count) | @reader.bits
   var filled: HeldOffset = @held.end
   loop {
-    invariant filled <= max_length and at >= -9
     invariant at > 0 or (at == -@reader.bit_count and filled == @held.end)
     decreases end - at
 

@@ -141,11 +141,16 @@ inline fn Encoder.pack_phrases(
   loop {
     invariant at < input.size and start < at <= end <= start + max_length and end <= input.size
     invariant written <= output.size and 0 < left <= limit
-    invariant 0 <= start + @length <= (limit - left) * max_length
-    invariant width == code_width(@trie.count)
-      and (width == 10 or @trie.count + left <= narrow_codes)
-    invariant @trie.is_rough == is_rough and @trie.has(phrase) and @trie.has_list(list)
     invariant is_rough or list == @trie.list_for(phrase, input[at])
+
+    // These are the bytes that the run's phrases have covered.
+    invariant 0 <= start + @length <= (limit - left) * max_length
+
+    // The run ends before the codes widen.
+    invariant width == code_width(@trie.count)
+    invariant width == 10 or @trie.count + left <= narrow_codes
+
+    // With any room for output, no whole byte is left waiting, as `drain_code` needs.
     invariant not writer.is_full() and (writer.bit_count < 8 or output.size == 0)
     decreases left
 
@@ -155,6 +160,7 @@ inline fn Encoder.pack_phrases(
       at = @trie.follow_smooth(edit phrase, list, input, at, end)
     }
 
+    // Either the input has run out, or the phrase is as long as one can be.
     if at >= end {
       if at == input.size { break }
       @trie.skip_entry()

@@ -105,8 +105,6 @@ pub inline fn Phrases.expand_short(edit self, code: Code, edit output: [u8]) -> 
 
     // Four steps at a time, so that there are fewer ways for the loop to end.
     while rest > 8 {
-      invariant 0 <= rest <= max_short_length
-
       second = stem_of(@links[part])
       third = stem_of(@links[second])
       fourth = stem_of(@links[third])

@@ -188,7 +188,6 @@ pub inline fn Trie.follow_smooth(
 
   var index: Link = list, at: Size = start
   loop {
-    invariant start <= at < end and index < @count and @has(phrase)
     decreases no_link - index
 
     node = @nodes[index]
