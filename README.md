@@ -42,14 +42,17 @@ Once the dictionary is full, the encoder judges each window of 32 phrases. It si
 ## Memory and speed
 These were measured on x86-64, on one core at 2.1 GHz.
 
-| | State | Stack in a call | Made-up stitches | Noise |
-|-|-|-|-|-|
-| Encoder | 3,648 bytes | about 210 bytes | 220 MB/s | 50 MB/s |
-| Decoder | 3,376 bytes | about 300 bytes | 400 MB/s | 140 MB/s |
+| | State | Stack in a call | Straight designs | Curved designs | Noise |
+|-|-|-|-|-|-|
+| Encoder | 3,632 bytes | about 320 bytes | 310 MB/s | 125 MB/s | 50 MB/s |
+| Decoder | 3,432 bytes | about 300 bytes | 700 MB/s | 450 MB/s | 150 MB/s |
 
-Made-up stitches pack to about an eighth of their size, and noise grows by about a fifth. The slowest input that was tried, in which one phrase is followed by every byte, packs at 20 MB/s. The demo streams 40 MB of made-up stitches there and back:
+Straight designs pack to about an eighth of their size, curved or slanted ones to about a third, and noise grows by about a fifth. The designs were timed in pieces of 256 bytes. Pieces and buffers of a single step take several times as long. The slowest input that was tried, which is crafted so that every step has the same hash, packs at 5 MB/s.
+
+One demo streams 40 MB of made-up stitches there and back, and the other times a shop's library of 400 MB:
 
     stet build demo/main.stet -o tmp/demo && tmp/demo
+    stet build demo/library.stet -o tmp/library && tmp/library
 
 ## What's proved
 - No input, however damaged, makes the encoder or the decoder index out of range or overflow, short of a stream of 2^63 bytes. They panic only if you give `push` or the encoder's `finish` an empty buffer, or give an encoder more input after its stream has ended.
@@ -63,6 +66,7 @@ The compiler checks that making an encoder or a decoder, and the `_some` calls, 
 - Whatever goes in comes back exactly, including across width changes and resets.
 - The packed bytes are the same however the input and the output are cut, and the resets follow the rule above.
 - A stream that's cut short, or has an impossible code, is reported.
+- A call leaves your output alone past the bytes that it says it wrote.
 - Each one's state fits in 4,096 bytes. The stack was measured by hand.
 
-The tests compare both directions with a slow, plain version (plain.tests), on generated inputs, cuts and damage. test/large.stet takes 30 MB each of stitches, noise and two extreme inputs there and back, against the clock.
+The tests compare both directions with a slow, plain version (plain.tests), on generated inputs, cuts and damage. test/large.stet takes 30 MB each of stitches, noise and three extreme inputs there and back, against the clock.
