@@ -44,7 +44,7 @@ These were measured on x86-64, on one core at 2.1 GHz.
 
 | | State | Stack in a call | Straight designs | Curved designs | Noise |
 |-|-|-|-|-|-|
-| Encoder | 3,632 bytes | about 320 bytes | 310 MB/s | 125 MB/s | 50 MB/s |
+| Encoder | 3,632 bytes | about 360 bytes | 310 MB/s | 125 MB/s | 50 MB/s |
 | Decoder | 3,432 bytes | about 300 bytes | 700 MB/s | 450 MB/s | 150 MB/s |
 
 Straight designs pack to about an eighth of their size, curved or slanted ones to about a third, and noise grows by about a fifth. The designs were timed in pieces of 256 bytes. Pieces and buffers of a single step take several times as long. The slowest input that was tried, which is crafted so that every step has the same hash, packs at 5 MB/s.
@@ -55,7 +55,7 @@ One demo streams 40 MB of made-up stitches there and back, and the other times a
     stet build demo/library.stet -o tmp/library && tmp/library
 
 ## What's proved
-- No input, however damaged, makes the encoder or the decoder index out of range or overflow, short of a stream of 2^63 bytes. They panic only if you give `push` or the encoder's `finish` an empty buffer, or give an encoder more input after its stream has ended.
+- No input, however damaged, makes the encoder or the decoder index out of range or overflow. Short of a stream of 2^63 bytes, they panic only if you give `push` or the encoder's `finish` an empty buffer, or give an encoder more input after its stream has ended.
 - `pack`, `unpack` and the three `_some` calls always come to an end, and `unpack` never returns more than `max_size` bytes.
 - Once the decoder has found an impossible code, it refuses all further input, and `finish` fails. Spotting such a code, or the end of the stream, is only tested.
 - A step that's written as bytes reads back the same.

@@ -1,6 +1,5 @@
 // Turns a packed stream back into its bytes, in whatever pieces it arrives.
 
-import hint
 import ./format {
   Code, Progress, Width, code_width, end_code, max_length, narrow_codes, reset_code,
 }
@@ -110,7 +109,6 @@ pub fn Decoder.finish(self) fails Damaged {
 fn Decoder.unpack_code(edit self, code: Code) {
   proved require @reader.bit_count < 8
 
-  hint.no_inline()
   if code == reset_code {
     @phrases.clear()
   } else if code == end_code {
@@ -129,7 +127,6 @@ simd fn Decoder.unpack_run(edit self, input: [u8], room: Size) -> Size {
   claim result <= input.size and @stage == old @stage
   claim if result == 0 { @held.size() == (old @held).size() }
 
-  hint.no_inline()
   if @stage is not :reading or input.size < 4 or @held.size() > min(room, overrun) { return 0 }
 
   @held.move_to_front()

@@ -1,6 +1,5 @@
 // Turns bytes into a packed stream, in whatever pieces they arrive.
 
-import hint
 import ./format {
   Code, Progress, Width, code_count, code_width, end_code, first_entry_code, max_entries,
   max_length, narrow_codes, reset_code,
@@ -111,7 +110,6 @@ simd fn Encoder.pack_run(edit self, input: [u8], edit output: [u8]) -> Progress 
   proved require @stage is :matching
   claim 0 < result.consumed <= input.size and result.written <= output.size
 
-  hint.no_inline()
   if @trie.is_rough {
     @pack_phrases(input, edit output, is_rough: true)
   } else {

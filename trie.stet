@@ -14,7 +14,6 @@
 //   no sibling is a fork, and uses that link for a second list, of its children whose bytes are
 //   odd. Choosing between the two takes no branch, though it makes each step a little longer.
 
-import hint
 import ./format { Code, EntryCount, first_entry_code, max_entries }
 
 // The code for a byte or an entry.
@@ -121,7 +120,6 @@ const max_smooth_leaves = 200
 
 // Empties the dictionary, and expects the next stitches to be as rough as the last.
 pub fn Trie.clear(edit self) {
-  hint.no_inline()
   var leaves: u32 = 0
   for node in @nodes { leaves += u32(node.is_leaf()) }
 
