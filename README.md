@@ -44,8 +44,8 @@ These were measured on x86-64, on one core at 2.1 GHz.
 
 | | State | Stack in a call | Straight designs | Curved designs | Noise |
 |-|-|-|-|-|-|
-| Encoder | 3,632 bytes | about 360 bytes | 310 MB/s | 125 MB/s | 50 MB/s |
-| Decoder | 3,432 bytes | about 300 bytes | 700 MB/s | 450 MB/s | 150 MB/s |
+| Encoder | 3,632 bytes | up to 464 bytes | 310 MB/s | 125 MB/s | 50 MB/s |
+| Decoder | 3,432 bytes | up to 464 bytes | 700 MB/s | 450 MB/s | 150 MB/s |
 
 Straight designs pack to about an eighth of their size, curved or slanted ones to about a third, and noise grows by about a fifth. The designs were timed in pieces of 256 bytes. Pieces and buffers of a single step take several times as long. The slowest input that was tried, which is crafted so that every step has the same hash, packs at 5 MB/s.
 
@@ -67,6 +67,6 @@ The compiler checks that making an encoder or a decoder, and the `_some` calls, 
 - The packed bytes are the same however the input and the output are cut, and the resets follow the rule above.
 - A stream that's cut short, or has an impossible code, is reported.
 - A call leaves your output alone past the bytes that it says it wrote.
-- Each one's state fits in 4,096 bytes. The stack was measured by hand.
+- Each one's state and stack fit in 4,096 bytes together. test/memory.sh checks that against the compiler's limit for the deepest call, which leaves out your closure.
 
 The tests compare both directions with a slow, plain version (plain.tests), on generated inputs, cuts and damage. test/large.stet takes 30 MB each of stitches, noise and three extreme inputs there and back, against the clock.

@@ -1,0 +1,21 @@
+// Each way to stream through an encoder, for memory.sh to weigh.
+
+import stitchpack { Encoder, Progress }
+
+export fn start() -> Encoder { Encoder() }
+
+export fn pack_some(edit encoder: Encoder, input: [u8], edit output: [u8]) -> Progress {
+  encoder.pack_some(input, edit output)
+}
+
+export fn finish_some(edit encoder: Encoder, edit output: [u8]) -> Size {
+  encoder.finish_some(edit output)
+}
+
+export fn push(edit encoder: Encoder, piece: [u8], edit buffer: [u8]) {
+  encoder.push(piece, edit buffer, _ => {})
+}
+
+export fn finish(edit encoder: Encoder, edit buffer: [u8]) {
+  encoder.finish(edit buffer, _ => {})
+}
