@@ -1,5 +1,5 @@
 import ./plain
-import ./samples { Cut, Sample, bytes_of, noise }
+import ./samples { Climb, Cut, Sample, WideCut, bytes_of, noise }
 
 // Returns what the plain version does: all that can be unpacked, and how the stream ended.
 fn unpack_in_pieces(stream: [u8], piece_size: Size, room: Size) -> (List<u8>, plain.Ending) {
@@ -52,6 +52,24 @@ test "the longest possible phrase, and one that's a byte longer" {
 
   too_long = unpack_in_pieces(plain.to_stream(start + [513, 257]), 9, room)
   expect too_long == (so_far, :impossible_code(289))
+}
+
+test "however it's cut, a stream that reaches the longest phrase is read as the plain version does" (
+  climb: Climb,
+  entries_back: List<u8>,
+  piece: WideCut,
+  room: WideCut,
+) {
+  set_time_limit(120s)
+  input = climb.bytes()
+  codes = plain.to_codes(input, _ => false)
+  expect unpack_in_pieces(plain.to_stream(codes), piece.size(), room.size()) == (input, :complete)
+
+  // No encoder would go on like this. Some of these recent entries are a byte too long to use.
+  phrases = codes[..codes.size - 1]
+  stream =
+    plain.to_stream(phrases + entries_back.map(back => 257 + phrases.size - back % 32) + [257])
+  expect unpack_in_pieces(stream, piece.size(), room.size()) == plain.unpack(stream)
 }
 
 test "phrases of every length, with any room for them" {

@@ -4,7 +4,7 @@ import tasks
 import ./demo/designs
 import ./demo/shop
 import ./plain
-import ./samples { Cut, Sample, bytes_of, noise }
+import ./samples { Climb, Cut, Sample, WideCut, bytes_of, noise }
 
 // Takes the sizes of the pieces from `cuts`, over and over, and gives an empty piece after each.
 fn pack_in_pieces(input: [u8], cuts: [Int], room: Size) -> List<u8> {
@@ -109,6 +109,26 @@ test "a run that reaches the longest phrase, and one that then changes" {
   last_run = List.filled(each(255, 256, 257, 1000), u8(7))
   input = each_start() + List.filled(40_000, u8(7)) + [8] + last_run
   expect pack_in_pieces(input, [each(1, 256, 50_000)], 5) == plain.pack(input)
+}
+
+test "however it's cut, so is the stream of an input that reaches the longest phrase" (
+  climb: Climb,
+  starts_smooth: Bool,
+  first_cut: WideCut,
+  more_cuts: List<WideCut>,
+  room: WideCut,
+) {
+  set_time_limit(120s)
+  input = (if starts_smooth { smooth_start() } else { [] }) + climb.bytes()
+  var longest = 0
+  codes = plain.to_codes(input, lengths => {
+    longest = max(longest, lengths[lengths.size - 1])
+    plain.has_slipped(lengths)
+  })
+
+  expect longest == 256
+  cuts = ([first_cut] + more_cuts).map(cut => Int(cut.size()))
+  expect pack_in_pieces(input, cuts, room.size()) == plain.to_stream(codes)
 }
 
 test "one phrase may be extended by every byte" {

@@ -29,3 +29,44 @@ pub fn noise(seed: Int, size: Size) -> List<u8> {
   var rng = random.new(seed)
   rng.bytes(size)
 }
+
+// Like a Cut, but it may also be longer than any phrase.
+pub type WideCut = tiny(Cut) | wide(Cut)
+
+pub fn WideCut.size(self) -> Size {
+  match self {
+    :tiny(cut) => cut
+    :wide(cut) => 17 * cut
+  }
+}
+
+// An input that reaches the longest phrase. It sews more and more of a motif, each time from its
+// start, and then sews it a few more times, stopping near that limit or anywhere.
+pub data Climb { motif: Motif, repeats: Repeats }
+
+// A byte in the wrong place wouldn't show in a run of one byte, but only such a run uses each entry
+// as soon as it's made.
+pub type Motif = one_byte(u8) | every_byte(seed: u8)
+pub type Repeat = near_limit(Cut) | anywhere(u8)
+pub type Repeats = List<Repeat> where it.size <= 8
+
+pub fn Climb.bytes(self) -> List<u8> {
+  motif = match @motif {
+    :one_byte(byte) => List.filled(512, byte)
+    :every_byte(seed) => {
+      var rng = random.new(seed), bytes = List.filled_by(256, i => u8(i))
+      rng.shuffle(edit bytes[1..])
+      bytes.repeat(2)
+    }
+  }
+
+  last_sizes = @repeats.map(repeat => match repeat {
+    :near_limit(cut) => 252 + cut % 6
+    :anywhere(size) => Int(size)
+  })
+
+  // A two-byte entry that ended in the motif's first byte would put the climb out of step. The
+  // first three bytes keep whatever came before from making one.
+  sizes = List.filled_by(256, i => i + 1) + [256, 256] + last_sizes
+  [1, 1, 1] + sizes.flat_map(size => copy motif[..size])
+}
