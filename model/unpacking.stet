@@ -1,0 +1,132 @@
+// What any bytes unpack to, and how they end, as the claims mean it. It's only for proofs.
+//
+// It's written from the description in format.stet, and shares no code or constant with the
+// package. It takes the whole stream at once, so it knows nothing of pieces or buffers.
+
+import ./bits { bits_in, bits_of, bytes_join, number_of, number_reads_back }
+
+// Returns the width of the code that follows this many phrases since the last reset.
+pub spec fn width_after(phrases: Int) -> Int {
+  if phrases <= 254 { 9 } else { 10 }
+}
+
+// Entry n is phrase n plus the first byte of phrase n + 1. If there's no such phrase yet, it's the
+// one that is being read, which starts as phrase n does.
+pub spec fn entry(phrases: [List<u8>], n: Int) -> [u8] {
+  require 0 <= n < phrases.size
+
+  phrases[n] + [phrases[min(n + 1, phrases.size - 1)].first() else 0]
+}
+
+// Whether the code stands for a phrase, after these ones since the last reset.
+pub spec fn is_phrase_code(code: Int, phrases: [List<u8>]) -> Bool {
+  0 <= code < 256 or (258 <= code < 258 + phrases.size and entry(phrases, code - 258).size <= 256)
+}
+
+pub spec fn phrase_for(code: Int, phrases: [List<u8>]) -> [u8] {
+  require 0 <= code < 256 or 258 <= code < 258 + phrases.size
+
+  if code < 256 { [u8(code)] } else { entry(phrases, code - 258) }
+}
+
+pub spec type Stop = end_code | impossible_code
+
+pub spec data Unpacker {
+  // These are the ones since the last reset.
+  phrases: List<List<u8>> = [],
+  output: List<u8> = [],
+  bits_read: Int = 0,
+  stop: Stop? = none,
+}
+
+pub spec fn Unpacker.width(self) -> Int { width_after(@phrases.size) }
+
+pub spec fn Unpacker.after_code(self, code: Int) -> Unpacker {
+  next = Unpacker { ..self, bits_read: @bits_read + @width() }
+  if code == 256 { return Unpacker { ..next, phrases: [] } }
+  if code == 257 { return Unpacker { ..next, stop: :end_code } }
+  if not is_phrase_code(code, @phrases) { return Unpacker { ..next, stop: :impossible_code } }
+
+  phrase = phrase_for(code, @phrases)
+  Unpacker { ..next, phrases: @phrases + [phrase], output: @output + phrase }
+}
+
+// Reads on through the stream's bits, until a code stops it or there's no whole code left.
+pub spec fn Unpacker.read(self, bits: [Bool]) -> Unpacker {
+  require @bits_read >= 0
+  decreases bits.size - @bits_read
+  claim @bits_read <= result.bits_read <= max(@bits_read, bits.size)
+  claim @output.is_prefix_of(result.output)
+
+  end = @bits_read + @width()
+  if @stop is not none or end > bits.size { return self }
+  @after_code(number_of(bits[@bits_read..end])).read(bits)
+}
+
+pub spec fn after_bits(bits: [Bool]) -> Unpacker { Unpacker {}.read(bits) }
+
+// Returns all that can be unpacked from the stream.
+pub spec fn unpacked(stream: [u8]) -> [u8] { after_bits(bits_in(stream)).output }
+
+// Each offset is that of the byte in which the problem shows.
+pub spec type Ending = complete | ended_early | impossible_code(offset: Int) | trailing(offset: Int)
+
+pub spec fn ending(stream: [u8]) -> Ending {
+  unpacker = after_bits(bits_in(stream))
+  stop = unpacker.stop else return :ended_early
+  size = (unpacker.bits_read + 7) / 8
+  match stop {
+    :impossible_code => :impossible_code(size - 1)
+    :end_code => if size < stream.size { :trailing(size) } else { :complete }
+  }
+}
+
+// More bits change nothing about the codes before them.
+pub proof fn reading_resumes(unpacker: Unpacker, bits: [Bool], more: [Bool]) {
+  require unpacker.bits_read >= 0
+  claim unpacker.read(bits + more) == unpacker.read(bits).read(bits + more)
+  decreases bits.size - unpacker.bits_read
+
+  end = unpacker.bits_read + unpacker.width()
+  if unpacker.stop is none and end <= bits.size {
+    prove (bits + more)[unpacker.bits_read..end] == bits[unpacker.bits_read..end]
+    reading_resumes(unpacker.after_code(number_of(bits[unpacker.bits_read..end])), bits, more)
+  }
+}
+
+pub proof fn reads_code(bits: [Bool], code: Int) {
+  spec before = after_bits(bits)
+
+  require before.stop is none, before.bits_read == bits.size, 0 <= code < 1 << before.width()
+
+  claim after_bits(bits + bits_of(u64(code), before.width())) == before.after_code(code)
+
+  more = bits_of(u64(code), before.width())
+  reading_resumes(Unpacker {}, bits, more)
+  number_reads_back(u64(code), before.width())
+  prove (bits + more)[bits.size..bits.size + before.width()] == more
+  prove before.read(bits + more) == before.after_code(code).read(bits + more)
+}
+
+pub proof fn ignores_rest(bits: [Bool], rest: [Bool]) {
+  spec before = after_bits(bits)
+
+  require before.stop is not none or (before.bits_read == bits.size and rest.size < before.width())
+
+  claim after_bits(bits + rest) == before
+
+  reading_resumes(Unpacker {}, bits, rest)
+}
+
+// Cut a whole stream short anywhere, and it has ended early. What it does give is a start of the
+// design.
+pub proof fn a_cut_stream_ends_early(stream: [u8], size: Int) {
+  require ending(stream) is :complete, 0 <= size < stream.size
+  claim ending(stream[..size]) is :ended_early
+  claim unpacked(stream[..size]).is_prefix_of(unpacked(stream))
+
+  prove stream[..size] + stream[size..] == stream
+
+  bytes_join(stream[..size], stream[size..])
+  reading_resumes(Unpacker {}, bits_in(stream[..size]), bits_in(stream[size..]))
+}
