@@ -1,7 +1,13 @@
 // Turns a packed stream back into its bytes, in whatever pieces it arrives.
 
+part proofs/decoder
+
 import ./format {
   Code, Progress, Width, code_width, end_code, max_length, narrow_codes, reset_code,
+}
+import ./model/bits { bits_in, bits_of, bytes_join, word_splits, words_join }
+import ./model/unpacking {
+  after_bits, ending, ignores_rest, more_undoes_nothing, reads_code, unpacked,
 }
 import ./phrases { Phrases, max_short_length }
 
@@ -18,14 +24,37 @@ Damaged is Shown {
   }
 }
 
+// Whether it's the first thing that's wrong with the stream.
+pub spec fn is_damage_in(stream: [u8], damage: Damaged) -> Bool {
+  ending(stream) == match damage {
+    :ended_early => :ended_early
+    :impossible_code(offset) => :impossible_code(offset)
+    :trailing_bytes(offset) => :trailing(offset)
+  }
+}
+
 type Stage = reading | finished | hit_impossible_code
 
-pub type Decoder { phrases: Phrases, reader: CodeReader, held: Held, stage: Stage }
+pub type Decoder {
+  phrases: Phrases,
+  reader: CodeReader,
+  held: Held,
+  stage: Stage,
+  // All that its calls have consumed and written, and the bits of the whole codes in that input.
+  pub readonly received: ProofOnly<List<u8>> = proof_only([]),
+  pub readonly delivered: ProofOnly<List<u8>> = proof_only([]),
+  used: ProofOnly<List<Bool>> = proof_only([]),
+}
   // No whole code is left waiting, so nothing is read ahead.
   claim @reader.bit_count < code_width(@phrases.count())
+  claim if @stage is not :reading { @reader.bit_count < 8 and @held.size() == 0 }
+  // It has got just as far as the model does with those bytes.
+  claim @reader.offset == @received.size and bits_in(@received) == @used + @reader.waiting()
+  claim is_state_after(@used, @phrases.seen, @delivered + @held.owed(), @stage)
 
 pub fn Decoder.new() -> Decoder {
   claim never allocates
+  claim result.received == [] and result.delivered == []
 
   Decoder { phrases: Phrases(), reader: CodeReader {}, held: Held {}, stage: :reading }
 }
@@ -35,12 +64,30 @@ pub fn Decoder.new() -> Decoder {
 pub fn Decoder.push<E>(edit self, piece: [u8], edit buffer: [u8], send: fn([u8]) fails E)
     fails E | Damaged {
   require buffer.size > 0
+  spec stream = old @received + piece
+
+  // It delivers all that the stream so far unpacks to, and then fails if that's damaged.
+  claim if succeeds {
+    @received == stream
+      and @delivered == unpacked(stream)
+      and ending(stream) is :complete | :ended_early
+  }
+
+  claim if fails Damaged(damage) {
+    is_damage_in(stream, damage) and @delivered == unpacked(stream)
+  }
 
   var at: Size = 0
   loop {
+    invariant at <= piece.size and @received == old @received + piece[..at]
     decreases (piece.size - at, @held.size())
 
+    prove @received + piece[at..] == stream
     progress = @unpack_some(piece[at..], edit buffer)
+    proof matches_model(self, [])
+    proof more_undoes_nothing(@received, piece[at + progress.consumed..])
+    prove @received + piece[at + progress.consumed..] == stream
+    prove @delivered.size <= unpacked(stream).size
     if progress.consumed == 0 and progress.written == 0 { return }
     if progress.written > 0 { send(buffer[..progress.written]) }
     at += progress.consumed
@@ -59,6 +106,26 @@ pub fn Decoder.unpack_some(edit self, input: [u8], edit output: [u8]) -> Progres
     result.consumed <= input.size and result.written <= output.size
   }
 
+  // However the stream is cut, what's been written is a start of what it unpacks to. It's all of
+  // that unless the output filled up.
+  claim if succeeds {
+    @received == old @received + input[..result.consumed]
+      and @delivered == old @delivered + output[..result.written]
+      and output[result.written..] == (old output)[result.written..]
+      and (result.written == output.size or @delivered == unpacked(@received))
+  }
+
+  claim @delivered.is_prefix_of(unpacked(@received))
+
+  // A failure names the stream's first damage, and comes after all that there was to deliver.
+  claim if fails damage {
+    is_damage_in(@received + input, damage)
+      and @delivered == unpacked(@received + input)
+      and @received == old @received
+      and @delivered == old @delivered
+      and output == old output
+  }
+
   // It fails only for damage, and never gets past an impossible code.
   claim fails == (old @stage is :hit_impossible_code or (old @is_finished() and input.size > 0))
   claim if fails { @stage == old @stage }
@@ -67,6 +134,7 @@ pub fn Decoder.unpack_some(edit self, input: [u8], edit output: [u8]) -> Progres
   claim if succeeds and input.size > 0 and output.size > 0 { result.consumed + result.written > 0 }
   claim if succeeds and result.consumed == 0 { @held.size() == (old @held).size() - result.written }
 
+  proof matches_model(self, input)
   if @stage is :hit_impossible_code { fail :impossible_code(@reader.offset - 1) }
   if @stage is :finished and input.size > 0 { fail :trailing_bytes(@reader.offset) }
 
@@ -76,28 +144,38 @@ pub fn Decoder.unpack_some(edit self, input: [u8], edit output: [u8]) -> Progres
       written == 0 and @held.size() == (old @held).size() and @stage == old @stage
     }
 
+    invariant consumed <= input.size and written <= output.size
+    invariant @received == old @received + input[..consumed]
+    invariant @delivered == old @delivered + output[..written]
+    invariant output[written..] == (old output)[written..]
     decreases input.size - consumed
 
     run_size = @unpack_run(input[consumed..], output.size - written)
     consumed += run_size
-    written += @held.release(edit output[written..])
+    written += @release(edit output[written..])
     if @held.size() > 0 or @stage is not :reading { break }
-    if run_size > 0 { continue }
-
-    code = @reader.read(input, edit consumed, code_width(@phrases.count())) else break
-    @unpack_code(code)
+    if run_size == 0 and not @unpack_code(input, edit consumed) { break }
   }
 
+  proof matches_model(self, [])
   Progress { consumed, written }
 }
 
 // Whether the end of the stream has been read, and everything before it has been delivered.
-pub fn Decoder.is_finished(self) -> Bool { @stage is :finished }
+pub fn Decoder.is_finished(self) -> Bool {
+  claim result == (ending(@received) is :complete)
+  claim if result { @delivered == unpacked(@received) }
+
+  proof matches_model(self, [])
+  @stage is :finished
+}
 
 // Call this when there's no more input. It fails unless the stream was whole.
 pub fn Decoder.finish(self) fails Damaged {
   claim succeeds == @is_finished()
+  claim if fails damage { is_damage_in(@received, damage) }
 
+  proof matches_model(self, [])
   match @stage {
     :finished => {}
     :reading => fail :ended_early
@@ -105,10 +183,40 @@ pub fn Decoder.finish(self) fails Damaged {
   }
 }
 
-// Handles any one code.
-fn Decoder.unpack_code(edit self, code: Code) {
-  proved require @reader.bit_count < 8
+// Writes as many of the held bytes as fit, and returns how many that was.
+inline fn Decoder.release(edit self, edit output: [u8]) -> Size {
+  claim result == min((old @held).size(), output.size)
+    and @held.size() == (old @held).size() - result
+  claim @delivered == old @delivered + output[..result]
+    and output[result..] == (old output)[result..]
+  claim @received == old @received and @stage == old @stage
 
+  size = @held.release(edit output)
+  @delivered = proof_only(@delivered + output[..size])
+  prove @delivered + @held.owed() == old @delivered + (old @held).owed()
+  size
+}
+
+// Handles any one code, from `input[at..]`. Returns false if the input ran out first.
+inline fn Decoder.unpack_code(edit self, input: [u8], edit at: Size) -> Bool {
+  require at <= input.size
+  proved require @stage is :reading, @held.size() == 0
+  claim old at <= at <= input.size
+  claim if result {
+    at > old at
+  } else {
+    at == input.size and @stage is :reading and @held.size() == 0
+  }
+
+  claim @received == old @received + input[old at..at] and @delivered == old @delivered
+
+  width = code_width(@phrases.count())
+  next = @reader.read(input, edit at, width)
+  proof bytes_join(@received, input[old at..at])
+  @received = proof_only(@received + input[old at..at])
+  code = next else return false
+  proof reads_code(@used, code)
+  @used = proof_only(@used + bits_of(u64(code), width))
   if code == reset_code {
     @phrases.clear()
   } else if code == end_code {
@@ -118,6 +226,8 @@ fn Decoder.unpack_code(edit self, code: Code) {
   } else {
     @stage = :hit_impossible_code
   }
+
+  true
 }
 
 // Unpacks the codes of short phrases, until it holds more than `room` bytes or has no more space,
@@ -126,6 +236,7 @@ fn Decoder.unpack_code(edit self, code: Code) {
 simd fn Decoder.unpack_run(edit self, input: [u8], room: Size) -> Size {
   claim result <= input.size and @stage == old @stage
   claim if result == 0 { @held.size() == (old @held).size() }
+  claim @received == old @received + input[..result] and @delivered == old @delivered
 
   if @stage is not :reading or input.size < 4 or @held.size() > min(room, overrun) { return 0 }
 
@@ -140,18 +251,45 @@ simd fn Decoder.unpack_run(edit self, input: [u8], room: Size) -> Size {
 
   var bits = (input.load_le32(0) <<% @reader.bit_count) | @reader.bits
   var filled: HeldOffset = @held.end
+  spec all = @reader.waiting() + bits_in(input)
+  proof first_load_has_code(@reader, input, width)
   loop {
+    invariant -@reader.bit_count <= at < end and @held.start <= filled <= limit
+    invariant width == code_width(@phrases.count())
+    invariant width == 10 or end <= at + 9 * (narrow_codes - @phrases.count())
+    invariant bits_of(u64(Int(bits) & mask), width)
+      == all[at + @reader.bit_count..at + @reader.bit_count + width]
+    invariant @used == old @used + all[..at + @reader.bit_count]
+    invariant is_state_after(
+      @used,
+      @phrases.seen,
+      @delivered + @held.bytes[@held.start..filled],
+      :reading,
+    )
     invariant at > 0 or (at == -@reader.bit_count and filled == @held.end)
     decreases end - at
 
-    filled += @phrases.expand_short(Int(bits) & mask, edit @held.bytes[filled..]) else break
+    code = Int(bits) & mask
+    spec owed = @held.bytes[@held.start..filled]
+    spec phrase_start = filled
+    filled += @phrases.expand_short(code, edit @held.bytes[filled..]) else break
+    prove @held.bytes[@held.start..filled] == owed + @held.bytes[phrase_start..filled]
+    proof reads_code(@used, code)
+    @used = proof_only(@used + bits_of(u64(code), width))
     at += width
     if at >= end or filled > limit { break }
     bits = input.load_le32(at / 8) >> (at % 8)
+    proof load_has_code(input, at, width)
   }
 
   @held.end = u16(filled)
-  if at > 0 { @reader.skip_to(input, at) } else { 0 }
+  if at <= 0 { return 0 }
+
+  size = @reader.skip_to(input, at)
+  proof bytes_join(@received, input[..size])
+  prove bits_in(input[..size]) == bits_in(input)[..at] + @reader.waiting()
+  @received = proof_only(@received + input[..size])
+  size
 }
 
 // A run may go on for one short phrase after it has filled `max_length` bytes.
@@ -167,9 +305,14 @@ type Held {
 } where start <= end <= max_length + overrun
 
 fn Held.size(self) -> Size { @end - @start }
+spec fn Held.owed(self) -> [u8] { @bytes[@start..@end] }
 
 // Writes as many bytes as fit, and returns how many that was.
 fn Held.release(edit self, edit output: [u8]) -> Size {
+  claim result == min((old self).size(), output.size) and @size() == (old self).size() - result
+  claim output[..result] + @owed() == (old self).owed()
+    and output[result..] == (old output)[result..]
+
   size = min(@size(), output.size)
   output[..size].copy_from(@bytes[@start..Int(@start) + size])
   @start += u16(size)
@@ -179,6 +322,7 @@ fn Held.release(edit self, edit output: [u8]) -> Size {
 // A copy of a fixed size has no branch to mispredict.
 inline fn Held.move_to_front(edit self) {
   require @size() <= overrun
+  claim @owed() == (old self).owed() and @start == old @start - min(old @start, max_length)
 
   from = min(@start, max_length)
   @bytes.copy_items(from, 0, overrun)
@@ -187,7 +331,9 @@ inline fn Held.move_to_front(edit self) {
 
 // Holds the bits that have been read but not yet used, and the number of bytes read so far.
 type CodeReader { bits: u32 = 0, bit_count: i32 = 0, offset: Int = 0 } where 0 <= bit_count <= 9
-  claim @offset >= 0
+  claim @offset >= 0 and @bits < 1 << @bit_count
+
+spec fn CodeReader.waiting(self) -> [Bool] { bits_of(@bits, @bit_count) }
 
 // Reads the next code from `input[at..]`, or returns none after keeping all that there was of it.
 fn CodeReader.read(edit self, input: [u8], edit at: Size, width: Width) -> Code? {
@@ -196,15 +342,24 @@ fn CodeReader.read(edit self, input: [u8], edit at: Size, width: Width) -> Code?
   claim old at <= at <= input.size
   claim @bit_count == old @bit_count + 8 * (at - old at) - if result is none { 0 } else { width }
   claim if result is none { at == input.size and @bit_count < width } else { @bit_count < 8 }
+  claim @offset == old @offset + (at - old at)
+  claim if result is some(code) { code < 1 << width }
+  claim (old self).waiting() + bits_in(input[old at..at])
+    == if result is some(code) { bits_of(u64(code), width) + @waiting() } else { @waiting() }
 
   while @bit_count < width {
+    invariant old at <= at <= input.size and 0 <= @bit_count < width + 8 and @bits < 1 << @bit_count
+    invariant (old self).waiting() + bits_in(input[old at..at]) == bits_of(@bits, @bit_count)
+
     if at == input.size { return none }
+    proof takes_byte(@bits, @bit_count, input, old at, at)
     @bits |= u32(input[at]) << @bit_count
     @bit_count += 8
     @offset += 1
     at += 1
   }
 
+  proof takes_code(@bits, @bit_count, width)
   code = Int(@bits) & ((1 << width) - 1)
   @bits >>= width
   @bit_count -= i32(width)
@@ -215,10 +370,16 @@ fn CodeReader.read(edit self, input: [u8], edit at: Size, width: Width) -> Code?
 // bytes that takes.
 inline fn CodeReader.skip_to(edit self, input: [u8], position: Size) -> Size {
   require 0 < position <= 8 * input.size
+  claim result == (position + 7) / 8 and @offset == old @offset + result
+  claim @bit_count == 8 * result - position and @waiting() == bits_in(input)[position..8 * result]
 
   size = (position + 7) / 8
   @bit_count = i32(8 * size - position)
   @bits = u32(input[size - 1]) >> (8 - @bit_count)
+  prove every i in 0..@bit_count {
+    has_bit(@bits, i) == has_bit(input[size - 1], 8 - @bit_count + i)
+  }
+
   @offset = @offset.checked_add(size) else panic("no stream has 2^63 bytes")
   size
 }

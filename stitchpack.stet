@@ -12,6 +12,7 @@ import system
 import ./decoder
 import ./encoder
 import ./format
+import ./model/unpacking { ending, unpacked }
 
 pub type Encoder = encoder.Encoder
 pub type Decoder = decoder.Decoder
@@ -44,12 +45,19 @@ pub fn unpack(stream: [u8], max_size: Size = system.default_decode_limit) -> Lis
   claim terminates
   claim if succeeds { result.size <= max_size }
 
+  // It returns just what the stream unpacks to, and fails only if that's damaged or too large.
+  claim succeeds == (ending(stream) is :complete and unpacked(stream).size <= max_size)
+  claim if succeeds { result == unpacked(stream) }
+  claim if fails Damaged(damage) { decoder.is_damage_in(stream, damage) }
+  claim if fails TooLarge(_) { unpacked(stream).size > max_size }
+
   var unpacker = Decoder(), buffer = [u8(0); buffer_size], design = List<u8>()
   unpacker.push(stream, edit buffer, bytes => {
     if bytes.size > max_size - design.size { fail TooLarge { max_size } }
     design.extend(bytes)
   })
 
+  prove design == unpacker.delivered
   unpacker.finish()
   design
 }
