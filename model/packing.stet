@@ -1,0 +1,108 @@
+// What any bytes pack to, as the claims mean it. It's only for proofs.
+//
+// It's written from format.stet's description and README.md's rule for starting afresh, and shares
+// no code or constant with the package. It takes one byte at a time, so it knows nothing of pieces
+// or buffers.
+
+import ./bits { bits_in, bits_of, same_bits_are_same_bytes }
+import ./unpacking { width_after }
+
+// An entry is the phrase that has this code, plus this byte.
+pub spec data Entry { prefix: Int, byte: u8 }
+
+// This takes up the code of an entry that would be too long. No search ever matches it.
+pub spec fn unusable_entry() -> Entry { Entry { prefix: -1, byte: 0 } }
+
+pub spec fn with_entry(entries: [Entry], entry: Entry) -> [Entry] {
+  if entries.size < 766 { entries + [entry] } else { entries }
+}
+
+// Returns the code for the phrase plus the byte.
+pub spec fn longer_code(entries: [Entry], code: Int, byte: u8) -> Int? {
+  n = entries.find(Entry { prefix: code, byte }) else return none
+  258 + n
+}
+
+// The phrases since the last reset, the bytes that they covered, and those of the latest window.
+pub spec data Tally { phrases: Int = 0, bytes: Int = 0, recent: Int = 0 }
+
+pub spec fn Tally.after_phrase(self, length: Int) -> Tally {
+  recent = if @phrases % 32 == 0 { length } else { @recent + length }
+  Tally { phrases: @phrases + 1, bytes: @bytes + length, recent }
+}
+
+pub spec fn Tally.has_slipped(self) -> Bool {
+  if @phrases < 766 or @phrases % 32 != 0 { return false }
+
+  is_below_average = 8 * @recent * (@phrases / 32) < 7 * @bytes
+  is_below_average or @recent <= 40 or @phrases >= 4096
+}
+
+pub spec data Packer {
+  entries: List<Entry> = [],
+  tally: Tally = Tally {},
+  // The phrase that hasn't been written yet, which is empty only before the first byte.
+  code: Int = 0,
+  length: Int = 0,
+  bits: List<Bool> = [],
+}
+
+pub spec fn code_bits(code: Int, phrases: Int) -> [Bool] {
+  bits_of(u64.wrap(code), width_after(phrases))
+}
+
+pub spec fn Packer.after_byte(self, byte: u8) -> Packer {
+  if @length == 0 { return Packer { ..self, code: byte, length: 1 } }
+  if @length < 256 and longer_code(@entries, @code, byte) is some(code) {
+    return Packer { ..self, code, length: @length + 1 }
+  }
+
+  @after_phrase(byte).after_verdict()
+}
+
+// Writes the phrase, and starts the next with this byte.
+pub spec fn Packer.after_phrase(self, byte: u8) -> Packer {
+  entry = if @length < 256 { Entry { prefix: @code, byte } } else { unusable_entry() }
+  Packer {
+    entries: with_entry(@entries, entry),
+    tally: @tally.after_phrase(@length),
+    code: byte,
+    length: 1,
+    bits: @bits + code_bits(@code, @tally.phrases),
+  }
+}
+
+pub spec fn Packer.after_verdict(self) -> Packer {
+  if not @tally.has_slipped() { return self }
+  Packer { ..self, entries: [], tally: Tally {}, bits: @bits + code_bits(256, @tally.phrases) }
+}
+
+pub spec fn after_input(design: [u8]) -> Packer {
+  opaque
+
+  claim 0 <= result.length <= 256 and (result.length == 0) == (design.size == 0)
+  claim result.tally.phrases >= 0 and result.entries.size == min(result.tally.phrases, 766)
+
+  last = design.last() else return Packer {}
+  after_input(design[..design.size - 1]).after_byte(last)
+}
+
+// Returns the bits once the last phrase and the end code have been written.
+pub spec fn Packer.ended(self) -> [Bool] {
+  if @length == 0 { return @bits + code_bits(257, @tally.phrases) }
+  @bits + code_bits(@code, @tally.phrases) + code_bits(257, @tally.phrases + 1)
+}
+
+pub spec fn packed_bits(design: [u8]) -> [Bool] {
+  bits = after_input(design).ended()
+  bits + bits_of(0, (8 - bits.size % 8) % 8)
+}
+
+pub spec fn packs_to(design: [u8], stream: [u8]) -> Bool { bits_in(stream) == packed_bits(design) }
+
+pub proof fn a_design_has_one_stream(design: [u8], a: [u8], b: [u8]) {
+  require packs_to(design, a), packs_to(design, b)
+  claim a == b
+
+  same_bits_are_same_bytes(a, b)
+}

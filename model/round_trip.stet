@@ -1,0 +1,156 @@
+// Proves that the model's unpacking undoes its packing.
+
+import ./bits { bits_in, bits_of }
+import ./packing { Entry, Packer, after_input, code_bits, longer_code, packs_to }
+import ./unpacking {
+  Unpacker, after_bits, ending, entry, ignores_rest, is_phrase_code, phrase_for, reads_code,
+  unpacked,
+}
+
+pub proof fn a_design_comes_back(design: [u8], stream: [u8]) {
+  require packs_to(design, stream)
+  claim ending(stream) is :complete and unpacked(stream) == design
+
+  packer = after_input(design)
+  stays_in_step(design)
+  if packer.length > 0 {
+    reads_phrase(packer, design)
+    reads_code(packer.bits + code_bits(packer.code, packer.tally.phrases), 257)
+  } else {
+    reads_code(packer.bits, 257)
+  }
+
+  bits = packer.ended()
+  prove after_bits(bits).stop is some(:end_code)
+  prove after_bits(bits).bits_read == bits.size and after_bits(bits).output == design
+  ignores_rest(bits, bits_of(0, (8 - bits.size % 8) % 8))
+}
+
+// The packer is a phrase ahead of whoever reads its bits. So it knows the last byte of the newest
+// entry, which is the first of that phrase.
+spec fn is_in_step(packer: Packer, design: [u8]) -> Bool {
+  reader = after_bits(packer.bits)
+  start = design.size - packer.length
+  reader.stop is none
+    and reader.bits_read == packer.bits.size
+    and reader.phrases.size == packer.tally.phrases
+    and packer.entries.size == min(packer.tally.phrases, 766)
+    and 0 <= packer.length <= min(design.size, 256)
+    and reader.output == design[..start]
+    and if packer.length == 0 {
+      design.size == 0 and packer.tally.phrases == 0
+    } else {
+      stands_for(packer.code, reader.phrases + [design[start..]], reader.phrases.size)
+        and has_entries(packer.entries, reader.phrases + [design[start..]])
+    }
+}
+
+// Whether the code stands for phrase n, by the entries that came before that.
+spec fn stands_for(code: Int, phrases: [List<u8>], n: Int) -> Bool {
+  0 <= n < phrases.size
+    and (0 <= code < 256 or 258 <= code < 258 + min(n, 766))
+    and phrase_for(code, phrases) == phrases[n]
+}
+
+spec fn has_entries(entries: [Entry], phrases: [List<u8>]) -> Bool {
+  entries.size < phrases.size
+    and (every phrase in phrases { phrase.size > 0 })
+    and every n in 0..entries.size {
+      entries[n].prefix == -1
+        or (stands_for(entries[n].prefix, phrases, n) and entries[n].byte == phrases[n + 1][0])
+    }
+}
+
+proof fn stays_in_step(design: [u8]) {
+  claim is_in_step(after_input(design), design)
+  decreases design.size
+
+  unfold after_input(design)
+  if design.last() is some(byte) {
+    before = design[..design.size - 1]
+    packer = after_input(before)
+    stays_in_step(before)
+    prove before + [byte] == design
+    if packer.length == 0 {
+      prove is_in_step(packer.after_byte(byte), design)
+    } else {
+      if packer.length < 256 and longer_code(packer.entries, packer.code, byte) is some(code) {
+        extends_phrase(packer, before, byte, code)
+      } else {
+        ends_phrase(packer, before, byte)
+        obeys_verdict(packer.after_phrase(byte), design)
+      }
+    }
+  }
+}
+
+proof fn extends_phrase(packer: Packer, design: [u8], byte: u8, code: Int) {
+  require is_in_step(packer, design), 0 < packer.length < 256
+  require longer_code(packer.entries, packer.code, byte) == code
+  claim is_in_step(Packer { ..packer, code, length: packer.length + 1 }, design + [byte])
+
+  start = design.size - packer.length
+  seen = after_bits(packer.bits).phrases
+  phrase = design[start..]
+  prove (design + [byte])[start..] == phrase + [byte]
+  prove (design + [byte])[..start] == design[..start]
+  keeps_entries(packer.entries, seen + [phrase], seen + [phrase + [byte]])
+  prove (seen + [phrase])[code - 258] == phrase
+  prove entry(seen + [phrase], code - 258) == phrase + [byte]
+}
+
+proof fn ends_phrase(packer: Packer, design: [u8], byte: u8) {
+  require is_in_step(packer, design), packer.length > 0
+  claim is_in_step(packer.after_phrase(byte), design + [byte])
+
+  phrases = after_bits(packer.bits).phrases + [design[design.size - packer.length..]]
+  reads_phrase(packer, design)
+  prove (design + [byte])[design.size..] == [byte] and (design + [byte])[..design.size] == design
+  keeps_entries(packer.entries, phrases, phrases + [[byte]])
+  prove stands_for(packer.code, phrases + [[byte]], phrases.size - 1)
+  prove has_entries(packer.after_phrase(byte).entries, phrases + [[byte]])
+}
+
+proof fn obeys_verdict(packer: Packer, design: [u8]) {
+  require is_in_step(packer, design), packer.length == 1, packer.code < 256
+  claim is_in_step(packer.after_verdict(), design)
+
+  reads_code(packer.bits, 256)
+}
+
+proof fn reads_phrase(packer: Packer, design: [u8]) {
+  spec bits = packer.bits + code_bits(packer.code, packer.tally.phrases)
+
+  require is_in_step(packer, design), packer.length > 0
+
+  claim after_bits(bits) == Unpacker {
+    phrases: after_bits(packer.bits).phrases + [design[design.size - packer.length..]],
+    output: design,
+    bits_read: bits.size,
+  }
+
+  seen = after_bits(packer.bits).phrases
+  phrase = design[design.size - packer.length..]
+
+  // If the code is the newest entry's, the phrase starts as the one before it does.
+  prove if packer.code - 258 == seen.size - 1 and packer.code >= 258 {
+    phrase[0] == seen[seen.size - 1][0]
+  }
+
+  prove phrase_for(packer.code, seen) == phrase
+  prove is_phrase_code(packer.code, seen)
+  prove design[..design.size - packer.length] + phrase == design
+  reads_code(packer.bits, packer.code)
+}
+
+// The last phrase may grow, or another may follow it.
+proof fn keeps_entries(entries: [Entry], phrases: [List<u8>], later: [List<u8>]) {
+  require has_entries(entries, phrases), later.size >= phrases.size
+  require every phrase in later { phrase.size > 0 }
+  require every n in 0..phrases.size - 1 { later[n] == phrases[n] }
+  require later[phrases.size - 1][0] == phrases[phrases.size - 1][0]
+  claim has_entries(entries, later)
+  claim every n in 0..phrases.size - 1 { entry(later, n) == entry(phrases, n) }
+
+  prove every n in 0..phrases.size - 1 { entry(later, n) == entry(phrases, n) }
+}
