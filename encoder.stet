@@ -139,7 +139,7 @@ inline fn Encoder.pack_phrases(
   loop {
     invariant at < input.size and start < at <= end <= start + max_length and end <= input.size
     invariant written <= output.size and 0 < left <= limit
-    invariant is_rough or list == @trie.list_for(phrase, input[at])
+    invariant list == @trie.list_for(phrase, input[at])
 
     // These are the bytes that the run's phrases have covered.
     invariant 0 <= start + @length <= (limit - left) * max_length

@@ -14,7 +14,10 @@
 //   no sibling is a fork, and uses that link for a second list, of its children whose bytes are
 //   odd. Choosing between the two takes no branch, though it makes each step a little longer.
 
+part proofs/trie
+
 import ./format { Code, EntryCount, first_entry_code, max_entries }
+import ./model/packing { Entry, code_after, longer_code, unusable_entry, with_entry }
 
 // The code for a byte or an entry.
 pub type Phrase = Code where it < 256 or it >= first_entry_code
@@ -86,10 +89,17 @@ pub type Trie {
   // How many of those are too long to use.
   skipped: u16,
   pub readonly is_rough: Bool,
+  // What each node stands for, and the number of the list that it's in.
+  pub readonly entries: ProofOnly<List<Entry>> = proof_only([]),
+  lists: ProofOnly<List<Int>> = proof_only([]),
 } where skipped <= count
   // Links only lead to entries, and a list only runs one way, so no search can go round in circles.
   claim every root in @roots { is_link_between(root, -1, @count) }
   claim every i in 0..@count { is_in_order(@nodes[i], i, @count, @is_rough) }
+  // Each entry is in the list where a search would look for it, and only once.
+  claim @entries.size == @count and @lists.size == @count
+  claim are_listed(@nodes, @entries, @lists) and are_distinct(@entries)
+  claim are_linked(@roots, @nodes, @lists, @is_rough)
 
 spec fn is_in_order(node: Node, index: Int, count: Int, is_rough: Bool) -> Bool {
   if not is_link_between(node.link(child_bit), index, count) { return false }
@@ -110,6 +120,8 @@ pub spec fn Trie.has(self, phrase: Int) -> Bool {
 pub spec fn Trie.has_list(self, list: Link) -> Bool { is_link_between(list, -1, @count) }
 
 pub fn Trie.new() -> Trie {
+  claim result.entries == []
+
   nodes = [Node(0, no_link, false); max_entries]
   Trie { roots: [no_link; 256], nodes, count: 0, skipped: 0, is_rough: true }
 }
@@ -120,12 +132,16 @@ const max_smooth_leaves = 200
 
 // Empties the dictionary, and expects the next stitches to be as rough as the last.
 pub fn Trie.clear(edit self) {
+  claim @entries == []
+
   var leaves: u32 = 0
   for node in @nodes { leaves += u32(node.is_leaf()) }
 
   @is_rough = leaves > max_smooth_leaves + @skipped
   @roots.fill(no_link)
   (@count, @skipped) = (0, 0)
+  @entries = proof_only([])
+  @lists = proof_only([])
 }
 
 // Returns the start of the list that would have the phrase plus the byte.
@@ -149,12 +165,18 @@ pub inline fn Trie.list_at(self, input: [u8], at: Size) -> Link {
 pub fn Trie.find(self, phrase: Phrase, byte: u8) -> Phrase? {
   proved require @has(phrase)
   claim if result is some(longer) { @has(longer) }
+  claim match longer_code(@entries, phrase, byte) {
+    some(code) => result is some(longer) and longer == code
+    none => result is none
+  }
 
+  proof search_starts(self, phrase, byte)
   var index: Link = @list_for(phrase, byte)
   while index < max_entries {
-    invariant @has_list(index)
+    invariant @has_list(index) and @is_searching(phrase, byte, index)
     decreases if index == no_link { -1 } else if @is_rough { index } else { no_link - index }
 
+    proof search_steps(self, phrase, byte, index)
     node = @nodes[index]
     if node.byte() == byte { return first_entry_code + index }
     if node.is_fork() { break }
@@ -162,6 +184,28 @@ pub fn Trie.find(self, phrase: Phrase, byte: u8) -> Phrase? {
   }
 
   none
+}
+
+// Whether the phrase that `from` became is the longest that `input[start..end]` gives it, and the
+// entry that was missing at `stop` has been added.
+pub spec fn has_followed(
+  before: [Entry],
+  after: [Entry],
+  from: Int,
+  phrase: Int,
+  input: [u8],
+  start: Int,
+  stop: Int,
+  end: Int,
+) -> Bool {
+  0 <= start <= stop <= end <= input.size
+    and code_after(before, from, input[start..stop]) == phrase
+    and if stop < end {
+      longer_code(before, phrase, input[stop]) is none
+        and after == with_entry(before, Entry { prefix: phrase, byte: input[stop] })
+    } else {
+      after == before
+    }
 }
 
 // Extends `phrase` by as many bytes of `input[start..end]` as it can, starting from its `list`, and
@@ -178,7 +222,9 @@ pub inline fn Trie.follow_smooth(
   proved require not @is_rough, @has(phrase), list == @list_for(phrase, input[start])
   claim start <= result <= end and (old self).has(phrase) and @is_rough == old @is_rough
   claim @count == min(old @count + Int(result < end), max_entries)
+  claim has_followed(old @entries, @entries, old phrase, phrase, input, start, result, end)
 
+  proof walk_starts(self, phrase, input, start)
   if list >= max_entries {
     @add_first(phrase, input[start], is_rough: false)
     return start
@@ -186,22 +232,26 @@ pub inline fn Trie.follow_smooth(
 
   var index: Link = list, at: Size = start
   loop {
+    invariant start <= at < end and @has(phrase) and index < @count
+    invariant code_after(@entries, old phrase, input[start..at]) == phrase
+    invariant @is_searching(phrase, input[at], index)
     decreases no_link - index
 
+    proof walk_steps(self, old phrase, phrase, input, start, at, index)
     node = @nodes[index]
     if node.byte() == input[at] {
       phrase = first_entry_code + index
       at += 1
       if at >= end { return at }
       if node.link(child_bit) >= max_entries {
-        @add_last(index, child_bit, input[at], is_rough: false)
+        @add_last(index, child_bit, proof_only(phrase), input[at], is_rough: false)
         return at
       }
 
       index = node.link(child_bit)
     } else {
       if node.link(spare_bit) >= max_entries {
-        @add_last(index, spare_bit, input[at], is_rough: false)
+        @add_last(index, spare_bit, proof_only(phrase), input[at], is_rough: false)
         return at
       }
 
@@ -221,17 +271,25 @@ pub inline fn Trie.follow_rough(
   end: Size,
 ) -> Size {
   require start < end <= input.size
-  proved require @is_rough, @has(phrase), @has_list(list)
+  proved require @is_rough, @has(phrase), list == @list_for(phrase, input[start])
   claim start <= result <= end and (old self).has(phrase) and @is_rough == old @is_rough
   claim @count == min(old @count + Int(result < end), max_entries)
-  claim @has_list(list)
+  claim has_followed(old @entries, @entries, old phrase, phrase, input, start, result, end)
+  claim if result < end { list == @list_at(input, result) }
 
+  proof walk_starts(self, phrase, input, start)
   var index: Link = list, at: Size = start
   list = @list_at(input, at)
   while index < max_entries {
-    invariant start <= at < end and @has(phrase) and @has_list(index) and @has_list(list)
+    invariant start <= at < end
+      and @has(phrase)
+      and @has_list(index)
+      and list == @list_at(input, at)
+    invariant code_after(@entries, old phrase, input[start..at]) == phrase
+    invariant @is_searching(phrase, input[at], index)
     decreases (end - at, if index == no_link { -1 } else { index })
 
+    proof walk_steps(self, old phrase, phrase, input, start, at, index)
     node = @nodes[index]
     if node.byte() != input[at] {
       if node.is_fork() { break }
@@ -247,7 +305,13 @@ pub inline fn Trie.follow_rough(
     index = node.children(input[at])
     if index >= max_entries {
       // Most phrases end here, and this is quicker than `add_first`.
-      @add_last(phrase - first_entry_code, node.children_bit(input[at]), input[at], is_rough: true)
+      @add_last(
+        phrase - first_entry_code,
+        node.children_bit(input[at]),
+        proof_only(phrase),
+        input[at],
+        is_rough: true,
+      )
       return at
     }
   }
@@ -260,19 +324,30 @@ pub inline fn Trie.follow_rough(
 // Uses up the code of an entry that would be too long. Like the next two, it does nothing if the
 // dictionary is full.
 pub inline fn Trie.skip_entry(edit self) {
+  claim @entries == with_entry(old @entries, unusable_entry()) and @is_rough == old @is_rough
+
   if @count == max_entries { return }
 
+  spec before = self
   @nodes[@count] = Node(0, no_link, @is_rough)
   @count += 1
   @skipped += 1
+  @entries = proof_only(@entries + [unusable_entry()])
+  @lists = proof_only(@lists + [-1])
+  proof adds_entry(before, @roots, @nodes, unusable_entry())
 }
 
 // Puts an entry for the phrase plus the byte first in its list.
 inline fn Trie.add_first(edit self, phrase: Phrase, byte: u8, is_rough: Bool) {
   proved require @has(phrase), is_rough == @is_rough, is_rough or @list_for(phrase, byte) == no_link
+  proved require longer_code(@entries, phrase, byte) is none
+  claim @entries == with_entry(old @entries, Entry { prefix: phrase, byte })
+    and @is_rough == old @is_rough
+  claim phrase < 256 or @roots == old @roots
 
   if @count == max_entries { return }
 
+  spec before = self
   var sibling: Link = no_link
   if phrase < 256 {
     sibling = Int(replace(edit @roots[hash(u8(phrase), byte)], u16(@count)))
@@ -284,19 +359,42 @@ inline fn Trie.add_first(edit self, phrase: Phrase, byte: u8, is_rough: Bool) {
 
   @nodes[@count] = Node(byte, sibling, is_rough and sibling == no_link)
   @count += 1
+  @entries = proof_only(@entries + [Entry { prefix: phrase, byte }])
+  @lists = proof_only(@lists + [list_number(before.nodes, phrase, byte)])
+  proof list_ends_once(before, list_number(before.nodes, phrase, byte))
+  proof adds_entry(before, @roots, @nodes, Entry { prefix: phrase, byte })
 }
 
-// Puts an entry for the byte last in a list, given the link where that list ends.
-inline fn Trie.add_last(edit self, index: Link, which: LinkBit, byte: u8, is_rough: Bool) {
+// Puts an entry for the phrase plus the byte last in a list, given the link where that list ends.
+inline fn Trie.add_last(
+  edit self,
+  index: Link,
+  which: LinkBit,
+  phrase: ProofOnly<Int>,
+  byte: u8,
+  is_rough: Bool,
+) {
   require index < max_entries
   proved require index < @count, is_rough == @is_rough
   proved require which == child_bit or @nodes[index].is_fork() == is_rough
+  proved require @has(phrase), longer_code(@entries, phrase, byte) is none
+  proved require @nodes[index].link(which) == no_link
+  proved require (phrase == first_entry_code + index and which == @nodes[index].children_bit(byte))
+    or (not is_rough and which == spare_bit and @lists[index] == list_number(@nodes, phrase, byte))
+  claim @entries == with_entry(old @entries, Entry { prefix: phrase, byte })
+    and @is_rough == old @is_rough
+  claim @roots == old @roots
 
   if @count == max_entries { return }
 
+  spec before = self
   @nodes[index] = @nodes[index].with_link(which, @count)
   @nodes[@count] = Node(byte, no_link, is_rough)
   @count += 1
+  @entries = proof_only(@entries + [Entry { prefix: phrase, byte }])
+  @lists = proof_only(@lists + [list_number(before.nodes, phrase, byte)])
+  proof list_ends_once(before, list_number(before.nodes, phrase, byte))
+  proof adds_entry(before, @roots, @nodes, Entry { prefix: phrase, byte })
 }
 
 fn hash(first: u8, second: u8) -> u8 {

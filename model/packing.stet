@@ -23,6 +23,15 @@ pub spec fn longer_code(entries: [Entry], code: Int, byte: u8) -> Int? {
   258 + n
 }
 
+// Returns the code for the phrase plus all the bytes.
+pub spec fn code_after(entries: [Entry], code: Int, bytes: [u8]) -> Int? {
+  opaque
+
+  last = bytes.last() else return code
+  shorter = code_after(entries, code, bytes[..bytes.size - 1]) else return none
+  longer_code(entries, shorter, last)
+}
+
 // The phrases since the last reset, the bytes that they covered, and those of the latest window.
 pub spec data Tally { phrases: Int = 0, bytes: Int = 0, recent: Int = 0 }
 
