@@ -4,6 +4,7 @@
 // cut. The decoder just obeys the reset code, so this rule can change without breaking old streams.
 
 import ./format { code_width, max_entries, max_length }
+import ./model/packing { Tally }
 
 // The ratio is judged after each window of this many phrases, once the dictionary is full.
 const window = 32
@@ -22,7 +23,20 @@ pub type RatioWatch { phrases: PhraseCount = 0, bytes: ByteCount = 0, window_byt
   claim @phrases < max_age
   claim @bytes + @window_bytes <= @phrases * max_length
 
-pub fn RatioWatch.new() -> RatioWatch { RatioWatch {} }
+// Whether it would have the model's tally once it had counted this many more phrases and bytes.
+pub spec fn RatioWatch.is_behind(self, tally: Tally, phrases: Int, bytes: Int) -> Bool {
+  is_window_empty = @phrases % window == 0 and phrases == 0
+  tally.phrases == @phrases + phrases
+    and tally.bytes == @bytes + @window_bytes + bytes
+    and (@phrases < first_window_start
+      or @window_bytes + bytes == if is_window_empty { 0 } else { tally.recent })
+}
+
+pub fn RatioWatch.new() -> RatioWatch {
+  claim result.is_behind(Tally {}, 0, 0)
+
+  RatioWatch {}
+}
 
 // Returns how many phrases can be counted at once. Those before the first window that's judged are
 // all counted as one window.
@@ -31,10 +45,29 @@ pub fn RatioWatch.phrases_until_verdict(self) -> Int {
   max(phrases / window * window + window, first_window_start) - phrases
 }
 
+// Leaving the count until then misses no verdict.
+pub proof fn can_count_later(
+  watch: RatioWatch,
+  tally: Tally,
+  phrases: Int,
+  bytes: Int,
+  length: Int,
+) {
+  require 0 <= phrases < watch.phrases_until_verdict(), watch.is_behind(tally, phrases, bytes)
+  claim watch.is_behind(tally.after_phrase(length), phrases + 1, bytes + length)
+  claim phrases + 1 == watch.phrases_until_verdict() or not tally.after_phrase(length).has_slipped()
+}
+
 // Counts phrases that were written, and the bytes that they covered. Returns true, and starts
 // counting again, if it's time to reset.
 pub fn RatioWatch.should_reset_after(edit self, phrases: Int, bytes: Int) -> Bool {
   proved require 0 <= phrases <= @phrases_until_verdict(), 0 <= bytes <= phrases * max_length
+  claim every tally: Tally {
+    if (old self).is_behind(tally, phrases, bytes) {
+      result == (phrases > 0 and tally.has_slipped())
+        and @is_behind(if result { Tally {} } else { tally }, 0, 0)
+    }
+  }
 
   is_window_over = phrases == @phrases_until_verdict()
   @phrases += u16(phrases)
