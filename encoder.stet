@@ -1,10 +1,14 @@
 // Turns bytes into a packed stream, in whatever pieces they arrive.
 
+part proofs/encoder
+
 import ./format {
   Code, Progress, Width, code_count, code_width, end_code, first_entry_code, max_entries,
   max_length, narrow_codes, reset_code,
 }
-import ./ratio { RatioWatch }
+import ./model/bits { bits_in, bits_of, bytes_join, word_splits, words_join }
+import ./model/packing { Packer, after_input, code_after, longer_code, packed_bits, packs_to }
+import ./ratio { RatioWatch, can_count_later }
 import ./trie { Link, Phrase, Trie }
 
 pub type Encoder {
@@ -16,9 +20,21 @@ pub type Encoder {
   phrase: StoredPhrase = 0,
   length: StoredLength = 1,
   stage: Stage,
+  // All that its calls have consumed and written.
+  pub readonly received: ProofOnly<List<u8>> = proof_only([]),
+  pub readonly delivered: ProofOnly<List<u8>> = proof_only([]),
 }
   claim @trie.has(@phrase)
   claim if @stage is :ending { @writer.bit_count % 8 == 0 }
+  // It has got just as far as the model does with those bytes.
+  claim @trie.entries == after_input(@received).entries
+  claim @watch.is_behind(after_input(@received).tally, 0, 0)
+  claim if @stage is :empty { @received.size == 0 and @length == 1 }
+  claim if @stage is :matching {
+    @phrase == after_input(@received).code and @length == after_input(@received).length
+  }
+  claim bits_in(@delivered) + @writer.waiting()
+    == if @stage is :ending { packed_bits(@received) } else { after_input(@received).bits }
 
 type StoredPhrase = u16 where it < 256 or first_entry_code <= it < code_count
 type StoredLength = u16 where 1 <= it <= max_length
@@ -26,6 +42,7 @@ type Stage = empty | matching | ending
 
 pub fn Encoder.new() -> Encoder {
   claim never allocates
+  claim result.received == [] and result.delivered == []
 
   Encoder { trie: Trie(), watch: RatioWatch(), writer: CodeWriter {}, stage: :empty }
 }
@@ -34,9 +51,11 @@ pub fn Encoder.new() -> Encoder {
 // fails, the stream can't be continued.
 pub fn Encoder.push<E>(edit self, piece: [u8], edit buffer: [u8], send: fn([u8]) fails E) fails E {
   require buffer.size > 0
+  claim if succeeds { @received == old @received + piece }
 
   var at: Size = 0
   while at < piece.size {
+    invariant at <= piece.size and @received == old @received + piece[..at]
     decreases (piece.size - at, @writer.bit_count)
 
     progress = @pack_some(piece[at..], edit buffer)
@@ -48,6 +67,9 @@ pub fn Encoder.push<E>(edit self, piece: [u8], edit buffer: [u8], send: fn([u8])
 // Ends the stream, and passes `send` what's left of it.
 pub fn Encoder.finish<E>(edit self, edit buffer: [u8], send: fn([u8]) fails E) fails E {
   require buffer.size > 0
+  claim if succeeds {
+    @received == old @received and packs_to(@received, @delivered)
+  }
 
   while not @is_finished() {
     decreases (Int(@stage is not :ending), @writer.bit_count)
@@ -64,6 +86,10 @@ pub fn Encoder.pack_some(edit self, input: [u8], edit output: [u8]) -> Progress 
   claim terminates
   claim result.consumed <= input.size and result.written <= output.size
 
+  claim @received == old @received + input[..result.consumed]
+  claim @delivered == old @delivered + output[..result.written]
+  claim output[result.written..] == (old output)[result.written..]
+
   // It never stalls.
   claim if input.size > 0 and output.size > 0 {
     result.consumed > 0 or @writer.bit_count < old @writer.bit_count
@@ -75,6 +101,8 @@ pub fn Encoder.pack_some(edit self, input: [u8], edit output: [u8]) -> Progress 
     :empty => {
       @phrase = input.first() else return Progress { consumed, written }
       @stage = :matching
+      proof takes_byte(@received, input[0])
+      @received = proof_only(@received + [input[0]])
       consumed = 1
     }
     :ending => panic("an encoder was given input after it was told to finish")
@@ -85,16 +113,23 @@ pub fn Encoder.pack_some(edit self, input: [u8], edit output: [u8]) -> Progress 
       and consumed < input.size
       and @length < max_length
       and not @writer.is_full() {
+    invariant consumed <= input.size and @received == old @received + input[..consumed]
+
     longer = @trie.find(@phrase, input[consumed]) else break
+    proof takes_byte(@received, input[consumed])
+    @received = proof_only(@received + [input[consumed]])
     @phrase = u16(longer)
     @length += 1
     consumed += 1
   }
 
   loop {
+    invariant consumed <= input.size and @received == old @received + input[..consumed]
+    invariant written <= output.size and @delivered == old @delivered + output[..written]
+    invariant output[written..] == (old output)[written..]
     decreases input.size - consumed
 
-    written += @writer.drain(edit output[written..])
+    written += @drain(edit output[written..])
     if consumed == input.size or @writer.is_full() { return Progress { consumed, written } }
 
     run = @pack_run(input[consumed..], edit output[written..])
@@ -109,6 +144,9 @@ simd fn Encoder.pack_run(edit self, input: [u8], edit output: [u8]) -> Progress 
   require input.size > 0, not @writer.is_full(), @writer.bit_count < 8 or output.size == 0
   proved require @stage is :matching
   claim 0 < result.consumed <= input.size and result.written <= output.size
+  claim @received == old @received + input[..result.consumed]
+  claim @delivered == old @delivered + output[..result.written]
+  claim output[result.written..] == (old output)[result.written..]
 
   if @trie.is_rough {
     @pack_phrases(input, edit output, is_rough: true)
@@ -127,6 +165,9 @@ inline fn Encoder.pack_phrases(
   require input.size > 0, not @writer.is_full(), @writer.bit_count < 8 or output.size == 0
   proved require @stage is :matching, is_rough == @trie.is_rough
   claim 0 < result.consumed <= input.size and result.written <= output.size
+  claim @received == old @received + input[..result.consumed]
+  claim @delivered == old @delivered + output[..result.written]
+  claim output[result.written..] == (old output)[result.written..]
 
   width = code_width(@trie.count)
   same_width = if width == 9 { narrow_codes - @trie.count } else { Int.max_value() }
@@ -136,8 +177,9 @@ inline fn Encoder.pack_phrases(
   // The phrase may have started in an earlier piece. It can't go past `end`.
   var phrase: Phrase = @phrase, start = -Int(@length), end = min(input.size, start + max_length)
   var list: Link = @trie.list_for(phrase, input[0])
+  spec var model = after_input(@received)
   loop {
-    invariant at < input.size and start < at <= end <= start + max_length and end <= input.size
+    invariant at < input.size and start < at <= end and end == min(input.size, start + max_length)
     invariant written <= output.size and 0 < left <= limit
     invariant list == @trie.list_for(phrase, input[at])
 
@@ -150,13 +192,26 @@ inline fn Encoder.pack_phrases(
 
     // With any room for output, no whole byte is left waiting, as `drain_code` needs.
     invariant not writer.is_full() and (writer.bit_count < 8 or output.size == 0)
+
+    // It keeps up with the model, apart from the watch.
+    invariant model == after_input(@received + input[..at])
+      and @trie.has(phrase)
+      and is_rough == @trie.is_rough
+    invariant phrase == model.code and at - start == model.length and @trie.entries == model.entries
+    invariant @watch.is_behind(model.tally, limit - left, start + @length)
+    invariant bits_in(@delivered + output[..written]) + writer.waiting() == model.bits
+    invariant output[written..] == (old output)[written..]
     decreases left
 
+    spec from = at
     if at < end and is_rough {
       at = @trie.follow_rough(edit phrase, edit list, input, at, end)
     } else if at < end {
       at = @trie.follow_smooth(edit phrase, list, input, at, end)
     }
+
+    proof follows_phrase(@received, input, from, at, phrase)
+    spec model = after_input(@received + input[..at])
 
     // Either the input has run out, or the phrase is as long as one can be.
     if at >= end {
@@ -165,24 +220,38 @@ inline fn Encoder.pack_phrases(
       list = @trie.list_at(input, at)
     }
 
+    proof ends_phrase(@received, input, at)
+    proof can_count_later(@watch, model.tally, limit - left, start + @length, model.length)
     writer.write(phrase, width)
+    spec model = model.after_phrase(input[at])
+    prove @trie.entries == model.entries
+    prove bits_in(@delivered + output[..written]) + writer.waiting() == model.bits
     (phrase, start) = (input[at], at)
     at += 1
     left -= 1
     if written >= output.size - 1 { break }
 
+    spec sent = output[..written]
     written += writer.drain_code(edit output[written..])
+    prove @delivered + output[..written] == (@delivered + sent) + output[sent.size..written]
+    proof bytes_join(@delivered + sent, output[sent.size..written])
+    prove bits_in(@delivered + output[..written]) + writer.waiting() == model.bits
     if left == 0 or at >= input.size { break }
     if not is_rough { list = @trie.list_for(phrase, input[at]) }
     end = min(input.size, start + max_length)
   }
 
+  prove after_input(@received + input[..at]) == model.after_verdict()
+  prove @watch.is_behind(model.tally, limit - left, start + @length)
+  prove left < limit or not model.tally.has_slipped()
   if @watch.should_reset_after(limit - left, start + @length) {
     writer.write(reset_code, code_width(@trie.count))
     @trie.clear()
   }
 
   (@phrase, @length, @writer) = (u16(phrase), u16(at - start), writer)
+  @received = proof_only(@received + input[..at])
+  @delivered = proof_only(@delivered + output[..written])
   Progress { consumed: at, written }
 }
 
@@ -192,10 +261,13 @@ pub fn Encoder.finish_some(edit self, edit output: [u8]) -> Size {
   claim never allocates
   claim terminates
   claim result <= output.size
+  claim @received == old @received and @delivered == old @delivered + output[..result]
+  claim output[result..] == (old output)[result..]
 
-  written = @writer.drain(edit output)
+  written = @drain(edit output)
   if @stage is :ending or @writer.is_full() { return written }
 
+  spec model = after_input(@received)
   var entries = @trie.count
   if @stage is :matching {
     @writer.write(@phrase, code_width(entries))
@@ -205,16 +277,39 @@ pub fn Encoder.finish_some(edit self, edit output: [u8]) -> Size {
   }
 
   @writer.write(end_code, code_width(entries))
+  prove bits_in(@delivered) + @writer.waiting() == model.ended()
+  prove model.ended().size % 8 == @writer.bit_count % 8
   @writer.pad()
   @stage = :ending
-  written + @writer.drain(edit output[written..])
+  written + @drain(edit output[written..])
 }
 
 // Whether the whole stream has been written.
-pub fn Encoder.is_finished(self) -> Bool { @stage is :ending and @writer.bit_count == 0 }
+pub fn Encoder.is_finished(self) -> Bool {
+  // However the input was cut, that stream is the one that the model gives for it.
+  claim if result { packs_to(@received, @delivered) }
+
+  @stage is :ending and @writer.bit_count == 0
+}
+
+// Writes as many of the waiting bytes as fit, and returns how many that was.
+inline fn Encoder.drain(edit self, edit output: [u8]) -> Size {
+  claim result == min(old @writer.bit_count / 8, output.size)
+    and @writer.bit_count == old @writer.bit_count - 8 * result
+  claim @delivered == old @delivered + output[..result]
+    and output[result..] == (old output)[result..]
+
+  size = @writer.drain(edit output)
+  proof bytes_join(@delivered, output[..size])
+  @delivered = proof_only(@delivered + output[..size])
+  size
+}
 
 // Holds the bits that haven't been written yet.
 type CodeWriter { bits: u64 = 0, bit_count: Int = 0 } where 0 <= bit_count <= 56
+  claim @bits < 1 << @bit_count
+
+spec fn CodeWriter.waiting(self) -> [Bool] { bits_of(@bits, @bit_count) }
 
 // A writer that isn't full has room for two more codes, and padding.
 fn CodeWriter.is_full(self) -> Bool { @bit_count >= 32 }
@@ -223,19 +318,40 @@ inline fn CodeWriter.write(edit self, code: Code, width: Width) {
   // No code loses a bit, or spills into the next.
   require @bit_count + width <= 56
   proved require code < 1 << width
+  claim @waiting() == (old self).waiting() + bits_of(u64(code), width)
+    and @bit_count == old @bit_count + width
 
+  proof words_join(@bits, @bit_count, u64(code), width)
   @bits |= u64(code) << @bit_count
   @bit_count += width
 }
 
-fn CodeWriter.pad(edit self) { @bit_count = @bit_count.round_up(8) }
+fn CodeWriter.pad(edit self) {
+  spec padding = (8 - old @bit_count % 8) % 8
+
+  claim @waiting() == (old self).waiting() + bits_of(0, padding)
+    and @bit_count == old @bit_count + padding
+
+  proof words_join(@bits, @bit_count, 0, padding)
+  @bit_count = @bit_count.round_up(8)
+}
 
 // Writes as many whole bytes as fit, and returns how many that was.
 fn CodeWriter.drain(edit self, edit output: [u8]) -> Size {
+  claim result == min(old @bit_count / 8, output.size) and @bit_count == old @bit_count - 8 * result
+  claim bits_in(output[..result]) + @waiting() == (old self).waiting()
+  claim output[result..] == (old output)[result..]
+
   size = min(@bit_count / 8, output.size)
   for at in 0..size {
+    invariant @bits < 1 << (@bit_count - 8 * at) and output[at..] == (old output)[at..]
+    invariant bits_in(output[..at]) + bits_of(@bits, @bit_count - 8 * at) == (old self).waiting()
+
+    proof gives_byte(output[..at], @bits, @bit_count - 8 * at)
+    spec bytes = output[..at] + [u8.wrap(@bits)]
     output[at] = u8.wrap(@bits)
     @bits >>= 8
+    prove output[..at + 1] == bytes
   }
 
   @bit_count -= 8 * size
@@ -245,10 +361,18 @@ fn CodeWriter.drain(edit self, edit output: [u8]) -> Size {
 // Like `drain`, but with no branch, for a writer that has one code and at most part of a byte.
 inline fn CodeWriter.drain_code(edit self, edit output: [u8]) -> Size {
   require output.size >= 2, 8 <= @bit_count < 24
+  claim result == old @bit_count / 8 and @bit_count == old @bit_count % 8
+  claim bits_in(output[..result]) + @waiting() == (old self).waiting()
+  claim output[result..] == (old output)[result..]
 
+  proof gives_byte([], @bits, @bit_count)
+  proof if @bit_count >= 16 { gives_byte([u8.wrap(@bits)], @bits >> 8, @bit_count - 8) }
   size = @bit_count >> 3
   output[size - 1] = u8.wrap(@bits >> 8)
   output[0] = u8.wrap(@bits)
+  prove output[..size]
+    == if size == 1 { [u8.wrap(@bits)] } else { [u8.wrap(@bits)] + [u8.wrap(@bits >> 8)] }
+  prove @bits >> (8 * size) == if size == 1 { @bits >> 8 } else { (@bits >> 8) >> 8 }
   @bits >>= 8 * size
   @bit_count &= 7
   size

@@ -91,6 +91,7 @@ pub spec fn after_input(design: [u8]) -> Packer {
 
   claim 0 <= result.length <= 256 and (result.length == 0) == (design.size == 0)
   claim result.tally.phrases >= 0 and result.entries.size == min(result.tally.phrases, 766)
+  claim not result.tally.has_slipped()
 
   last = design.last() else return Packer {}
   after_input(design[..design.size - 1]).after_byte(last)
