@@ -1,7 +1,80 @@
 // SPEC.md's rules, proved of the real calls. Nothing runs these functions.
+//
+// `cuts` has the size of each piece but the last, and a piece may be empty.
 
 import ./decoder { Damaged, Decoder, is_damage_in }
-import ./model/unpacking { ending, more_undoes_nothing, unpacked }
+import ./encoder { Encoder }
+import ./model/packing { a_design_has_one_stream, packs_to }
+import ./model/round_trip { a_design_comes_back }
+import ./model/unpacking { a_cut_stream_ends_early, ending, more_undoes_nothing, unpacked }
+import ./stitchpack { TooLarge, pack, unpack }
+
+// Whatever goes in comes back exactly.
+pub fn there_and_back(design: [u8]) -> List<u8> fails Damaged | TooLarge {
+  claim succeeds and result == design
+
+  stream = pack(design)
+  proof a_design_comes_back(design, stream)
+  unpack(stream)
+}
+
+// It does so however it's cut on the way there, and on the way back.
+pub fn there_and_back_in_pieces(
+  design: [u8],
+  design_cuts: [Size],
+  stream_cuts: [Size],
+  edit buffer: [u8],
+) -> List<u8> fails Damaged {
+  require buffer.size > 0
+  claim succeeds and result == design
+
+  stream = pack_in_pieces(design, design_cuts, edit buffer)
+  proof a_design_comes_back(design, stream)
+  var returned = List<u8>()
+  unpack_in_pieces(stream, stream_cuts, edit buffer, edit returned)
+  returned
+}
+
+// A stream that has lost its end never passes for a whole design.
+pub fn unpack_cut_short(design: [u8], size: Size) fails Damaged | TooLarge {
+  claim fails Damaged.ended_early
+
+  stream = pack(design)
+  proof a_design_comes_back(design, stream)
+  end = min(size, stream.size - 1)
+  proof a_cut_stream_ends_early(stream, end)
+  _ = unpack(stream[..end])
+}
+
+// However the design is cut, and whatever the buffer, the caller is sent the same bytes.
+pub fn packs_alike_in_pieces(design: [u8], cuts: [Size], edit buffer: [u8]) -> Bool {
+  require buffer.size > 0
+  claim result
+
+  (whole, joined) = (pack(design), pack_in_pieces(design, cuts, edit buffer))
+  proof a_design_has_one_stream(design, whole, joined)
+  whole == joined
+}
+
+fn pack_in_pieces(design: [u8], cuts: [Size], edit buffer: [u8]) -> List<u8> {
+  require buffer.size > 0
+  claim packs_to(design, result)
+
+  var encoder = Encoder(), stream = List<u8>(), at: Size = 0
+  for cut in cuts {
+    invariant at <= design.size and encoder.received == design[..at] and stream == encoder.delivered
+
+    end = at + min(cut, design.size - at)
+    encoder.push(design[at..end], edit buffer, bytes => stream.extend(bytes))
+    at = end
+  }
+
+  encoder.push(design[at..], edit buffer, bytes => stream.extend(bytes))
+  prove stream == encoder.delivered and encoder.received == design
+  encoder.finish(edit buffer, bytes => stream.extend(bytes))
+  prove stream == encoder.delivered
+  stream
+}
 
 // However the stream is cut, and whatever the buffer, the caller is sent the same bytes and gets
 // the same error.

@@ -12,6 +12,7 @@ import system
 import ./decoder
 import ./encoder
 import ./format
+import ./model/packing { packs_to }
 import ./model/unpacking { ending, unpacked }
 
 pub type Encoder = encoder.Encoder
@@ -31,11 +32,13 @@ const buffer_size = 4096
 
 pub fn pack(design: [u8]) -> List<u8> {
   claim terminates
-  tested claim unpack(result) == design
+  claim packs_to(design, result)
 
   var packer = Encoder(), buffer = [u8(0); buffer_size], stream = List<u8>()
   packer.push(design, edit buffer, bytes => stream.extend(bytes))
+  prove stream == packer.delivered
   packer.finish(edit buffer, bytes => stream.extend(bytes))
+  prove stream == packer.delivered
   stream
 }
 

@@ -8,6 +8,8 @@ test "whatever goes in comes back" (sample: Sample) {
   expect unpack(pack(design)) == design
 }
 
+test "so do any bytes" (design: [u8]) { expect unpack(pack(design)) == design }
+
 test "a long design comes back, from a fifth of its size" {
   design = designs.made_up(1, 400_000)
   stream = pack(design)
