@@ -128,7 +128,11 @@ pub fn Decoder.unpack_some(edit self, input: [u8], edit output: [u8]) -> Progres
 
   // It fails only for damage, and never gets past an impossible code.
   claim fails == (old @stage is :hit_impossible_code or (old @is_finished() and input.size > 0))
+  claim if ending(old @received) is :impossible_code(_) { fails }
   claim if fails { @stage == old @stage }
+
+  // It leaves whatever follows the stream for the caller.
+  claim ending(@received) is not :trailing(_)
 
   // It never stalls, and it can't write forever without input.
   claim if succeeds and input.size > 0 and output.size > 0 { result.consumed + result.written > 0 }

@@ -12,7 +12,7 @@ import system
 import ./decoder
 import ./encoder
 import ./format
-import ./model/packing { packs_to }
+import ./model/packing { growth_is_limited, packs_to }
 import ./model/unpacking { ending, unpacked }
 
 pub type Encoder = encoder.Encoder
@@ -34,11 +34,15 @@ pub fn pack(design: [u8]) -> List<u8> {
   claim terminates
   claim packs_to(design, result)
 
+  // So a caller can set room aside for the stream, even if the design is noise.
+  claim result.size <= design.size * 5 / 4 + design.size / 600 + 4
+
   var packer = Encoder(), buffer = [u8(0); buffer_size], stream = List<u8>()
   packer.push(design, edit buffer, bytes => stream.extend(bytes))
   prove stream == packer.delivered
   packer.finish(edit buffer, bytes => stream.extend(bytes))
   prove stream == packer.delivered
+  proof growth_is_limited(design, stream)
   stream
 }
 

@@ -116,3 +116,23 @@ pub proof fn a_design_has_one_stream(design: [u8], a: [u8], b: [u8]) {
 
   same_bits_are_same_bytes(a, b)
 }
+
+// However badly a design packs, it grows by little more than a quarter.
+pub proof fn growth_is_limited(design: [u8], stream: [u8]) {
+  require packs_to(design, stream)
+  claim stream.size <= design.size * 5 / 4 + design.size / 600 + 4
+
+  bits_are_limited(design)
+}
+
+// A phrase takes at most 10 bits. So does a reset, which comes after at least 766 of them.
+proof fn bits_are_limited(design: [u8]) {
+  spec packer = after_input(design)
+
+  claim 766 * packer.bits.size + 10 * packer.tally.phrases <= 7670 * (design.size - packer.length)
+
+  decreases design.size
+
+  unfold after_input(design)
+  if design.size > 0 { bits_are_limited(design[..design.size - 1]) }
+}
