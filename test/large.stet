@@ -6,8 +6,10 @@ import ../demo/designs
 
 const size = 30_000_000
 
-// The slowest kind takes about five seconds. This leaves room for a slow and busy machine.
-const time_limit = 30s
+// The crafted input takes about six seconds, and the others a second at most. These leave room for
+// a slow and busy machine.
+const usual_limit = 10s
+const crafted_limit = 30s
 
 fn main() -> u8 {
   var rng = random.new(1)
@@ -19,13 +21,13 @@ fn main() -> u8 {
     // One phrase is followed by every byte.
     round_trip("wide lists", List.filled_by(size, i => if i % 2 == 0 { 0 } else { noise[i] })),
     // Every step has the same hash, which makes the encoder's lists as long as they get.
-    round_trip("one hash", noise[..size / 2].flat_map(byte => [byte *% 248, byte])),
+    round_trip("one hash", noise[..size / 2].flat_map(byte => [byte *% 248, byte]), crafted_limit),
   ]
 
   if results.has(false) { 1 } else { 0 }
 }
 
-fn round_trip(name: Str, design: [u8]) -> Bool {
+fn round_trip(name: Str, design: [u8], time_limit: Duration = usual_limit) -> Bool {
   started = Clock.monotonic()
   stream = stitchpack.pack(design)
   packed = Clock.monotonic()
