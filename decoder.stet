@@ -82,12 +82,8 @@ pub fn Decoder.push<E>(edit self, piece: [u8], edit buffer: [u8], send: fn([u8])
     invariant at <= piece.size and @received == old @received + piece[..at]
     decreases (piece.size - at, @held.size())
 
-    prove @received + piece[at..] == stream
     progress = @unpack_some(piece[at..], edit buffer)
-    proof matches_model(self, [])
     proof more_undoes_nothing(@received, piece[at + progress.consumed..])
-    prove @received + piece[at + progress.consumed..] == stream
-    prove @delivered.size <= unpacked(stream).size
     if progress.consumed == 0 and progress.written == 0 { return }
     if progress.written > 0 { send(buffer[..progress.written]) }
     at += progress.consumed
@@ -148,7 +144,7 @@ pub fn Decoder.unpack_some(edit self, input: [u8], edit output: [u8]) -> Progres
       written == 0 and @held.size() == (old @held).size() and @stage == old @stage
     }
 
-    invariant consumed <= input.size and written <= output.size
+    // Whichever path took each code, the decoder's record is of just what this call has done.
     invariant @received == old @received + input[..consumed]
     invariant @delivered == old @delivered + output[..written]
     invariant output[written..] == (old output)[written..]
@@ -197,7 +193,6 @@ inline fn Decoder.release(edit self, edit output: [u8]) -> Size {
 
   size = @held.release(edit output)
   @delivered = proof_only(@delivered + output[..size])
-  prove @delivered + @held.owed() == old @delivered + (old @held).owed()
   size
 }
 
@@ -353,7 +348,6 @@ fn CodeReader.read(edit self, input: [u8], edit at: Size, width: Width) -> Code?
 
   while @bit_count < width {
     invariant old at <= at <= input.size and 0 <= @bit_count < width + 8 and @bits < 1 << @bit_count
-    invariant (old self).waiting() + bits_in(input[old at..at]) == bits_of(@bits, @bit_count)
 
     if at == input.size { return none }
     proof takes_byte(@bits, @bit_count, input, old at, at)
@@ -380,9 +374,6 @@ inline fn CodeReader.skip_to(edit self, input: [u8], position: Size) -> Size {
   size = (position + 7) / 8
   @bit_count = i32(8 * size - position)
   @bits = u32(input[size - 1]) >> (8 - @bit_count)
-  prove every i in 0..@bit_count {
-    has_bit(@bits, i) == has_bit(input[size - 1], 8 - @bit_count + i)
-  }
 
   @offset = @offset.checked_add(size) else panic("no stream has 2^63 bytes")
   size

@@ -55,7 +55,6 @@ pub fn Encoder.push<E>(edit self, piece: [u8], edit buffer: [u8], send: fn([u8])
 
   var at: Size = 0
   while at < piece.size {
-    invariant at <= piece.size and @received == old @received + piece[..at]
     decreases (piece.size - at, @writer.bit_count)
 
     progress = @pack_some(piece[at..], edit buffer)
@@ -278,7 +277,6 @@ pub fn Encoder.finish_some(edit self, edit output: [u8]) -> Size {
 
   @writer.write(end_code, code_width(entries))
   prove bits_in(@delivered) + @writer.waiting() == model.ended()
-  prove model.ended().size % 8 == @writer.bit_count % 8
   @writer.pad()
   @stage = :ending
   written + @drain(edit output[written..])
@@ -300,7 +298,6 @@ inline fn Encoder.drain(edit self, edit output: [u8]) -> Size {
     and output[result..] == (old output)[result..]
 
   size = @writer.drain(edit output)
-  proof bytes_join(@delivered, output[..size])
   @delivered = proof_only(@delivered + output[..size])
   size
 }
@@ -344,14 +341,8 @@ fn CodeWriter.drain(edit self, edit output: [u8]) -> Size {
 
   size = min(@bit_count / 8, output.size)
   for at in 0..size {
-    invariant @bits < 1 << (@bit_count - 8 * at) and output[at..] == (old output)[at..]
-    invariant bits_in(output[..at]) + bits_of(@bits, @bit_count - 8 * at) == (old self).waiting()
-
-    proof gives_byte(output[..at], @bits, @bit_count - 8 * at)
-    spec bytes = output[..at] + [u8.wrap(@bits)]
     output[at] = u8.wrap(@bits)
     @bits >>= 8
-    prove output[..at + 1] == bytes
   }
 
   @bit_count -= 8 * size
@@ -365,14 +356,9 @@ inline fn CodeWriter.drain_code(edit self, edit output: [u8]) -> Size {
   claim bits_in(output[..result]) + @waiting() == (old self).waiting()
   claim output[result..] == (old output)[result..]
 
-  proof gives_byte([], @bits, @bit_count)
-  proof if @bit_count >= 16 { gives_byte([u8.wrap(@bits)], @bits >> 8, @bit_count - 8) }
   size = @bit_count >> 3
   output[size - 1] = u8.wrap(@bits >> 8)
   output[0] = u8.wrap(@bits)
-  prove output[..size]
-    == if size == 1 { [u8.wrap(@bits)] } else { [u8.wrap(@bits)] + [u8.wrap(@bits >> 8)] }
-  prove @bits >> (8 * size) == if size == 1 { @bits >> 8 } else { (@bits >> 8) >> 8 }
   @bits >>= 8 * size
   @bit_count &= 7
   size

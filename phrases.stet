@@ -133,7 +133,6 @@ pub fn Phrases.expand(edit self, code: Code, edit output: [u8]) -> Length? {
   }
 
   proof follow_stem(self, part, phrase, part_size)
-
   longer = if length_of(link) == 63 { link - 1 } else { extended(link, slot) }
   @learn(longer, @pairs[slot], @pairs[part], proof_only(phrase))
   length

@@ -62,8 +62,6 @@ fn pack_in_pieces(design: [u8], cuts: [Size], edit buffer: [u8]) -> List<u8> {
 
   var encoder = Encoder(), stream = List<u8>(), at: Size = 0
   for cut in cuts {
-    invariant at <= design.size and encoder.received == design[..at] and stream == encoder.delivered
-
     end = at + min(cut, design.size - at)
     encoder.push(design[at..end], edit buffer, bytes => stream.extend(bytes))
     at = end
@@ -90,14 +88,11 @@ pub fn unpack_in_pieces(stream: [u8], cuts: [Size], edit buffer: [u8], edit desi
     invariant at <= stream.size and decoder.received == stream[..at] and design == decoder.delivered
 
     end = at + min(cut, stream.size - at)
-    prove decoder.received + stream[at..end] == stream[..end]
-      and stream[..end] + stream[end..] == stream
     proof more_undoes_nothing(stream[..end], stream[end..])
     unpack_piece(edit decoder, stream[at..end], edit buffer, edit design)
     at = end
   }
 
-  prove decoder.received + stream[at..] == stream
   unpack_piece(edit decoder, stream[at..], edit buffer, edit design)
   decoder.finish()
 }

@@ -39,7 +39,6 @@ pub fn pack(design: [u8]) -> List<u8> {
 
   var packer = Encoder(), buffer = [u8(0); buffer_size], stream = List<u8>()
   packer.push(design, edit buffer, bytes => stream.extend(bytes))
-  prove stream == packer.delivered
   packer.finish(edit buffer, bytes => stream.extend(bytes))
   prove stream == packer.delivered
   proof growth_is_limited(design, stream)

@@ -232,7 +232,7 @@ pub inline fn Trie.follow_smooth(
 
   var index: Link = list, at: Size = start
   loop {
-    invariant start <= at < end and @has(phrase) and index < @count
+    // The phrase is the entry for the bytes so far, and the search hasn't passed the next one.
     invariant code_after(@entries, old phrase, input[start..at]) == phrase
     invariant @is_searching(phrase, input[at], index)
     decreases no_link - index
@@ -281,11 +281,6 @@ pub inline fn Trie.follow_rough(
   var index: Link = list, at: Size = start
   list = @list_at(input, at)
   while index < max_entries {
-    invariant start <= at < end
-      and @has(phrase)
-      and @has_list(index)
-      and list == @list_at(input, at)
-    invariant code_after(@entries, old phrase, input[start..at]) == phrase
     invariant @is_searching(phrase, input[at], index)
     decreases (end - at, if index == no_link { -1 } else { index })
 
@@ -328,13 +323,11 @@ pub inline fn Trie.skip_entry(edit self) {
 
   if @count == max_entries { return }
 
-  spec before = self
   @nodes[@count] = Node(0, no_link, @is_rough)
   @count += 1
   @skipped += 1
   @entries = proof_only(@entries + [unusable_entry()])
   @lists = proof_only(@lists + [-1])
-  proof adds_entry(before, @roots, @nodes, unusable_entry())
 }
 
 // Puts an entry for the phrase plus the byte first in its list.

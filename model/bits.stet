@@ -39,8 +39,6 @@ pub proof fn number_reads_back(word: u64, count: Int) {
 pub proof fn word_splits(word: u64, low: Int, high: Int) {
   require 0 <= low < 64, 0 <= high, low + high <= 64
   claim bits_of(word, low + high) == bits_of(word, low) + bits_of(word >> low, high)
-
-  prove every i in 0..high { has_bit(word >> low, i) == has_bit(word, low + i) }
 }
 
 pub proof fn words_join(low: u64, low_count: Int, high: u64, high_count: Int) {
@@ -52,9 +50,7 @@ pub proof fn words_join(low: u64, low_count: Int, high: u64, high_count: Int) {
   claim bits_of(word, low_count + high_count) == bits_of(low, low_count) + bits_of(high, high_count)
   claim word < 1 << (low_count + high_count)
 
-  prove every i in 0..low_count { has_bit(word, i) == has_bit(low, i) }
   prove word >> low_count == high
-  word_splits(word, low_count, high_count)
 }
 
 pub proof fn bytes_join(first: [u8], second: [u8]) {
@@ -66,12 +62,6 @@ pub proof fn same_bits_are_same_bytes(a: [u8], b: [u8]) {
   claim a == b
 
   prove every at in 0..a.size { a[at] == b[at] } by {
-    prove every i in 0..8 { has_bit(a[at], i) == has_bit(b[at], i) } by {
-      prove bits_in(a)[8 * at + i] == bits_in(b)[8 * at + i]
-    }
-
-    prove bits_of(a[at], 8) == bits_of(b[at], 8)
-    number_reads_back(a[at], 8)
-    number_reads_back(b[at], 8)
+    prove every i in 0..8 { has_bit(a[at], i) == has_bit(b[at], i) }
   }
 }

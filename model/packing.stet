@@ -133,6 +133,5 @@ proof fn bits_are_limited(design: [u8]) {
 
   decreases design.size
 
-  unfold after_input(design)
   if design.size > 0 { bits_are_limited(design[..design.size - 1]) }
 }

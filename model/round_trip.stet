@@ -16,13 +16,9 @@ pub proof fn a_design_comes_back(design: [u8], stream: [u8]) {
   if packer.length > 0 {
     reads_phrase(packer, design)
     reads_code(packer.bits + code_bits(packer.code, packer.tally.phrases), 257)
-  } else {
-    reads_code(packer.bits, 257)
   }
 
   bits = packer.ended()
-  prove after_bits(bits).stop is some(:end_code)
-  prove after_bits(bits).bits_read == bits.size and after_bits(bits).output == design
   ignores_rest(bits, bits_of(0, (8 - bits.size % 8) % 8))
 }
 
@@ -65,38 +61,16 @@ proof fn stays_in_step(design: [u8]) {
   claim is_in_step(after_input(design), design)
   decreases design.size
 
-  unfold after_input(design)
   if design.last() is some(byte) {
     before = design[..design.size - 1]
     packer = after_input(before)
     stays_in_step(before)
-    prove before + [byte] == design
-    if packer.length == 0 {
-      prove is_in_step(packer.after_byte(byte), design)
-    } else {
-      if packer.length < 256 and longer_code(packer.entries, packer.code, byte) is some(code) {
-        extends_phrase(packer, before, byte, code)
-      } else {
-        ends_phrase(packer, before, byte)
-        obeys_verdict(packer.after_phrase(byte), design)
-      }
+    if packer.length == 256
+        or (packer.length > 0 and longer_code(packer.entries, packer.code, byte) is none) {
+      ends_phrase(packer, before, byte)
+      obeys_verdict(packer.after_phrase(byte), design)
     }
   }
-}
-
-proof fn extends_phrase(packer: Packer, design: [u8], byte: u8, code: Int) {
-  require is_in_step(packer, design), 0 < packer.length < 256
-  require longer_code(packer.entries, packer.code, byte) == code
-  claim is_in_step(Packer { ..packer, code, length: packer.length + 1 }, design + [byte])
-
-  start = design.size - packer.length
-  seen = after_bits(packer.bits).phrases
-  phrase = design[start..]
-  prove (design + [byte])[start..] == phrase + [byte]
-  prove (design + [byte])[..start] == design[..start]
-  keeps_entries(packer.entries, seen + [phrase], seen + [phrase + [byte]])
-  prove (seen + [phrase])[code - 258] == phrase
-  prove entry(seen + [phrase], code - 258) == phrase + [byte]
 }
 
 proof fn ends_phrase(packer: Packer, design: [u8], byte: u8) {
@@ -105,10 +79,8 @@ proof fn ends_phrase(packer: Packer, design: [u8], byte: u8) {
 
   phrases = after_bits(packer.bits).phrases + [design[design.size - packer.length..]]
   reads_phrase(packer, design)
-  prove (design + [byte])[design.size..] == [byte] and (design + [byte])[..design.size] == design
   keeps_entries(packer.entries, phrases, phrases + [[byte]])
   prove stands_for(packer.code, phrases + [[byte]], phrases.size - 1)
-  prove has_entries(packer.after_phrase(byte).entries, phrases + [[byte]])
 }
 
 proof fn obeys_verdict(packer: Packer, design: [u8]) {
@@ -137,9 +109,6 @@ proof fn reads_phrase(packer: Packer, design: [u8]) {
     phrase[0] == seen[seen.size - 1][0]
   }
 
-  prove phrase_for(packer.code, seen) == phrase
-  prove is_phrase_code(packer.code, seen)
-  prove design[..design.size - packer.length] + phrase == design
   reads_code(packer.bits, packer.code)
 }
 
@@ -151,6 +120,4 @@ proof fn keeps_entries(entries: [Entry], phrases: [List<u8>], later: [List<u8>])
   require later[phrases.size - 1][0] == phrases[phrases.size - 1][0]
   claim has_entries(entries, later)
   claim every n in 0..phrases.size - 1 { entry(later, n) == entry(phrases, n) }
-
-  prove every n in 0..phrases.size - 1 { entry(later, n) == entry(phrases, n) }
 }

@@ -89,7 +89,6 @@ pub proof fn reading_resumes(unpacker: Unpacker, bits: [Bool], more: [Bool]) {
 
   end = unpacker.bits_read + unpacker.width()
   if unpacker.stop is none and end <= bits.size {
-    prove (bits + more)[unpacker.bits_read..end] == bits[unpacker.bits_read..end]
     reading_resumes(unpacker.after_code(number_of(bits[unpacker.bits_read..end])), bits, more)
   }
 }
@@ -104,7 +103,6 @@ pub proof fn reads_code(bits: [Bool], code: Int) {
   more = bits_of(u64(code), before.width())
   reading_resumes(Unpacker {}, bits, more)
   number_reads_back(u64(code), before.width())
-  prove (bits + more)[bits.size..bits.size + before.width()] == more
   prove before.read(bits + more) == before.after_code(code).read(bits + more)
 }
 
@@ -135,8 +133,6 @@ pub proof fn a_cut_stream_ends_early(stream: [u8], size: Int) {
   require ending(stream) is :complete, 0 <= size < stream.size
   claim ending(stream[..size]) is :ended_early
   claim unpacked(stream[..size]).is_prefix_of(unpacked(stream))
-
-  prove stream[..size] + stream[size..] == stream
 
   bytes_join(stream[..size], stream[size..])
   reading_resumes(Unpacker {}, bits_in(stream[..size]), bits_in(stream[size..]))

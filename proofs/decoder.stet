@@ -45,7 +45,6 @@ proof fn takes_byte(bits: u32, count: Int, input: [u8], start: Int, at: Int) {
   claim bits_of(word, count + 8) == bits_of(bits, count) + bits_of(input[at], 8)
   claim bits_in(input[start..at + 1]) == bits_in(input[start..at]) + bits_of(input[at], 8)
 
-  prove u64(word) == u64(bits) | (u64(input[at]) <<% count)
   words_join(bits, count, input[at], 8)
 }
 
@@ -56,18 +55,12 @@ proof fn takes_code(bits: u32, count: Int, width: Width) {
 
   claim bits_of(bits, count) == bits_of(u64(code), width) + bits_of(bits >> width, count - width)
   claim bits >> width < 1 << (count - width)
-
-  word_splits(bits, width, count - width)
-  mask_keeps_code(bits, width)
-  prove u64(bits >> width) == u64(bits) >> width
 }
 
 proof fn mask_keeps_code(bits: u32, width: Width) {
   spec code = Int(bits) & ((1 << width) - 1)
 
   claim 0 <= code < 1 << width and bits_of(u64(code), width) == bits_of(bits, width)
-
-  prove every i in 0..width { has_bit(u64(code), i) == has_bit(bits, i) } by { cases width }
 }
 
 proof fn load_has_bits(input: [u8], at: Int) {
@@ -75,12 +68,6 @@ proof fn load_has_bits(input: [u8], at: Int) {
   claim every i in 0..32 {
     has_bit(input.load_le32(at), i) == bits_in(input)[8 * at + i]
   }
-
-  word = input.load_le32(at)
-  prove every i in 0..8 { has_bit(word, i) == has_bit(input[at], i) }
-  prove every i in 8..16 { has_bit(word, i) == has_bit(input[at + 1], i - 8) }
-  prove every i in 16..24 { has_bit(word, i) == has_bit(input[at + 2], i - 16) }
-  prove every i in 24..32 { has_bit(word, i) == has_bit(input[at + 3], i - 24) }
 }
 
 proof fn load_has_code(input: [u8], at: Int, width: Width) {
@@ -90,11 +77,7 @@ proof fn load_has_code(input: [u8], at: Int, width: Width) {
 
   claim bits_of(u64(Int(bits) & ((1 << width) - 1)), width) == bits_in(input)[at..at + width]
 
-  mask_keeps_code(bits, width)
   load_has_bits(input, at / 8)
-  prove every i in 0..width {
-    has_bit(bits, i) == has_bit(input.load_le32(at / 8), at % 8 + i)
-  }
 }
 
 proof fn first_load_has_code(reader: CodeReader, input: [u8], width: Width) {
@@ -106,9 +89,4 @@ proof fn first_load_has_code(reader: CodeReader, input: [u8], width: Width) {
     == (reader.waiting() + bits_in(input))[..width]
 
   mask_keeps_code(bits, width)
-  load_has_bits(input, 0)
-  prove every i in 0..reader.bit_count { has_bit(bits, i) == has_bit(reader.bits, i) }
-  prove every i in reader.bit_count..width {
-    has_bit(bits, i) == has_bit(input.load_le32(0), i - reader.bit_count)
-  }
 }

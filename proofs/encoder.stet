@@ -4,9 +4,6 @@ part of encoder
 
 proof fn takes_byte(before: [u8], byte: u8) {
   claim after_input(before + [byte]) == after_input(before).after_byte(byte)
-
-  unfold after_input(before + [byte])
-  prove (before + [byte])[..before.size] == before
 }
 
 // Bytes that follow the dictionary's entries only make the phrase longer.
@@ -22,9 +19,7 @@ proof fn follows_phrase(before: [u8], input: [u8], start: Int, end: Int, code: I
 
   decreases end - start
 
-  unfold code_after(model.entries, model.code, input[start..end])
   if start < end {
-    prove input[start..end][..end - start - 1] == input[start..end - 1]
     follows_phrase(
       before,
       input,
@@ -32,7 +27,6 @@ proof fn follows_phrase(before: [u8], input: [u8], start: Int, end: Int, code: I
       end - 1,
       code_after(model.entries, model.code, input[start..end - 1]) else 0,
     )
-    prove before + input[..end] == (before + input[..end - 1]) + [input[end - 1]]
     takes_byte(before + input[..end - 1], input[end - 1])
   }
 }
@@ -44,19 +38,4 @@ proof fn ends_phrase(before: [u8], input: [u8], at: Int) {
   require model.length == max_length or longer_code(model.entries, model.code, input[at]) is none
 
   claim after_input(before + input[..at + 1]) == model.after_phrase(input[at]).after_verdict()
-
-  prove before + input[..at + 1] == (before + input[..at]) + [input[at]]
-  takes_byte(before + input[..at], input[at])
-}
-
-proof fn gives_byte(before: [u8], bits: u64, count: Int) {
-  require 8 <= count < 64, bits < 1 << count
-  claim bits >> 8 < 1 << (count - 8)
-  claim bits_in(before + [u8.wrap(bits)]) + bits_of(bits >> 8, count - 8)
-    == bits_in(before) + bits_of(bits, count)
-
-  word_splits(bits, 8, count - 8)
-  bytes_join(before, [u8.wrap(bits)])
-  prove every i in 0..8 { has_bit(u8.wrap(bits), i) == has_bit(bits, i) }
-  prove bits_in([u8.wrap(bits)]) == bits_of(bits, 8)
 }

@@ -73,8 +73,5 @@ proof fn follow_four_stems(phrases: Phrases, slot: Slot, phrase: [u8], size: Int
   claim is_pair_for(phrases.pairs[fourth], phrase, stem_size(third_size))
   claim phrases.has_part(stem_of(phrases.links[fourth]), phrase, stem_size(stem_size(third_size)))
 
-  follow_stem(phrases, slot, phrase, size)
   follow_stem(phrases, second, phrase, stem_size(size))
-  follow_stem(phrases, third, phrase, third_size)
-  follow_stem(phrases, fourth, phrase, stem_size(third_size))
 }

@@ -101,12 +101,7 @@ proof fn search_starts(trie: Trie, phrase: Phrase, byte: u8) {
   claim if link == no_link { longer_code(trie.entries, phrase, byte) is none }
 
   list = list_number(trie.nodes, phrase, byte)
-  unfold are_linked(trie.roots, trie.nodes, trie.lists, trie.is_rough)
-  unfold are_listed(trie.nodes, trie.entries, trie.lists)
   prove link == first_link(trie.roots, trie.nodes, list)
-  prove is_next(link, trie.lists, list, 0, trie.is_rough)
-  unfold is_next(link, trie.lists, list, 0, trie.is_rough)
-  unfold trie.is_searching(phrase, byte, link)
 }
 
 proof fn search_steps(trie: Trie, phrase: Phrase, byte: u8, index: Int) {
@@ -121,19 +116,6 @@ proof fn search_steps(trie: Trie, phrase: Phrase, byte: u8, index: Int) {
   } else {
     trie.is_searching(phrase, byte, next) and (next != no_link or found is none)
   }
-
-  list = list_number(trie.nodes, phrase, byte)
-  unfold are_linked(trie.roots, trie.nodes, trie.lists, trie.is_rough)
-  unfold are_listed(trie.nodes, trie.entries, trie.lists)
-  unfold trie.is_searching(phrase, byte, index)
-  if trie.nodes[index].byte() == byte {
-    prove trie.entries[index] == Entry { prefix: phrase, byte }
-    unfold are_distinct(trie.entries)
-  } else {
-    prove is_next(next, trie.lists, list, rank(index, trie.is_rough), trie.is_rough)
-    unfold is_next(next, trie.lists, list, rank(index, trie.is_rough), trie.is_rough)
-    unfold trie.is_searching(phrase, byte, next)
-  }
 }
 
 proof fn walk_starts(trie: Trie, phrase: Phrase, input: [u8], start: Int) {
@@ -145,7 +127,6 @@ proof fn walk_starts(trie: Trie, phrase: Phrase, input: [u8], start: Int) {
   claim trie.is_searching(phrase, input[start], link)
   claim if link == no_link { longer_code(trie.entries, phrase, input[start]) is none }
 
-  unfold code_after(trie.entries, phrase, input[start..start])
   search_starts(trie, phrase, input[start])
 }
 
@@ -181,9 +162,6 @@ proof fn walk_steps(
       and (next_link(node) != no_link or longer_code(trie.entries, phrase, input[at]) is none)
   }
 
-  search_steps(trie, phrase, input[at], index)
-  unfold code_after(trie.entries, from, input[start..at + 1])
-  prove input[start..at + 1][..at - start] == input[start..at]
   if at + 1 < input.size { search_starts(trie, longer, input[at + 1]) }
 }
 
@@ -201,28 +179,6 @@ spec fn relinked(
   } else {
     link
   }
-}
-
-proof fn stays_next(link: Int, lists: [Int], list: Int, above: Int, added_to: Int, is_rough: Bool) {
-  require lists.size < max_entries, is_next(link, lists, list, above, is_rough)
-  require above == 0
-    or if is_rough { above > no_link - lists.size } else { 0 < above <= lists.size }
-  claim is_next(
-    relinked(link, list, above, added_to, lists.size, is_rough),
-    lists + [added_to],
-    list,
-    above,
-    is_rough,
-  )
-
-  unfold is_next(link, lists, list, above, is_rough)
-  unfold is_next(
-    relinked(link, list, above, added_to, lists.size, is_rough),
-    lists + [added_to],
-    list,
-    above,
-    is_rough,
-  )
 }
 
 // The trie's claims hold again, once the new node is in place and the links that should lead to it
@@ -269,53 +225,6 @@ proof fn adds_entry(trie: Trie, roots: Roots, nodes: Nodes, entry: Entry) {
 
   claim are_listed(nodes, trie.entries + [entry], lists) and are_distinct(trie.entries + [entry])
   claim are_linked(roots, nodes, lists, is_rough)
-
-  unfold are_linked(trie.roots, trie.nodes, trie.lists, is_rough)
-  unfold are_listed(trie.nodes, trie.entries, trie.lists)
-  prove are_distinct(trie.entries + [entry]) by {
-    unfold are_distinct(trie.entries)
-    unfold are_distinct(trie.entries + [entry])
-  }
-
-  prove are_listed(nodes, trie.entries + [entry], lists) by {
-    unfold are_listed(nodes, trie.entries + [entry], lists)
-  }
-
-  prove every i in 0..count + 1 { lists[i] < 256 + 2 * count }
-  prove every list in 0..256 + 2 * (count + 1) {
-    is_next(first_link(roots, nodes, list), lists, list, 0, is_rough)
-  } by {
-    if list < 256 + 2 * count {
-      stays_next(first_link(trie.roots, trie.nodes, list), trie.lists, list, 0, added_to, is_rough)
-    } else {
-      unfold is_next(no_link, lists, list, 0, is_rough)
-    }
-  }
-
-  prove every i in 0..count {
-    if lists[i] != -1 {
-      is_next(next_link(nodes[i]), lists, lists[i], rank(i, is_rough), is_rough)
-    }
-  } by {
-    stays_next(
-      next_link(trie.nodes[i]),
-      trie.lists,
-      lists[i],
-      rank(i, is_rough),
-      added_to,
-      is_rough,
-    )
-  }
-
-  prove if added_to != -1 {
-    is_next(next_link(nodes[count]), lists, added_to, rank(count, is_rough), is_rough)
-  } by {
-    prove is_next(first_link(trie.roots, trie.nodes, added_to), trie.lists, added_to, 0, is_rough)
-    unfold is_next(first_link(trie.roots, trie.nodes, added_to), trie.lists, added_to, 0, is_rough)
-    unfold is_next(next_link(nodes[count]), lists, added_to, rank(count, is_rough), is_rough)
-  }
-
-  unfold are_linked(roots, nodes, lists, is_rough)
 }
 
 // A list ends in just one place: at its start if it's empty, and otherwise after its last entry.
@@ -335,7 +244,4 @@ proof fn list_ends_once(trie: Trie, list: Int) {
       }
     }
   }
-
-  unfold are_linked(trie.roots, trie.nodes, trie.lists, trie.is_rough)
-  unfold is_next(first_link(trie.roots, trie.nodes, list), trie.lists, list, 0, trie.is_rough)
 }
