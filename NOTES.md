@@ -2,14 +2,14 @@
 
 ## Open questions
 - Should a stream carry a checksum? SPEC.md asks only that an early end and an impossible code are reported, so there is none. A flipped bit that turns one possible code into another gives wrong stitches and no error.
-- Do the four kilobytes include the caller's input and output buffers? We take it that they don't, and that a kilobyte is 1,024 bytes. A buffer can be as small as one byte.
+- Do the four kilobytes include the caller's input and output buffers? We take it that they don't, that they do include the stack of the package's own calls, and that a kilobyte is 1,024 bytes. A buffer can be as small as one byte.
 
 ## Rules that must always hold
 1. Whatever I pack comes back exactly, across width changes and resets.
 2. I get the same packed bytes however I cut the input, and however small my output buffer is.
 3. A stream that ends early or uses an impossible code is reported as an error, and never passes for a whole design.
 4. No input, however damaged, crashes or hangs my controller.
-5. The encoder and the decoder each work in 4,096 bytes, and never use the heap.
+5. The encoder and the decoder each work in 4,096 bytes, stack included, and never use the heap.
 6. When the ratio slips, the encoder starts afresh, and an old pattern never spoils the packing of a new one for long.
 7. Tens of megabytes take seconds at most.
 

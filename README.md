@@ -45,7 +45,9 @@ These were measured on x86-64, on one core at 2.1 GHz.
 | | State | Stack in a call | Straight designs | Curved designs | Noise |
 |-|-|-|-|-|-|
 | Encoder | 3,632 bytes | up to 464 bytes | 310 MB/s | 125 MB/s | 50 MB/s |
-| Decoder | 3,432 bytes | up to 464 bytes | 700 MB/s | 450 MB/s | 150 MB/s |
+| Decoder | 3,440 bytes | up to 464 bytes | 700 MB/s | 450 MB/s | 150 MB/s |
+
+The stack is the compiler's limit for any path, so by that count the encoder has nothing to spare, and the decoder has 192 bytes.
 
 Straight designs pack to about an eighth of their size, curved or slanted ones to about a third, and noise grows by about a fifth. The designs were timed in pieces of 256 bytes. Pieces and buffers of a single step take several times as long. The slowest input that was tried, which is crafted so that every step has the same hash, packs at 5 MB/s.
 
@@ -55,18 +57,32 @@ One demo streams 40 MB of made-up stitches there and back, and the other times a
     stet build demo/library.stet -o tmp/library && tmp/library
 
 ## What's proved
+proved.stet states these three of the real calls, for every input, every way to cut it and any size of buffer:
+- Whatever goes in comes back exactly, including across width changes and resets.
+- The packed bytes are the same however the input and the output are cut.
+- A stream that's cut short, has an impossible code or has more bytes after its end is reported, with the same error however it's cut. `push` first delivers all that came before the damage. `unpack` fails for nothing else, apart from `max_size`.
+
+They rest on a model of the format, in model/, which takes a whole design or stream and shares no code with the package. Every call of `pack_some`, `finish_some` and `unpack_some` is proved to keep in step with it, whichever of the tuned paths it takes. So these hold too:
+- The encoder resets exactly when the rule above says, and a stream takes at most 5/4 of its design's size, plus a 600th, plus 4 bytes.
+- The decoder refuses exactly the codes that format.stet calls impossible. After one, it refuses all further input, and `finish` fails.
+- `unpack_some` never consumes a byte past the stream's end.
+- A `_some` call leaves your output alone past the bytes that it says it wrote.
+
+Apart from the model:
 - No input, however damaged, makes the encoder or the decoder index out of range or overflow. Short of a stream of 2^63 bytes, they panic only if you give `push` or the encoder's `finish` an empty buffer, or give an encoder more input after its stream has ended.
 - `pack`, `unpack` and the three `_some` calls always come to an end, and `unpack` never returns more than `max_size` bytes.
-- Once the decoder has found an impossible code, it refuses all further input, and `finish` fails. Spotting such a code, or the end of the stream, is only tested.
 - A step that's written as bytes reads back the same.
 
 The compiler checks that making an encoder or a decoder, and the `_some` calls, never allocate. `push` and `finish` only add loops around those, and your closure.
 
-## What's only tested
-- Whatever goes in comes back exactly, including across width changes and resets.
-- The packed bytes are the same however the input and the output are cut, and the resets follow the rule above.
-- A stream that's cut short, or has an impossible code, is reported.
-- A call leaves your output alone past the bytes that it says it wrote.
-- Each one's state and stack fit in 4,096 bytes together. test/memory.sh checks that against the compiler's limit for the deepest call, which leaves out your closure.
+### Where the proofs stop
+- What `push` and `finish` hand to a closure is proved for one that collects the bytes. Nothing is claimed about a stream after your closure has failed.
+- That the model says what format.stet and this page do is for a reader to check. The tests compare the package with a second version of the format, and with streams that were worked by hand.
+- The claims on results are about calls that return, so they don't cover `pack` or `unpack` running out of memory.
 
-The tests compare both directions with a slow, plain version (plain.tests), on generated inputs, cuts and damage. test/large.stet takes 30 MB each of stitches, noise and three extreme inputs there and back, against the clock.
+## What's only tested
+- Each one's state and stack fit in 4,096 bytes together. test/memory.sh checks that against the compiler's limit for the deepest call, on the machine that runs it. It leaves out your closure.
+- How well designs pack, and how soon a new pattern recovers from an old one.
+- The speed. test/large.stet takes 30 MB each of stitches, noise and three extreme inputs there and back, against the clock.
+
+The tests also compare both directions with a slow, plain version (plain.tests), on generated inputs, cuts and damage, including inputs that reach the longest phrase.
