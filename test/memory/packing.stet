@@ -1,6 +1,7 @@
 // Each way to stream through an encoder, for memory.sh to weigh.
 
 import stitchpack { Encoder, Progress }
+import ./line { Jammed, send }
 
 export fn start() -> Encoder { Encoder() }
 
@@ -12,10 +13,10 @@ export fn finish_some(edit encoder: Encoder, edit output: [u8]) -> Size {
   encoder.finish_some(edit output)
 }
 
-export fn push(edit encoder: Encoder, piece: [u8], edit buffer: [u8]) {
-  encoder.push(piece, edit buffer, _ => {})
+export fn push(edit encoder: Encoder, piece: [u8], edit buffer: [u8]) fails Jammed {
+  encoder.push(piece, edit buffer, send)
 }
 
-export fn finish(edit encoder: Encoder, edit buffer: [u8]) {
-  encoder.finish(edit buffer, _ => {})
+export fn finish(edit encoder: Encoder, edit buffer: [u8]) fails Jammed {
+  encoder.finish(edit buffer, send)
 }

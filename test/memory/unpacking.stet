@@ -1,6 +1,7 @@
 // Each way to stream through a decoder, for memory.sh to weigh.
 
 import stitchpack { Damaged, Decoder, Progress }
+import ./line { Jammed, send }
 
 export fn start() -> Decoder { Decoder() }
 
@@ -9,8 +10,8 @@ export fn unpack_some(edit decoder: Decoder, input: [u8], edit output: [u8]) -> 
   decoder.unpack_some(input, edit output)
 }
 
-export fn push(edit decoder: Decoder, piece: [u8], edit buffer: [u8]) fails Damaged {
-  decoder.push(piece, edit buffer, _ => {})
+export fn push(edit decoder: Decoder, piece: [u8], edit buffer: [u8]) fails Damaged | Jammed {
+  decoder.push(piece, edit buffer, send)
 }
 
 export fn finish(decoder: Decoder) fails Damaged { decoder.finish() }
