@@ -8,17 +8,27 @@ set -eu
 out=$(mktemp -d)
 trap 'rm -rf "$out"' EXIT
 
+# Builds a library, and sets `header` and `stack`.
+build() {
+  stet build --lib c "test/memory/$1.stet" -o "$out/$1"
+  header=$out/$1/$1.h
+  stack=$(sed -n "s/^#define $1_stet_own_stack //p" "$header")
+  : "${stack:?the header gives no size for the stack}"
+}
+
 weigh() {
   library=$1 type=$2
-  stet build --lib c "test/memory/$library.stet" -o "$out/$library"
-  header=$out/$library/$library.h
+  build "$library"
   words=$(sed -n "s/.*uint64_t stet_private\[\([0-9]*\)\]; } ${library}_$type;/\1/p" "$header")
-  stack=$(sed -n "s/^#define ${library}_stet_own_stack //p" "$header")
   state=$((8 * ${words:?the header gives no size for the state}))
-  total=$((state + ${stack:?the header gives no size for the stack}))
+  total=$((state + stack))
   echo "$type: $state bytes of state and $stack of stack make $total"
   [ "$total" -le 4096 ]
 }
+
+build streaming
+echo "A whole stream, either way: $stack bytes of stack, including the state"
+[ "$stack" -le 4096 ]
 
 weigh packing Encoder
 weigh unpacking Decoder
