@@ -44,10 +44,10 @@ These were measured on x86-64, on one core at 2.1 GHz.
 
 | | State | Stack in a call | Straight designs | Curved designs | Noise |
 |-|-|-|-|-|-|
-| Encoder | 3,632 bytes | up to 464 bytes | 310 MB/s | 125 MB/s | 50 MB/s |
-| Decoder | 3,440 bytes | up to 464 bytes | 700 MB/s | 450 MB/s | 150 MB/s |
+| Encoder | 3,440 bytes | up to 528 bytes | 310 MB/s | 125 MB/s | 50 MB/s |
+| Decoder | 3,440 bytes | up to 512 bytes | 700 MB/s | 450 MB/s | 150 MB/s |
 
-The stack is the compiler's limit for any path, so by that count the encoder has nothing to spare, and the decoder has 192 bytes.
+The stack is the compiler's limit for any path, with a closure that sends the bytes on and may fail. A whole function that streams through an encoder in a local variable takes up to 4,064 bytes, state included.
 
 Straight designs pack to about an eighth of their size, curved or slanted ones to about a third, and noise grows by about a fifth. The designs were timed in pieces of 256 bytes. Pieces and buffers of a single step take several times as long. The slowest input that was tried, which is crafted so that every step has the same hash, packs at 5 MB/s.
 

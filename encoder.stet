@@ -9,7 +9,8 @@ import ./format {
 import ./model/bits { bits_in, bits_of, bytes_join, word_splits, words_join }
 import ./model/packing { Packer, after_input, code_after, longer_code, packed_bits, packs_to }
 import ./ratio { RatioWatch, can_count_later }
-import ./trie { Link, Phrase, Trie }
+import ./roots { Link }
+import ./trie { Phrase, Trie }
 
 pub type Encoder {
   trie: Trie,

@@ -18,17 +18,10 @@ part proofs/trie
 
 import ./format { Code, EntryCount, first_entry_code, max_entries }
 import ./model/packing { Entry, code_after, longer_code, unusable_entry, with_entry }
+import ./roots { Link, Roots, no_link }
 
 // The code for a byte or an entry.
 pub type Phrase = Code where it < 256 or it >= first_entry_code
-
-// The index of an entry. Any number past the last entry stands for none, so that the test for the
-// end of a list is also the test of the index.
-pub type Link = Int where 0 <= it <= no_link
-
-type RootLink = u16 where it <= no_link
-
-const no_link = 1023
 
 // An entry has its last byte in the low 8 bits, and these are where the rest starts. The spare link
 // is to its next sibling, or to a fork's odd children.
@@ -83,7 +76,7 @@ fn Node.is_leaf(self) -> Bool { (@children(0) == no_link) & (@children(1) == no_
 
 pub type Trie {
   // The first two-byte phrase that has each hash.
-  roots: [RootLink; 256],
+  roots: Roots,
   nodes: [Node; max_entries],
   pub readonly count: EntryCount,
   // How many of those are too long to use.
@@ -94,7 +87,7 @@ pub type Trie {
   lists: ProofOnly<List<Int>> = proof_only([]),
 } where skipped <= count
   // Links only lead to entries, and a list only runs one way, so no search can go round in circles.
-  claim every root in @roots { is_link_between(root, -1, @count) }
+  claim every list: u8 { is_link_between(@roots.get(list), -1, @count) }
   claim every i in 0..@count { is_in_order(@nodes[i], i, @count, @is_rough) }
   // Each entry is in the list where a search would look for it, and only once.
   claim @entries.size == @count and @lists.size == @count
@@ -123,7 +116,7 @@ pub fn Trie.new() -> Trie {
   claim result.entries == []
 
   nodes = [Node(0, no_link, false); max_entries]
-  Trie { roots: [no_link; 256], nodes, count: 0, skipped: 0, is_rough: true }
+  Trie { roots: Roots(), nodes, count: 0, skipped: 0, is_rough: true }
 }
 
 // About a seventh of a full dictionary's entries have no children if its stitches were smooth, and
@@ -138,7 +131,7 @@ pub fn Trie.clear(edit self) {
   for node in @nodes { leaves += u32(node.is_leaf()) }
 
   @is_rough = leaves > max_smooth_leaves + @skipped
-  @roots.fill(no_link)
+  @roots = Roots()
   (@count, @skipped) = (0, 0)
   @entries = proof_only([])
   @lists = proof_only([])
@@ -149,7 +142,7 @@ pub inline fn Trie.list_for(self, phrase: Phrase, byte: u8) -> Link {
   proved require @has(phrase)
   claim @has_list(result)
 
-  if phrase < 256 { return Int(@roots[hash(u8(phrase), byte)]) }
+  if phrase < 256 { return @roots.get(hash(u8(phrase), byte)) }
   @nodes[phrase - first_entry_code].children(byte)
 }
 
@@ -343,7 +336,9 @@ inline fn Trie.add_first(edit self, phrase: Phrase, byte: u8, is_rough: Bool) {
   spec before = self
   var sibling: Link = no_link
   if phrase < 256 {
-    sibling = Int(replace(edit @roots[hash(u8(phrase), byte)], u16(@count)))
+    list = hash(u8(phrase), byte)
+    sibling = @roots.get(list)
+    @roots.set(list, @count)
   } else {
     parent = @nodes[phrase - first_entry_code]
     sibling = parent.children(byte)

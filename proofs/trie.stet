@@ -6,7 +6,6 @@
 
 part of trie
 
-type Roots = [RootLink; 256]
 type Nodes = [Node; max_entries]
 
 // An unusable entry is in no list.
@@ -20,7 +19,7 @@ spec fn list_number(nodes: Nodes, prefix: Int, byte: u8) -> Int {
 spec fn first_link(roots: Roots, nodes: Nodes, list: Int) -> Int {
   require 0 <= list < 256 + 2 * max_entries
 
-  if list < 256 { return roots[list] }
+  if list < 256 { return roots.get(u8(list)) }
 
   parent = nodes[(list - 256) / 2]
   if list % 2 == 0 { return parent.link(child_bit) }
