@@ -1,4 +1,6 @@
 import bytes
+import sim
+import tasks
 import ./demo/designs
 import ./plain
 import ./samples { Cut, Sample, bytes_of, noise }
@@ -65,6 +67,23 @@ test "a failure to send reaches the caller" {
   var packer = Encoder(), unpacker = Decoder(), buffer = [u8(0); 2]
   expect packer.push("abcdef", edit buffer, _ => fail Jammed {}) fails Jammed {}
   expect unpacker.push(pack("abcdef"), edit buffer, _ => fail Jammed {}) fails Jammed {}
+}
+
+test "an encoder can't finish a stream that has lost some bytes" {
+  sim.allow_panics(1)
+  expect tasks.isolated(() => {
+    // Nine bytes are eight whole codes, so the stream would be valid without them.
+    var packer = Encoder(), buffer = [u8(0); 9], stream = List<u8>()
+    packer.push("abcdefghi", edit buffer, _ => fail Jammed {}) catch _ {}
+    packer.finish(edit buffer, part => stream.extend(part))
+    unpack(stream)
+  }) fails tasks.StopReport { .. }
+}
+
+test "a decoder whose bytes weren't delivered hasn't finished" {
+  var unpacker = Decoder(), buffer = [u8(0); 9]
+  expect unpacker.push(pack("abcdef"), edit buffer, _ => fail Jammed {}) fails Jammed {}
+  expect not unpacker.is_finished()
 }
 
 test "the encoder and the decoder each fit in four kilobytes" {
