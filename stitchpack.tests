@@ -86,6 +86,70 @@ test "a decoder whose bytes weren't delivered hasn't finished" {
   expect not unpacker.is_finished()
 }
 
+// Takes this many bytes, and then jams.
+type Line { room: Int }
+
+fn Line.send(edit self, part: [u8]) fails Jammed {
+  if part.size > @room { fail Jammed {} }
+  @room -= part.size
+}
+
+type EncoderCall = push | finish | pack_some | finish_some
+
+test "wherever a send fails, the encoder never finishes, and refuses every call" (
+  design: [u8],
+  jam_at: u16,
+  room: Cut,
+  call: EncoderCall,
+  more: [u8],
+) {
+  var jammed = Encoder(), line = Line { room: jam_at % pack(design).size }
+  {
+    var buffer = List.filled(room, u8(0))
+    jammed.push(design, edit buffer, part => line.send(part))
+    jammed.finish(edit buffer, part => line.send(part))
+  } catch Jammed(_) {}
+
+  expect not jammed.is_finished()
+  sim.allow_panics(1)
+  expect tasks.isolated(() => {
+    var packer = copy jammed, buffer = List.filled(room, u8(0))
+    match call {
+      :push => packer.push(more, edit buffer, _ => {})
+      :finish => packer.finish(edit buffer, _ => {})
+      :pack_some => _ = packer.pack_some(more, edit buffer)
+      :finish_some => _ = packer.finish_some(edit buffer)
+    }
+  }) fails tasks.StopReport { .. }
+}
+
+type DecoderCall = push | finish | unpack_some
+
+test "wherever a send fails, the decoder never finishes, and refuses every call" (
+  design: [u8],
+  jam_at: u16,
+  room: Cut,
+  call: DecoderCall,
+  more: [u8],
+) {
+  var jammed = Decoder(), line = Line { room: jam_at % (design.size + 1) }
+  {
+    var buffer = List.filled(room, u8(0))
+    jammed.push(pack(design + [0]), edit buffer, part => line.send(part))
+  } catch Jammed(_) {}
+
+  expect not jammed.is_finished()
+  sim.allow_panics(1)
+  expect tasks.isolated(() => {
+    var unpacker = copy jammed, buffer = List.filled(room, u8(0))
+    match call {
+      :push => unpacker.push(more, edit buffer, _ => {})
+      :finish => unpacker.finish()
+      :unpack_some => _ = unpacker.unpack_some(more, edit buffer)
+    }
+  }) fails tasks.StopReport { .. }
+}
+
 test "the encoder and the decoder each fit in four kilobytes" {
   expect (try bytes.memory_size(Encoder())) <= 4096
   expect (try bytes.memory_size(Decoder())) <= 4096
