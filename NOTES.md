@@ -19,4 +19,4 @@
 - `unpack_some` never reads past the end of the stream, so other data can follow it. Offering it more bytes after that is the error `trailing_bytes`, which `push` and `unpack` always report.
 - A `_some` call changes no byte of the output past those that it says it wrote.
 - The padding bits in a stream's last byte are written as zeros, and ignored when they're read.
-- An encoder or a decoder handles one stream. If the caller's closure fails, that stream can't be continued.
+- An encoder or a decoder handles one stream. If the caller's closure fails, that stream can't be continued: `is_finished` stays false, and any other call panics.

@@ -36,6 +36,8 @@ fn main() {
 
 Pieces and buffers can be as small as one byte, and output may be cut in the middle of a step. Unpacking fails with `ended_early`, `impossible_code` or `trailing_bytes`. **There's no checksum,** so damage that leaves only possible codes gives wrong stitches and no error. format.stet describes the stream.
 
+If your closure fails, the bytes that it was given are lost, so `is_finished` stays false and any other call panics. If you need to retry a send, use the `_some` calls, which leave the bytes in your buffer.
+
 ## When it starts afresh
 Once the dictionary is full, the encoder judges each window of 32 phrases. It signals a reset if the window covered less than 7/8 of the bytes that the average window has since the last reset, if its codes saved nothing, or if the dictionary has been used for 4,096 phrases.
 
@@ -69,19 +71,20 @@ They rest on a model of the format, in model/, which takes a whole design or str
 - A `_some` call leaves your output alone past the bytes that it says it wrote.
 
 Apart from the model:
-- No input, however damaged, makes the encoder or the decoder index out of range or overflow. Short of a stream of 2^63 bytes, they panic only if you give `push` or the encoder's `finish` an empty buffer, or give an encoder more input after its stream has ended.
+- No input, however damaged, makes the encoder or the decoder index out of range or overflow. Short of a stream of 2^63 bytes, they panic only if you give `push` or the encoder's `finish` an empty buffer, give an encoder more input after its stream has ended, or go on after your closure has failed.
 - `pack`, `unpack` and the three `_some` calls always come to an end, and `unpack` never returns more than `max_size` bytes.
 - A step that's written as bytes reads back the same.
 
 The compiler checks that making an encoder or a decoder, and the `_some` calls, never allocate. `push` and `finish` only add loops around those, and your closure.
 
 ### Where the proofs stop
-- What `push` and `finish` hand to a closure is proved for one that collects the bytes. Nothing is claimed about a stream after your closure has failed.
+- What `push` and `finish` hand to a closure is proved for one that collects the bytes.
 - That the model says what format.stet and this page do is for a reader to check. The tests compare the package with a second version of the format, and with streams that were worked by hand.
 - The claims on results are about calls that return, so they don't cover `pack` or `unpack` running out of memory.
 
 ## What's only tested
 - Each one's state and stack fit in 4,096 bytes together. test/memory.sh checks that against the compiler's limit for the deepest call, on the machine that runs it. It leaves out your closure.
+- A stream can't be continued after your closure has failed.
 - How well designs pack, and how soon a new pattern recovers from an old one.
 - The speed. test/large.stet takes 30 MB each of stitches, noise and three extreme inputs there and back, against the clock.
 

@@ -9,6 +9,7 @@ import ./model/bits { bits_in, bits_of, bytes_join, word_splits, words_join }
 import ./model/unpacking {
   after_bits, ending, ignores_rest, more_undoes_nothing, reads_code, unpacked,
 }
+import ./outlet { Outlet }
 import ./phrases { Phrases, max_short_length }
 
 // Each offset counts from the start of the stream, and is that of the byte where the damage shows.
@@ -40,6 +41,7 @@ pub type Decoder {
   reader: CodeReader,
   held: Held,
   stage: Stage,
+  outlet: Outlet = Outlet(),
   // All that its calls have consumed and written, and the bits of the whole codes in that input.
   pub readonly received: ProofOnly<List<u8>> = proof_only([]),
   pub readonly delivered: ProofOnly<List<u8>> = proof_only([]),
@@ -60,7 +62,7 @@ pub fn Decoder.new() -> Decoder {
 }
 
 // Unpacks the whole piece, and passes `send` the bytes, at most a buffer at a time. If `send`
-// fails, the stream can't be continued.
+// fails, the stream can't be continued, and a call that tries to panics.
 pub fn Decoder.push<E>(edit self, piece: [u8], edit buffer: [u8], send: fn([u8]) fails E)
     fails E | Damaged {
   require buffer.size > 0
@@ -70,6 +72,7 @@ pub fn Decoder.push<E>(edit self, piece: [u8], edit buffer: [u8], send: fn([u8])
   claim if succeeds {
     @received == stream
       and @delivered == unpacked(stream)
+      and not @outlet.has_failed
       and ending(stream) is :complete | :ended_early
   }
 
@@ -85,7 +88,7 @@ pub fn Decoder.push<E>(edit self, piece: [u8], edit buffer: [u8], send: fn([u8])
     progress = @unpack_some(piece[at..], edit buffer)
     proof more_undoes_nothing(@received, piece[at + progress.consumed..])
     if progress.consumed == 0 and progress.written == 0 { return }
-    if progress.written > 0 { send(buffer[..progress.written]) }
+    if progress.written > 0 { @outlet.pass(buffer[..progress.written], send) }
     at += progress.consumed
   }
 }
@@ -98,6 +101,7 @@ pub fn Decoder.push<E>(edit self, piece: [u8], edit buffer: [u8], send: fn([u8])
 pub fn Decoder.unpack_some(edit self, input: [u8], edit output: [u8]) -> Progress fails Damaged {
   claim never allocates
   claim terminates
+  claim not @outlet.has_failed
   claim if succeeds {
     result.consumed <= input.size and result.written <= output.size
   }
@@ -134,6 +138,7 @@ pub fn Decoder.unpack_some(edit self, input: [u8], edit output: [u8]) -> Progres
   claim if succeeds and input.size > 0 and output.size > 0 { result.consumed + result.written > 0 }
   claim if succeeds and result.consumed == 0 { @held.size() == (old @held).size() - result.written }
 
+  @outlet.panic_if_failed()
   proof matches_model(self, input)
   if @stage is :hit_impossible_code { fail :impossible_code(@reader.offset - 1) }
   if @stage is :finished and input.size > 0 { fail :trailing_bytes(@reader.offset) }
@@ -163,18 +168,19 @@ pub fn Decoder.unpack_some(edit self, input: [u8], edit output: [u8]) -> Progres
 
 // Whether the end of the stream has been read, and everything before it has been delivered.
 pub fn Decoder.is_finished(self) -> Bool {
-  claim result == (ending(@received) is :complete)
+  claim result == (ending(@received) is :complete and not @outlet.has_failed)
   claim if result { @delivered == unpacked(@received) }
 
   proof matches_model(self, [])
-  @stage is :finished
+  @stage is :finished and not @outlet.has_failed
 }
 
 // Call this when there's no more input. It fails unless the stream was whole.
 pub fn Decoder.finish(self) fails Damaged {
-  claim succeeds == @is_finished()
+  claim succeeds == @is_finished() and succeeds == (ending(@received) is :complete)
   claim if fails damage { is_damage_in(@received, damage) }
 
+  @outlet.panic_if_failed()
   proof matches_model(self, [])
   match @stage {
     :finished => {}

@@ -8,6 +8,7 @@ import ./format {
 }
 import ./model/bits { bits_in, bits_of, bytes_join, word_splits, words_join }
 import ./model/packing { Packer, after_input, code_after, longer_code, packed_bits, packs_to }
+import ./outlet { Outlet }
 import ./ratio { RatioWatch, can_count_later }
 import ./roots { Link }
 import ./trie { Phrase, Trie }
@@ -21,6 +22,7 @@ pub type Encoder {
   phrase: StoredPhrase = 0,
   length: StoredLength = 1,
   stage: Stage,
+  outlet: Outlet = Outlet(),
   // All that its calls have consumed and written.
   pub readonly received: ProofOnly<List<u8>> = proof_only([]),
   pub readonly delivered: ProofOnly<List<u8>> = proof_only([]),
@@ -49,17 +51,19 @@ pub fn Encoder.new() -> Encoder {
 }
 
 // Packs the whole piece, and passes `send` the packed bytes, at most a buffer at a time. If `send`
-// fails, the stream can't be continued.
+// fails, the stream can't be continued, and a call that tries to panics.
 pub fn Encoder.push<E>(edit self, piece: [u8], edit buffer: [u8], send: fn([u8]) fails E) fails E {
   require buffer.size > 0
+  claim fails == @outlet.has_failed
   claim if succeeds { @received == old @received + piece }
 
+  @outlet.panic_if_failed()
   var at: Size = 0
   while at < piece.size {
     decreases (piece.size - at, @writer.bit_count)
 
     progress = @pack_some(piece[at..], edit buffer)
-    if progress.written > 0 { send(buffer[..progress.written]) }
+    if progress.written > 0 { @outlet.pass(buffer[..progress.written], send) }
     at += progress.consumed
   }
 }
@@ -75,7 +79,7 @@ pub fn Encoder.finish<E>(edit self, edit buffer: [u8], send: fn([u8]) fails E) f
     decreases (Int(@stage is not :ending), @writer.bit_count)
 
     written = @finish_some(edit buffer)
-    send(buffer[..written])
+    @outlet.pass(buffer[..written], send)
   }
 }
 
@@ -84,6 +88,7 @@ pub fn Encoder.finish<E>(edit self, edit buffer: [u8], send: fn([u8]) fails E) f
 pub fn Encoder.pack_some(edit self, input: [u8], edit output: [u8]) -> Progress {
   claim never allocates
   claim terminates
+  claim not @outlet.has_failed
   claim result.consumed <= input.size and result.written <= output.size
 
   claim @received == old @received + input[..result.consumed]
@@ -95,6 +100,7 @@ pub fn Encoder.pack_some(edit self, input: [u8], edit output: [u8]) -> Progress 
     result.consumed > 0 or @writer.bit_count < old @writer.bit_count
   }
 
+  @outlet.panic_if_failed()
   var consumed: Size = 0, written: Size = 0
   match @stage {
     :matching => {}
@@ -260,10 +266,12 @@ inline fn Encoder.pack_phrases(
 pub fn Encoder.finish_some(edit self, edit output: [u8]) -> Size {
   claim never allocates
   claim terminates
+  claim not @outlet.has_failed
   claim result <= output.size
   claim @received == old @received and @delivered == old @delivered + output[..result]
   claim output[result..] == (old output)[result..]
 
+  @outlet.panic_if_failed()
   written = @drain(edit output)
   if @stage is :ending or @writer.is_full() { return written }
 
@@ -283,12 +291,12 @@ pub fn Encoder.finish_some(edit self, edit output: [u8]) -> Size {
   written + @drain(edit output[written..])
 }
 
-// Whether the whole stream has been written.
+// Whether the whole stream has been written, and no `send` has failed.
 pub fn Encoder.is_finished(self) -> Bool {
   // However the input was cut, that stream is the one that the model gives for it.
   claim if result { packs_to(@received, @delivered) }
 
-  @stage is :ending and @writer.bit_count == 0
+  @stage is :ending and @writer.bit_count == 0 and not @outlet.has_failed
 }
 
 // Writes as many of the waiting bytes as fit, and returns how many that was.
