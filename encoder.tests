@@ -178,3 +178,10 @@ test "input after the end is the caller's mistake" {
     encoder.pack_some("a", edit buffer)
   }) fails tasks.StopReport { .. }
 }
+
+test "but an empty piece after the end isn't input" {
+  var encoder = Encoder(), buffer = [u8(0); 9]
+  _ = encoder.finish_some(edit buffer)
+  expect encoder.pack_some([], edit buffer) == Progress { consumed: 0, written: 0 }
+  expect encoder.is_finished()
+}
