@@ -6,7 +6,8 @@ import ./demo/shop
 import ./plain
 import ./samples { Climb, Cut, Sample, WideCut, bytes_of, noise }
 
-// Takes the sizes of the pieces from `cuts`, over and over, and gives an empty piece after each.
+// Takes the sizes of the pieces from `cuts`, over and over. An empty piece is harmless at any
+// stage, so it gives one after each of those, and after each call that finishes.
 fn pack_in_pieces(input: [u8], cuts: [Int], room: Size) -> List<u8> {
   var encoder = Encoder(), buffer = List.filled(room, u8(0)), stream = List<u8>()
   var at = 0, calls = 0
@@ -21,6 +22,8 @@ fn pack_in_pieces(input: [u8], cuts: [Int], room: Size) -> List<u8> {
   while not encoder.is_finished() {
     written = encoder.finish_some(edit buffer)
     stream.extend(buffer[..written])
+    progress = encoder.pack_some([], edit buffer)
+    stream.extend(buffer[..progress.written])
   }
 
   stream
