@@ -84,7 +84,7 @@ pub fn Encoder.finish<E>(edit self, edit buffer: [u8], send: fn([u8]) fails E) f
 }
 
 // Packs until the input runs out or the output is full. Call it again with the input that's left.
-// It panics if `finish_some` has already ended the stream.
+// It panics if it's given any bytes after `finish_some` has ended the stream.
 pub fn Encoder.pack_some(edit self, input: [u8], edit output: [u8]) -> Progress {
   claim never allocates
   claim terminates
@@ -111,6 +111,7 @@ pub fn Encoder.pack_some(edit self, input: [u8], edit output: [u8]) -> Progress 
       @received = proof_only(@received + [input[0]])
       consumed = 1
     }
+    :ending if input.is_empty() => return Progress { consumed, written }
     :ending => panic("an encoder was given input after it was told to finish")
   }
 
