@@ -72,7 +72,8 @@ They rest on a model of the format, in model/, which takes a whole design or str
 
 Apart from the model:
 - No input, however damaged, makes the encoder or the decoder index out of range or overflow. Short of a stream of 2^63 bytes, they panic only if you give `push` or the encoder's `finish` an empty buffer, give an encoder more input after its stream has ended, or go on after your closure has failed.
-- `pack`, `unpack` and the three `_some` calls always come to an end, and `unpack` never returns more than `max_size` bytes.
+- A `_some` call stops only when its input runs out, its output is full, or the stream ends or is damaged.
+- Every call comes to an end, with any size of buffer, and `unpack` never returns more than `max_size` bytes.
 - A step that's written as bytes reads back the same.
 
 The compiler checks that making an encoder or a decoder, and the `_some` calls, never allocate. `push` and `finish` only add loops around those, and your closure.

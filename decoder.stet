@@ -134,6 +134,11 @@ pub fn Decoder.unpack_some(edit self, input: [u8], edit output: [u8]) -> Progres
   // It leaves whatever follows the stream for the caller.
   claim ending(@received) is not :trailing(_)
 
+  // It never stops early.
+  claim if succeeds and ending(@received) is :ended_early {
+    result.consumed == input.size or result.written == output.size
+  }
+
   // It never stalls, and it can't write forever without input.
   claim if succeeds and input.size > 0 and output.size > 0 { result.consumed + result.written > 0 }
   claim if succeeds and result.consumed == 0 { @held.size() == (old @held).size() - result.written }

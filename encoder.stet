@@ -95,7 +95,8 @@ pub fn Encoder.pack_some(edit self, input: [u8], edit output: [u8]) -> Progress 
   claim @delivered == old @delivered + output[..result.written]
   claim output[result.written..] == (old output)[result.written..]
 
-  // It never stalls.
+  // It never stops early, or stalls.
+  claim result.consumed == input.size or result.written == output.size
   claim if input.size > 0 and output.size > 0 {
     result.consumed > 0 or @writer.bit_count < old @writer.bit_count
   }
@@ -271,6 +272,9 @@ pub fn Encoder.finish_some(edit self, edit output: [u8]) -> Size {
   claim result <= output.size
   claim @received == old @received and @delivered == old @delivered + output[..result]
   claim output[result..] == (old output)[result..]
+
+  // It never stops early, or stalls.
+  claim result == output.size or @is_finished()
 
   @outlet.panic_if_failed()
   written = @drain(edit output)

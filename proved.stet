@@ -58,6 +58,7 @@ pub fn packs_alike_in_pieces(design: [u8], cuts: [Size], edit buffer: [u8]) -> B
 
 fn pack_in_pieces(design: [u8], cuts: [Size], edit buffer: [u8]) -> List<u8> {
   require buffer.size > 0
+  claim terminates
   claim packs_to(design, result)
 
   var encoder = Encoder(), stream = List<u8>(), at: Size = 0
@@ -79,6 +80,7 @@ fn pack_in_pieces(design: [u8], cuts: [Size], edit buffer: [u8]) -> List<u8> {
 pub fn unpack_in_pieces(stream: [u8], cuts: [Size], edit buffer: [u8], edit design: List<u8>)
     fails Damaged {
   require buffer.size > 0, design.size == 0
+  claim terminates
   claim design == unpacked(stream)
   claim succeeds == (ending(stream) is :complete)
   claim if fails damage { is_damage_in(stream, damage) }
