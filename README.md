@@ -76,7 +76,7 @@ Apart from the model:
 - Every call comes to an end, with any size of buffer, and `unpack` never returns more than `max_size` bytes.
 - A step that's written as bytes reads back the same.
 
-The compiler checks that making an encoder or a decoder, and the `_some` calls, never allocate. `push` and `finish` only add loops around those, and your closure.
+The compiler checks that an encoder or a decoder never allocates, unless your closure does.
 
 ### Where the proofs stop
 - What `push` and `finish` hand to a closure is proved for one that collects the bytes.

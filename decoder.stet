@@ -100,6 +100,7 @@ pub fn Decoder.push<E>(edit self, piece: [u8], edit buffer: [u8], send: fn([u8])
 // after those fails.
 pub fn Decoder.unpack_some(edit self, input: [u8], edit output: [u8]) -> Progress fails Damaged {
   claim never allocates
+  claim never panics except [Outlet.panic_if_failed, offset_after]
   claim terminates
   claim not @outlet.has_failed
   claim if succeeds {
@@ -364,7 +365,7 @@ fn CodeReader.read(edit self, input: [u8], edit at: Size, width: Width) -> Code?
     proof takes_byte(@bits, @bit_count, input, old at, at)
     @bits |= u32(input[at]) << @bit_count
     @bit_count += 8
-    @offset += 1
+    @offset = offset_after(@offset, 1)
     at += 1
   }
 
@@ -386,6 +387,10 @@ inline fn CodeReader.skip_to(edit self, input: [u8], position: Size) -> Size {
   @bit_count = i32(8 * size - position)
   @bits = u32(input[size - 1]) >> (8 - @bit_count)
 
-  @offset = @offset.checked_add(size) else panic("no stream has 2^63 bytes")
+  @offset = offset_after(@offset, size)
   size
+}
+
+fn offset_after(offset: Int, size: Size) -> Int {
+  offset.checked_add(size) else panic("no stream has 2^63 bytes")
 }

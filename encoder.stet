@@ -87,6 +87,7 @@ pub fn Encoder.finish<E>(edit self, edit buffer: [u8], send: fn([u8]) fails E) f
 // It panics if it's given any bytes after `finish_some` has ended the stream.
 pub fn Encoder.pack_some(edit self, input: [u8], edit output: [u8]) -> Progress {
   claim never allocates
+  claim never panics except [Outlet.panic_if_failed, input_after_end]
   claim terminates
   claim not @outlet.has_failed
   claim result.consumed <= input.size and result.written <= output.size
@@ -94,6 +95,9 @@ pub fn Encoder.pack_some(edit self, input: [u8], edit output: [u8]) -> Progress 
   claim @received == old @received + input[..result.consumed]
   claim @delivered == old @delivered + output[..result.written]
   claim output[result.written..] == (old output)[result.written..]
+
+  // Only the caller can end the stream.
+  claim (@stage is :ending) == (old @stage is :ending)
 
   // It never stops early, or stalls.
   claim result.consumed == input.size or result.written == output.size
@@ -113,7 +117,7 @@ pub fn Encoder.pack_some(edit self, input: [u8], edit output: [u8]) -> Progress 
       consumed = 1
     }
     :ending if input.is_empty() => return Progress { consumed, written }
-    :ending => panic("an encoder was given input after it was told to finish")
+    :ending => input_after_end()
   }
 
   // A step or two usually just extend the phrase, which is less work than setting up a run.
@@ -144,6 +148,10 @@ pub fn Encoder.pack_some(edit self, input: [u8], edit output: [u8]) -> Progress 
     consumed += run.consumed
     written += run.written
   }
+}
+
+fn input_after_end() -> never {
+  panic("an encoder was given input after it was told to finish")
 }
 
 // Packs until the input runs out, the output is nearly full, the codes widen or it's time to judge
@@ -267,6 +275,7 @@ inline fn Encoder.pack_phrases(
 // until `is_finished`.
 pub fn Encoder.finish_some(edit self, edit output: [u8]) -> Size {
   claim never allocates
+  claim never panics except [Outlet.panic_if_failed]
   claim terminates
   claim not @outlet.has_failed
   claim result <= output.size

@@ -2,6 +2,9 @@
 //
 // `cuts` has the size of each piece but the last, and a piece may be empty.
 
+// Otherwise a `require` that some input fails would make a rule hold by leaving that input out.
+must only panic explicitly
+
 import ./decoder { Damaged, Decoder, is_damage_in }
 import ./encoder { Encoder }
 import ./model/packing { a_design_has_one_stream, packs_to }
@@ -112,4 +115,16 @@ fn unpack_piece(edit decoder: Decoder, piece: [u8], edit buffer: [u8], edit desi
   claim if fails damage { is_damage_in(stream, damage) and damage is not :ended_early }
 
   decoder.push(piece, edit buffer, bytes => design.extend(bytes))
+}
+
+// No streaming call uses the heap, unless the caller's closure does.
+pub fn stream_without_the_heap(design: [u8], stream: [u8], edit buffer: [u8]) fails Damaged {
+  require buffer.size > 0
+  claim never allocates
+
+  var encoder = Encoder(), decoder = Decoder()
+  encoder.push(design, edit buffer, _ => {})
+  encoder.finish(edit buffer, _ => {})
+  decoder.push(stream, edit buffer, _ => {})
+  decoder.finish()
 }
