@@ -46,7 +46,7 @@ These were measured on x86-64, on one core at 2.1 GHz.
 
 | | State | Stack in a call | Straight designs | Curved designs | Noise |
 |-|-|-|-|-|-|
-| Encoder | 3,440 bytes | up to 528 bytes | 310 MB/s | 125 MB/s | 50 MB/s |
+| Encoder | 3,440 bytes | up to 528 bytes | 295 MB/s | 115 MB/s | 50 MB/s |
 | Decoder | 3,440 bytes | up to 512 bytes | 700 MB/s | 450 MB/s | 150 MB/s |
 
 The stack is the compiler's limit for any path, with a closure that sends the bytes on and may fail. A whole function that streams through an encoder in a local variable takes up to 4,064 bytes, state included.
@@ -79,7 +79,8 @@ Apart from the model:
 The compiler checks that an encoder or a decoder never allocates, unless your closure does.
 
 ### Where the proofs stop
-- What `push` and `finish` hand to a closure is proved for one that collects the bytes.
+- What `push` and `finish` hand to a closure is proved for one that collects the bytes. If your closure itself fails with `Damaged`, that says nothing about the stream.
+- The `_some` calls are proved to reach no panic but the three that their claims name. That each of those comes only when this page says is for a reader to check.
 - That the model says what format.stet and this page do is for a reader to check. The tests compare the package with a second version of the format, and with streams that were worked by hand.
 - The claims on results are about calls that return, so they don't cover `pack` or `unpack` running out of memory.
 
