@@ -37,14 +37,23 @@ pub spec fn is_damage_in(stream: [u8], damage: Damaged) -> Bool {
 type Stage = reading | finished | hit_impossible_code
 
 pub type Decoder {
+  codes: CodeDecoder,
+  outlet: Outlet = Outlet(),
+  // All that its calls have consumed and written.
+  pub readonly received: ProofOnly<List<u8>> = proof_only([]),
+  pub readonly delivered: ProofOnly<List<u8>> = proof_only([]),
+}
+  claim @received == @codes.received and @delivered == @codes.delivered
+
+// Reads the stream's codes, and their padding.
+type CodeDecoder {
   phrases: Phrases,
   reader: CodeReader,
   held: Held,
   stage: Stage,
-  outlet: Outlet = Outlet(),
   // All that its calls have consumed and written, and the bits of the whole codes in that input.
-  pub readonly received: ProofOnly<List<u8>> = proof_only([]),
-  pub readonly delivered: ProofOnly<List<u8>> = proof_only([]),
+  received: ProofOnly<List<u8>> = proof_only([]),
+  delivered: ProofOnly<List<u8>> = proof_only([]),
   used: ProofOnly<List<Bool>> = proof_only([]),
 }
   // No whole code is left waiting, so nothing is read ahead.
@@ -58,7 +67,14 @@ pub fn Decoder.new() -> Decoder {
   claim never allocates
   claim result.received == [] and result.delivered == []
 
-  Decoder { phrases: Phrases(), reader: CodeReader {}, held: Held {}, stage: :reading }
+  Decoder {
+    codes: CodeDecoder {
+      phrases: Phrases(),
+      reader: CodeReader {},
+      held: Held {},
+      stage: :reading,
+    },
+  }
 }
 
 // Unpacks the whole piece, and passes `send` the bytes, at most a buffer at a time. If `send`
@@ -83,7 +99,7 @@ pub fn Decoder.push<E>(edit self, piece: [u8], edit buffer: [u8], send: fn([u8])
   var at: Size = 0
   loop {
     invariant at <= piece.size and @received == old @received + piece[..at]
-    decreases (piece.size - at, @held.size())
+    decreases (piece.size - at, @codes.held.size())
 
     progress = @unpack_some(piece[at..], edit buffer)
     proof more_undoes_nothing(@received, piece[at + progress.consumed..])
@@ -128,9 +144,10 @@ pub fn Decoder.unpack_some(edit self, input: [u8], edit output: [u8]) -> Progres
   }
 
   // It fails only for damage, and never gets past an impossible code.
-  claim fails == (old @stage is :hit_impossible_code or (old @is_finished() and input.size > 0))
+  claim fails
+    == (old @codes.stage is :hit_impossible_code or (old @is_finished() and input.size > 0))
   claim if ending(old @received) is :impossible_code(_) { fails }
-  claim if fails { @stage == old @stage }
+  claim if fails { @codes.stage == old @codes.stage }
 
   // It leaves whatever follows the stream for the caller.
   claim ending(@received) is not :trailing(_)
@@ -142,12 +159,50 @@ pub fn Decoder.unpack_some(edit self, input: [u8], edit output: [u8]) -> Progres
 
   // It never stalls, and it can't write forever without input.
   claim if succeeds and input.size > 0 and output.size > 0 { result.consumed + result.written > 0 }
-  claim if succeeds and result.consumed == 0 { @held.size() == (old @held).size() - result.written }
+  claim if succeeds and result.consumed == 0 {
+    @codes.held.size() == (old @codes.held).size() - result.written
+  }
 
   @outlet.panic_if_failed()
   proof matches_model(self, input)
-  if @stage is :hit_impossible_code { fail :impossible_code(@reader.offset - 1) }
-  if @stage is :finished and input.size > 0 { fail :trailing_bytes(@reader.offset) }
+  if @codes.stage is :hit_impossible_code { fail :impossible_code(@codes.reader.offset - 1) }
+  if @codes.stage is :finished and input.size > 0 { fail :trailing_bytes(@codes.reader.offset) }
+
+  progress = @codes.unpack(input, edit output)
+  (@received, @delivered) = (proof_only(@codes.received), proof_only(@codes.delivered))
+  proof matches_model(self, [])
+  progress
+}
+
+// Whether the end of the stream has been read, and everything before it has been delivered.
+pub fn Decoder.is_finished(self) -> Bool {
+  claim result == (ending(@received) is :complete and not @outlet.has_failed)
+  claim if result { @delivered == unpacked(@received) }
+
+  proof matches_model(self, [])
+  @codes.stage is :finished and not @outlet.has_failed
+}
+
+// Call this when there's no more input. It fails unless the stream was whole.
+pub fn Decoder.finish(self) fails Damaged {
+  claim succeeds == @is_finished() and succeeds == (ending(@received) is :complete)
+  claim if fails damage { is_damage_in(@received, damage) }
+
+  @outlet.panic_if_failed()
+  proof matches_model(self, [])
+  match @codes.stage {
+    :finished => {}
+    :reading => fail :ended_early
+    :hit_impossible_code => fail :impossible_code(@codes.reader.offset - 1)
+  }
+}
+
+// Unpacks until the input runs out, the output is full or the codes stop.
+inline fn CodeDecoder.unpack(edit self, input: [u8], edit output: [u8]) -> Progress {
+  claim result.consumed <= input.size and result.written <= output.size
+  claim @received == old @received + input[..result.consumed]
+  claim @delivered == old @delivered + output[..result.written]
+  claim output[result.written..] == (old output)[result.written..]
 
   var consumed: Size = 0, written: Size = 0
   loop {
@@ -168,35 +223,11 @@ pub fn Decoder.unpack_some(edit self, input: [u8], edit output: [u8]) -> Progres
     if run_size == 0 and not @unpack_code(input, edit consumed) { break }
   }
 
-  proof matches_model(self, [])
   Progress { consumed, written }
 }
 
-// Whether the end of the stream has been read, and everything before it has been delivered.
-pub fn Decoder.is_finished(self) -> Bool {
-  claim result == (ending(@received) is :complete and not @outlet.has_failed)
-  claim if result { @delivered == unpacked(@received) }
-
-  proof matches_model(self, [])
-  @stage is :finished and not @outlet.has_failed
-}
-
-// Call this when there's no more input. It fails unless the stream was whole.
-pub fn Decoder.finish(self) fails Damaged {
-  claim succeeds == @is_finished() and succeeds == (ending(@received) is :complete)
-  claim if fails damage { is_damage_in(@received, damage) }
-
-  @outlet.panic_if_failed()
-  proof matches_model(self, [])
-  match @stage {
-    :finished => {}
-    :reading => fail :ended_early
-    :hit_impossible_code => fail :impossible_code(@reader.offset - 1)
-  }
-}
-
 // Writes as many of the held bytes as fit, and returns how many that was.
-inline fn Decoder.release(edit self, edit output: [u8]) -> Size {
+inline fn CodeDecoder.release(edit self, edit output: [u8]) -> Size {
   claim result == min((old @held).size(), output.size)
     and @held.size() == (old @held).size() - result
   claim @delivered == old @delivered + output[..result]
@@ -209,7 +240,7 @@ inline fn Decoder.release(edit self, edit output: [u8]) -> Size {
 }
 
 // Handles any one code, from `input[at..]`. Returns false if the input ran out first.
-inline fn Decoder.unpack_code(edit self, input: [u8], edit at: Size) -> Bool {
+inline fn CodeDecoder.unpack_code(edit self, input: [u8], edit at: Size) -> Bool {
   require at <= input.size
   proved require @stage is :reading, @held.size() == 0
   claim old at <= at <= input.size
@@ -244,7 +275,7 @@ inline fn Decoder.unpack_code(edit self, input: [u8], edit at: Size) -> Bool {
 // Unpacks the codes of short phrases, until it holds more than `room` bytes or has no more space,
 // and returns how much input that took. It leaves any other code, and the input's last few bytes,
 // to `unpack_code`. Being `simd` gets it the processor's newer shift instructions.
-simd fn Decoder.unpack_run(edit self, input: [u8], room: Size) -> Size {
+simd fn CodeDecoder.unpack_run(edit self, input: [u8], room: Size) -> Size {
   claim result <= input.size and @stage == old @stage
   claim if result == 0 { @held.size() == (old @held).size() }
   claim @received == old @received + input[..result] and @delivered == old @delivered

@@ -14,6 +14,16 @@ import ./roots { Link }
 import ./trie { Phrase, Trie }
 
 pub type Encoder {
+  codes: CodeEncoder,
+  outlet: Outlet = Outlet(),
+  // All that its calls have consumed and written.
+  pub readonly received: ProofOnly<List<u8>> = proof_only([]),
+  pub readonly delivered: ProofOnly<List<u8>> = proof_only([]),
+}
+  claim @received == @codes.received and @delivered == @codes.delivered
+
+// Writes the stream's codes, and their padding.
+type CodeEncoder {
   trie: Trie,
   watch: RatioWatch,
   writer: CodeWriter,
@@ -22,10 +32,8 @@ pub type Encoder {
   phrase: StoredPhrase = 0,
   length: StoredLength = 1,
   stage: Stage,
-  outlet: Outlet = Outlet(),
-  // All that its calls have consumed and written.
-  pub readonly received: ProofOnly<List<u8>> = proof_only([]),
-  pub readonly delivered: ProofOnly<List<u8>> = proof_only([]),
+  received: ProofOnly<List<u8>> = proof_only([]),
+  delivered: ProofOnly<List<u8>> = proof_only([]),
 }
   claim @trie.has(@phrase)
   claim if @stage is :ending { @writer.bit_count % 8 == 0 }
@@ -47,7 +55,9 @@ pub fn Encoder.new() -> Encoder {
   claim never allocates
   claim result.received == [] and result.delivered == []
 
-  Encoder { trie: Trie(), watch: RatioWatch(), writer: CodeWriter {}, stage: :empty }
+  Encoder {
+    codes: CodeEncoder { trie: Trie(), watch: RatioWatch(), writer: CodeWriter {}, stage: :empty },
+  }
 }
 
 // Packs the whole piece, and passes `send` the packed bytes, at most a buffer at a time. If `send`
@@ -60,7 +70,7 @@ pub fn Encoder.push<E>(edit self, piece: [u8], edit buffer: [u8], send: fn([u8])
   @outlet.panic_if_failed()
   var at: Size = 0
   while at < piece.size {
-    decreases (piece.size - at, @writer.bit_count)
+    decreases (piece.size - at, @codes.writer.bit_count)
 
     progress = @pack_some(piece[at..], edit buffer)
     if progress.written > 0 { @outlet.pass(buffer[..progress.written], send) }
@@ -76,7 +86,7 @@ pub fn Encoder.finish<E>(edit self, edit buffer: [u8], send: fn([u8]) fails E) f
   }
 
   while not @is_finished() {
-    decreases (Int(@stage is not :ending), @writer.bit_count)
+    decreases (Int(@codes.stage is not :ending), @codes.writer.bit_count)
 
     written = @finish_some(edit buffer)
     @outlet.pass(buffer[..written], send)
@@ -97,15 +107,31 @@ pub fn Encoder.pack_some(edit self, input: [u8], edit output: [u8]) -> Progress 
   claim output[result.written..] == (old output)[result.written..]
 
   // Only the caller can end the stream.
-  claim (@stage is :ending) == (old @stage is :ending)
+  claim (@codes.stage is :ending) == (old @codes.stage is :ending)
 
   // It never stops early, or stalls.
+  claim result.consumed == input.size or result.written == output.size
+  claim if input.size > 0 and output.size > 0 {
+    result.consumed > 0 or @codes.writer.bit_count < old @codes.writer.bit_count
+  }
+
+  @outlet.panic_if_failed()
+  progress = @codes.pack(input, edit output)
+  (@received, @delivered) = (proof_only(@codes.received), proof_only(@codes.delivered))
+  progress
+}
+
+inline fn CodeEncoder.pack(edit self, input: [u8], edit output: [u8]) -> Progress {
+  claim result.consumed <= input.size and result.written <= output.size
+  claim @received == old @received + input[..result.consumed]
+  claim @delivered == old @delivered + output[..result.written]
+  claim output[result.written..] == (old output)[result.written..]
+  claim (@stage is :ending) == (old @stage is :ending)
   claim result.consumed == input.size or result.written == output.size
   claim if input.size > 0 and output.size > 0 {
     result.consumed > 0 or @writer.bit_count < old @writer.bit_count
   }
 
-  @outlet.panic_if_failed()
   var consumed: Size = 0, written: Size = 0
   match @stage {
     :matching => {}
@@ -156,7 +182,7 @@ fn input_after_end() -> never {
 
 // Packs until the input runs out, the output is nearly full, the codes widen or it's time to judge
 // the ratio. Being `simd` gets it the processor's newer shift instructions.
-simd fn Encoder.pack_run(edit self, input: [u8], edit output: [u8]) -> Progress {
+simd fn CodeEncoder.pack_run(edit self, input: [u8], edit output: [u8]) -> Progress {
   require input.size > 0, not @writer.is_full(), @writer.bit_count < 8 or output.size == 0
   proved require @stage is :matching
   claim 0 < result.consumed <= input.size and result.written <= output.size
@@ -172,7 +198,7 @@ simd fn Encoder.pack_run(edit self, input: [u8], edit output: [u8]) -> Progress 
 }
 
 // Each kind of dictionary gets its own copy of this loop.
-inline fn Encoder.pack_phrases(
+inline fn CodeEncoder.pack_phrases(
   edit self,
   input: [u8],
   edit output: [u8],
@@ -286,6 +312,18 @@ pub fn Encoder.finish_some(edit self, edit output: [u8]) -> Size {
   claim result == output.size or @is_finished()
 
   @outlet.panic_if_failed()
+  written = @codes.end(edit output)
+  @delivered = proof_only(@codes.delivered)
+  written
+}
+
+// Ends the codes, writes as much of what's left of them as fits, and returns the size written.
+inline fn CodeEncoder.end(edit self, edit output: [u8]) -> Size {
+  claim result <= output.size
+  claim @received == old @received and @delivered == old @delivered + output[..result]
+  claim output[result..] == (old output)[result..]
+  claim result == output.size or @is_finished()
+
   written = @drain(edit output)
   if @stage is :ending or @writer.is_full() { return written }
 
@@ -305,16 +343,18 @@ pub fn Encoder.finish_some(edit self, edit output: [u8]) -> Size {
   written + @drain(edit output[written..])
 }
 
+fn CodeEncoder.is_finished(self) -> Bool { @stage is :ending and @writer.bit_count == 0 }
+
 // Whether the whole stream has been written, and no `send` has failed.
 pub fn Encoder.is_finished(self) -> Bool {
   // However the input was cut, that stream is the one that the model gives for it.
   claim if result { packs_to(@received, @delivered) }
 
-  @stage is :ending and @writer.bit_count == 0 and not @outlet.has_failed
+  @codes.is_finished() and not @outlet.has_failed
 }
 
 // Writes as many of the waiting bytes as fit, and returns how many that was.
-inline fn Encoder.drain(edit self, edit output: [u8]) -> Size {
+inline fn CodeEncoder.drain(edit self, edit output: [u8]) -> Size {
   claim result == min(old @writer.bit_count / 8, output.size)
     and @writer.bit_count == old @writer.bit_count - 8 * result
   claim @delivered == old @delivered + output[..result]

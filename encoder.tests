@@ -46,8 +46,8 @@ fn each_start() -> List<u8> {
 fn is_rough_after(input: [u8]) -> Bool {
   var encoder = Encoder(), buffer = [u8(0); 99]
   encoder.push(input, edit buffer, _ => {})
-  expect encoder.trie.count < 100
-  encoder.trie.is_rough
+  expect encoder.codes.trie.count < 100
+  encoder.codes.trie.is_rough
 }
 
 test "each dictionary is arranged for stitches like the last one's" {

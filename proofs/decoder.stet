@@ -19,9 +19,9 @@ proof fn matches_model(decoder: Decoder, more: [u8]) {
   spec stream = decoder.received
   spec size = decoder.received.size
 
-  claim decoder.delivered + decoder.held.owed() == unpacked(stream)
-  claim if decoder.stage is not :reading { decoder.delivered == unpacked(stream + more) }
-  claim match decoder.stage {
+  claim decoder.delivered + decoder.codes.held.owed() == unpacked(stream)
+  claim if decoder.codes.stage is not :reading { decoder.delivered == unpacked(stream + more) }
+  claim match decoder.codes.stage {
     :reading => ending(stream) == :ended_early
     :finished =>
       ending(stream) == :complete and (more.size == 0 or ending(stream + more) == :trailing(size))
@@ -29,8 +29,8 @@ proof fn matches_model(decoder: Decoder, more: [u8]) {
       ending(stream) == :impossible_code(size - 1) and ending(stream + more) == ending(stream)
   }
 
-  ignores_rest(decoder.used, decoder.reader.waiting())
-  if decoder.stage is not :reading {
+  ignores_rest(decoder.codes.used, decoder.codes.reader.waiting())
+  if decoder.codes.stage is not :reading {
     bytes_join(stream, more)
     ignores_rest(bits_in(stream), bits_in(more))
   }
