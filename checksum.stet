@@ -3,16 +3,31 @@
 // std's `crc.crc32` can take 5 KB of stack, which is more than a whole encoder may. The tables here
 // are constants, and take no working memory.
 
-pub type Checksum { pub readonly value: u32 }
+import crc { crc32_of, crc32_of_concatenation }
+import hint
 
-pub fn Checksum.new() -> Checksum { Checksum { value: 0 } }
+pub type Checksum { pub readonly value: u32, pub readonly covered: ProofOnly<List<u8>> }
+  claim @value == crc32_of(0, @covered)
 
-pub inline fn Checksum.add(edit self, bytes: [u8]) { @value = ~register_after(~@value, bytes) }
+pub fn Checksum.new() -> Checksum {
+  claim result.covered == []
+
+  Checksum { value: 0, covered: proof_only([]) }
+}
+
+pub inline fn Checksum.add(edit self, bytes: [u8]) {
+  claim @covered == old @covered + bytes
+
+  proof crc32_of_concatenation(0, @covered, bytes)
+  if bytes.size > 0 { @value = ~register_after(~@value, bytes) }
+  @covered = proof_only(@covered + bytes)
+}
 
 const polynomial: u32 = 0xedb8_8320
 
 // It takes eight bytes at a step where it can, since their lookups don't wait for each other.
-inline fn register_after(start: u32, bytes: [u8]) -> u32 {
+fn register_after(start: u32, bytes: [u8]) -> u32 {
+  hint.no_inline()  // Otherwise it makes its callers' frames larger.
   var register = start, at: Size = 0
   while at + 8 <= bytes.size {
     (first, second) = (bytes.load_le32(at), bytes.load_le32(at + 4))

@@ -2,18 +2,23 @@
 
 part proofs/decoder
 
+import ./checksum { Checksum }
 import ./format {
-  Code, Progress, Width, code_width, end_code, max_length, narrow_codes, reset_code,
+  Code, Progress, Width, checksum_size, code_width, end_code, max_length, narrow_codes, reset_code,
 }
 import ./model/bits { bits_in, bits_of, bytes_join, word_splits, words_join }
 import ./model/unpacking {
-  after_bits, ending, ignores_rest, more_undoes_nothing, reads_code, unpacked,
+  after_bits, checksum_for, ending, ignores_rest, more_undoes_nothing, reads_code, unpacked,
 }
 import ./outlet { Outlet }
 import ./phrases { Phrases, max_short_length }
 
 // Each offset counts from the start of the stream, and is that of the byte where the damage shows.
-pub type Damaged = ended_early | impossible_code(offset: Int) | trailing_bytes(offset: Int)
+pub type Damaged =
+  | ended_early
+  | impossible_code(offset: Int)
+  | trailing_bytes(offset: Int)
+  | wrong_checksum(offset: Int)
 
 Damaged is Shown {
   fn text(self) -> Text {
@@ -21,6 +26,7 @@ Damaged is Shown {
       :ended_early => "the packed stream ends early"
       :impossible_code(offset) => "the packed stream has an impossible code at byte {offset}"
       :trailing_bytes(offset) => "there's more data after the packed stream, at byte {offset}"
+      :wrong_checksum(offset) => "the packed stream's checksum is wrong, at byte {offset}"
     }
   }
 }
@@ -31,19 +37,25 @@ pub spec fn is_damage_in(stream: [u8], damage: Damaged) -> Bool {
     :ended_early => :ended_early
     :impossible_code(offset) => :impossible_code(offset)
     :trailing_bytes(offset) => :trailing(offset)
+    :wrong_checksum(offset) => :wrong_checksum(offset)
   }
 }
 
-type Stage = reading | finished | hit_impossible_code
+type Stage = reading | ended | hit_impossible_code
 
 pub type Decoder {
   codes: CodeDecoder,
+  checksum: Checksum = Checksum(),
+  trailer: Trailer = Trailer {},
   outlet: Outlet = Outlet(),
   // All that its calls have consumed and written.
   pub readonly received: ProofOnly<List<u8>> = proof_only([]),
   pub readonly delivered: ProofOnly<List<u8>> = proof_only([]),
 }
-  claim @received == @codes.received and @delivered == @codes.delivered
+  // The checksum covers all the bytes of the codes, and the trailer follows them.
+  claim @delivered == @codes.delivered and @checksum.covered == @codes.received
+  claim @received == @codes.received + @trailer.arrived()
+  claim @trailer.size == 0 or @codes.stage is :ended
 
 // Reads the stream's codes, and their padding.
 type CodeDecoder {
@@ -112,8 +124,8 @@ pub fn Decoder.push<E>(edit self, piece: [u8], edit buffer: [u8], send: fn([u8])
 // Unpacks until the input runs out, the output is full or the stream ends, and never reads past
 // that end. Call it again with the input that's left, until it neither consumes nor writes.
 //
-// All that comes before an impossible code is delivered first, by calls that succeed. Every call
-// after those fails.
+// All that comes before an impossible code or a wrong checksum is delivered first, by calls that
+// succeed. Every call after those fails.
 pub fn Decoder.unpack_some(edit self, input: [u8], edit output: [u8]) -> Progress fails Damaged {
   claim never allocates
   claim never panics except [Outlet.panic_if_failed, offset_after]
@@ -143,11 +155,15 @@ pub fn Decoder.unpack_some(edit self, input: [u8], edit output: [u8]) -> Progres
       and output == old output
   }
 
-  // It fails only for damage, and never gets past an impossible code.
+  // It fails only for damage, and never gets past an impossible code or a wrong checksum.
   claim fails
-    == (old @codes.stage is :hit_impossible_code or (old @is_finished() and input.size > 0))
-  claim if ending(old @received) is :impossible_code(_) { fails }
-  claim if fails { @codes.stage == old @codes.stage }
+    == (old @codes.stage is :hit_impossible_code
+      or old @has_wrong_checksum()
+      or (old @is_finished() and input.size > 0))
+  claim if ending(old @received) is :impossible_code(_) | :wrong_checksum(_) { fails }
+  claim if fails {
+    @codes.stage == old @codes.stage and @trailer == old @trailer
+  }
 
   // It leaves whatever follows the stream for the caller.
   claim ending(@received) is not :trailing(_)
@@ -165,22 +181,28 @@ pub fn Decoder.unpack_some(edit self, input: [u8], edit output: [u8]) -> Progres
 
   @outlet.panic_if_failed()
   proof matches_model(self, input)
-  if @codes.stage is :hit_impossible_code { fail :impossible_code(@codes.reader.offset - 1) }
-  if @codes.stage is :finished and input.size > 0 { fail :trailing_bytes(@codes.reader.offset) }
+  @fail_if_damaged()
+  if @trailer.is_whole() and input.size > 0 { fail :trailing_bytes(@offset()) }
 
-  progress = @codes.unpack(input, edit output)
-  (@received, @delivered) = (proof_only(@codes.received), proof_only(@codes.delivered))
+  var progress = @codes.unpack(input, edit output)
+  @checksum.add(input[..progress.consumed])
+  if @codes.stage is :ended {
+    progress.consumed += @trailer.fill_from(input[progress.consumed..])
+  }
+
+  @received = proof_only(@received + input[..progress.consumed])
+  @delivered = proof_only(@codes.delivered)
   proof matches_model(self, [])
   progress
 }
 
-// Whether the end of the stream has been read, and everything before it has been delivered.
+// Whether the whole stream has been read and delivered, and its checksum is right.
 pub fn Decoder.is_finished(self) -> Bool {
   claim result == (ending(@received) is :complete and not @outlet.has_failed)
   claim if result { @delivered == unpacked(@received) }
 
   proof matches_model(self, [])
-  @codes.stage is :finished and not @outlet.has_failed
+  @trailer.is_whole() and not @has_wrong_checksum() and not @outlet.has_failed
 }
 
 // Call this when there's no more input. It fails unless the stream was whole.
@@ -190,11 +212,38 @@ pub fn Decoder.finish(self) fails Damaged {
 
   @outlet.panic_if_failed()
   proof matches_model(self, [])
-  match @codes.stage {
-    :finished => {}
-    :reading => fail :ended_early
-    :hit_impossible_code => fail :impossible_code(@codes.reader.offset - 1)
-  }
+  @fail_if_damaged()
+  if not @trailer.is_whole() { fail :ended_early }
+}
+
+inline fn Decoder.fail_if_damaged(self) fails Damaged {
+  if @codes.stage is :hit_impossible_code { fail :impossible_code(@codes.reader.offset - 1) }
+  if @has_wrong_checksum() { fail :wrong_checksum(@offset() - 1) }
+}
+
+fn Decoder.has_wrong_checksum(self) -> Bool {
+  @trailer.is_whole() and @trailer.bytes != @checksum.value.le_bytes()
+}
+
+// Returns how many bytes have been read.
+fn Decoder.offset(self) -> Int { offset_after(@codes.reader.offset, @trailer.size) }
+
+// The checksum that the stream itself gives. It isn't judged until all of it has arrived.
+type Trailer { bytes: [u8; checksum_size] = [0; checksum_size], size: u8 = 0 }
+  where size <= checksum_size
+
+fn Trailer.is_whole(self) -> Bool { @size == checksum_size }
+spec fn Trailer.arrived(self) -> [u8] { @bytes[..@size] }
+
+// Takes as many bytes as it lacks, or as the input has, and returns how many that was.
+inline fn Trailer.fill_from(edit self, input: [u8]) -> Size {
+  claim result == min(checksum_size - old @size, input.size)
+  claim @arrived() == (old self).arrived() + input[..result]
+
+  count = min(checksum_size - Int(@size), input.size)
+  @bytes[@size..Int(@size) + count].copy_from(input[..count])
+  @size += u8(count)
+  count
 }
 
 // Unpacks until the input runs out, the output is full or the codes stop.
@@ -262,7 +311,7 @@ inline fn CodeDecoder.unpack_code(edit self, input: [u8], edit at: Size) -> Bool
   if code == reset_code {
     @phrases.clear()
   } else if code == end_code {
-    @stage = :finished
+    @stage = :ended
   } else if @phrases.expand(code, edit @held.bytes[..max_length]) is some(length) {
     (@held.start, @held.end) = (u16(max_length - length), max_length)
   } else {

@@ -17,6 +17,7 @@ fn unpack_in_pieces(stream: [u8], piece_size: Size, room: Size) -> (List<u8>, pl
         :ended_early => :ended_early
         :impossible_code(offset) => :impossible_code(offset)
         :trailing_bytes(offset) => :trailing(offset)
+        :wrong_checksum(offset) => :wrong_checksum(offset)
       },
     )
   }
@@ -25,8 +26,8 @@ fn unpack_in_pieces(stream: [u8], piece_size: Size, room: Size) -> (List<u8>, pl
 }
 
 test "a stream that was worked by hand" {
-  stream: [u8] = [0x61, 0xc4, 0x08, 0x24, 0x18, 0x10]
-  expect unpack_in_pieces(stream, each(1, 6), each(1, 2, 7)) == (copy "abababa".bytes, :complete)
+  stream: [u8] = [0x61, 0xc4, 0x08, 0x24, 0x18, 0x10, 0xa9, 0x7d, 0xa3, 0x0b]
+  expect unpack_in_pieces(stream, each(1, 6, 10), each(1, 2, 7)) == (copy "abababa".bytes, :complete)
 }
 
 test "a stream may reset at any point" (sample: Sample, period: u16, piece: Cut, room: Cut) {

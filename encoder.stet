@@ -2,12 +2,14 @@
 
 part proofs/encoder
 
+import ./checksum { Checksum }
 import ./format {
-  Code, Progress, Width, code_count, code_width, end_code, first_entry_code, max_entries,
-  max_length, narrow_codes, reset_code,
+  Code, Progress, Width, checksum_size, code_count, code_width, end_code, first_entry_code,
+  max_entries, max_length, narrow_codes, reset_code,
 }
 import ./model/bits { bits_in, bits_of, bytes_join, word_splits, words_join }
 import ./model/packing { Packer, after_input, code_after, longer_code, packed_bits, packs_to }
+import ./model/unpacking { checksum_for }
 import ./outlet { Outlet }
 import ./ratio { RatioWatch, can_count_later }
 import ./roots { Link }
@@ -15,12 +17,18 @@ import ./trie { Phrase, Trie }
 
 pub type Encoder {
   codes: CodeEncoder,
+  checksum: Checksum = Checksum(),
+  // How many of the checksum's bytes have been written.
+  trailer_size: u8 = 0,
   outlet: Outlet = Outlet(),
   // All that its calls have consumed and written.
   pub readonly received: ProofOnly<List<u8>> = proof_only([]),
   pub readonly delivered: ProofOnly<List<u8>> = proof_only([]),
-}
-  claim @received == @codes.received and @delivered == @codes.delivered
+} where trailer_size <= checksum_size
+  // The checksum covers all the bytes of the codes, and follows them.
+  claim @received == @codes.received and @checksum.covered == @codes.delivered
+  claim @delivered == @codes.delivered + checksum_for(@codes.delivered)[..@trailer_size]
+  claim @trailer_size == 0 or @codes.is_finished()
 
 // Writes the stream's codes, and their padding.
 type CodeEncoder {
@@ -86,7 +94,11 @@ pub fn Encoder.finish<E>(edit self, edit buffer: [u8], send: fn([u8]) fails E) f
   }
 
   while not @is_finished() {
-    decreases (Int(@codes.stage is not :ending), @codes.writer.bit_count)
+    decreases (
+      Int(@codes.stage is not :ending),
+      @codes.writer.bit_count,
+      checksum_size - @trailer_size,
+    )
 
     written = @finish_some(edit buffer)
     @outlet.pass(buffer[..written], send)
@@ -117,7 +129,9 @@ pub fn Encoder.pack_some(edit self, input: [u8], edit output: [u8]) -> Progress 
 
   @outlet.panic_if_failed()
   progress = @codes.pack(input, edit output)
-  (@received, @delivered) = (proof_only(@codes.received), proof_only(@codes.delivered))
+  @checksum.add(output[..progress.written])
+  @received = proof_only(@codes.received)
+  @delivered = proof_only(@delivered + output[..progress.written])
   progress
 }
 
@@ -312,8 +326,18 @@ pub fn Encoder.finish_some(edit self, edit output: [u8]) -> Size {
   claim result == output.size or @is_finished()
 
   @outlet.panic_if_failed()
-  written = @codes.end(edit output)
-  @delivered = proof_only(@codes.delivered)
+  var written = @codes.end(edit output)
+  @checksum.add(output[..written])
+
+  // There's only room left if the codes are all written, and so the checksum is known.
+  trailer = @checksum.value.le_bytes()
+  while written < output.size and @trailer_size < checksum_size {
+    output[written] = trailer[@trailer_size]
+    written += 1
+    @trailer_size += 1
+  }
+
+  @delivered = proof_only(@delivered + output[..written])
   written
 }
 
@@ -343,14 +367,14 @@ inline fn CodeEncoder.end(edit self, edit output: [u8]) -> Size {
   written + @drain(edit output[written..])
 }
 
-fn CodeEncoder.is_finished(self) -> Bool { @stage is :ending and @writer.bit_count == 0 }
+spec fn CodeEncoder.is_finished(self) -> Bool { @stage is :ending and @writer.bit_count == 0 }
 
-// Whether the whole stream has been written, and no `send` has failed.
+// Whether the whole stream has been written, checksum and all, and no `send` has failed.
 pub fn Encoder.is_finished(self) -> Bool {
   // However the input was cut, that stream is the one that the model gives for it.
   claim if result { packs_to(@received, @delivered) }
 
-  @codes.is_finished() and not @outlet.has_failed
+  @trailer_size == checksum_size and not @outlet.has_failed
 }
 
 // Writes as many of the waiting bytes as fit, and returns how many that was.

@@ -30,9 +30,10 @@ fn pack_in_pieces(input: [u8], cuts: [Int], room: Size) -> List<u8> {
 }
 
 test "streams that were worked by hand" {
-  expect pack_in_pieces("", [1], 1) == [0x01, 0x01]
-  expect pack_in_pieces("a", [1], 1) == [0x61, 0x02, 0x02]
-  expect pack_in_pieces("abababa", [each(1, 7)], each(1, 9)) == [0x61, 0xc4, 0x08, 0x24, 0x18, 0x10]
+  expect pack_in_pieces("", [1], 1) == [0x01, 0x01, 0x28, 0x13, 0xc5, 0x2f]
+  expect pack_in_pieces("a", [1], 1) == [0x61, 0x02, 0x02, 0xab, 0x7b, 0x6c, 0x6a]
+  expect pack_in_pieces("abababa", [each(1, 7)], each(1, 9))
+    == [0x61, 0xc4, 0x08, 0x24, 0x18, 0x10, 0xa9, 0x7d, 0xa3, 0x0b]
 }
 
 // An encoder starts out expecting rough stitches. After these, it has a new dictionary for smooth

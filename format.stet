@@ -1,8 +1,8 @@
-// The packed stream. It has no header, and is a series of codes:
+// The packed stream. It has no header, and is a series of codes and then a checksum:
 //
 //   0 to 255      that byte
 //   256           reset: empty the dictionary
-//   257           the end of the stream. The rest of its last byte is padding
+//   257           the end of the codes. The rest of its last byte is padding
 //   258 to 1023   an entry of the dictionary
 //
 // Each code for a byte or an entry adds an entry, until there are 766. The new entry is that code's
@@ -15,6 +15,9 @@
 // is impossible too.
 //
 // Wider codes would need a dictionary that doesn't fit in four kilobytes.
+//
+// The checksum follows the byte in which the end code ends. It's the CRC-32, as in zip and PNG, of
+// all the bytes before it, padding included, and is written in four bytes, lowest first.
 
 pub const reset_code = 256
 pub const end_code = 257
@@ -27,6 +30,8 @@ pub const narrow_codes = 512 - end_code
 
 // The decoder has to be able to hold a whole phrase, and still leave room for its stack.
 pub const max_length = 256
+
+pub const checksum_size = 4
 
 pub type Code = Int where 0 <= it < code_count
 pub type EntryCount = Int where 0 <= it <= max_entries

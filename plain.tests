@@ -1,6 +1,8 @@
 // A slow and obvious version of the format, for other tests to compare the package with. It's
 // written from the description in format.stet, and shares no code or constant with the package.
 
+import crc
+
 // Returns the codes for the input. After each phrase but the last, `should_reset` is given the
 // lengths of the phrases since the last reset.
 pub fn to_codes(input: [u8], should_reset: fn([Int]) -> Bool) -> List<Int> {
@@ -40,7 +42,7 @@ pub fn has_slipped(lengths: [Int]) -> Bool {
 
 pub fn pack(input: [u8]) -> List<u8> { to_stream(to_codes(input, has_slipped)) }
 
-// Writes any codes, possible or not, one bit at a time.
+// Writes any codes, possible or not, one bit at a time, and then their checksum.
 pub fn to_stream(codes: [Int]) -> List<u8> {
   var stream = List<u8>(), position = 0, phrases = 0
   for code in codes {
@@ -53,6 +55,7 @@ pub fn to_stream(codes: [Int]) -> List<u8> {
     phrases = if code == 256 { 0 } else { phrases + 1 }
   }
 
+  stream.put_le32(crc.crc32(0, stream))
   stream
 }
 
@@ -61,7 +64,12 @@ fn width_after(phrases: Int) -> Int {
 }
 
 // Each offset is that of the byte in which the problem shows.
-pub type Ending = complete | ended_early | impossible_code(offset: Int) | trailing(offset: Int)
+pub type Ending =
+  | complete
+  | ended_early
+  | impossible_code(offset: Int)
+  | wrong_checksum(offset: Int)
+  | trailing(offset: Int)
 
 // Returns all that can be unpacked from any bytes, and how they ended.
 pub fn unpack(stream: [u8]) -> (List<u8>, Ending) {
@@ -78,7 +86,9 @@ pub fn unpack(stream: [u8]) -> (List<u8>, Ending) {
 
     used = position.ceil_div(8)
     if code == 257 {
-      return (output, if used < stream.size { :trailing(used) } else { :complete })
+      checksum = stream.le32(used) else return (output, :ended_early)
+      if checksum != crc.crc32(0, stream[..used]) { return (output, :wrong_checksum(used + 3)) }
+      return (output, if used + 4 < stream.size { :trailing(used + 4) } else { :complete })
     }
 
     if code - 258 >= phrases.size { return (output, :impossible_code(used - 1)) }
@@ -107,7 +117,7 @@ test "the plain version, worked by hand" {
   // The phrases are a, b, ab and aba, whose entry is used as soon as it's made.
   codes = to_codes("abababa", _ => false)
   expect codes == [97, 98, 258, 260, 257]
-  expect to_stream(codes) == [0x61, 0xc4, 0x08, 0x24, 0x18, 0x10]
+  expect to_stream(codes) == [0x61, 0xc4, 0x08, 0x24, 0x18, 0x10, 0xa9, 0x7d, 0xa3, 0x0b]
   expect unpack(to_stream(codes)) == (copy "abababa".bytes, :complete)
 }
 

@@ -35,7 +35,7 @@ pub fn pack(design: [u8]) -> List<u8> {
   claim packs_to(design, result)
 
   // So a caller can set room aside for the stream, even if the design is noise.
-  claim result.size <= design.size * 5 / 4 + design.size / 600 + 4
+  claim result.size <= design.size * 5 / 4 + design.size / 600 + 8
 
   var packer = Encoder(), buffer = [u8(0); buffer_size], stream = List<u8>()
   packer.push(design, edit buffer, bytes => stream.extend(bytes))

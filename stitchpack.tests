@@ -26,7 +26,7 @@ test "a run that reaches the longest phrase comes back" {
 
 test "noise grows by about a quarter at most" (seed: u8, size: u16) {
   design = noise(seed, size / 8)
-  expect pack(design).size <= design.size * 5 / 4 + 2
+  expect pack(design).size <= design.size * 5 / 4 + 6
 }
 
 test "pushing pieces gives the same stream as packing it whole" (
@@ -49,7 +49,8 @@ test "damage is reported" {
   stream = pack("abababa")
   expect unpack([]) fails Damaged.ended_early
   expect unpack(stream[..5]) fails Damaged.ended_early
-  expect unpack(stream + [0]) fails Damaged.trailing_bytes(6)
+  expect unpack(stream + [0]) fails Damaged.trailing_bytes(10)
+  expect unpack(stream[..9] + [~stream[9]]) fails Damaged.wrong_checksum(9)
   expect unpack(plain.to_stream([65, 259, 257])) fails Damaged.impossible_code(2)
 }
 

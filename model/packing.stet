@@ -5,7 +5,7 @@
 // or buffers.
 
 import ./bits { bits_in, bits_of, same_bits_are_same_bytes }
-import ./unpacking { width_after }
+import ./unpacking { checksum_for, width_after }
 
 // An entry is the phrase that has this code, plus this byte.
 pub spec data Entry { prefix: Int, byte: u8 }
@@ -108,19 +108,24 @@ pub spec fn packed_bits(design: [u8]) -> [Bool] {
   bits + bits_of(0, (8 - bits.size % 8) % 8)
 }
 
-pub spec fn packs_to(design: [u8], stream: [u8]) -> Bool { bits_in(stream) == packed_bits(design) }
+pub spec fn packs_to(design: [u8], stream: [u8]) -> Bool {
+  size = stream.size - 4
+  size >= 0
+    and bits_in(stream[..size]) == packed_bits(design)
+    and stream[size..] == checksum_for(stream[..size])
+}
 
 pub proof fn a_design_has_one_stream(design: [u8], a: [u8], b: [u8]) {
   require packs_to(design, a), packs_to(design, b)
   claim a == b
 
-  same_bits_are_same_bytes(a, b)
+  same_bits_are_same_bytes(a[..a.size - 4], b[..b.size - 4])
 }
 
 // However badly a design packs, it grows by little more than a quarter.
 pub proof fn growth_is_limited(design: [u8], stream: [u8]) {
   require packs_to(design, stream)
-  claim stream.size <= design.size * 5 / 4 + design.size / 600 + 4
+  claim stream.size <= design.size * 5 / 4 + design.size / 600 + 8
 
   bits_are_limited(design)
 }

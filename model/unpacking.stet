@@ -3,6 +3,7 @@
 // It's written from the description in format.stet, and shares no code or constant with the
 // package. It takes the whole stream at once, so it knows nothing of pieces or buffers.
 
+import crc { crc32_of }
 import ./bits { bits_in, bits_of, bytes_join, number_of, number_reads_back }
 
 // Returns the width of the code that follows this many phrases since the last reset.
@@ -68,8 +69,16 @@ pub spec fn after_bits(bits: [Bool]) -> Unpacker { Unpacker {}.read(bits) }
 // Returns all that can be unpacked from the stream.
 pub spec fn unpacked(stream: [u8]) -> [u8] { after_bits(bits_in(stream)).output }
 
+// Returns the four bytes that have to follow these packed ones.
+pub spec fn checksum_for(bytes: [u8]) -> [u8] { crc32_of(0, bytes).le_bytes() }
+
 // Each offset is that of the byte in which the problem shows.
-pub spec type Ending = complete | ended_early | impossible_code(offset: Int) | trailing(offset: Int)
+pub spec type Ending =
+  | complete
+  | ended_early
+  | impossible_code(offset: Int)
+  | wrong_checksum(offset: Int)
+  | trailing(offset: Int)
 
 pub spec fn ending(stream: [u8]) -> Ending {
   unpacker = after_bits(bits_in(stream))
@@ -77,7 +86,10 @@ pub spec fn ending(stream: [u8]) -> Ending {
   size = (unpacker.bits_read + 7) / 8
   match stop {
     :impossible_code => :impossible_code(size - 1)
-    :end_code => if size < stream.size { :trailing(size) } else { :complete }
+    :end_code if stream.size < size + 4 => :ended_early
+    :end_code if stream[size..size + 4] != checksum_for(stream[..size]) => :wrong_checksum(size + 3)
+    :end_code if stream.size > size + 4 => :trailing(size + 4)
+    :end_code => :complete
   }
 }
 
@@ -119,7 +131,7 @@ pub proof fn ignores_rest(bits: [Bool], rest: [Bool]) {
 // What comes later can't take back any output, or mend any damage but an early end.
 pub proof fn more_undoes_nothing(stream: [u8], more: [u8]) {
   claim unpacked(stream).is_prefix_of(unpacked(stream + more))
-  claim if ending(stream) is :impossible_code(_) | :trailing(_) {
+  claim if ending(stream) is :impossible_code(_) | :wrong_checksum(_) | :trailing(_) {
     ending(stream + more) == ending(stream) and unpacked(stream + more) == unpacked(stream)
   }
 

@@ -10,7 +10,7 @@ spec fn is_state_after(bits: [Bool], phrases: [List<u8>], output: [u8], stage: S
     and model.output == output
     and match stage {
       :reading => model.stop is none
-      :finished => model.stop is some(:end_code)
+      :ended => model.stop is some(:end_code)
       :hit_impossible_code => model.stop is some(:impossible_code)
     }
 }
@@ -23,7 +23,10 @@ proof fn matches_model(decoder: Decoder, more: [u8]) {
   claim if decoder.codes.stage is not :reading { decoder.delivered == unpacked(stream + more) }
   claim match decoder.codes.stage {
     :reading => ending(stream) == :ended_early
-    :finished =>
+    :ended if not decoder.trailer.is_whole() => ending(stream) == :ended_early
+    :ended if decoder.has_wrong_checksum() =>
+      ending(stream) == :wrong_checksum(size - 1) and ending(stream + more) == ending(stream)
+    :ended =>
       ending(stream) == :complete and (more.size == 0 or ending(stream + more) == :trailing(size))
     :hit_impossible_code =>
       ending(stream) == :impossible_code(size - 1) and ending(stream + more) == ending(stream)
@@ -31,6 +34,8 @@ proof fn matches_model(decoder: Decoder, more: [u8]) {
 
   ignores_rest(decoder.codes.used, decoder.codes.reader.waiting())
   if decoder.codes.stage is not :reading {
+    bytes_join(decoder.codes.received, decoder.trailer.arrived())
+    ignores_rest(bits_in(decoder.codes.received), bits_in(decoder.trailer.arrived()))
     bytes_join(stream, more)
     ignores_rest(bits_in(stream), bits_in(more))
   }
