@@ -27,7 +27,8 @@ fn unpack_in_pieces(stream: [u8], piece_size: Size, room: Size) -> (List<u8>, pl
 
 test "a stream that was worked by hand" {
   stream: [u8] = [0x61, 0xc4, 0x08, 0x24, 0x18, 0x10, 0xa9, 0x7d, 0xa3, 0x0b]
-  expect unpack_in_pieces(stream, each(1, 6, 10), each(1, 2, 7)) == (copy "abababa".bytes, :complete)
+  expect unpack_in_pieces(stream, each(1, 6, 10), each(1, 2, 7))
+    == (copy "abababa".bytes, :complete)
 }
 
 test "a stream may reset at any point" (sample: Sample, period: u16, piece: Cut, room: Cut) {
@@ -136,13 +137,106 @@ test "any bytes are read as the plain version reads them" (stream: [u8], piece: 
   expect unpack_in_pieces(stream, piece, room) == plain.unpack(stream)
 }
 
+fn with_bit_flipped(stream: [u8], bit: Size) -> List<u8> {
+  var flipped = copy stream
+  flipped[bit / 8] ^= u8(1) << (bit % 8)
+  flipped
+}
+
 test "so is a stream with a flipped bit" (sample: Sample, bit: u16, piece: Cut, room: Cut) {
-  var stream = plain.to_stream(plain.to_codes(bytes_of(sample), lengths => lengths.size == 900))
-  stream[Int(bit) / 8 % stream.size] ^= u8(1) << (bit % 8)
-  expect unpack_in_pieces(stream, piece, room) == plain.unpack(stream)
+  intact = plain.to_stream(plain.to_codes(bytes_of(sample), lengths => lengths.size == 900))
+  stream = with_bit_flipped(intact, Int(bit) % (8 * intact.size))
+  outcome = unpack_in_pieces(stream, piece, room)
+  expect outcome == plain.unpack(stream)
+  expect outcome.1 != :complete
+}
+
+// Tries every size of piece, with buffers from one byte to more than these designs need.
+fn unpack_each_way(stream: [u8]) -> (List<u8>, plain.Ending) {
+  unpack_in_pieces(stream, each(1..=stream.size), each(1, 2, 5, 64))
+}
+
+const stream_of_41: [u8] = [0x41, 0x02, 0x02, 0x4b, 0x3d, 0x21, 0x52]
+
+test "a changed move is delivered, and then the checksum is wrong" {
+  var stream = plain.pack([u8(0x28), 0x03, 0xd8, 0x03].repeat(3))
+  stream[0] = 0x29
+  expect unpack_each_way(stream) == ([u8(0x29), 0x03, 0xd8, 0x03].repeat(3), :wrong_checksum(14))
+}
+
+test "each bit of a stream, flipped alone, gives some error" {
+  stream = plain.pack([u8(0x28), 0x03, 0xd8, 0x03].repeat(3))
+  (piece, room) = (each(1..=15), each(1, 5, 64))
+  for bit in 0..120 {
+    flipped = with_bit_flipped(stream, bit)
+    expect unpack_in_pieces(flipped, piece, room).1 != :complete
+  }
+}
+
+test "so does a flip that makes an earlier end, whose checksum is right" {
+  // The first code becomes the end code. The design is crafted so that its checksum follows.
+  stream = plain.pack([0x01, 0x00, 0xca, 0xa2, 0xfc, 0x01])
+  expect unpack_each_way(with_bit_flipped(stream, 8)) == ([], :trailing(6))
+}
+
+test "with only part of a checksum, right or wrong, the stream has ended early" {
+  expect unpack_each_way(stream_of_41[..each(3..=6)]) == ([0x41], :ended_early)
+  expect unpack_in_pieces([0x41, 0x02, 0x02, 0, 0, 0], each(1, 4, 6), 1) == ([0x41], :ended_early)
+}
+
+test "a decoder isn't finished until the checksum's last byte, and reads no further" {
+  size = each(3..=6)
+  var decoder = Decoder(), buffer = [u8(0); 1]
+  progress = decoder.unpack_some(stream_of_41[..size], edit buffer)
+  expect progress == Progress { consumed: size, written: 1 }
+  expect not decoder.is_finished()
+  expect decoder.finish() fails :ended_early
+
+  // The checksum needs no room for output.
+  expect decoder.unpack_some(stream_of_41[size..] + [0xff], edit buffer[..0]).consumed == 7 - size
+  expect decoder.is_finished()
+}
+
+test "trailing bytes start after the checksum" {
+  expect unpack_each_way(stream_of_41 + [0xff]) == ([0x41], :trailing(7))
+
+  var decoder = Decoder(), buffer = [u8(0); 1]
+  expect decoder.unpack_some(stream_of_41 + [0xff], edit buffer).consumed == 7
+  expect decoder.is_finished()
+}
+
+const wrong_and_trailing: [u8] = [0x41, 0x02, 0x02, 0x4a, 0x3d, 0x21, 0x52, 0xff]
+
+test "a wrong checksum comes before trailing bytes" {
+  expect unpack_each_way(wrong_and_trailing) == ([0x41], :wrong_checksum(6))
+}
+
+test "an impossible code comes before a wrong checksum" {
+  expect unpack_each_way([0x41, 0x06, 0x06, 0x04, 0, 0, 0, 0]) == ([0x41], :impossible_code(2))
+}
+
+test "a decoder that has met a wrong checksum keeps failing" {
+  var decoder = Decoder(), buffer = List.filled(each(1, 9), u8(0))
+  expect decoder.unpack_some(wrong_and_trailing, edit buffer)
+    == Progress { consumed: 7, written: 1 }
+
+  more = stream_of_41[..each(0, 1, 7)]
+  expect decoder.unpack_some(more, edit buffer) fails :wrong_checksum(6)
+  expect decoder.push(more, edit buffer, _ => {}) fails :wrong_checksum(6)
+  expect decoder.finish() fails :wrong_checksum(6)
+  expect not decoder.is_finished()
+}
+
+test "the checksum covers the padding" {
+  expect unpack_each_way([0x01, 0x81, 0x28, 0x13, 0xc5, 0x2f]) == ([], :wrong_checksum(5))
+}
+
+test "but the padding needn't be zero" {
+  expect unpack_each_way([0x01, 0x81, 0x08, 0x90, 0x7d, 0xc2]) == ([], :complete)
 }
 
 test "each kind of damage has a message" {
+  expect "{Damaged.wrong_checksum(6)}" == "the packed stream's checksum is wrong, at byte 6"
   expect "{Damaged.ended_early}" == "the packed stream ends early"
   expect "{Damaged.impossible_code(4)}" == "the packed stream has an impossible code at byte 4"
   expect "{Damaged.trailing_bytes(2)}" == "there's more data after the packed stream, at byte 2"

@@ -164,6 +164,15 @@ test "with no room for output it stops, and loses nothing" {
   expect encoder.is_finished() and encoder.finish_some(edit buffer) == 0
 }
 
+test "it isn't finished until it has written the checksum's last byte" {
+  room = each(0..=7)
+  var encoder = Encoder(), buffer = [u8(0xaa); 7]
+  written = encoder.finish_some(edit buffer[..room])
+  expect written == min(room, 6) and encoder.is_finished() == (room >= 6)
+  expect encoder.finish_some(edit buffer[written..]) == 6 - written and encoder.is_finished()
+  expect buffer == [0x01, 0x01, 0x28, 0x13, 0xc5, 0x2f, 0xaa]
+}
+
 test "a call leaves the rest of the output alone" (sample: Sample, cut: Cut) {
   var encoder = Encoder()
   for piece in bytes_of(sample).chunks(cut) {

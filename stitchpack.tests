@@ -1,9 +1,11 @@
 import bytes
+import codec
 import sim
 import tasks
 import ./demo/designs
 import ./plain
 import ./samples { Cut, Sample, bytes_of, noise }
+import ./stitch { Step }
 
 test "whatever goes in comes back" (sample: Sample) {
   design = bytes_of(sample)
@@ -45,6 +47,42 @@ test "pushing pieces gives the same stream as packing it whole" (
   expect sent.all(part => part.size > 0)
 }
 
+test "designs whose streams are known, with pieces and buffers of every size" {
+  (design_hex, stream_hex) = each(
+    ("", "01012813c52f"),
+    ("41", "4102024b3d2152"),
+    ("2803d8032803d8032803d803", "2806601b2090a0c10101012a51a724"),
+  )
+  design = try codec.from_hex(design_hex)
+  (cut, room) = (each(1..=15), each(1..=15))
+  stream = round_trip(design, cut, room)
+  expect codec.hex(stream) == stream_hex
+}
+
+test "README.md's zigzag" {
+  steps = List.filled_by(10_000, i => Step.move(if i % 2 == 0 { 40 } else { -40 }, 3))
+  stream = round_trip(steps.flat_map(step => copy step.to_bytes()[..]), each(1, 2, 16), each(1, 64))
+  expect stream.size == 471
+  expect stream.last_items(4) == [0xa1, 0xc8, 0x45, 0x67]
+}
+
+// Streams the design there and back, and returns what it packed to.
+fn round_trip(design: [u8], cut: Size, room: Size) -> List<u8> {
+  var packer = Encoder(), buffer = List.filled(room, u8(0)), stream = List<u8>()
+  for piece in design.chunks(cut) { packer.push(piece, edit buffer, part => stream.extend(part)) }
+
+  packer.finish(edit buffer, part => stream.extend(part))
+
+  var unpacker = Decoder(), returned = List<u8>()
+  for piece in stream.chunks(cut) {
+    unpacker.push(piece, edit buffer, part => returned.extend(part))
+  }
+
+  unpacker.finish()
+  expect returned == design
+  stream
+}
+
 test "damage is reported" {
   stream = pack("abababa")
   expect unpack([]) fails Damaged.ended_early
@@ -60,6 +98,13 @@ test "max_size limits what's unpacked" {
   expect unpack(stream, max_size: 9999) fails TooLarge { max_size: 9999 }
   expect "{TooLarge { max_size: 9 }}"
     == "the stream unpacks to more than max_size, which is 9 bytes"
+}
+
+test "a stream that's too large is stopped before its checksum is read" {
+  var stream = pack("abababa")
+  stream[9] ^= 1
+  expect unpack(stream, max_size: 6) fails TooLarge { max_size: 6 }
+  expect unpack(stream, max_size: 7) fails Damaged.wrong_checksum(9)
 }
 
 data Jammed {}
