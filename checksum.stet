@@ -25,35 +25,44 @@ pub inline fn Checksum.add(edit self, bytes: [u8]) {
 
 const polynomial: u32 = 0xedb8_8320
 
-// It takes eight bytes at a step where it can, since their lookups don't wait for each other.
+// It takes blocks of eight bytes where it can, since their lookups don't wait for each other.
 fn register_after(start: u32, bytes: [u8]) -> u32 {
   hint.no_inline()  // Otherwise it makes its callers' frames larger.
-  var register = start, at: Size = 0
-  while at + 8 <= bytes.size {
-    (first, second) = (bytes.load_le32(at), bytes.load_le32(at + 4))
-    register = word_effect(register ^ first, 4) ^ word_effect(second, 0)
-    at += 8
-  }
+  if bytes.size < 8 { return register_after_few(start, bytes) }
 
-  while at < bytes.size {
-    register = (register >> 8) ^ byte_effects[0][u8.wrap(register) ^ bytes[at]]
-    at += 1
+  // Any odd bytes make the first block, behind zeros that have no effect. A loop over them would
+  // usually be mispredicted.
+  var at = (bytes.size - 1) % 8 + 1
+  first = (bytes.load_le64(0) ^ u64(start)) <<% (8 * (8 - at))
+  var register = block_effect(first) ^ without_low_bytes(start, at)
+  while at <= bytes.size - 8 {
+    register = block_effect(bytes.load_le64(at) ^ u64(register))
+    at += 8
   }
 
   register
 }
 
-// What four bytes leave in an empty register, once `later` zero bytes have followed them.
-inline fn word_effect(word: u32, later: Int) -> u32 {
-  require 0 <= later <= 4
+inline fn register_after_few(start: u32, bytes: [u8]) -> u32 {
+  var register = start
+  for byte in bytes {
+    register = (register >> 8) ^ byte_effects[0][u8.wrap(register) ^ byte]
+  }
 
-  byte_effects[later + 3][u8.wrap(word)]
-    ^ byte_effects[later + 2][u8.wrap(word >> 8)]
-    ^ byte_effects[later + 1][u8.wrap(word >> 16)]
-    ^ byte_effects[later][u8.wrap(word >> 24)]
+  register
 }
 
-// The same for one byte, by `later` and then by the byte.
+inline fn without_low_bytes(word: u32, count: Size) -> u32 { u32(u64(word) >> (8 * min(count, 4))) }
+
+// What eight bytes, lowest first, leave in a register that was zero.
+inline fn block_effect(block: u64) -> u32 {
+  var effect: u32 = 0
+  for at in 0..8 { effect ^= byte_effects[7 - at][u8.wrap(block >> (8 * at))] }
+
+  effect
+}
+
+// `byte_effects[later][byte]` is the same for one byte, with `later` zero bytes after it.
 const byte_effects = make_byte_effects()
 
 fn make_byte_effects() -> [[u32; 256]; 8] {
