@@ -1,9 +1,14 @@
 // The CRC-32 of zip and PNG, for bytes that come in pieces.
 //
-// std's `crc.crc32` can take 5 KB of stack, which is more than a whole encoder may. The tables here
-// are constants, and take no working memory.
+// std's `crc.crc32` can take 5 KB of stack, which is more than a whole encoder may. So only the
+// claims use std, for its definition. The tables here are constants, and take no working memory.
 
-import crc { crc32_of, crc32_of_concatenation }
+part proofs/checksum
+
+import crc {
+  Crc, crc32_of, crc32_of_concatenation, shift_bits_add, shift_bits_xor, shift_bits_zero,
+  shift_byte_splits,
+}
 import hint
 
 pub type Checksum { pub readonly value: u32, pub readonly covered: ProofOnly<List<u8>> }
@@ -27,6 +32,8 @@ const polynomial: u32 = 0xedb8_8320
 
 // It takes blocks of eight bytes where it can, since their lookups don't wait for each other.
 fn register_after(start: u32, bytes: [u8]) -> u32 {
+  claim result == fed(start, bytes, bytes.size)
+
   hint.no_inline()  // Otherwise it makes its callers' frames larger.
   if bytes.size < 8 { return register_after_few(start, bytes) }
 
@@ -35,7 +42,13 @@ fn register_after(start: u32, bytes: [u8]) -> u32 {
   var at = (bytes.size - 1) % 8 + 1
   first = (bytes.load_le64(0) ^ u64(start)) <<% (8 * (8 - at))
   var register = block_effect(first) ^ without_low_bytes(start, at)
+  proof feeds_block(start, bytes, 0, at)
+  proof zeros_have_no_effect(bytes.load_le64(0) ^ u64(start), 8 - at, 8)
   while at <= bytes.size - 8 {
+    invariant 0 < at <= bytes.size and (bytes.size - at) % 8 == 0
+    invariant register == fed(start, bytes, at)
+
+    proof feeds_block(start, bytes, at, 8)
     register = block_effect(bytes.load_le64(at) ^ u64(register))
     at += 8
   }
@@ -44,8 +57,13 @@ fn register_after(start: u32, bytes: [u8]) -> u32 {
 }
 
 inline fn register_after_few(start: u32, bytes: [u8]) -> u32 {
+  claim result == fed(start, bytes, bytes.size)
+
   var register = start
-  for byte in bytes {
+  for at, byte in bytes {
+    invariant register == fed(start, bytes, at)
+
+    proof shift_byte_splits(register ^ u32(byte), polynomial)
     register = (register >> 8) ^ byte_effects[0][u8.wrap(register) ^ byte]
   }
 
@@ -56,8 +74,16 @@ inline fn without_low_bytes(word: u32, count: Size) -> u32 { u32(u64(word) >> (8
 
 // What eight bytes, lowest first, leave in a register that was zero.
 inline fn block_effect(block: u64) -> u32 {
+  claim result == effect_of(block, 8)
+
   var effect: u32 = 0
-  for at in 0..8 { effect ^= byte_effects[7 - at][u8.wrap(block >> (8 * at))] }
+  proof shift_bits_zero(polynomial, 64)
+  for at in 0..8 {
+    invariant effect == after_zeros(effect_of(block, at), 8 - at)
+
+    proof effects_add(effect_of(block, at), byte_of(block, at), 7 - at)
+    effect ^= byte_effects[7 - at][u8.wrap(block >> (8 * at))]
+  }
 
   effect
 }
@@ -66,6 +92,10 @@ inline fn block_effect(block: u64) -> u32 {
 const byte_effects = make_byte_effects()
 
 fn make_byte_effects() -> [[u32; 256]; 8] {
+  claim every later in 0..8 {
+    every byte in 0..256 { result[later][byte] == after_zeros(u32(byte), later + 1) }
+  }
+
   var effects = [[u32(0); 256]; 8]
   for later in 0..8 {
     for byte in 0..256 { effects[later][byte] = shifted(u32(byte), 8 * (later + 1)) }
@@ -75,6 +105,8 @@ fn make_byte_effects() -> [[u32; 256]; 8] {
 }
 
 fn shifted(start: u32, bits: Size) -> u32 {
+  claim result == Crc.shift_bits(start, polynomial, bits)
+
   var register = start
   for _ in 0..bits {
     register = (register >> 1) ^ (if register & 1 == 1 { polynomial } else { 0 })

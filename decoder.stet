@@ -252,6 +252,10 @@ inline fn CodeDecoder.unpack(edit self, input: [u8], edit output: [u8]) -> Progr
   claim @received == old @received + input[..result.consumed]
   claim @delivered == old @delivered + output[..result.written]
   claim output[result.written..] == (old output)[result.written..]
+  claim result.written == output.size
+    or (@held.size() == 0 and (result.consumed == input.size or @stage is not :reading))
+  claim if result.consumed == 0 { @held.size() == (old @held).size() - result.written }
+  claim if old @stage is not :reading { result.consumed == 0 and @stage == old @stage }
 
   var consumed: Size = 0, written: Size = 0
   loop {

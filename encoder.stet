@@ -94,15 +94,16 @@ pub fn Encoder.finish<E>(edit self, edit buffer: [u8], send: fn([u8]) fails E) f
   }
 
   while not @is_finished() {
-    decreases (
-      Int(@codes.stage is not :ending),
-      @codes.writer.bit_count,
-      checksum_size - @trailer_size,
-    )
+    decreases @work_to_finish()
 
     written = @finish_some(edit buffer)
     @outlet.pass(buffer[..written], send)
   }
+}
+
+// Ending the codes counts for more than all the bits that it can leave waiting.
+spec fn Encoder.work_to_finish(self) -> Int {
+  64 * Int(@codes.stage is not :ending) + @codes.writer.bit_count + checksum_size - @trailer_size
 }
 
 // Packs until the input runs out or the output is full. Call it again with the input that's left.
@@ -324,6 +325,9 @@ pub fn Encoder.finish_some(edit self, edit output: [u8]) -> Size {
 
   // It never stops early, or stalls.
   claim result == output.size or @is_finished()
+  claim if output.size > 0 and not old @is_finished() {
+    @work_to_finish() < (old self).work_to_finish()
+  }
 
   @outlet.panic_if_failed()
   var written = @codes.end(edit output)

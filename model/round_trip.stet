@@ -1,6 +1,6 @@
 // Proves that the model's unpacking undoes its packing.
 
-import ./bits { bits_in, bits_of }
+import ./bits { bits_in, bits_of, bytes_join }
 import ./packing { Entry, Packer, after_input, code_bits, longer_code, packs_to }
 import ./unpacking {
   Unpacker, after_bits, ending, entry, ignores_rest, is_phrase_code, phrase_for, reads_code,
@@ -20,6 +20,10 @@ pub proof fn a_design_comes_back(design: [u8], stream: [u8]) {
 
   bits = packer.ended()
   ignores_rest(bits, bits_of(0, (8 - bits.size % 8) % 8))
+  size = stream.size - 4
+  prove stream == stream[..size] + stream[size..]
+  bytes_join(stream[..size], stream[size..])
+  ignores_rest(bits_in(stream[..size]), bits_in(stream[size..]))
 }
 
 // The packer is a phrase ahead of whoever reads its bits. So it knows the last byte of the newest
