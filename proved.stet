@@ -1,4 +1,4 @@
-// SPEC.md's rules, proved of the real calls. Nothing runs these functions.
+// The rules of SPEC.md and NOTES.md, proved of the real calls. Nothing runs these functions.
 //
 // `cuts` has the size of each piece but the last, and a piece may be empty.
 
@@ -9,7 +9,9 @@ import ./decoder { Damaged, Decoder, is_damage_in }
 import ./encoder { Encoder }
 import ./model/packing { a_design_has_one_stream, packs_to }
 import ./model/round_trip { a_design_comes_back }
-import ./model/unpacking { a_cut_stream_ends_early, ending, more_undoes_nothing, unpacked }
+import ./model/unpacking {
+  a_changed_stream_is_damaged, a_cut_stream_ends_early, ending, more_undoes_nothing, unpacked,
+}
 import ./stitchpack { TooLarge, pack, unpack }
 
 // Whatever goes in comes back exactly.
@@ -47,6 +49,25 @@ pub fn unpack_cut_short(design: [u8], size: Size) fails Damaged | TooLarge {
   end = min(size, stream.size - 1)
   proof a_cut_stream_ends_early(stream, end)
   _ = unpack(stream[..end])
+}
+
+// Nor does one with any one bit flipped, or several in the same byte, however it's cut.
+pub fn unpack_with_flipped_bits(
+  design: [u8],
+  offset: Size,
+  flips: u8,
+  cuts: [Size],
+  edit buffer: [u8],
+) fails Damaged {
+  require flips != 0, buffer.size > 0
+  claim fails
+
+  var stream = pack(design), returned = List<u8>()
+  proof a_design_comes_back(design, stream)
+  at = min(offset, stream.size - 1)
+  proof a_changed_stream_is_damaged(stream, at, stream[at] ^ flips)
+  stream[at] ^= flips
+  unpack_in_pieces(stream, cuts, edit buffer, edit returned)
 }
 
 // However the design is cut, and whatever the buffer, the caller is sent the same bytes.

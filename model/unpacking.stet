@@ -3,7 +3,7 @@
 // It's written from the description in format.stet, and shares no code or constant with the
 // package. It takes the whole stream at once, so it knows nothing of pieces or buffers.
 
-import crc { crc32_of }
+import crc { crc32_of, crc32_shows_change }
 import ./bits { bits_in, bits_of, bytes_join, number_of, number_reads_back }
 
 // Returns the width of the code that follows this many phrases since the last reset.
@@ -148,4 +148,23 @@ pub proof fn a_cut_stream_ends_early(stream: [u8], size: Int) {
 
   bytes_join(stream[..size], stream[size..])
   reading_resumes(Unpacker {}, bits_in(stream[..size]), bits_in(stream[size..]))
+}
+
+// Change any one byte of a whole stream, and it's no longer whole. The codes may well end somewhere
+// else, but then the stream is too short or too long for them.
+pub proof fn a_changed_stream_is_damaged(stream: [u8], at: Int, byte: u8) {
+  require ending(stream) is :complete, 0 <= at < stream.size, byte != stream[at]
+  claim ending(stream.with_item_at(at, byte)) is not :complete
+
+  changed = stream.with_item_at(at, byte)
+  size = stream.size - 4
+  if at < size {
+    prove changed[..size] == stream[..size].with_item_at(at, byte)
+    crc32_shows_change(0, stream[..size], at, byte)
+    prove checksum_for(changed[..size]) != checksum_for(stream[..size])
+    prove changed[size..] == stream[size..]
+  } else {
+    prove changed[..size] == stream[..size]
+    prove changed[size..][at - size] != stream[size..][at - size]
+  }
 }
