@@ -5,10 +5,7 @@
 
 part proofs/checksum
 
-import crc {
-  Crc, crc32_of, crc32_of_concatenation, shift_bits_add, shift_bits_xor, shift_bits_zero,
-  shift_byte_splits,
-}
+import crc { Crc, crc32_of, crc32_of_concatenation, shift_bits_zero }
 import hint
 
 pub type Checksum { pub readonly value: u32, pub readonly covered: ProofOnly<List<u8>> }
@@ -23,6 +20,7 @@ pub fn Checksum.new() -> Checksum {
 pub inline fn Checksum.add(edit self, bytes: [u8]) {
   claim @covered == old @covered + bytes
 
+  // A CRC can be carried on from the value that the earlier bytes gave.
   proof crc32_of_concatenation(0, @covered, bytes)
   if bytes.size > 0 { @value = ~register_after(~@value, bytes) }
   @covered = proof_only(@covered + bytes)
@@ -63,7 +61,6 @@ inline fn register_after_few(start: u32, bytes: [u8]) -> u32 {
   for at, byte in bytes {
     invariant register == fed(start, bytes, at)
 
-    proof shift_byte_splits(register ^ u32(byte), polynomial)
     register = (register >> 8) ^ byte_effects[0][u8.wrap(register) ^ byte]
   }
 
@@ -77,11 +74,9 @@ inline fn block_effect(block: u64) -> u32 {
   claim result == effect_of(block, 8)
 
   var effect: u32 = 0
-  proof shift_bits_zero(polynomial, 64)
   for at in 0..8 {
     invariant effect == after_zeros(effect_of(block, at), 8 - at)
 
-    proof effects_add(effect_of(block, at), byte_of(block, at), 7 - at)
     effect ^= byte_effects[7 - at][u8.wrap(block >> (8 * at))]
   }
 

@@ -156,15 +156,6 @@ pub proof fn a_changed_stream_is_damaged(stream: [u8], at: Int, byte: u8) {
   require ending(stream) is :complete, 0 <= at < stream.size, byte != stream[at]
   claim ending(stream.with_item_at(at, byte)) is not :complete
 
-  changed = stream.with_item_at(at, byte)
   size = stream.size - 4
-  if at < size {
-    prove changed[..size] == stream[..size].with_item_at(at, byte)
-    crc32_shows_change(0, stream[..size], at, byte)
-    prove checksum_for(changed[..size]) != checksum_for(stream[..size])
-    prove changed[size..] == stream[size..]
-  } else {
-    prove changed[..size] == stream[..size]
-    prove changed[size..][at - size] != stream[size..][at - size]
-  }
+  if at < size { crc32_shows_change(0, stream[..size], at, byte) }
 }

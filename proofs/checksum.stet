@@ -27,16 +27,6 @@ spec fn effect_of(block: u64, count: Int) -> u32 {
   after_zeros(effect_of(block, count - 1) ^ u32(byte_of(block, count - 1)), 1)
 }
 
-// A byte's effect doesn't depend on the bytes before it.
-proof fn effects_add(register: u32, byte: u8, later: Int) {
-  require later >= 0
-  claim after_zeros(after_zeros(register ^ u32(byte), 1), later)
-    == after_zeros(register, later + 1) ^ after_zeros(u32(byte), later + 1)
-
-  shift_bits_add(register ^ u32(byte), polynomial, 8, 8 * later)
-  shift_bits_xor(register, u32(byte), polynomial, 8 * (later + 1))
-}
-
 // The register can be mixed into the next block. Any of it that isn't reached just moves down.
 proof fn feeds_block(start: u32, bytes: [u8], at: Int, count: Int) {
   require 0 <= at <= bytes.size - 8, 0 <= count <= 8
@@ -52,8 +42,8 @@ proof fn feeds_block(start: u32, bytes: [u8], at: Int, count: Int) {
   if count > 0 {
     rest = without_low_bytes(register, count - 1)
     feeds_block(start, bytes, at, count - 1)
-    prove byte_of(block, count - 1) == bytes[at + count - 1] ^ u8.wrap(rest) by { cases count }
-    prove rest >> 8 == without_low_bytes(register, count) by { cases count }
+    prove byte_of(block, count - 1) == bytes[at + count - 1] ^ u8.wrap(rest)
+    prove rest >> 8 == without_low_bytes(register, count)
     feeds_byte(effect_of(block, count - 1), rest, bytes[at + count - 1])
   }
 }
@@ -61,9 +51,6 @@ proof fn feeds_block(start: u32, bytes: [u8], at: Int, count: Int) {
 proof fn feeds_byte(effect: u32, rest: u32, byte: u8) {
   claim after_zeros(effect ^ rest ^ u32(byte), 1)
     == after_zeros(effect ^ u32(byte ^ u8.wrap(rest)), 1) ^ (rest >> 8)
-
-  shift_byte_splits(rest, polynomial)
-  shift_bits_xor(effect ^ u32(byte ^ u8.wrap(rest)), rest & 0xffff_ff00, polynomial, 8)
 }
 
 proof fn zeros_have_no_effect(block: u64, zeros: Int, count: Int) {
