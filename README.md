@@ -24,7 +24,7 @@ fn main() {
   }
 
   decoder.finish()  // This fails if the stream was cut short.
-  Console.print("{stream.size} bytes unpacked to {size}")  // 467 bytes unpacked to 20000
+  Console.print("{stream.size} bytes unpacked to {size}")  // 471 bytes unpacked to 20000
 }
 ```
 
@@ -34,24 +34,52 @@ fn main() {
 | Fill a buffer and get control back, as a controller that sews one step at a time does | `pack_some`, `finish_some` and `unpack_some`, with `is_finished` |
 | Do a whole design at once, on the heap | `pack(design)` and `unpack(stream, max_size)` |
 
-Pieces and buffers can be as small as one byte, and output may be cut in the middle of a step. Unpacking fails with `ended_early`, `impossible_code` or `trailing_bytes`. **There's no checksum,** so damage that leaves only possible codes gives wrong stitches and no error. format.stet describes the stream.
+Pieces and buffers can be as small as one byte, and output may be cut in the middle of a step. Unpacking fails with `ended_early`, `impossible_code`, `wrong_checksum` or `trailing_bytes`, for the first thing that's wrong. format.stet describes the stream.
 
 If your closure fails, the bytes that it was given are lost, so `is_finished` stays false and any other call panics. If you need to retry a send, use the `_some` calls, which leave the bytes in your buffer.
+
+## Checking a stream before you sew it
+Every stream ends with four bytes of checksum, the CRC-32 of the packed bytes before them. It guards against accidents, and not against tampering, since anyone who changes a stream can give it a new checksum. A stream that was packed before there were checksums fails with `ended_early`.
+
+**Stitches are delivered as they arrive, before the checksum is known.** So a controller that sews as it unpacks may have sewn wrong stitches by the time it gets the error. To avoid that, store the stream and unpack it twice, throwing the stitches away the first time:
+
+```stet
+import local/stitchpack { Decoder }
+
+// Fails unless the whole stream is sound.
+fn check(stream: [u8], edit buffer: [u8]) {
+  var decoder = Decoder()
+  decoder.push(stream, edit buffer, _ => {})
+  decoder.finish()
+}
+
+fn check_and_sew(stream: [u8], edit buffer: [u8]) {
+  check(stream, edit buffer)
+
+  var decoder = Decoder()
+  decoder.push(stream, edit buffer, bytes => sew(bytes))
+  decoder.finish()
+}
+```
+
+That still fits in four kilobytes, and either pass can take the stream in pieces. Give the check every byte that you stored. Damage can, very rarely, look like an earlier end with a right checksum, and then only the bytes that are left over show it. `push` reports those, but `unpack_some` leaves them to you.
 
 ## When it starts afresh
 Once the dictionary is full, the encoder judges each window of 32 phrases. It signals a reset if the window covered less than 7/8 of the bytes that the average window has since the last reset, if its codes saved nothing, or if the dictionary has been used for 4,096 phrases.
 
 ## Memory and speed
-These were measured on x86-64, on one core at 2.1 GHz.
+These were measured on x86-64, on one core at 2.1 GHz. Each speed is the median of 11 runs, on a machine whose runs vary by a tenth or more.
 
 | | State | Stack in a call | Straight designs | Curved designs | Noise |
 |-|-|-|-|-|-|
-| Encoder | 3,440 bytes | up to 528 bytes | 295 MB/s | 115 MB/s | 50 MB/s |
-| Decoder | 3,440 bytes | up to 512 bytes | 700 MB/s | 450 MB/s | 150 MB/s |
+| Encoder | 3,456 bytes | up to 544 bytes | 350 MB/s | 140 MB/s | 46 MB/s |
+| Decoder | 3,456 bytes | up to 528 bytes | 765 MB/s | 490 MB/s | 165 MB/s |
 
-The stack is the compiler's limit for any path, with a closure that sends the bytes on and may fail. A whole function that streams through an encoder in a local variable takes up to 4,064 bytes, state included.
+The stack is the compiler's limit for any path, with a closure that sends the bytes on and may fail. A whole function that streams through an encoder in a local variable takes up to 4,064 bytes, state included. The four kilobytes leave out your buffers, the code, and the checksum's 8 KB of tables, which never change.
 
-Straight designs pack to about an eighth of their size, curved or slanted ones to about a third, and noise grows by about a fifth. The designs were timed in pieces of 256 bytes. Pieces and buffers of a single step take several times as long. The slowest input that was tried, which is crafted so that every step has the same hash, packs at 5 MB/s.
+In runs side by side with the version that had none, the checksum cost up to 4% of the speed of packing. It cost 7% of the speed of unpacking straight designs, 9% for curved ones and 12% for noise.
+
+Straight designs pack to about an eighth of their size, curved or slanted ones to about a third, and noise grows by about a fifth. The designs were timed in pieces of 256 bytes, and noise by `pack` and `unpack`. Pieces and buffers of a single step take several times as long. The slowest input that was tried, which is crafted so that every step has the same hash, packs at about 6 MB/s.
 
 One demo streams 40 MB of made-up stitches there and back, and the other times a shop's library of 400 MB:
 
@@ -59,14 +87,16 @@ One demo streams 40 MB of made-up stitches there and back, and the other times a
     stet build demo/library.stet -o tmp/library && tmp/library
 
 ## What's proved
-proved.stet states these three of the real calls, for every input, every way to cut it and any size of buffer:
+proved.stet states these four of the real calls, for every input, every way to cut it and any size of buffer:
 - Whatever goes in comes back exactly, including across width changes and resets.
 - The packed bytes are the same however the input and the output are cut.
-- A stream that's cut short, has an impossible code or has more bytes after its end is reported, with the same error however it's cut. `push` first delivers all that came before the damage. `unpack` fails for nothing else, apart from `max_size`.
+- A stream that's cut short, has an impossible code or a wrong checksum, or has more bytes after its end is reported, with the same error however it's cut. `push` first delivers all that came before the damage. `unpack` fails for nothing else, apart from `max_size`.
+- If any one bit of a packed stream is flipped, or several in the same byte, unpacking all of it ends in an error.
 
 They rest on a model of the format, in model/, which takes a whole design or stream and shares no code with the package. Every call of `pack_some`, `finish_some` and `unpack_some` is proved to keep in step with it, whichever of the tuned paths it takes. So these hold too:
-- The encoder resets exactly when the rule above says, and a stream takes at most 5/4 of its design's size, plus a 600th, plus 4 bytes.
-- The decoder refuses exactly the codes that format.stet calls impossible. After one, it refuses all further input, and `finish` fails.
+- The encoder resets exactly when the rule above says, and a stream takes at most 5/4 of its design's size, plus a 600th, plus 8 bytes.
+- The checksum is the CRC-32 that Stet's standard library defines. An encoder isn't finished until it has written all four bytes, nor a decoder until it has read them and they match.
+- The decoder refuses exactly the codes that format.stet calls impossible. After one, or a wrong checksum, it refuses all further input, and `finish` fails.
 - `unpack_some` never consumes a byte past the stream's end.
 - A `_some` call leaves your output alone past the bytes that it says it wrote.
 
@@ -85,7 +115,7 @@ The compiler checks that an encoder or a decoder never allocates, unless your cl
 - The claims on results are about calls that return, so they don't cover `pack` or `unpack` running out of memory.
 
 ## What's only tested
-- Each one's state and stack fit in 4,096 bytes together. test/memory.sh checks that against the compiler's limit for the deepest call, on the machine that runs it. It leaves out your closure.
+- Each one's state and stack fit in 4,096 bytes together. test/memory.sh checks that against the compiler's limit for the deepest call, on the machine that runs it, and weighs `check_and_sew` too. It leaves out your closure.
 - A stream can't be continued after your closure has failed.
 - How well designs pack, and how soon a new pattern recovers from an old one.
 - The speed. test/large.stet takes 30 MB each of stitches, noise and three extreme inputs there and back, against the clock.

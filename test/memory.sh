@@ -30,5 +30,9 @@ build streaming
 echo "A whole stream, either way: $stack bytes of stack, including the state"
 [ "$stack" -le 4096 ]
 
+build checking
+echo "Checking a stream and then sewing it: $stack bytes of stack, including the state"
+[ "$stack" -le 4096 ]
+
 weigh packing Encoder
 weigh unpacking Decoder
