@@ -72,12 +72,12 @@ These were measured on x86-64, on one core at 2.1 GHz. Each speed is the median 
 
 | | State | Stack in a call | Straight designs | Curved designs | Noise |
 |-|-|-|-|-|-|
-| Encoder | 3,456 bytes | up to 544 bytes | 350 MB/s | 140 MB/s | 46 MB/s |
-| Decoder | 3,456 bytes | up to 528 bytes | 765 MB/s | 490 MB/s | 165 MB/s |
+| Encoder | 3,456 bytes | up to 544 bytes | 370 MB/s | 145 MB/s | 50 MB/s |
+| Decoder | 3,456 bytes | up to 528 bytes | 845 MB/s | 535 MB/s | 175 MB/s |
 
 The stack is the compiler's limit for any path, with a closure that sends the bytes on and may fail. A whole function that streams through an encoder in a local variable takes up to 4,064 bytes, state included. The four kilobytes leave out your buffers, the code, and the checksum's 8 KB of tables, which never change.
 
-In runs side by side with the version that had none, the checksum cost up to 4% of the speed of packing. It cost 7% of the speed of unpacking straight designs, 9% for curved ones and 12% for noise.
+In runs side by side with the version that had none, the checksum cost 1 to 3% of the speed of packing, and 7 to 11% of that of unpacking.
 
 Straight designs pack to about an eighth of their size, curved or slanted ones to about a third, and noise grows by about a fifth. The designs were timed in pieces of 256 bytes, and noise by `pack` and `unpack`. Pieces and buffers of a single step take several times as long. The slowest input that was tried, which is crafted so that every step has the same hash, packs at about 6 MB/s.
 

@@ -6,7 +6,6 @@
 part proofs/checksum
 
 import crc { Crc, crc32_of, crc32_of_concatenation, shift_bits_zero }
-import hint
 
 pub type Checksum { pub readonly value: u32, pub readonly covered: ProofOnly<List<u8>> }
   claim @value == crc32_of(0, @covered)
@@ -32,7 +31,6 @@ const polynomial: u32 = 0xedb8_8320
 fn register_after(start: u32, bytes: [u8]) -> u32 {
   claim result == fed(start, bytes, bytes.size)
 
-  hint.no_inline()  // Otherwise it makes its callers' frames larger.
   if bytes.size < 8 { return register_after_few(start, bytes) }
 
   // Any odd bytes make the first block, behind zeros that have no effect. A loop over them would
