@@ -7,11 +7,13 @@ None.
 1. Whatever I pack comes back exactly, across width changes and resets.
 2. I get the same packed bytes however I cut the input, and however small my output buffer is.
 3. A stream that ends early or uses an impossible code is reported as an error, and never passes for a whole design.
-4. No input, however damaged, crashes or hangs my controller.
-5. The encoder and the decoder each work in 4,096 bytes, stack included, and never use the heap. That leaves out my buffers, the code and any table that never changes.
+4. No input, however damaged, crashes or hangs my controller. Nor does a forged bookmark.
+5. The encoder and the decoder each work in 4,096 bytes, stack included, and never use the heap, even while a decoder gives bookmarks or resumes. That leaves out my buffers, the bookmarks that I keep, the code and any table that never changes.
 6. When the ratio slips, the encoder starts afresh, and an old pattern never spoils the packing of a new one for long.
 7. Tens of megabytes take seconds at most.
 8. If any one bit of a packed stream is flipped, unpacking all of it ends in an error, however it's cut.
+9. Resuming from any bookmark of a stream delivers exactly what unpacking from the start delivers from that position on, and ends in the same way, apart from `too_short`, however the stream is cut or damaged.
+10. A stored bookmark reads back the same, and one with a flipped bit is refused.
 
 ## Other rules
 - A stream ends with four bytes, lowest first: the CRC-32 of all the bytes before them. An encoder isn't finished until it has written all four, nor a decoder until it has read them and they match.
@@ -19,9 +21,15 @@ None.
 - An empty design packs to six bytes.
 - Everything before an impossible code is delivered first, however the stream is cut, and then the error follows. An error's offset is that of the byte in which the code ends.
 - `wrong_checksum` comes in the same way, after all that the codes unpack to, and its offset is that of the checksum's fourth byte. All further input, and `finish`, then fail with the same error.
-- The first thing that's wrong is what's reported: an impossible code, then a wrong checksum, then trailing bytes.
+- The first thing that's wrong is what's reported: an impossible code, then a wrong checksum, then `too_short`, then trailing bytes.
 - `unpack_some` never reads past the checksum's last byte, so other data can follow it. Offering it more bytes after that is the error `trailing_bytes`, which `push` and `unpack` always report.
 - A `_some` call changes no byte of the output past those that it says it wrote.
 - The padding bits after the end code are written as zeros. They needn't be zeros when they're read, but the checksum covers them.
 - An empty piece is harmless, even after the stream has ended.
-- An encoder or a decoder handles one stream. If the caller's closure fails, that stream can't be continued: `is_finished` stays false, and any other call panics.
+- An encoder or a decoder handles one stream. If the caller's closure fails, that stream can't be continued: `is_finished` stays false, and any other call but a decoder's `bookmark` panics.
+- A stream has a bookmark at its start, and one for each reset code, even if no design byte lies between two of them. A decoder gives that of the last reset in the bytes that it has consumed, or else the one that it started from, even after an error.
+- Listing a damaged stream's bookmarks fails as unpacking it would. Of the calls for bookmarks, only that one uses the heap.
+- Reading a stored bookmark fails with `bad_bookmark` for the wrong size, blank memory or a flipped bit. So it does for a position or an offset of 2^62 or more, which only forgery can give, and which could make a decoder's counts overflow.
+- Resuming at a position before the bookmark's, such as a negative one, fails at once with `before_bookmark`.
+- A resumed decoder checks the whole stream's checksum, and counts offsets from the whole stream's start. The bytes that it skips need no room in the output.
+- A position at the design's very end delivers nothing, and is no error. A later one fails with `too_short` and the design's size, once the checksum has been read and matches. The decoder is then never finished, and all further input, and `finish`, fail with the same error.
