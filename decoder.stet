@@ -335,6 +335,9 @@ simd fn CodeDecoder.unpack_run(edit self, input: [u8], room: Size) -> Size {
 
   if @stage is not :reading or input.size < 4 or @held.size() > min(room, overrun) { return 0 }
 
+  // A panic from here would be the deepest call, so an offset's overflow is left to `unpack_code`.
+  if @reader.offset > Int.max_value() - input.size { return 0 }
+
   @held.move_to_front()
   limit = min(Int(@held.start) + room, max_length)
   width = code_width(@phrases.count())
@@ -442,9 +445,12 @@ fn CodeReader.read(edit self, input: [u8], edit at: Size, width: Width) -> Code?
   claim (old self).waiting() + bits_in(input[old at..at])
     == if result is some(code) { bits_of(u64(code), width) + @waiting() } else { @waiting() }
 
-  while @bit_count < width {
+  // Two bytes are always enough. Without that bound the loop is vectorized, which takes more stack.
+  for taken in 0..2 {
     invariant old at <= at <= input.size and 0 <= @bit_count < width + 8 and @bits < 1 << @bit_count
+    invariant at == old at + taken
 
+    if @bit_count >= width { break }
     if at == input.size { return none }
     proof takes_byte(@bits, @bit_count, input, old at, at)
     @bits |= u32(input[at]) << @bit_count
@@ -464,6 +470,7 @@ fn CodeReader.read(edit self, input: [u8], edit at: Size, width: Width) -> Code?
 // bytes that takes.
 inline fn CodeReader.skip_to(edit self, input: [u8], position: Size) -> Size {
   require 0 < position <= 8 * input.size
+  proved require @offset <= Int.max_value() - input.size
   claim result == (position + 7) / 8 and @offset == old @offset + result
   claim @bit_count == 8 * result - position and @waiting() == bits_in(input)[position..8 * result]
 
@@ -471,7 +478,7 @@ inline fn CodeReader.skip_to(edit self, input: [u8], position: Size) -> Size {
   @bit_count = i32(8 * size - position)
   @bits = u32(input[size - 1]) >> (8 - @bit_count)
 
-  @offset = offset_after(@offset, size)
+  @offset += size
   size
 }
 
