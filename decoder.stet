@@ -2,6 +2,7 @@
 
 part proofs/decoder
 
+import ./bookmark { Bookmark }
 import ./checksum { Checksum }
 import ./format {
   Code, Progress, Width, checksum_size, code_width, end_code, max_length, narrow_codes, reset_code,
@@ -46,6 +47,8 @@ type Stage = reading | ended | hit_impossible_code
 pub type Decoder {
   codes: CodeDecoder,
   checksum: Checksum = Checksum(),
+  // What the checksum was at the end of `codes.last_reset`.
+  checksum_at_reset: u32 = 0,
   trailer: Trailer = Trailer {},
   outlet: Outlet = Outlet(),
   // All that its calls have consumed and written.
@@ -61,6 +64,9 @@ pub type Decoder {
 type CodeDecoder {
   phrases: Phrases,
   reader: CodeReader,
+  last_reset: Reset,
+  // That of the first held byte, in the design.
+  position: Count,
   held: Held,
   stage: Stage,
   // All that its calls have consumed and written, and the bits of the whole codes in that input.
@@ -75,6 +81,11 @@ type CodeDecoder {
   claim @reader.offset == @received.size and bits_in(@received) == @used + @reader.waiting()
   claim is_state_after(@used, @phrases.seen, @delivered + @held.owed(), @stage)
 
+// The design's position at a reset code, and the reader just after that code.
+type Reset { position: Count, reader: CodeReader } where reader.bit_count < 8
+
+type Count = Int where it >= 0
+
 pub fn Decoder.new() -> Decoder {
   claim never allocates
   claim result.received == [] and result.delivered == []
@@ -83,6 +94,8 @@ pub fn Decoder.new() -> Decoder {
     codes: CodeDecoder {
       phrases: Phrases(),
       reader: CodeReader {},
+      last_reset: Reset { position: 0, reader: CodeReader {} },
+      position: 0,
       held: Held {},
       stage: :reading,
     },
@@ -128,7 +141,7 @@ pub fn Decoder.push<E>(edit self, piece: [u8], edit buffer: [u8], send: fn([u8])
 // succeed. Every call after those fails.
 pub fn Decoder.unpack_some(edit self, input: [u8], edit output: [u8]) -> Progress fails Damaged {
   claim never allocates
-  claim never panics except [Outlet.panic_if_failed, offset_after]
+  claim never panics except [Outlet.panic_if_failed, count_after]
   claim terminates
   claim not @outlet.has_failed
   claim if succeeds {
@@ -185,7 +198,16 @@ pub fn Decoder.unpack_some(edit self, input: [u8], edit output: [u8]) -> Progres
   if @trailer.is_whole() and input.size > 0 { fail :trailing_bytes(@offset()) }
 
   var progress = @codes.unpack(input, edit output)
-  @checksum.add(input[..progress.consumed])
+
+  // If this call met a reset, its bookmark needs the checksum of just the bytes up to it.
+  since_reset = @codes.reader.offset - @codes.last_reset.reader.offset
+  reset_end = max(progress.consumed - since_reset, 0)
+  if reset_end > 0 {
+    @checksum.add(input[..reset_end])
+    @checksum_at_reset = @checksum.value
+  }
+
+  @checksum.add(input[reset_end..progress.consumed])
   if @codes.stage is :ended {
     progress.consumed += @trailer.fill_from(input[progress.consumed..])
   }
@@ -194,6 +216,16 @@ pub fn Decoder.unpack_some(edit self, input: [u8], edit output: [u8]) -> Progres
   @delivered = proof_only(@codes.delivered)
   proof matches_model(self, [])
   progress
+}
+
+// Returns the bookmark of the last reset in the bytes that it has consumed, or else the one that it
+// started from. It can be asked at any time, even after an error or a failed send.
+pub fn Decoder.bookmark(self) -> Bookmark {
+  claim never allocates
+  claim never panics
+
+  Reset { position, reader } = @codes.last_reset
+  Bookmark(position, reader.offset, @checksum_at_reset, u8(reader.bit_count), u8(reader.bits))
 }
 
 // Whether the whole stream has been read and delivered, and its checksum is right.
@@ -226,7 +258,7 @@ fn Decoder.has_wrong_checksum(self) -> Bool {
 }
 
 // Returns how many bytes have been read.
-fn Decoder.offset(self) -> Int { offset_after(@codes.reader.offset, @trailer.size) }
+fn Decoder.offset(self) -> Int { count_after(@codes.reader.offset, @trailer.size) }
 
 // The checksum that the stream itself gives. It isn't judged until all of it has arrived.
 type Trailer { bytes: [u8; checksum_size] = [0; checksum_size], size: u8 = 0 }
@@ -288,6 +320,7 @@ inline fn CodeDecoder.release(edit self, edit output: [u8]) -> Size {
   claim @received == old @received and @stage == old @stage
 
   size = @held.release(edit output)
+  @position = count_after(@position, size)
   @delivered = proof_only(@delivered + output[..size])
   size
 }
@@ -314,6 +347,7 @@ inline fn CodeDecoder.unpack_code(edit self, input: [u8], edit at: Size) -> Bool
   @used = proof_only(@used + bits_of(u64(code), width))
   if code == reset_code {
     @phrases.clear()
+    @last_reset = Reset { position: @position, reader: @reader }
   } else if code == end_code {
     @stage = :ended
   } else if @phrases.expand(code, edit @held.bytes[..max_length]) is some(length) {
@@ -455,7 +489,7 @@ fn CodeReader.read(edit self, input: [u8], edit at: Size, width: Width) -> Code?
     proof takes_byte(@bits, @bit_count, input, old at, at)
     @bits |= u32(input[at]) << @bit_count
     @bit_count += 8
-    @offset = offset_after(@offset, 1)
+    @offset = count_after(@offset, 1)
     at += 1
   }
 
@@ -482,6 +516,6 @@ inline fn CodeReader.skip_to(edit self, input: [u8], position: Size) -> Size {
   size
 }
 
-fn offset_after(offset: Int, size: Size) -> Int {
-  offset.checked_add(size) else panic("no stream has 2^63 bytes")
+fn count_after(count: Int, size: Size) -> Int {
+  count.checked_add(size) else panic("no stream or design has 2^63 bytes")
 }

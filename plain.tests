@@ -73,6 +73,18 @@ pub type Ending =
 
 // Returns all that can be unpacked from any bytes, and how they ended.
 pub fn unpack(stream: [u8]) -> (List<u8>, Ending) {
+  var unused = List<(Int, Int)>()
+  read_codes(stream, edit unused)
+}
+
+// Returns the position and the offset of each bookmark, up to any damage.
+pub fn bookmarks(stream: [u8]) -> List<(Int, Int)> {
+  var found: List<(Int, Int)> = [(0, 0)]
+  _ = read_codes(stream, edit found)
+  found
+}
+
+fn read_codes(stream: [u8], edit resets: List<(Int, Int)>) -> (List<u8>, Ending) {
   var output = List<u8>(), phrases = List<List<u8>>(), position = 0
   loop {
     width = width_after(phrases.size)
@@ -94,6 +106,7 @@ pub fn unpack(stream: [u8]) -> (List<u8>, Ending) {
     if code - 258 >= phrases.size { return (output, :impossible_code(used - 1)) }
     if code == 256 {
       phrases.clear()
+      resets.push((output.size, used))
       continue
     }
 
@@ -125,4 +138,5 @@ test "the plain version starts afresh after a reset" {
   codes = to_codes("aaabbb", lengths => lengths.size == 2)
   expect codes == [97, 258, 256, 98, 258, 257]
   expect unpack(to_stream(codes)) == (copy "aaabbb".bytes, :complete)
+  expect bookmarks(to_stream(codes)) == [(0, 0), (3, 4)]
 }

@@ -2,6 +2,7 @@
 
 import random
 import ./demo/designs
+import ./plain
 
 pub type Piece =
   | design(seed: u8, size: PieceSize)
@@ -70,3 +71,31 @@ pub fn Climb.bytes(self) -> List<u8> {
   sizes = List.filled_by(256, i => i + 1) + [256, 256] + last_sizes
   [1, 1, 1] + sizes.flat_map(size => copy motif[..size])
 }
+
+// A stream that resets as often as it likes, and may then be damaged.
+pub data Journey { sample: Sample, period: Period, harm: Harm }
+
+pub type Period = short(Cut) | long(u16)
+pub type Harm = unharmed | flipped(bit: u16) | cut_short(size: u16) | trailing(u8)
+
+pub fn Journey.stream(self) -> List<u8> {
+  period = match @period {
+    :short(phrases) => phrases
+    :long(phrases) => Int(phrases) % 1000 + 1
+  }
+
+  var stream = plain.to_stream(plain.to_codes(bytes_of(@sample), lengths => lengths.size == period))
+  match @harm {
+    :unharmed => {}
+    :flipped(bit) => stream[Int(bit) / 8 % stream.size] ^= u8(1) << (bit % 8)
+    :cut_short(size) => stream.truncate(Int(size) % stream.size)
+    :trailing(byte) => stream.push(byte)
+  }
+
+  stream
+}
+
+// It unpacks to ABABCCCDE, with a reset after ABAB and another after CCC.
+pub const two_resets: [u8] = [
+  0x41, 0x84, 0x08, 0x04, 0x38, 0x44, 0x20, 0x40, 0x22, 0x45, 0x02, 0x02, 0xf8, 0x05, 0x71, 0x40,
+]

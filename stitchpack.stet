@@ -9,6 +9,7 @@ pub module
 must only panic explicitly
 
 import system
+import ./bookmark
 import ./decoder
 import ./encoder
 import ./format
@@ -17,6 +18,7 @@ import ./model/unpacking { ending, unpacked }
 
 pub type Encoder = encoder.Encoder
 pub type Decoder = decoder.Decoder
+pub type Bookmark = bookmark.Bookmark
 pub type Damaged = decoder.Damaged
 pub type Progress = format.Progress
 
