@@ -1,7 +1,8 @@
 import crc
 import ./decoder { Damaged, Decoder }
 import ./plain
-import ./samples { Cut, Journey, two_resets }
+import ./samples { Cut, Journey, flush_reset, idle_resets, long_zigzag, two_resets }
+import ./stitchpack { bookmarks, pack, unpack }
 
 fn Bookmark.numbers(self) -> (Int, Int) { (@position, @offset) }
 
@@ -50,4 +51,45 @@ test "it still does after a failed send, which may have lost bytes from before t
   var decoder = Decoder(), buffer = [u8(0); 5]
   expect decoder.push(two_resets, edit buffer, _ => fail Jammed {}) fails Jammed {}
   expect decoder.bookmark() == bookmark_after(two_resets[..5])
+}
+
+fn listed(stream: [u8]) -> List<(Int, Int)> { bookmarks(stream).map(mark => mark.numbers()) }
+
+test "the bookmarks of streams that were worked by hand" {
+  expect listed(two_resets) == [(0, 0), (4, 5), (7, 8)]
+  expect listed(idle_resets) == [(0, 0), (0, 2), (0, 3), (1, 5)]
+  expect listed(flush_reset) == [(0, 0), (7, 9)]
+  expect listed(pack([])) == [(0, 0)]
+  expect unpack(two_resets) == "ABABCCCDE".bytes
+  expect unpack(idle_resets) == "A".bytes
+  expect unpack(flush_reset) == "AAAAAAAB".bytes
+  expect bookmarks(two_resets[..15]) fails Damaged.ended_early
+}
+
+test "the bookmarks of a long zigzag" {
+  stream = pack(long_zigzag())
+  expect stream.size == 28_728
+  expect listed(stream) == [
+    (0, 0),
+    (713_089, 5090),
+    (1_426_178, 10_179),
+    (2_139_267, 15_269),
+    (2_852_356, 20_358),
+    (3_565_445, 25_447),
+  ]
+}
+
+test "a list has every bookmark, or fails as unpacking does" (journey: Journey, piece: Cut) {
+  stream = journey.stream()
+  _ = unpack(stream) catch Damaged(damage) {
+    _ = bookmarks(stream) catch listing_damage {
+      expect listing_damage == damage
+      return
+    }
+
+    panic("a damaged stream was listed")
+  }
+
+  expect listed(stream) == plain.bookmarks(stream)
+  expect bookmarks(stream).last() == bookmark_after(stream, piece)
 }

@@ -99,3 +99,13 @@ pub fn Journey.stream(self) -> List<u8> {
 pub const two_resets: [u8] = [
   0x41, 0x84, 0x08, 0x04, 0x38, 0x44, 0x20, 0x40, 0x22, 0x45, 0x02, 0x02, 0xf8, 0x05, 0x71, 0x40,
 ]
+
+// It unpacks to A, with two resets before that and one after.
+pub const idle_resets: [u8] = [0x00, 0x01, 0x06, 0x01, 0x18, 0x10, 0xc5, 0x35, 0xa7, 0x37]
+
+// It unpacks to AAAAAAAB, and the reset before the B ends on a byte's last bit.
+pub const flush_reset: [u8] = [
+  0x41, 0x82, 0x04, 0x09, 0x12, 0x24, 0x48, 0x10, 0x80, 0x42, 0x02, 0x02, 0xee, 0x7f, 0x2e, 0x9e,
+]
+
+pub fn long_zigzag() -> List<u8> { [u8(0x28), 0x03, 0xd8, 0x03].repeat(1_000_000) }

@@ -1,7 +1,7 @@
 // Packs and unpacks an embroidery machine's needle moves in four kilobytes of working memory.
 //
-// An Encoder and a Decoder take a stream in pieces, and never use the heap. `pack` and `unpack` are
-// for a computer with room for a whole design. format.stet describes the packed stream.
+// An Encoder and a Decoder take a stream in pieces, and never use the heap. `pack`, `unpack` and
+// `bookmarks` are for a computer with a heap. format.stet describes the packed stream.
 
 pub module
 
@@ -68,4 +68,23 @@ pub fn unpack(stream: [u8], max_size: Size = system.default_decode_limit) -> Lis
   prove design == unpacker.delivered
   unpacker.finish()
   design
+}
+
+// Returns all of a whole stream's bookmarks, in order. It doesn't hold the design.
+pub fn bookmarks(stream: [u8]) -> List<Bookmark> fails Damaged {
+  claim terminates
+
+  var unpacker = Decoder()
+  var buffer = [u8(0); buffer_size]
+  var found: List<Bookmark> = [Bookmark.start()]
+
+  // A decoder keeps only its last bookmark, but no two resets end in the same byte.
+  for at in 0..stream.size {
+    unpacker.push(stream[at..at + 1], edit buffer, _ => {})
+    last = unpacker.bookmark()
+    if last.offset > at { found.push(last) }
+  }
+
+  unpacker.finish()
+  found
 }
