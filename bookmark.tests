@@ -1,7 +1,8 @@
+import codec
 import crc
 import ./decoder { Damaged, Decoder }
 import ./plain
-import ./samples { Cut, Journey, flush_reset, idle_resets, long_zigzag, two_resets }
+import ./samples { Cut, Journey, flush_reset, forged, idle_resets, long_zigzag, two_resets }
 import ./stitchpack { bookmarks, pack, unpack }
 
 fn Bookmark.numbers(self) -> (Int, Int) { (@position, @offset) }
@@ -92,4 +93,46 @@ test "a list has every bookmark, or fails as unpacking does" (journey: Journey, 
 
   expect listed(stream) == plain.bookmarks(stream)
   expect bookmarks(stream).last() == bookmark_after(stream, piece)
+}
+
+test "a stored bookmark that was worked out with zlib's CRC" {
+  expect codec.hex(bookmarks(two_resets)[1].to_bytes())
+    == "04000000000000000500000000000000aa8bf7830403ffe03d0b"
+}
+
+test "a stored bookmark reads back the same" (journey: Journey) {
+  bookmark = bookmark_after(journey.stream())
+  expect Bookmark.from_bytes(bookmark.to_bytes()) == bookmark
+}
+
+test "but not with a flipped bit, or a byte more or less" {
+  for bookmark in bookmarks(pack(long_zigzag())) {
+    stored = copy bookmark.to_bytes()[..]
+    expect Bookmark.from_bytes(stored) == bookmark
+    expect Bookmark.from_bytes(stored[..stored.size - 1]) fails :bad_bookmark
+    expect Bookmark.from_bytes(stored + [0]) fails :bad_bookmark
+    for bit in 0..8 * stored.size {
+      var flipped = copy stored
+      flipped[bit / 8] ^= u8(1) << (bit % 8)
+      expect Bookmark.from_bytes(flipped) fails :bad_bookmark
+    }
+  }
+}
+
+test "blank memory isn't a bookmark" {
+  blank = List.filled(each(0, bookmark_size), each(u8(0), u8(0xff)))
+  expect Bookmark.from_bytes(blank) fails :bad_bookmark
+  expect "{BookmarkError.bad_bookmark}" == "these bytes aren't a stored bookmark"
+}
+
+test "nor are fields that no stream could give, even with the right CRC" {
+  most = (u64(1) << 62) - 1
+  furthest = forged(most, most, 9, 7, 127)
+  expect Bookmark.from_bytes(furthest).to_bytes()[..] == furthest
+
+  too_far = each(most + 1, 2 * most + 1, ~u64(0))
+  expect Bookmark.from_bytes(forged(too_far, 5, 9, 0, 0)) fails :bad_bookmark
+  expect Bookmark.from_bytes(forged(4, too_far, 9, 0, 0)) fails :bad_bookmark
+  expect Bookmark.from_bytes(forged(4, 5, 9, each(8, 255), 0)) fails :bad_bookmark
+  expect Bookmark.from_bytes(forged(4, 5, 9, 3, 8)) fails :bad_bookmark
 }

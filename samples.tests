@@ -1,5 +1,6 @@
 // Inputs that take the coder through all of its states.
 
+import crc
 import random
 import ./demo/designs
 import ./plain
@@ -109,3 +110,14 @@ pub const flush_reset: [u8] = [
 ]
 
 pub fn long_zigzag() -> List<u8> { [u8(0x28), 0x03, 0xd8, 0x03].repeat(1_000_000) }
+
+// Returns a stored bookmark with any fields at all, and the right CRC for them.
+pub fn forged(position: u64, offset: u64, checksum: u32, bit_count: u8, bits: u8) -> List<u8> {
+  var stored = List<u8>()
+  stored.put_le64(position)
+  stored.put_le64(offset)
+  stored.put_le32(checksum)
+  stored.extend([bit_count, bits])
+  stored.put_le32(crc.crc32(0, stored))
+  stored
+}

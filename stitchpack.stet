@@ -19,8 +19,12 @@ import ./model/unpacking { ending, unpacked }
 pub type Encoder = encoder.Encoder
 pub type Decoder = decoder.Decoder
 pub type Bookmark = bookmark.Bookmark
+pub type BookmarkError = bookmark.BookmarkError
 pub type Damaged = decoder.Damaged
 pub type Progress = format.Progress
+
+// How many bytes a stored bookmark takes.
+pub const bookmark_size = bookmark.bookmark_size
 
 pub data TooLarge { max_size: Size }
 
