@@ -18,12 +18,13 @@ const fields_size = 22
 // No stream gets this far. A forged bookmark that did could make a decoder's counts overflow.
 const count_limit = 1 << 62
 
-pub type BookmarkError = bad_bookmark
+pub type BookmarkError = bad_bookmark | before_bookmark
 
 BookmarkError is Shown {
   fn text(self) -> Text {
     match self {
       :bad_bookmark => "these bytes aren't a stored bookmark"
+      :before_bookmark => "the position is before the bookmark's"
     }
   }
 }

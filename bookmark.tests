@@ -1,21 +1,12 @@
 import codec
 import crc
 import ./decoder { Damaged, Decoder }
+import ./driving { bookmark_after }
 import ./plain
 import ./samples { Cut, Journey, flush_reset, forged, idle_resets, long_zigzag, two_resets }
 import ./stitchpack { bookmarks, pack, unpack }
 
 fn Bookmark.numbers(self) -> (Int, Int) { (@position, @offset) }
-
-// Returns the bookmark that a decoder gives after these bytes, whether or not they're sound.
-fn bookmark_after(stream: [u8], piece_size: Size = 64, room: Size = 64) -> Bookmark {
-  var decoder = Decoder(), buffer = List.filled(room, u8(0))
-  for piece in stream.chunks(piece_size) {
-    decoder.push(piece, edit buffer, _ => {}) catch _ { break }
-  }
-
-  decoder.bookmark()
-}
 
 test "a decoder gives the bookmark of the last reset that it has consumed" {
   size = each(0..=16)

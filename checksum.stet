@@ -7,20 +7,25 @@ part proofs/checksum
 
 import crc { Crc, crc32_of, crc32_of_concatenation, shift_bits_zero }
 
-pub type Checksum { pub readonly value: u32, pub readonly covered: ProofOnly<List<u8>> }
-  claim @value == crc32_of(0, @covered)
+pub type Checksum {
+  pub readonly value: u32,
+  pub readonly start: ProofOnly<u32>,
+  pub readonly covered: ProofOnly<List<u8>>,
+}
+  claim @value == crc32_of(@start, @covered)
 
-pub fn Checksum.new() -> Checksum {
-  claim result.covered == []
+// To carry on after some earlier bytes, pass their checksum.
+pub fn Checksum.new(start: u32 = 0) -> Checksum {
+  claim result.start == start and result.covered == []
 
-  Checksum { value: 0, covered: proof_only([]) }
+  Checksum { value: start, start: proof_only(start), covered: proof_only([]) }
 }
 
 pub inline fn Checksum.add(edit self, bytes: [u8]) {
-  claim @covered == old @covered + bytes
+  claim @start == old @start and @covered == old @covered + bytes
 
   // A CRC can be carried on from the value that the earlier bytes gave.
-  proof crc32_of_concatenation(0, @covered, bytes)
+  proof crc32_of_concatenation(@start, @covered, bytes)
   if bytes.size > 0 { @value = ~register_after(~@value, bytes) }
   @covered = proof_only(@covered + bytes)
 }

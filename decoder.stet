@@ -2,7 +2,7 @@
 
 part proofs/decoder
 
-import ./bookmark { Bookmark }
+import ./bookmark { Bookmark, BookmarkError }
 import ./checksum { Checksum }
 import ./format {
   Code, Progress, Width, checksum_size, code_width, end_code, max_length, narrow_codes, reset_code,
@@ -20,6 +20,9 @@ pub type Damaged =
   | impossible_code(offset: Int)
   | trailing_bytes(offset: Int)
   | wrong_checksum(offset: Int)
+  // The stream is sound, but its design has only this many bytes, and ends before the position
+  // that the decoder was to resume at.
+  | too_short(size: Int)
 
 Damaged is Shown {
   fn text(self) -> Text {
@@ -28,6 +31,7 @@ Damaged is Shown {
       :impossible_code(offset) => "the packed stream has an impossible code at byte {offset}"
       :trailing_bytes(offset) => "there's more data after the packed stream, at byte {offset}"
       :wrong_checksum(offset) => "the packed stream's checksum is wrong, at byte {offset}"
+      :too_short(size) => "the design ends before that position, since its size is {size}"
     }
   }
 }
@@ -39,6 +43,7 @@ pub spec fn is_damage_in(stream: [u8], damage: Damaged) -> Bool {
     :impossible_code(offset) => :impossible_code(offset)
     :trailing_bytes(offset) => :trailing(offset)
     :wrong_checksum(offset) => :wrong_checksum(offset)
+    :too_short(size) => :too_short(size)
   }
 }
 
@@ -46,9 +51,9 @@ type Stage = reading | ended | hit_impossible_code
 
 pub type Decoder {
   codes: CodeDecoder,
-  checksum: Checksum = Checksum(),
+  checksum: Checksum,
   // What the checksum was at the end of `codes.last_reset`.
-  checksum_at_reset: u32 = 0,
+  checksum_at_reset: u32,
   trailer: Trailer = Trailer {},
   outlet: Outlet = Outlet(),
   // All that its calls have consumed and written.
@@ -65,8 +70,9 @@ type CodeDecoder {
   phrases: Phrases,
   reader: CodeReader,
   last_reset: Reset,
-  // That of the first held byte, in the design.
+  // The design's position at the first held byte, and at the first byte that isn't skipped.
   position: Count,
+  first_wanted: Count,
   held: Held,
   stage: Stage,
   // All that its calls have consumed and written, and the bits of the whole codes in that input.
@@ -90,15 +96,38 @@ pub fn Decoder.new() -> Decoder {
   claim never allocates
   claim result.received == [] and result.delivered == []
 
+  Decoder.starting_at(Bookmark.start(), 0)
+}
+
+// Returns a decoder that delivers the design from `position` on, which may be within a step. Give
+// it the stream from the bookmark's offset on.
+pub fn Decoder.resume(bookmark: Bookmark, position: Int) -> Decoder fails BookmarkError {
+  claim never allocates
+  claim never panics
+
+  if position < bookmark.position { fail :before_bookmark }
+  Decoder.starting_at(bookmark, position)
+}
+
+inline fn Decoder.starting_at(bookmark: Bookmark, position: Count) -> Decoder {
+  reader = CodeReader {
+    bits: bookmark.bits,
+    bit_count: bookmark.bit_count,
+    offset: bookmark.offset,
+  }
+
   Decoder {
     codes: CodeDecoder {
       phrases: Phrases(),
-      reader: CodeReader {},
-      last_reset: Reset { position: 0, reader: CodeReader {} },
-      position: 0,
+      reader,
+      last_reset: Reset { position: bookmark.position, reader },
+      position: bookmark.position,
+      first_wanted: position,
       held: Held {},
       stage: :reading,
     },
+    checksum: Checksum(bookmark.checksum),
+    checksum_at_reset: bookmark.checksum,
   }
 }
 
@@ -138,7 +167,8 @@ pub fn Decoder.push<E>(edit self, piece: [u8], edit buffer: [u8], send: fn([u8])
 // that end. Call it again with the input that's left, until it neither consumes nor writes.
 //
 // All that comes before an impossible code or a wrong checksum is delivered first, by calls that
-// succeed. Every call after those fails.
+// succeed. Every call after those fails, as does every call after the end of a design that's too
+// short.
 pub fn Decoder.unpack_some(edit self, input: [u8], edit output: [u8]) -> Progress fails Damaged {
   claim never allocates
   claim never panics except [Outlet.panic_if_failed, count_after]
@@ -234,7 +264,10 @@ pub fn Decoder.is_finished(self) -> Bool {
   claim if result { @delivered == unpacked(@received) }
 
   proof matches_model(self, [])
-  @trailer.is_whole() and not @has_wrong_checksum() and not @outlet.has_failed
+  @trailer.is_whole()
+    and not @has_wrong_checksum()
+    and not @codes.is_skipping()
+    and not @outlet.has_failed
 }
 
 // Call this when there's no more input. It fails unless the stream was whole.
@@ -251,13 +284,14 @@ pub fn Decoder.finish(self) fails Damaged {
 inline fn Decoder.fail_if_damaged(self) fails Damaged {
   if @codes.stage is :hit_impossible_code { fail :impossible_code(@codes.reader.offset - 1) }
   if @has_wrong_checksum() { fail :wrong_checksum(@offset() - 1) }
+  if @trailer.is_whole() and @codes.is_skipping() { fail :too_short(@codes.position) }
 }
 
 fn Decoder.has_wrong_checksum(self) -> Bool {
   @trailer.is_whole() and @trailer.bytes != @checksum.value.le_bytes()
 }
 
-// Returns how many bytes have been read.
+// Returns the offset of the stream's next byte.
 fn Decoder.offset(self) -> Int { count_after(@codes.reader.offset, @trailer.size) }
 
 // The checksum that the stream itself gives. It isn't judged until all of it has arrived.
@@ -311,7 +345,10 @@ inline fn CodeDecoder.unpack(edit self, input: [u8], edit output: [u8]) -> Progr
   Progress { consumed, written }
 }
 
-// Writes as many of the held bytes as fit, and returns how many that was.
+fn CodeDecoder.is_skipping(self) -> Bool { @position < @first_wanted }
+
+// Drops the held bytes that aren't wanted, writes as many of the rest as fit, and returns how many
+// it wrote.
 inline fn CodeDecoder.release(edit self, edit output: [u8]) -> Size {
   claim result == min((old @held).size(), output.size)
     and @held.size() == (old @held).size() - result
@@ -319,6 +356,7 @@ inline fn CodeDecoder.release(edit self, edit output: [u8]) -> Size {
     and output[result..] == (old output)[result..]
   claim @received == old @received and @stage == old @stage
 
+  if @is_skipping() { @position += @held.skip(@first_wanted - @position) }
   size = @held.release(edit output)
   @position = count_after(@position, size)
   @delivered = proof_only(@delivered + output[..size])
@@ -439,6 +477,13 @@ type Held {
 fn Held.size(self) -> Size { @end - @start }
 spec fn Held.owed(self) -> [u8] { @bytes[@start..@end] }
 
+// Drops up to this many bytes, and returns how many that was.
+inline fn Held.skip(edit self, most: Count) -> Size {
+  size = min(@size(), most)
+  @start += u16(size)
+  size
+}
+
 // Writes as many bytes as fit, and returns how many that was.
 fn Held.release(edit self, edit output: [u8]) -> Size {
   claim result == min((old self).size(), output.size) and @size() == (old self).size() - result
@@ -461,8 +506,8 @@ inline fn Held.move_to_front(edit self) {
   (@start, @end) = (@start - from, @end - from)
 }
 
-// Holds the bits that have been read but not yet used, and the number of bytes read so far.
-type CodeReader { bits: u32 = 0, bit_count: i32 = 0, offset: Int = 0 } where 0 <= bit_count <= 9
+// Holds the bits that have been read but not yet used, and the offset of the stream's next byte.
+type CodeReader { bits: u32, bit_count: i32, offset: Int } where 0 <= bit_count <= 9
   claim @offset >= 0 and @bits < 1 << @bit_count
 
 spec fn CodeReader.waiting(self) -> [Bool] { bits_of(@bits, @bit_count) }

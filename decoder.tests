@@ -1,28 +1,11 @@
+import ./driving { push_all }
 import ./plain
 import ./samples { Climb, Cut, Sample, WideCut, bytes_of, noise }
 
 // Returns what the plain version does: all that can be unpacked, and how the stream ended.
 fn unpack_in_pieces(stream: [u8], piece_size: Size, room: Size) -> (List<u8>, plain.Ending) {
-  var decoder = Decoder(), buffer = List.filled(room, u8(0)), output = List<u8>()
-  {
-    for piece in stream.chunks(piece_size) {
-      decoder.push(piece, edit buffer, bytes => output.extend(bytes))
-    }
-
-    decoder.finish()
-  } catch damage {
-    return (
-      output,
-      match damage {
-        :ended_early => :ended_early
-        :impossible_code(offset) => :impossible_code(offset)
-        :trailing_bytes(offset) => :trailing(offset)
-        :wrong_checksum(offset) => :wrong_checksum(offset)
-      },
-    )
-  }
-
-  (output, :complete)
+  var decoder = Decoder()
+  push_all(edit decoder, stream, piece_size, room)
 }
 
 test "a stream that was worked by hand" {
@@ -237,6 +220,7 @@ test "but the padding needn't be zero" {
 
 test "each kind of damage has a message" {
   expect "{Damaged.wrong_checksum(6)}" == "the packed stream's checksum is wrong, at byte 6"
+  expect "{Damaged.too_short(9)}" == "the design ends before that position, since its size is 9"
   expect "{Damaged.ended_early}" == "the packed stream ends early"
   expect "{Damaged.impossible_code(4)}" == "the packed stream has an impossible code at byte 4"
   expect "{Damaged.trailing_bytes(2)}" == "there's more data after the packed stream, at byte 2"

@@ -70,11 +70,19 @@ pub type Ending =
   | impossible_code(offset: Int)
   | wrong_checksum(offset: Int)
   | trailing(offset: Int)
+  | too_short(size: Int)
 
 // Returns all that can be unpacked from any bytes, and how they ended.
 pub fn unpack(stream: [u8]) -> (List<u8>, Ending) {
   var unused = List<(Int, Int)>()
   read_codes(stream, edit unused)
+}
+
+// Returns what resuming at the position gives, by unpacking from the start.
+pub fn resume(stream: [u8], position: Int) -> (List<u8>, Ending) {
+  (design, ending) = unpack(stream)
+  if position <= design.size { return (copy design[position..], ending) }
+  ([], if ending is :complete | :trailing(_) { :too_short(design.size) } else { ending })
 }
 
 // Returns the position and the offset of each bookmark, up to any damage.

@@ -79,6 +79,8 @@ pub spec type Ending =
   | impossible_code(offset: Int)
   | wrong_checksum(offset: Int)
   | trailing(offset: Int)
+  // Only a stream that's resumed can end so.
+  | too_short(size: Int)
 
 pub spec fn ending(stream: [u8]) -> Ending {
   unpacker = after_bits(bits_in(stream))
