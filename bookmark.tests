@@ -3,7 +3,9 @@ import crc
 import ./decoder { Damaged, Decoder }
 import ./driving { bookmark_after }
 import ./plain
-import ./samples { Cut, Journey, flush_reset, forged, idle_resets, long_zigzag, two_resets }
+import ./samples {
+  Cut, Journey, Sample, bytes_of, flush_reset, forged, idle_resets, long_zigzag, noise, two_resets,
+}
 import ./stitchpack { bookmarks, pack, unpack }
 
 fn Bookmark.numbers(self) -> (Int, Int) { (@position, @offset) }
@@ -84,6 +86,26 @@ test "a list has every bookmark, or fails as unpacking does" (journey: Journey, 
 
   expect listed(stream) == plain.bookmarks(stream)
   expect bookmarks(stream).last() == bookmark_after(stream, piece)
+}
+
+// Returns how far each bookmark of the design's stream is from the one before, in both numbers.
+fn gaps(design: [u8]) -> List<(Int, Int)> {
+  marks = listed(pack(design))
+  List.filled_by(marks.size - 1, i => (marks[i + 1].0 - marks[i].0, marks[i + 1].1 - marks[i].1))
+}
+
+test "bookmarks are as far apart as README.md says" (sample: Sample, seed: u8) {
+  for (bytes, packed_bytes) in gaps(bytes_of(sample) + noise(seed, 3000)) {
+    expect 768 <= bytes <= 1_015_936 and 929 <= packed_bytes <= 5090
+  }
+}
+
+test "and they can be just that far, or that near" {
+  expect gaps(List.filled(1_100_000, u8(7))) == [(1_015_936, 5090)]
+
+  // No pair of bytes comes twice between resets.
+  unrepeated = List.filled_by(2000, i => u8.wrap(i * (i / 256 * 2 + 1)))
+  expect gaps(unrepeated) == [(768, 930), (768, 929)]
 }
 
 test "a stored bookmark that was worked out with zlib's CRC" {

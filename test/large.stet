@@ -1,7 +1,8 @@
-// Takes 30 MB of each kind of input through the encoder and back, and times both.
+// Takes 30 MB of each kind of input through the encoder and back, and times both. Then it lists
+// the stream's bookmarks, and resumes from the middle one.
 
 import random
-import stitchpack
+import stitchpack { Decoder }
 import ../demo/designs
 
 const size = 30_000_000
@@ -40,5 +41,27 @@ fn round_trip(name: Str, design: [u8], time_limit: Duration = usual_limit) -> Bo
   Console.print(
     "{name}: {stream.size} bytes, packed in {packed - started}, unpacked in {ended - packed}"
   )
-  unpacked == design and ended - started < time_limit
+  if unpacked != design or ended - started >= time_limit { return false }
+
+  resumes(name, design, stream) catch e {
+    Console.print("{name}: {e}")
+    false
+  }
+}
+
+// It skips half of what follows the bookmark.
+fn resumes(name: Str, design: [u8], stream: [u8]) -> Bool {
+  started = Clock.monotonic()
+  bookmarks = stitchpack.bookmarks(stream)
+  listed = Clock.monotonic()
+  bookmark = bookmarks[bookmarks.size / 2]
+  position = (bookmark.position + design.size) / 2
+  var decoder = Decoder.resume(bookmark, position), buffer = [u8(0); 256], rest = List<u8>()
+  decoder.push(stream[bookmark.offset..], edit buffer, bytes => rest.extend(bytes))
+  decoder.finish()
+  ended = Clock.monotonic()
+  Console.print("  {bookmarks.size} bookmarks in {listed - started}, resumed in {ended - listed}")
+  rest == design[position..]
+    and decoder.bookmark() == bookmarks.last()
+    and ended - started < usual_limit
 }

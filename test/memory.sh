@@ -34,5 +34,11 @@ build checking
 echo "Checking a stream and then sewing it: $stack bytes of stack, including the state"
 [ "$stack" -le 4096 ]
 
+for library in resuming stepping; do
+  build "$library"
+  echo "Resuming and storing bookmarks ($library.stet): $stack bytes of stack, including the state"
+  [ "$stack" -le 4096 ]
+done
+
 weigh packing Encoder
 weigh unpacking Decoder

@@ -1,6 +1,6 @@
 // Each way to stream through a decoder, for memory.sh to weigh.
 
-import stitchpack { Damaged, Decoder, Progress }
+import stitchpack { Bookmark, BookmarkError, Damaged, Decoder, Progress }
 import ./line { Jammed, send }
 
 export fn start() -> Decoder { Decoder() }
@@ -15,3 +15,9 @@ export fn push(edit decoder: Decoder, piece: [u8], edit buffer: [u8]) fails Dama
 }
 
 export fn finish(decoder: Decoder) fails Damaged { decoder.finish() }
+
+export fn store_bookmark(decoder: Decoder) fails Jammed { send(decoder.bookmark().to_bytes()) }
+
+export fn read_bookmark(stored: [u8]) -> Bookmark fails BookmarkError {
+  Bookmark.from_bytes(stored)
+}
