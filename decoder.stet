@@ -228,16 +228,16 @@ pub fn Decoder.unpack_some(edit self, input: [u8], edit output: [u8]) -> Progres
   if @trailer.is_whole() and input.size > 0 { fail :trailing_bytes(@offset()) }
 
   var progress = @codes.unpack(input, edit output)
-
-  // If this call met a reset, its bookmark needs the checksum of just the bytes up to it.
-  since_reset = @codes.reader.offset - @codes.last_reset.reader.offset
-  reset_end = max(progress.consumed - since_reset, 0)
-  if reset_end > 0 {
-    @checksum.add(input[..reset_end])
-    @checksum_at_reset = @checksum.value
+  if progress.consumed > 0 {
+    since_reset = @codes.reader.offset - @codes.last_reset.reader.offset
+    add_around_reset(
+      edit @checksum,
+      edit @checksum_at_reset,
+      input[..progress.consumed],
+      since_reset,
+    )
   }
 
-  @checksum.add(input[reset_end..progress.consumed])
   if @codes.stage is :ended {
     progress.consumed += @trailer.fill_from(input[progress.consumed..])
   }
@@ -246,6 +246,23 @@ pub fn Decoder.unpack_some(edit self, input: [u8], edit output: [u8]) -> Progres
   @delivered = proof_only(@codes.delivered)
   proof matches_model(self, [])
   progress
+}
+
+// Adds the bytes to the checksum, and notes what it was at the last reset if that's among them.
+inline fn add_around_reset(
+  edit checksum: Checksum,
+  edit at_reset: u32,
+  bytes: [u8],
+  since_reset: Count,
+) {
+  var rest = bytes
+  if since_reset < bytes.size {
+    checksum.add(bytes[..bytes.size - since_reset])
+    at_reset = checksum.value
+    rest = bytes[bytes.size - since_reset..]
+  }
+
+  checksum.add(rest)
 }
 
 // Returns the bookmark of the last reset in the bytes that it has consumed, or else the one that it
@@ -355,6 +372,9 @@ inline fn CodeDecoder.release(edit self, edit output: [u8]) -> Size {
   claim @delivered == old @delivered + output[..result]
     and output[result..] == (old output)[result..]
   claim @received == old @received and @stage == old @stage
+
+  // With small pieces, most calls have nothing to release.
+  if @held.size() == 0 { return 0 }
 
   if @is_skipping() { @position += @held.skip(@first_wanted - @position) }
   size = @held.release(edit output)
