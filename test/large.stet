@@ -43,14 +43,14 @@ fn round_trip(name: Str, design: [u8], time_limit: Duration = usual_limit) -> Bo
   )
   if unpacked != design or ended - started >= time_limit { return false }
 
-  resumes(name, design, stream) catch e {
+  resumes(design, stream) catch e {
     Console.print("{name}: {e}")
     false
   }
 }
 
 // It skips half of what follows the bookmark.
-fn resumes(name: Str, design: [u8], stream: [u8]) -> Bool {
+fn resumes(design: [u8], stream: [u8]) -> Bool {
   started = Clock.monotonic()
   bookmarks = stitchpack.bookmarks(stream)
   listed = Clock.monotonic()
