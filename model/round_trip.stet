@@ -103,6 +103,7 @@ proof fn reads_phrase(packer: Packer, design: [u8]) {
     phrases: after_bits(packer.bits).phrases + [design[design.size - packer.length..]],
     output: design,
     bits_read: bits.size,
+    resets: after_bits(packer.bits).resets,
   }
 
   seen = after_bits(packer.bits).phrases

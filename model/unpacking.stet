@@ -32,11 +32,15 @@ pub spec fn phrase_for(code: Int, phrases: [List<u8>]) -> [u8] {
 
 pub spec type Stop = end_code | impossible_code
 
+// How many bytes of the design came before a reset code, and the bit at which that code ends.
+pub spec data ResetCode { position: Int, end: Int }
+
 pub spec data Unpacker {
   // These are the ones since the last reset.
   phrases: List<List<u8>> = [],
   output: List<u8> = [],
   bits_read: Int = 0,
+  resets: List<ResetCode> = [],
   stop: Stop? = none,
 }
 
@@ -44,7 +48,11 @@ pub spec fn Unpacker.width(self) -> Int { width_after(@phrases.size) }
 
 pub spec fn Unpacker.after_code(self, code: Int) -> Unpacker {
   next = Unpacker { ..self, bits_read: @bits_read + @width() }
-  if code == 256 { return Unpacker { ..next, phrases: [] } }
+  reset = ResetCode { position: @output.size, end: next.bits_read }
+  if code == 256 {
+    return Unpacker { ..next, phrases: [], resets: @resets + [reset] }
+  }
+
   if code == 257 { return Unpacker { ..next, stop: :end_code } }
   if not is_phrase_code(code, @phrases) { return Unpacker { ..next, stop: :impossible_code } }
 
@@ -57,7 +65,7 @@ pub spec fn Unpacker.read(self, bits: [Bool]) -> Unpacker {
   require @bits_read >= 0
   decreases bits.size - @bits_read
   claim @bits_read <= result.bits_read <= max(@bits_read, bits.size)
-  claim @output.is_prefix_of(result.output)
+  claim @output.is_prefix_of(result.output) and @resets.is_prefix_of(result.resets)
 
   end = @bits_read + @width()
   if @stop is not none or end > bits.size { return self }
