@@ -11,6 +11,8 @@
 //   22 to 25    the CRC-32 of the bytes above
 
 import ./checksum { Checksum }
+import ./model/bits { bits_of }
+import ./model/resuming { Mark }
 
 pub const bookmark_size = 26
 const fields_size = 22
@@ -43,8 +45,20 @@ pub type Bookmark {
 
 Bookmark is Equal
 
+// Returns it as the model has it.
+internal spec fn Bookmark.mark(self) -> Mark {
+  Mark {
+    position: @position,
+    offset: @offset,
+    checksum: @checksum,
+    bits: bits_of(@bits, @bit_count),
+  }
+}
+
 // Returns the bookmark that every stream has, at its start.
 pub fn Bookmark.start() -> Bookmark {
+  claim result.mark() == Mark {}
+
   Bookmark { position: 0, offset: 0, checksum: 0, bit_count: 0, bits: 0 }
 }
 

@@ -2,15 +2,15 @@
 
 part proofs/decoder
 
+import crc { crc32_of }
 import ./bookmark { Bookmark, BookmarkError }
 import ./checksum { Checksum }
 import ./format {
   Code, Progress, Width, checksum_size, code_width, end_code, max_length, narrow_codes, reset_code,
 }
 import ./model/bits { bits_in, bits_of, bytes_join, word_splits, words_join }
-import ./model/unpacking {
-  after_bits, checksum_for, ending, ignores_rest, more_undoes_nothing, reads_code, unpacked,
-}
+import ./model/resuming { Mark, Start, mark_stays, more_undoes_nothing }
+import ./model/unpacking { Ending, ResetCode, after_bits, ending, ignores_rest, reads_code }
 import ./outlet { Outlet }
 import ./phrases { Phrases, max_short_length }
 
@@ -38,7 +38,11 @@ Damaged is Shown {
 
 // Whether it's the first thing that's wrong with the stream.
 pub spec fn is_damage_in(stream: [u8], damage: Damaged) -> Bool {
-  ending(stream) == match damage {
+  ending(stream) == damage.ending()
+}
+
+internal spec fn Damaged.ending(self) -> Ending {
+  match self {
     :ended_early => :ended_early
     :impossible_code(offset) => :impossible_code(offset)
     :trailing_bytes(offset) => :trailing(offset)
@@ -56,7 +60,8 @@ pub type Decoder {
   checksum_at_reset: u32,
   trailer: Trailer = Trailer {},
   outlet: Outlet = Outlet(),
-  // All that its calls have consumed and written.
+  // Where it started, and all that its calls have consumed and written.
+  internal readonly start: ProofOnly<Start>,
   pub readonly received: ProofOnly<List<u8>> = proof_only([]),
   pub readonly delivered: ProofOnly<List<u8>> = proof_only([]),
 }
@@ -64,6 +69,9 @@ pub type Decoder {
   claim @delivered == @codes.delivered and @checksum.covered == @codes.received
   claim @received == @codes.received + @trailer.arrived()
   claim @trailer.size == 0 or @codes.stage is :ended
+  claim @start == @codes.start and @checksum.start == @start.mark.checksum
+  claim @checksum_at_reset == crc32_of(@checksum.start, @codes.last_reset.received)
+  claim if @codes.is_skipping() { @codes.held.size() == 0 }
 
 // Reads the stream's codes, and their padding.
 type CodeDecoder {
@@ -75,8 +83,11 @@ type CodeDecoder {
   first_wanted: Count,
   held: Held,
   stage: Stage,
-  // All that its calls have consumed and written, and the bits of the whole codes in that input.
+  start: ProofOnly<Start>,
+  // All that its calls have consumed, skipped and written, and the bits of the whole codes in that
+  // input.
   received: ProofOnly<List<u8>> = proof_only([]),
+  skipped: ProofOnly<List<u8>> = proof_only([]),
   delivered: ProofOnly<List<u8>> = proof_only([]),
   used: ProofOnly<List<Bool>> = proof_only([]),
 }
@@ -84,17 +95,35 @@ type CodeDecoder {
   claim @reader.bit_count < code_width(@phrases.count())
   claim if @stage is not :reading { @reader.bit_count < 8 and @held.size() == 0 }
   // It has got just as far as the model does with those bytes.
-  claim @reader.offset == @received.size and bits_in(@received) == @used + @reader.waiting()
-  claim is_state_after(@used, @phrases.seen, @delivered + @held.owed(), @stage)
+  claim @reader.offset == @start.mark.offset + @received.size
+  claim @start.mark.bits_with(@received) == @used + @reader.waiting()
+  claim is_state_after(
+    @used,
+    @phrases.seen,
+    @skipped + @delivered + @held.owed(),
+    @last_reset.codes,
+    @stage,
+  )
+  claim @last_reset.received.is_prefix_of(@received) and @last_reset.follows(@start.mark)
+  // It skips just the bytes before its position.
+  claim @first_wanted == @start.position
+  claim @position == @start.mark.position + @skipped.size + @delivered.size
+  claim @start.mark.position + @skipped.size == min(@position, @first_wanted)
 
 // The design's position at a reset code, and the reader just after that code.
-type Reset { position: Count, reader: CodeReader } where reader.bit_count < 8
+type Reset {
+  position: Count,
+  reader: CodeReader,
+  // The input and the reset codes up to there.
+  received: ProofOnly<List<u8>> = proof_only([]),
+  codes: ProofOnly<List<ResetCode>> = proof_only([]),
+} where reader.bit_count < 8
 
 type Count = Int where it >= 0
 
 pub fn Decoder.new() -> Decoder {
   claim never allocates
-  claim result.received == [] and result.delivered == []
+  claim result.start == Start {} and result.received == [] and result.delivered == []
 
   Decoder.starting_at(Bookmark.start(), 0)
 }
@@ -104,12 +133,23 @@ pub fn Decoder.new() -> Decoder {
 pub fn Decoder.resume(bookmark: Bookmark, position: Int) -> Decoder fails BookmarkError {
   claim never allocates
   claim never panics
+  claim if position < bookmark.position { fails :before_bookmark } else { succeeds }
+  claim if succeeds {
+    result.start == Start { mark: bookmark.mark(), position }
+      and result.received == []
+      and result.delivered == []
+  }
 
   if position < bookmark.position { fail :before_bookmark }
   Decoder.starting_at(bookmark, position)
 }
 
 inline fn Decoder.starting_at(bookmark: Bookmark, position: Count) -> Decoder {
+  proved require position >= bookmark.position
+  spec start = Start { mark: bookmark.mark(), position }
+
+  claim result.start == start and result.received == [] and result.delivered == []
+
   reader = CodeReader {
     bits: bookmark.bits,
     bit_count: bookmark.bit_count,
@@ -125,9 +165,11 @@ inline fn Decoder.starting_at(bookmark: Bookmark, position: Count) -> Decoder {
       first_wanted: position,
       held: Held {},
       stage: :reading,
+      start: proof_only(start),
     },
     checksum: Checksum(bookmark.checksum),
     checksum_at_reset: bookmark.checksum,
+    start: proof_only(start),
   }
 }
 
@@ -138,16 +180,18 @@ pub fn Decoder.push<E>(edit self, piece: [u8], edit buffer: [u8], send: fn([u8])
   require buffer.size > 0
   spec stream = old @received + piece
 
+  claim @start == old @start and @received.is_prefix_of(stream)
+
   // It delivers all that the stream so far unpacks to, and then fails if that's damaged.
   claim if succeeds {
     @received == stream
-      and @delivered == unpacked(stream)
+      and @delivered == @start.unpacked(stream)
       and not @outlet.has_failed
-      and ending(stream) is :complete | :ended_early
+      and @start.ending(stream) is :complete | :ended_early
   }
 
   claim if fails Damaged(damage) {
-    is_damage_in(stream, damage) and @delivered == unpacked(stream)
+    @start.ending(stream) == damage.ending() and @delivered == @start.unpacked(stream)
   }
 
   var at: Size = 0
@@ -156,7 +200,7 @@ pub fn Decoder.push<E>(edit self, piece: [u8], edit buffer: [u8], send: fn([u8])
     decreases (piece.size - at, @codes.held.size())
 
     progress = @unpack_some(piece[at..], edit buffer)
-    proof more_undoes_nothing(@received, piece[at + progress.consumed..])
+    proof more_undoes_nothing(@start, @received, piece[at + progress.consumed..])
     if progress.consumed == 0 and progress.written == 0 { return }
     if progress.written > 0 { @outlet.pass(buffer[..progress.written], send) }
     at += progress.consumed
@@ -173,7 +217,7 @@ pub fn Decoder.unpack_some(edit self, input: [u8], edit output: [u8]) -> Progres
   claim never allocates
   claim never panics except [Outlet.panic_if_failed, count_after]
   claim terminates
-  claim not @outlet.has_failed
+  claim @start == old @start and not @outlet.has_failed
   claim if succeeds {
     result.consumed <= input.size and result.written <= output.size
   }
@@ -184,35 +228,42 @@ pub fn Decoder.unpack_some(edit self, input: [u8], edit output: [u8]) -> Progres
     @received == old @received + input[..result.consumed]
       and @delivered == old @delivered + output[..result.written]
       and output[result.written..] == (old output)[result.written..]
-      and (result.written == output.size or @delivered == unpacked(@received))
+      and (result.written == output.size or @delivered == @start.unpacked(@received))
   }
 
-  claim @delivered.is_prefix_of(unpacked(@received))
+  claim @delivered.is_prefix_of(@start.unpacked(@received))
 
   // A failure names the stream's first damage, and comes after all that there was to deliver.
   claim if fails damage {
-    is_damage_in(@received + input, damage)
-      and @delivered == unpacked(@received + input)
+    @start.ending(@received + input) == damage.ending()
+      and @delivered == @start.unpacked(@received + input)
       and @received == old @received
       and @delivered == old @delivered
       and output == old output
   }
 
-  // It fails only for damage, and never gets past an impossible code or a wrong checksum.
+  // It fails only for damage, and never gets past an impossible code, a wrong checksum or the end
+  // of a design that's too short.
   claim fails
     == (old @codes.stage is :hit_impossible_code
       or old @has_wrong_checksum()
+      or old @is_too_short()
       or (old @is_finished() and input.size > 0))
-  claim if ending(old @received) is :impossible_code(_) | :wrong_checksum(_) { fails }
+  claim if @start.ending(old @received) is :impossible_code(_)
+      | :wrong_checksum(_)
+      | :too_short(_) {
+    fails
+  }
+
   claim if fails {
     @codes.stage == old @codes.stage and @trailer == old @trailer
   }
 
   // It leaves whatever follows the stream for the caller.
-  claim ending(@received) is not :trailing(_)
+  claim @start.ending(@received) is not :trailing(_)
 
   // It never stops early.
-  claim if succeeds and ending(@received) is :ended_early {
+  claim if succeeds and @start.ending(@received) is :ended_early {
     result.consumed == input.size or result.written == output.size
   }
 
@@ -255,6 +306,16 @@ inline fn add_around_reset(
   bytes: [u8],
   since_reset: Count,
 ) {
+  spec all = old checksum.covered + bytes
+
+  claim checksum.start == old checksum.start and checksum.covered == all
+  claim at_reset
+    == if since_reset < bytes.size {
+      crc32_of(checksum.start, all[..all.size - since_reset])
+    } else {
+      old at_reset
+    }
+
   var rest = bytes
   if since_reset < bytes.size {
     checksum.add(bytes[..bytes.size - since_reset])
@@ -270,27 +331,29 @@ inline fn add_around_reset(
 pub fn Decoder.bookmark(self) -> Bookmark {
   claim never allocates
   claim never panics
+  claim result.mark() == @start.mark.last_in(@received)
 
-  Reset { position, reader } = @codes.last_reset
+  proof has_last_mark(self)
+  Reset { position, reader, .. } = @codes.last_reset
   Bookmark(position, reader.offset, @checksum_at_reset, u8(reader.bit_count), u8(reader.bits))
 }
 
 // Whether the whole stream has been read and delivered, and its checksum is right.
 pub fn Decoder.is_finished(self) -> Bool {
-  claim result == (ending(@received) is :complete and not @outlet.has_failed)
-  claim if result { @delivered == unpacked(@received) }
+  claim result == (@start.ending(@received) is :complete and not @outlet.has_failed)
+  claim if result { @delivered == @start.unpacked(@received) }
 
   proof matches_model(self, [])
   @trailer.is_whole()
     and not @has_wrong_checksum()
-    and not @codes.is_skipping()
+    and not @is_too_short()
     and not @outlet.has_failed
 }
 
 // Call this when there's no more input. It fails unless the stream was whole.
 pub fn Decoder.finish(self) fails Damaged {
-  claim succeeds == @is_finished() and succeeds == (ending(@received) is :complete)
-  claim if fails damage { is_damage_in(@received, damage) }
+  claim succeeds == @is_finished() and succeeds == (@start.ending(@received) is :complete)
+  claim if fails damage { @start.ending(@received) == damage.ending() }
 
   @outlet.panic_if_failed()
   proof matches_model(self, [])
@@ -301,12 +364,14 @@ pub fn Decoder.finish(self) fails Damaged {
 inline fn Decoder.fail_if_damaged(self) fails Damaged {
   if @codes.stage is :hit_impossible_code { fail :impossible_code(@codes.reader.offset - 1) }
   if @has_wrong_checksum() { fail :wrong_checksum(@offset() - 1) }
-  if @trailer.is_whole() and @codes.is_skipping() { fail :too_short(@codes.position) }
+  if @is_too_short() { fail :too_short(@codes.position) }
 }
 
 fn Decoder.has_wrong_checksum(self) -> Bool {
   @trailer.is_whole() and @trailer.bytes != @checksum.value.le_bytes()
 }
+
+fn Decoder.is_too_short(self) -> Bool { @trailer.is_whole() and @codes.is_skipping() }
 
 // Returns the offset of the stream's next byte.
 fn Decoder.offset(self) -> Int { count_after(@codes.reader.offset, @trailer.size) }
@@ -331,20 +396,32 @@ inline fn Trailer.fill_from(edit self, input: [u8]) -> Size {
 
 // Unpacks until the input runs out, the output is full or the codes stop.
 inline fn CodeDecoder.unpack(edit self, input: [u8], edit output: [u8]) -> Progress {
-  claim result.consumed <= input.size and result.written <= output.size
+  proved require if @is_skipping() { @held.size() == 0 }
+  claim if @is_skipping() { @held.size() == 0 }
+  claim @last_reset.received == old @last_reset.received
+    or @last_reset.received.size > old @received.size
+  claim @start == old @start and result.consumed <= input.size and result.written <= output.size
   claim @received == old @received + input[..result.consumed]
   claim @delivered == old @delivered + output[..result.written]
   claim output[result.written..] == (old output)[result.written..]
   claim result.written == output.size
     or (@held.size() == 0 and (result.consumed == input.size or @stage is not :reading))
   claim if result.consumed == 0 { @held.size() == (old @held).size() - result.written }
-  claim if old @stage is not :reading { result.consumed == 0 and @stage == old @stage }
+  claim if old @stage is not :reading {
+    result.consumed == 0 and @stage == old @stage and @position == old @position
+  }
 
   var consumed: Size = 0, written: Size = 0
   loop {
     invariant if consumed == 0 {
-      written == 0 and @held.size() == (old @held).size() and @stage == old @stage
+      written == 0
+        and @held.size() == (old @held).size()
+        and @stage == old @stage
+        and @position == old @position
     }
+
+    invariant @last_reset.received == old @last_reset.received
+      or @last_reset.received.size > old @received.size
 
     // Whichever path took each code, the decoder's record is of just what this call has done.
     invariant @received == old @received + input[..consumed]
@@ -367,8 +444,10 @@ fn CodeDecoder.is_skipping(self) -> Bool { @position < @first_wanted }
 // Drops the held bytes that aren't wanted, writes as many of the rest as fit, and returns how many
 // it wrote.
 inline fn CodeDecoder.release(edit self, edit output: [u8]) -> Size {
-  claim result == min((old @held).size(), output.size)
-    and @held.size() == (old @held).size() - result
+  spec wanted = max((old @held).size() - max(old @first_wanted - old @position, 0), 0)
+
+  claim result == min(wanted, output.size) and @held.size() == wanted - result
+  claim @position == old @position + (old @held).size() - @held.size()
   claim @delivered == old @delivered + output[..result]
     and output[result..] == (old output)[result..]
   claim @received == old @received and @stage == old @stage
@@ -376,7 +455,13 @@ inline fn CodeDecoder.release(edit self, edit output: [u8]) -> Size {
   // With small pieces, most calls have nothing to release.
   if @held.size() == 0 { return 0 }
 
-  if @is_skipping() { @position += @held.skip(@first_wanted - @position) }
+  if @is_skipping() {
+    skipped = min(@held.size(), @first_wanted - @position)
+    @skipped = proof_only(@skipped + @held.owed()[..skipped])
+    @held.start += u16(skipped)
+    @position += skipped
+  }
+
   size = @held.release(edit output)
   @position = count_after(@position, size)
   @delivered = proof_only(@delivered + output[..size])
@@ -395,6 +480,8 @@ inline fn CodeDecoder.unpack_code(edit self, input: [u8], edit at: Size) -> Bool
   }
 
   claim @received == old @received + input[old at..at] and @delivered == old @delivered
+  claim @last_reset.received == old @last_reset.received
+    or @last_reset.received.size > old @received.size
 
   width = code_width(@phrases.count())
   next = @reader.read(input, edit at, width)
@@ -405,7 +492,12 @@ inline fn CodeDecoder.unpack_code(edit self, input: [u8], edit at: Size) -> Bool
   @used = proof_only(@used + bits_of(u64(code), width))
   if code == reset_code {
     @phrases.clear()
-    @last_reset = Reset { position: @position, reader: @reader }
+    @last_reset = Reset {
+      position: @position,
+      reader: @reader,
+      received: proof_only(@received),
+      codes: proof_only(after_bits(@used).resets),
+    }
   } else if code == end_code {
     @stage = :ended
   } else if @phrases.expand(code, edit @held.bytes[..max_length]) is some(length) {
@@ -453,7 +545,8 @@ simd fn CodeDecoder.unpack_run(edit self, input: [u8], room: Size) -> Size {
     invariant is_state_after(
       @used,
       @phrases.seen,
-      @delivered + @held.bytes[@held.start..filled],
+      @skipped + @delivered + @held.bytes[@held.start..filled],
+      @last_reset.codes,
       :reading,
     )
     invariant at > 0 or (at == -@reader.bit_count and filled == @held.end)
@@ -496,13 +589,6 @@ type Held {
 
 fn Held.size(self) -> Size { @end - @start }
 spec fn Held.owed(self) -> [u8] { @bytes[@start..@end] }
-
-// Drops up to this many bytes, and returns how many that was.
-inline fn Held.skip(edit self, most: Count) -> Size {
-  size = min(@size(), most)
-  @start += u16(size)
-  size
-}
 
 // Writes as many bytes as fit, and returns how many that was.
 fn Held.release(edit self, edit output: [u8]) -> Size {

@@ -26,7 +26,8 @@ pub type Encoder {
   pub readonly delivered: ProofOnly<List<u8>> = proof_only([]),
 } where trailer_size <= checksum_size
   // The checksum covers all the bytes of the codes, and follows them.
-  claim @received == @codes.received and @checksum.covered == @codes.delivered
+  claim @received == @codes.received
+  claim @checksum.start == 0 and @checksum.covered == @codes.delivered
   claim @delivered == @codes.delivered + checksum_for(@codes.delivered)[..@trailer_size]
   claim @trailer_size == 0 or @codes.is_finished()
 

@@ -8,10 +8,9 @@ must only panic explicitly
 import ./decoder { Damaged, Decoder, is_damage_in }
 import ./encoder { Encoder }
 import ./model/packing { a_design_has_one_stream, packs_to }
+import ./model/resuming { more_undoes_nothing, starts_at_the_start }
 import ./model/round_trip { a_design_comes_back }
-import ./model/unpacking {
-  a_changed_stream_is_damaged, a_cut_stream_ends_early, ending, more_undoes_nothing, unpacked,
-}
+import ./model/unpacking { a_changed_stream_is_damaged, a_cut_stream_ends_early, ending, unpacked }
 import ./stitchpack { TooLarge, pack, unpack }
 
 // Whatever goes in comes back exactly.
@@ -109,18 +108,39 @@ pub fn unpack_in_pieces(stream: [u8], cuts: [Size], edit buffer: [u8], edit desi
   claim succeeds == (ending(stream) is :complete)
   claim if fails damage { is_damage_in(stream, damage) }
 
-  var decoder = Decoder(), at: Size = 0
+  var decoder = Decoder()
+  proof starts_at_the_start(stream)
+  push_pieces(edit decoder, stream, cuts, edit buffer, edit design)
+  decoder.finish()
+}
+
+fn push_pieces(
+  edit decoder: Decoder,
+  stream: [u8],
+  cuts: [Size],
+  edit buffer: [u8],
+  edit design: List<u8>,
+) fails Damaged {
+  require buffer.size > 0
+  proved require design == [], decoder.received == [], decoder.delivered == []
+  claim terminates
+  claim decoder.start == old decoder.start and buffer.size == old buffer.size
+  claim design == decoder.start.unpacked(stream)
+  claim if succeeds { decoder.received == stream }
+  claim if fails damage { decoder.start.ending(stream) == damage.ending() }
+
+  var at: Size = 0
   for cut in cuts {
     invariant at <= stream.size and decoder.received == stream[..at] and design == decoder.delivered
+    invariant decoder.start == old decoder.start
 
     end = at + min(cut, stream.size - at)
-    proof more_undoes_nothing(stream[..end], stream[end..])
+    proof more_undoes_nothing(decoder.start, stream[..end], stream[end..])
     unpack_piece(edit decoder, stream[at..end], edit buffer, edit design)
     at = end
   }
 
   unpack_piece(edit decoder, stream[at..], edit buffer, edit design)
-  decoder.finish()
 }
 
 fn unpack_piece(edit decoder: Decoder, piece: [u8], edit buffer: [u8], edit design: List<u8>)
@@ -130,10 +150,13 @@ fn unpack_piece(edit decoder: Decoder, piece: [u8], edit buffer: [u8], edit desi
   spec stream = old decoder.received + piece
 
   claim design == decoder.delivered
-    and design == unpacked(stream)
+    and decoder.start == old decoder.start
+    and design == decoder.start.unpacked(stream)
     and buffer.size == old buffer.size
   claim if succeeds { decoder.received == stream }
-  claim if fails damage { is_damage_in(stream, damage) and damage is not :ended_early }
+  claim if fails damage {
+    decoder.start.ending(stream) == damage.ending() and damage is not :ended_early
+  }
 
   decoder.push(piece, edit buffer, bytes => design.extend(bytes))
 }

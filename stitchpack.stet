@@ -14,6 +14,7 @@ import ./decoder
 import ./encoder
 import ./format
 import ./model/packing { growth_is_limited, packs_to }
+import ./model/resuming { starts_at_the_start }
 import ./model/unpacking { ending, unpacked }
 
 pub type Encoder = encoder.Encoder
@@ -64,6 +65,7 @@ pub fn unpack(stream: [u8], max_size: Size = system.default_decode_limit) -> Lis
   claim if fails TooLarge(_) { unpacked(stream).size > max_size }
 
   var unpacker = Decoder(), buffer = [u8(0); buffer_size], design = List<u8>()
+  proof starts_at_the_start(stream)
   unpacker.push(stream, edit buffer, bytes => {
     if bytes.size > max_size - design.size { fail TooLarge { max_size } }
     design.extend(bytes)

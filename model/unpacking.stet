@@ -138,17 +138,6 @@ pub proof fn ignores_rest(bits: [Bool], rest: [Bool]) {
   reading_resumes(Unpacker {}, bits, rest)
 }
 
-// What comes later can't take back any output, or mend any damage but an early end.
-pub proof fn more_undoes_nothing(stream: [u8], more: [u8]) {
-  claim unpacked(stream).is_prefix_of(unpacked(stream + more))
-  claim if ending(stream) is :impossible_code(_) | :wrong_checksum(_) | :trailing(_) {
-    ending(stream + more) == ending(stream) and unpacked(stream + more) == unpacked(stream)
-  }
-
-  bytes_join(stream, more)
-  reading_resumes(Unpacker {}, bits_in(stream), bits_in(more))
-}
-
 // Cut a whole stream short anywhere, and it has ended early. What it does give is a start of the
 // design.
 pub proof fn a_cut_stream_ends_early(stream: [u8], size: Int) {

@@ -2,12 +2,19 @@
 
 part of decoder
 
-// Whether the model uses up these bits, and is left with these phrases and this output.
-spec fn is_state_after(bits: [Bool], phrases: [List<u8>], output: [u8], stage: Stage) -> Bool {
+// Whether the model uses up these bits, and is left with these phrases, output and resets.
+spec fn is_state_after(
+  bits: [Bool],
+  phrases: [List<u8>],
+  output: [u8],
+  resets: [ResetCode],
+  stage: Stage,
+) -> Bool {
   model = after_bits(bits)
   model.bits_read == bits.size
     and model.phrases == phrases
     and model.output == output
+    and model.resets == resets
     and match stage {
       :reading => model.stop is none
       :ended => model.stop is some(:end_code)
@@ -15,29 +22,77 @@ spec fn is_state_after(bits: [Bool], phrases: [List<u8>], output: [u8], stage: S
     }
 }
 
-proof fn matches_model(decoder: Decoder, more: [u8]) {
-  spec stream = decoder.received
-  spec size = decoder.received.size
+// Whether it's where the last of its codes ends, or else at the mark that the decoder started from.
+spec fn Reset.follows(self, mark: Mark) -> Bool {
+  bits = mark.bits_with(@received)
+  last = @codes.last() else ResetCode { position: 0, end: 0 }
+  (@codes.size == 0) == (@received.size == 0)
+    and @position == mark.position + last.position
+    and @reader.offset == mark.offset + @received.size
+    and 0 <= last.end == bits.size - @reader.bit_count
+    and @reader.waiting() == bits[last.end..]
+}
 
-  claim decoder.delivered + decoder.codes.held.owed() == unpacked(stream)
-  claim if decoder.codes.stage is not :reading { decoder.delivered == unpacked(stream + more) }
-  claim match decoder.codes.stage {
-    :reading => ending(stream) == :ended_early
-    :ended if not decoder.trailer.is_whole() => ending(stream) == :ended_early
-    :ended if decoder.has_wrong_checksum() =>
-      ending(stream) == :wrong_checksum(size - 1) and ending(stream + more) == ending(stream)
-    :ended =>
-      ending(stream) == :complete and (more.size == 0 or ending(stream + more) == :trailing(size))
-    :hit_impossible_code =>
-      ending(stream) == :impossible_code(size - 1) and ending(stream + more) == ending(stream)
-  }
+proof fn reads_as_model(decoder: Decoder) {
+  claim decoder.start.mark.read(decoder.received) == after_bits(decoder.codes.used)
 
+  mark = decoder.start.mark
   ignores_rest(decoder.codes.used, decoder.codes.reader.waiting())
   if decoder.codes.stage is not :reading {
     bytes_join(decoder.codes.received, decoder.trailer.arrived())
-    ignores_rest(bits_in(decoder.codes.received), bits_in(decoder.trailer.arrived()))
+    prove mark.bits_with(decoder.received)
+      == mark.bits_with(decoder.codes.received) + bits_in(decoder.trailer.arrived())
+    ignores_rest(mark.bits_with(decoder.codes.received), bits_in(decoder.trailer.arrived()))
+  }
+}
+
+proof fn has_last_mark(decoder: Decoder) {
+  spec reset = decoder.codes.last_reset
+
+  claim decoder.start.mark.last_in(decoder.received) == Mark {
+    position: reset.position,
+    offset: reset.reader.offset,
+    checksum: decoder.checksum_at_reset,
+    bits: reset.reader.waiting(),
+  }
+
+  reads_as_model(decoder)
+  if reset.codes.last() is some(last) {
+    more = decoder.received[reset.received.size..]
+    prove decoder.received == reset.received + more
+    mark_stays(decoder.start.mark, reset.received, more, last)
+    prove decoder.start.mark.bytes_to(last.end) == reset.received.size
+  }
+}
+
+proof fn matches_model(decoder: Decoder, more: [u8]) {
+  spec start = decoder.start
+  spec stream = decoder.received
+  spec end = start.mark.offset + stream.size
+  spec so_far = start.ending(stream)
+  spec later = start.ending(stream + more)
+
+  claim decoder.delivered + decoder.codes.held.owed() == start.unpacked(stream)
+  claim if decoder.codes.stage is not :reading {
+    decoder.delivered == start.unpacked(stream + more)
+  }
+
+  claim match decoder.codes.stage {
+    :reading => so_far == :ended_early
+    :ended if not decoder.trailer.is_whole() => so_far == :ended_early
+    :ended if decoder.has_wrong_checksum() => so_far == :wrong_checksum(end - 1) and later == so_far
+    :ended if decoder.is_too_short() =>
+      so_far == :too_short(decoder.codes.position) and later == so_far
+    :ended => so_far == :complete and (more.size == 0 or later == :trailing(end))
+    :hit_impossible_code => so_far == :impossible_code(end - 1) and later == so_far
+  }
+
+  reads_as_model(decoder)
+  if decoder.codes.stage is not :reading {
     bytes_join(stream, more)
-    ignores_rest(bits_in(stream), bits_in(more))
+    prove start.mark.bits_with(stream + more) == start.mark.bits_with(stream) + bits_in(more)
+    ignores_rest(start.mark.bits_with(stream), bits_in(more))
+    prove start.mark.bytes_to(decoder.codes.used.size) == decoder.codes.received.size
   }
 }
 
