@@ -10,6 +10,7 @@
 //   21          bits
 //   22 to 25    the CRC-32 of the bytes above
 
+import crc { crc32_of, crc32_shows_change }
 import ./checksum { Checksum }
 import ./model/bits { bits_of }
 import ./model/resuming { Mark }
@@ -74,9 +75,21 @@ internal inline fn Bookmark.new(
   Bookmark { position, offset, checksum, bit_count, bits }
 }
 
+// Whether these bytes are its stored form.
+internal spec fn Bookmark.is_stored_as(self, stored: [u8]) -> Bool {
+  stored.size == 26
+    and stored.load_le64(0) == @position
+    and stored.load_le64(8) == @offset
+    and stored.load_le32(16) == @checksum
+    and stored[20] == @bit_count
+    and stored[21] == @bits
+    and stored.load_le32(22) == crc32_of(0, stored[..22])
+}
+
 pub fn Bookmark.to_bytes(self) -> [u8; bookmark_size] {
   claim never allocates
   claim never panics
+  claim @is_stored_as(result)
 
   var stored = [u8(0); bookmark_size]
   stored.store_le64(0, u64(@position))
@@ -91,6 +104,18 @@ pub fn Bookmark.to_bytes(self) -> [u8; bookmark_size] {
 pub fn Bookmark.from_bytes(stored: [u8]) -> Bookmark fails BookmarkError {
   claim never allocates
   claim never panics
+  claim terminates
+  claim if succeeds {
+    result.is_stored_as(stored) and result.position < 1 << 62 and result.offset < 1 << 62
+  } else {
+    fails :bad_bookmark
+  }
+
+  claim every bookmark: Bookmark {
+    if bookmark.is_stored_as(stored) and bookmark.position < 1 << 62 and bookmark.offset < 1 << 62 {
+      succeeds and result == bookmark
+    }
+  }
 
   if stored.size != bookmark_size { fail :bad_bookmark }
   if stored.load_le32(fields_size) != checksum_of(stored[..fields_size]) { fail :bad_bookmark }
@@ -103,7 +128,30 @@ pub fn Bookmark.from_bytes(stored: [u8]) -> Bookmark fails BookmarkError {
 }
 
 fn checksum_of(bytes: [u8]) -> u32 {
+  claim result == crc32_of(0, bytes)
+
   var checksum = Checksum()
   checksum.add(bytes)
   checksum.value
+}
+
+// Change any one byte of a stored bookmark, and its CRC is wrong.
+internal proof fn a_changed_bookmark_is_damaged(
+  bookmark: Bookmark,
+  stored: [u8],
+  at: Int,
+  byte: u8,
+) {
+  spec changed = stored.with_item_at(at, byte)
+
+  require bookmark.is_stored_as(stored), 0 <= at < stored.size, byte != stored[at]
+
+  claim changed.load_le32(22) != crc32_of(0, changed[..22])
+
+  if at < 22 {
+    crc32_shows_change(0, stored[..22], at, byte)
+    prove changed[..22] == stored[..22].with_item_at(at, byte)
+  } else {
+    prove changed[..22] == stored[..22]
+  }
 }

@@ -191,7 +191,9 @@ pub fn Decoder.push<E>(edit self, piece: [u8], edit buffer: [u8], send: fn([u8])
   }
 
   claim if fails Damaged(damage) {
-    @start.ending(stream) == damage.ending() and @delivered == @start.unpacked(stream)
+    @start.ending(stream) == damage.ending()
+      and damage is not :ended_early
+      and @delivered == @start.unpacked(stream)
   }
 
   var at: Size = 0

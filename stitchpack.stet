@@ -13,8 +13,9 @@ import ./bookmark
 import ./decoder
 import ./encoder
 import ./format
+import ./model/bookmarks { one_more_byte }
 import ./model/packing { growth_is_limited, packs_to }
-import ./model/resuming { starts_at_the_start }
+import ./model/resuming { Start, marks_of, more_undoes_nothing, starts_at_the_start }
 import ./model/unpacking { ending, unpacked }
 
 pub type Encoder = encoder.Encoder
@@ -79,13 +80,25 @@ pub fn unpack(stream: [u8], max_size: Size = system.default_decode_limit) -> Lis
 // Returns all of a whole stream's bookmarks, in order. It doesn't hold the design.
 pub fn bookmarks(stream: [u8]) -> List<Bookmark> fails Damaged {
   claim terminates
+  claim succeeds == (ending(stream) is :complete)
+  claim if succeeds { result.map(item => item.mark()) == marks_of(stream) }
+  claim if fails damage { decoder.is_damage_in(stream, damage) }
 
   var unpacker = Decoder()
   var buffer = [u8(0); buffer_size]
   var found: List<Bookmark> = [Bookmark.start()]
 
+  proof starts_at_the_start(stream)
+
   // A decoder keeps only its last bookmark, but no two resets end in the same byte.
   for at in 0..stream.size {
+    invariant unpacker.start == Start {} and unpacker.received == stream[..at]
+    invariant found.map(item => item.mark()) == marks_of(stream[..at])
+
+    prove stream[..at] + [stream[at]] == stream[..at + 1]
+      and stream[..at + 1] + stream[at + 1..] == stream
+    proof more_undoes_nothing(Start {}, stream[..at + 1], stream[at + 1..])
+    proof one_more_byte(stream[..at], stream[at])
     unpacker.push(stream[at..at + 1], edit buffer, _ => {})
     last = unpacker.bookmark()
     if last.offset > at { found.push(last) }

@@ -1,4 +1,4 @@
-// Proves that in the model, resuming from a stream's bookmark is like unpacking all of it.
+// What the model's bookmarks are like. Above all, resuming from one is like unpacking everything.
 
 import crc { crc32_of, crc32_of_concatenation }
 import ./bits { bits_in, bytes_join, number_of }
@@ -22,6 +22,87 @@ pub proof fn resuming_is_like_unpacking(stream: [u8], start: Start) {
   } else {
     passes_reset(Unpacker {}, bits, n - 1)
     resumes_after(stream, at_reset(after_bits(bits), n - 1), start)
+  }
+}
+
+// A bookmark that's taken part way is one of the whole stream's, whatever follows.
+pub proof fn marks_stay(stream: [u8], more: [u8]) {
+  claim marks_of(stream).is_prefix_of(marks_of(stream + more))
+
+  bits = bits_in(stream)
+  resets = after_bits(bits).resets
+  bytes_join(stream, more)
+  reading_resumes(Unpacker {}, bits, bits_in(more))
+  prove every n in 0..resets.size {
+    Mark {}.at(stream + more, resets[n]) == Mark {}.at(stream, resets[n])
+  } by {
+    passes_reset(Unpacker {}, bits, n)
+    mark_stays(Mark {}, stream, more, resets[n])
+  }
+}
+
+// A byte adds a bookmark only if a reset code ends in it, and never adds two.
+pub proof fn one_more_byte(stream: [u8], byte: u8) {
+  spec longer = stream + [byte]
+  spec last = Mark {}.last_in(longer)
+
+  claim marks_of(longer) == marks_of(stream) + if last.offset > stream.size { [last] } else { [] }
+
+  bits = bits_in(stream)
+  before = after_bits(bits)
+  after = after_bits(bits_in(longer))
+  marks_stay(stream, [byte])
+  bytes_join(stream, [byte])
+  reading_resumes(Unpacker {}, bits, bits_in([byte]))
+  prove Mark {}.bits_with(longer) == bits_in(longer)
+  prove before.stop is not none or before.bits_read + before.width() > bits.size by {
+    reads_all(Unpacker {}, bits)
+  }
+
+  if after.resets.size > before.resets.size {
+    end = before.bits_read + before.width()
+    next = before.after_code(number_of(bits_in(longer)[before.bits_read..end]))
+    prove after == next.read(bits_in(longer))
+    prove after == next
+  } else if before.resets.size > 0 {
+    passes_reset(Unpacker {}, bits, before.resets.size - 1)
+  }
+}
+
+proof fn reads_all(unpacker: Unpacker, bits: [Bool]) {
+  spec last = unpacker.read(bits)
+
+  require unpacker.bits_read >= 0
+
+  claim last.stop is not none or last.bits_read + last.width() > bits.size
+
+  decreases bits.size - unpacker.bits_read
+
+  end = unpacker.bits_read + unpacker.width()
+  if unpacker.stop is none and end <= bits.size {
+    reads_all(unpacker.after_code(number_of(bits[unpacker.bits_read..end])), bits)
+  }
+}
+
+// So a real stream's numbers are far from any limit.
+pub proof fn marks_are_limited(stream: [u8], mark: Mark) {
+  require marks_of(stream).has(mark)
+  claim mark.offset <= stream.size and mark.position <= 256 * stream.size
+
+  n = marks_of(stream).find(mark) else 0
+  output_is_limited(Unpacker {}, bits_in(stream))
+  if n > 0 { passes_reset(Unpacker {}, bits_in(stream), n - 1) }
+}
+
+// A code has more than 8 bits, and gives at most 256 bytes.
+proof fn output_is_limited(unpacker: Unpacker, bits: [Bool]) {
+  require unpacker.output.size <= 32 * unpacker.bits_read
+  claim unpacker.read(bits).output.size <= 32 * unpacker.read(bits).bits_read
+  decreases bits.size - unpacker.bits_read
+
+  end = unpacker.bits_read + unpacker.width()
+  if unpacker.stop is none and end <= bits.size {
+    output_is_limited(unpacker.after_code(number_of(bits[unpacker.bits_read..end])), bits)
   }
 }
 
