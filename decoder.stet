@@ -180,7 +180,7 @@ pub fn Decoder.push<E>(edit self, piece: [u8], edit buffer: [u8], send: fn([u8])
   require buffer.size > 0
   spec stream = old @received + piece
 
-  claim @start == old @start and @received.is_prefix_of(stream)
+  claim @start == old @start
 
   // It delivers all that the stream so far unpacks to, and then fails if that's damaged.
   claim if succeeds {
@@ -193,6 +193,7 @@ pub fn Decoder.push<E>(edit self, piece: [u8], edit buffer: [u8], send: fn([u8])
   claim if fails Damaged(damage) {
     @start.ending(stream) == damage.ending()
       and damage is not :ended_early
+      and @start.mark.last_in(@received) == @start.mark.last_in(stream)
       and @delivered == @start.unpacked(stream)
   }
 
@@ -201,6 +202,7 @@ pub fn Decoder.push<E>(edit self, piece: [u8], edit buffer: [u8], send: fn([u8])
     invariant at <= piece.size and @received == old @received + piece[..at]
     decreases (piece.size - at, @codes.held.size())
 
+    proof more_undoes_nothing(@start, @received, piece[at..])
     progress = @unpack_some(piece[at..], edit buffer)
     proof more_undoes_nothing(@start, @received, piece[at + progress.consumed..])
     if progress.consumed == 0 and progress.written == 0 { return }
@@ -238,6 +240,7 @@ pub fn Decoder.unpack_some(edit self, input: [u8], edit output: [u8]) -> Progres
   // A failure names the stream's first damage, and comes after all that there was to deliver.
   claim if fails damage {
     @start.ending(@received + input) == damage.ending()
+      and @start.ending(@received) is not :ended_early
       and @delivered == @start.unpacked(@received + input)
       and @received == old @received
       and @delivered == old @delivered

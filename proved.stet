@@ -5,10 +5,14 @@
 // Otherwise a `require` that some input fails would make a rule hold by leaving that input out.
 must only panic explicitly
 
+import ./bookmark { Bookmark, BookmarkError, a_changed_bookmark_is_damaged }
 import ./decoder { Damaged, Decoder, is_damage_in }
 import ./encoder { Encoder }
+import ./model/bookmarks { marks_are_limited, marks_stay, resuming_is_like_unpacking }
 import ./model/packing { a_design_has_one_stream, packs_to }
-import ./model/resuming { more_undoes_nothing, starts_at_the_start }
+import ./model/resuming {
+  Start, ending_at, from_position, marks_of, more_undoes_nothing, starts_at_the_start,
+}
 import ./model/round_trip { a_design_comes_back }
 import ./model/unpacking { a_changed_stream_is_damaged, a_cut_stream_ends_early, ending, unpacked }
 import ./stitchpack { TooLarge, pack, unpack }
@@ -114,6 +118,56 @@ pub fn unpack_in_pieces(stream: [u8], cuts: [Size], edit buffer: [u8], edit desi
   decoder.finish()
 }
 
+// Stop anywhere in any stream, however it's cut or damaged, and a decoder gives the last bookmark
+// so far, which is one of the whole stream's.
+pub fn bookmark_after(stream: [u8], stop: Size, cuts: [Size], edit buffer: [u8]) -> Bookmark {
+  require buffer.size > 0
+  spec size = min(stop, stream.size)
+
+  claim marks_of(stream[..size]).last() == result.mark() and marks_of(stream).has(result.mark())
+
+  start = stream.first_items(stop)
+  var decoder = Decoder(), design = List<u8>()
+  push_pieces(edit decoder, start, cuts, edit buffer, edit design) catch _ {}
+  proof starts_at_the_start(start)
+  proof marks_stay(start, stream[size..])
+  prove start + stream[size..] == stream
+  decoder.bookmark()
+}
+
+// Store any bookmark of any stream, read it back, and resume at its position or any later one.
+// However the rest is cut, the caller is sent what unpacking it all gives from there on. It ends in
+// the same way, unless the design is too short, and with the same last bookmark.
+pub fn resume_in_pieces(
+  stream: [u8],
+  edit bookmark: Bookmark,
+  position: Int,
+  cuts: [Size],
+  edit buffer: [u8],
+  edit design: List<u8>,
+) fails BookmarkError | Damaged {
+  require buffer.size > 0, design.size == 0, position >= bookmark.position
+  proved require marks_of(stream).has(bookmark.mark())
+  claim terminates
+  claim design == from_position(unpacked(stream), position)
+  claim succeeds == (ending_at(stream, position) is :complete)
+  claim if fails Damaged(damage) { ending_at(stream, position) == damage.ending() }
+  claim never (fails BookmarkError(_))
+  claim marks_of(stream).last() == bookmark.mark()
+
+  proof marks_are_limited(stream, bookmark.mark())
+  proof resuming_is_like_unpacking(stream, Start { mark: bookmark.mark(), position })
+  rest = stream[bookmark.offset..]
+  var decoder = Decoder.resume(Bookmark.from_bytes(bookmark.to_bytes()), position)
+  push_pieces(edit decoder, rest, cuts, edit buffer, edit design) catch damage {
+    bookmark = decoder.bookmark()
+    fail damage
+  }
+
+  bookmark = decoder.bookmark()
+  decoder.finish()
+}
+
 fn push_pieces(
   edit decoder: Decoder,
   stream: [u8],
@@ -126,6 +180,7 @@ fn push_pieces(
   claim terminates
   claim decoder.start == old decoder.start and buffer.size == old buffer.size
   claim design == decoder.start.unpacked(stream)
+  claim decoder.start.mark.last_in(decoder.received) == decoder.start.mark.last_in(stream)
   claim if succeeds { decoder.received == stream }
   claim if fails damage { decoder.start.ending(stream) == damage.ending() }
 
@@ -152,6 +207,7 @@ fn unpack_piece(edit decoder: Decoder, piece: [u8], edit buffer: [u8], edit desi
   claim design == decoder.delivered
     and decoder.start == old decoder.start
     and design == decoder.start.unpacked(stream)
+    and decoder.start.mark.last_in(decoder.received) == decoder.start.mark.last_in(stream)
     and buffer.size == old buffer.size
   claim if succeeds { decoder.received == stream }
   claim if fails damage {
@@ -159,6 +215,26 @@ fn unpack_piece(edit decoder: Decoder, piece: [u8], edit buffer: [u8], edit desi
   }
 
   decoder.push(piece, edit buffer, bytes => design.extend(bytes))
+}
+
+// A stored bookmark reads back the same, unless its numbers are beyond any stream's.
+pub fn store_and_read(bookmark: Bookmark) -> Bookmark fails BookmarkError {
+  claim succeeds == (bookmark.position < 1 << 62 and bookmark.offset < 1 << 62)
+  claim if succeeds { result == bookmark }
+
+  Bookmark.from_bytes(bookmark.to_bytes())
+}
+
+// With any one bit flipped, or several in the same byte, it's refused.
+pub fn read_with_flipped_bits(bookmark: Bookmark, offset: Size, flips: u8) fails BookmarkError {
+  require flips != 0
+  claim fails :bad_bookmark
+
+  var stored = bookmark.to_bytes()
+  at = min(offset, stored.size - 1)
+  proof a_changed_bookmark_is_damaged(bookmark, stored, at, stored[at] ^ flips)
+  stored[at] ^= flips
+  _ = Bookmark.from_bytes(stored)
 }
 
 // No streaming call uses the heap, unless the caller's closure does.
@@ -170,5 +246,18 @@ pub fn stream_without_the_heap(design: [u8], stream: [u8], edit buffer: [u8]) fa
   encoder.push(design, edit buffer, _ => {})
   encoder.finish(edit buffer, _ => {})
   decoder.push(stream, edit buffer, _ => {})
+  decoder.finish()
+}
+
+// Nor does resuming, which comes to an end even if the bookmark is forged.
+pub fn resume_without_the_heap(edit stored: [u8; 26], position: Int, rest: [u8], edit buffer: [u8])
+    fails BookmarkError | Damaged {
+  require buffer.size > 0
+  claim never allocates
+  claim terminates
+
+  var decoder = Decoder.resume(Bookmark.from_bytes(stored), position)
+  decoder.push(rest, edit buffer, _ => {})
+  stored = decoder.bookmark().to_bytes()
   decoder.finish()
 }

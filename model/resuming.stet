@@ -84,7 +84,8 @@ pub proof fn starts_at_the_start(stream: [u8]) {
   prove Mark {}.bits_with(stream) == bits_in(stream)
 }
 
-// What comes later can't take back any output, or mend any error but an early end.
+// What comes later can't take back any output, or mend any error but an early end. And there's no
+// bookmark after the codes have stopped.
 pub proof fn more_undoes_nothing(start: Start, rest: [u8], more: [u8]) {
   claim start.unpacked(rest).is_prefix_of(start.unpacked(rest + more))
   claim if start.ending(rest) is not (:complete | :ended_early) {
@@ -92,12 +93,19 @@ pub proof fn more_undoes_nothing(start: Start, rest: [u8], more: [u8]) {
       and start.unpacked(rest + more) == start.unpacked(rest)
   }
 
+  claim if start.ending(rest) is not :ended_early {
+    start.mark.last_in(rest + more) == start.mark.last_in(rest)
+  }
+
   bytes_join(rest, more)
   prove start.mark.bits_with(rest + more) == start.mark.bits_with(rest) + bits_in(more)
   reading_resumes(Unpacker {}, start.mark.bits_with(rest), bits_in(more))
+  if start.mark.read(rest).resets.last() is some(reset) {
+    mark_stays(start.mark, rest, more, reset)
+  }
 }
 
-// Nor does it change a bookmark.
+// More bytes don't change a bookmark.
 pub proof fn mark_stays(mark: Mark, rest: [u8], more: [u8], reset: ResetCode) {
   require 0 <= reset.end <= mark.bits_with(rest).size
   claim mark.at(rest + more, reset) == mark.at(rest, reset)

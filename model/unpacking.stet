@@ -66,6 +66,7 @@ pub spec fn Unpacker.read(self, bits: [Bool]) -> Unpacker {
   decreases bits.size - @bits_read
   claim @bits_read <= result.bits_read <= max(@bits_read, bits.size)
   claim @output.is_prefix_of(result.output) and @resets.is_prefix_of(result.resets)
+  claim every n in @resets.size..result.resets.size { 0 <= result.resets[n].end <= bits.size }
 
   end = @bits_read + @width()
   if @stop is not none or end > bits.size { return self }
