@@ -148,10 +148,5 @@ internal proof fn a_changed_bookmark_is_damaged(
 
   claim changed.load_le32(22) != crc32_of(0, changed[..22])
 
-  if at < 22 {
-    crc32_shows_change(0, stored[..22], at, byte)
-    prove changed[..22] == stored[..22].with_item_at(at, byte)
-  } else {
-    prove changed[..22] == stored[..22]
-  }
+  if at < 22 { crc32_shows_change(0, stored[..22], at, byte) }
 }

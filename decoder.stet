@@ -8,7 +8,7 @@ import ./checksum { Checksum }
 import ./format {
   Code, Progress, Width, checksum_size, code_width, end_code, max_length, narrow_codes, reset_code,
 }
-import ./model/bits { bits_in, bits_of, bytes_join, word_splits, words_join }
+import ./model/bits { bits_in, bits_of, bytes_join }
 import ./model/resuming { Mark, Start, mark_stays, more_undoes_nothing }
 import ./model/unpacking { Ending, ResetCode, after_bits, ending, ignores_rest, reads_code }
 import ./outlet { Outlet }
@@ -637,7 +637,6 @@ fn CodeReader.read(edit self, input: [u8], edit at: Size, width: Width) -> Code?
 
   // Two bytes are always enough. Without that bound the loop is vectorized, which takes more stack.
   for taken in 0..2 {
-    invariant old at <= at <= input.size and 0 <= @bit_count < width + 8 and @bits < 1 << @bit_count
     invariant at == old at + taken
 
     if @bit_count >= width { break }
@@ -649,7 +648,6 @@ fn CodeReader.read(edit self, input: [u8], edit at: Size, width: Width) -> Code?
     at += 1
   }
 
-  proof takes_code(@bits, @bit_count, width)
   code = Int(@bits) & ((1 << width) - 1)
   @bits >>= width
   @bit_count -= i32(width)

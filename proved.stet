@@ -131,7 +131,6 @@ pub fn bookmark_after(stream: [u8], stop: Size, cuts: [Size], edit buffer: [u8])
   push_pieces(edit decoder, start, cuts, edit buffer, edit design) catch _ {}
   proof starts_at_the_start(start)
   proof marks_stay(start, stream[size..])
-  prove start + stream[size..] == stream
   decoder.bookmark()
 }
 
@@ -187,7 +186,6 @@ fn push_pieces(
   var at: Size = 0
   for cut in cuts {
     invariant at <= stream.size and decoder.received == stream[..at] and design == decoder.delivered
-    invariant decoder.start == old decoder.start
 
     end = at + min(cut, stream.size - at)
     proof more_undoes_nothing(decoder.start, stream[..end], stream[end..])

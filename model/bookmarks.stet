@@ -2,8 +2,8 @@
 
 import crc { crc32_of, crc32_of_concatenation }
 import ./bits { bits_in, bytes_join, number_of }
-import ./resuming { Mark, Start, ending_at, from_position, mark_stays, marks_of }
-import ./unpacking { ResetCode, Unpacker, after_bits, ending, reading_resumes, unpacked }
+import ./resuming { Mark, Start, ending_at, from_position, marks_of }
+import ./unpacking { ResetCode, Unpacker, after_bits, reading_resumes, unpacked }
 
 pub proof fn resuming_is_like_unpacking(stream: [u8], start: Start) {
   require marks_of(stream).has(start.mark)
@@ -16,10 +16,7 @@ pub proof fn resuming_is_like_unpacking(stream: [u8], start: Start) {
 
   bits = bits_in(stream)
   n = marks_of(stream).find(start.mark) else 0
-  prove Mark {}.bits_with(stream) == bits
-  if n == 0 {
-    prove stream[start.mark.offset..] == stream
-  } else {
+  if n > 0 {
     passes_reset(Unpacker {}, bits, n - 1)
     resumes_after(stream, at_reset(after_bits(bits), n - 1), start)
   }
@@ -35,9 +32,6 @@ pub proof fn marks_stay(stream: [u8], more: [u8]) {
   reading_resumes(Unpacker {}, bits, bits_in(more))
   prove every n in 0..resets.size {
     Mark {}.at(stream + more, resets[n]) == Mark {}.at(stream, resets[n])
-  } by {
-    passes_reset(Unpacker {}, bits, n)
-    mark_stays(Mark {}, stream, more, resets[n])
   }
 }
 
@@ -131,13 +125,7 @@ proof fn passes_reset(unpacker: Unpacker, bits: [Bool], n: Int) {
 
   end = unpacker.bits_read + unpacker.width()
   next = unpacker.after_code(number_of(bits[unpacker.bits_read..end]))
-  prove next.read(bits) == last
-  if next.resets.size <= n {
-    passes_reset(next, bits, n)
-  } else {
-    prove last.resets[n] == next.resets[n]
-    prove at_reset(last, n) == next
-  }
+  if next.resets.size <= n { passes_reset(next, bits, n) }
 }
 
 spec fn moved(past: Unpacker, reset: ResetCode) -> ResetCode {
@@ -164,7 +152,6 @@ proof fn forgets_the_past(past: Unpacker, later: Unpacker, bits: [Bool]) {
   rest = bits[past.bits_read..]
   end = later.bits_read + later.width()
   if later.stop is none and end <= rest.size {
-    prove rest[later.bits_read..end] == bits[past.bits_read + later.bits_read..past.bits_read + end]
     code = number_of(rest[later.bits_read..end])
     prove joined(past, later).after_code(code) == joined(past, later.after_code(code))
     forgets_the_past(past, later.after_code(code), bits)
@@ -208,6 +195,6 @@ proof fn sums_alike(stream: [u8], offset: Int, size: Int) {
   claim crc32_of(crc32_of(0, stream[..offset]), stream[offset..][..size])
     == crc32_of(0, stream[..offset + size])
 
+  // A CRC can be carried on from the value that the earlier bytes gave.
   crc32_of_concatenation(0, stream[..offset], stream[offset..][..size])
-  prove stream[..offset] + stream[offset..][..size] == stream[..offset + size]
 }

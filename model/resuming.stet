@@ -1,8 +1,8 @@
 // A stream's bookmarks, and what comes of starting at one, as the claims mean it. It's only for
 // proofs, and shares no code or constant with the package.
 
-import crc { crc32_of, crc32_of_concatenation }
-import ./bits { bits_in, bytes_join, number_of }
+import crc { crc32_of }
+import ./bits { bits_in, bytes_join }
 import ./unpacking { Ending, ResetCode, Unpacker, after_bits, ending, reading_resumes, unpacked }
 
 // A bookmark, which may be forged. With its defaults, it's a stream's start.
@@ -80,8 +80,6 @@ pub spec fn ending_at(stream: [u8], position: Int) -> Ending {
 pub proof fn starts_at_the_start(stream: [u8]) {
   claim Start {}.unpacked(stream) == unpacked(stream) and Start {}.ending(stream) == ending(stream)
   claim marks_of(stream).last() == Mark {}.last_in(stream)
-
-  prove Mark {}.bits_with(stream) == bits_in(stream)
 }
 
 // What comes later can't take back any output, or mend any error but an early end. And there's no
@@ -100,16 +98,10 @@ pub proof fn more_undoes_nothing(start: Start, rest: [u8], more: [u8]) {
   bytes_join(rest, more)
   prove start.mark.bits_with(rest + more) == start.mark.bits_with(rest) + bits_in(more)
   reading_resumes(Unpacker {}, start.mark.bits_with(rest), bits_in(more))
-  if start.mark.read(rest).resets.last() is some(reset) {
-    mark_stays(start.mark, rest, more, reset)
-  }
 }
 
 // More bytes don't change a bookmark.
 pub proof fn mark_stays(mark: Mark, rest: [u8], more: [u8], reset: ResetCode) {
   require 0 <= reset.end <= mark.bits_with(rest).size
   claim mark.at(rest + more, reset) == mark.at(rest, reset)
-
-  bytes_join(rest, more)
-  prove (rest + more)[..mark.bytes_to(reset.end)] == rest[..mark.bytes_to(reset.end)]
 }

@@ -40,8 +40,6 @@ proof fn reads_as_model(decoder: Decoder) {
   ignores_rest(decoder.codes.used, decoder.codes.reader.waiting())
   if decoder.codes.stage is not :reading {
     bytes_join(decoder.codes.received, decoder.trailer.arrived())
-    prove mark.bits_with(decoder.received)
-      == mark.bits_with(decoder.codes.received) + bits_in(decoder.trailer.arrived())
     ignores_rest(mark.bits_with(decoder.codes.received), bits_in(decoder.trailer.arrived()))
   }
 }
@@ -92,7 +90,6 @@ proof fn matches_model(decoder: Decoder, more: [u8]) {
     bytes_join(stream, more)
     prove start.mark.bits_with(stream + more) == start.mark.bits_with(stream) + bits_in(more)
     ignores_rest(start.mark.bits_with(stream), bits_in(more))
-    prove start.mark.bytes_to(decoder.codes.used.size) == decoder.codes.received.size
   }
 }
 
@@ -104,17 +101,6 @@ proof fn takes_byte(bits: u32, count: Int, input: [u8], start: Int, at: Int) {
   claim word < 1 << (count + 8)
   claim bits_of(word, count + 8) == bits_of(bits, count) + bits_of(input[at], 8)
   claim bits_in(input[start..at + 1]) == bits_in(input[start..at]) + bits_of(input[at], 8)
-
-  words_join(bits, count, input[at], 8)
-}
-
-proof fn takes_code(bits: u32, count: Int, width: Width) {
-  require width <= count < 18, bits < 1 << count
-
-  spec code = Int(bits) & ((1 << width) - 1)
-
-  claim bits_of(bits, count) == bits_of(u64(code), width) + bits_of(bits >> width, count - width)
-  claim bits >> width < 1 << (count - width)
 }
 
 proof fn mask_keeps_code(bits: u32, width: Width) {
