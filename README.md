@@ -32,11 +32,13 @@ fn main() {
 |-|-|
 | Stream, and be handed the output | `push` for each piece, and then `finish` |
 | Fill a buffer and get control back, as a controller that sews one step at a time does | `pack_some`, `finish_some` and `unpack_some`, with `is_finished` |
+| Take up a design part way | `decoder.bookmark()` as you go, and later `Decoder.resume(bookmark, position)` |
 | Do a whole design at once, on the heap | `pack(design)` and `unpack(stream, max_size)` |
+| List a whole stream's bookmarks, on the heap | `bookmarks(stream)` |
 
 Pieces and buffers can be as small as one byte, and output may be cut in the middle of a step. Unpacking fails with `ended_early`, `impossible_code`, `wrong_checksum` or `trailing_bytes`, for the first thing that's wrong. format.stet describes the stream.
 
-If your closure fails, the bytes that it was given are lost, so `is_finished` stays false and any other call panics. If you need to retry a send, use the `_some` calls, which leave the bytes in your buffer.
+If your closure fails, the bytes that it was given are lost, so `is_finished` stays false and any other call but `bookmark` panics. If you need to retry a send, use the `_some` calls, which leave the bytes in your buffer.
 
 ## Checking a stream before you sew it
 Every stream ends with four bytes of checksum, the CRC-32 of the packed bytes before them. It guards against accidents, and not against tampering, since anyone who changes a stream can give it a new checksum. A stream that was packed before there were checksums fails with `ended_early`.
@@ -63,6 +65,112 @@ fn check_and_sew(stream: [u8], edit buffer: [u8]) {
 ```
 
 That still fits in four kilobytes, and either pass can take the stream in pieces. Give the check every byte that you stored. Damage can, very rarely, look like an earlier end with a right checksum, and then only the bytes that are left over show it. `push` reports those, but `unpack_some` leaves them to you.
+
+## Taking up a design part way
+A *position* counts the design's bytes, and an *offset* the packed stream's, each from 0. A stream has a bookmark at its start, `Bookmark.start()`, and one for each reset. Each has a `position` and an `offset`.
+
+- `decoder.bookmark()` gives that of the last reset in the bytes that it has consumed, or else the one that it started from. You can ask at any time, even after an error or a failed send. It may be ahead of what you've sewn, and one call can pass several.
+- `Decoder.resume(bookmark, position)` delivers the design from that position on, even within a step. Give it the stream from `bookmark.offset` on. It still checks the whole stream's checksum, and its errors count offsets from the whole stream's start.
+- A position before the bookmark's fails at once with `before_bookmark`. One past the design's end fails with `too_short` and the design's size, once the checksum has matched.
+
+This controller stores bookmarks as it sews, loses power, and resumes ten steps back. That's before its newest bookmark, which is why it keeps two.
+
+```stet
+import local/stitchpack { Bookmark, Decoder, bookmark_size, pack }
+import local/stitchpack/stitch { step_size }
+
+// What survives a power cut. Blank it before each new design.
+data Flash { steps_sewn: Int = 0, slots: [[u8; bookmark_size]; 2] = [[0xff; bookmark_size]; 2] }
+
+// Returns the last bookmark at or before the position. A slot may be blank, or half written.
+fn Flash.bookmark_for(self, position: Int) -> Bookmark {
+  var best = Bookmark.start()
+  for slot in @slots {
+    bookmark = Bookmark.from_bytes(slot) catch _ { continue }
+    if bookmark.offset > best.offset and bookmark.position <= position { best = bookmark }
+  }
+
+  best
+}
+
+// Writes a bookmark only if it's new, and then over the older of the two.
+fn Flash.store(edit self, bookmark: Bookmark) {
+  newest = @bookmark_for(Int.max_value())
+  if bookmark.offset <= newest.offset { return }
+  @slots[if @slots[0] == newest.to_bytes() { 1 } else { 0 }] = bookmark.to_bytes()
+}
+
+// Sews to the design's end, from ten steps before where it stopped.
+fn take_up(stream: [u8], edit flash: Flash, edit machine: Machine) {
+  flash.steps_sewn = max(flash.steps_sewn - 10, 0)
+  position = flash.steps_sewn * step_size
+  bookmark = flash.bookmark_for(position)
+  var decoder = Decoder.resume(bookmark, position), step = [u8(0); step_size]
+  var offset = bookmark.offset, filled = 0
+  loop {
+    // A real controller would ask for the stream from `bookmark.offset` on, and read it as it came.
+    progress = decoder.unpack_some(stream[offset..], edit step[filled..])
+    if progress.consumed == 0 and progress.written == 0 { break }
+    offset += progress.consumed
+    filled += progress.written
+    flash.store(decoder.bookmark())
+    if filled == step_size {
+      machine.sew(step)
+      flash.steps_sewn += 1
+      filled = 0
+    }
+  }
+
+  decoder.finish()
+}
+
+// A stand-in for the machine, which has power for only so many steps.
+data Machine { steps_left: Int, sewn: List<u8> = [] }
+data PowerCut {}
+
+fn Machine.sew(edit self, step: [u8]) {
+  if @steps_left == 0 { fail PowerCut {} }
+  @steps_left -= 1
+  @sewn.extend(step)
+}
+
+fn main() {
+  design = [u8(0x28), 0x03, 0xd8, 0x03].repeat(500_000)
+  stream = pack(design)
+
+  // The power fails at position 1,426,186, just after the bookmark at 1,426,178.
+  var flash = Flash {}, machine = Machine { steps_left: 713_093 }
+  take_up(stream, edit flash, edit machine) catch PowerCut(_) {}
+
+  position = (flash.steps_sewn - 10) * step_size
+  bookmark = flash.bookmark_for(position)
+  Console.print("{bookmark.position} at {bookmark.offset}")  // 713089 at 5090
+
+  machine = Machine { steps_left: 1_000_000 }
+  take_up(stream, edit flash, edit machine)
+  Console.print("{machine.sewn == design[position..]}")  // true
+}
+```
+
+**The hoop's place, the needle and the color are the controller's to remember.** A bookmark has none of them, and moves are relative. So keep them for the step that you'll go back to, and restore them before you sew.
+
+**A bookmark from another stream may deliver wrong stitches before an error shows,** which may not be until the checksum. Nothing in a bookmark says which stream it's from.
+
+In a stream that this package packs, bookmarks are 768 to 4,096 phrases apart. That's 929 to 5,090 bytes of the stream, or at most 5.3 seconds at 9,600 baud, and 768 to 1,015,936 bytes of the design. So with the last two, you can go back at least 384 steps from the newest. A short design has only the one at its start, and another packer's resets may be anywhere.
+
+### The stored form
+`to_bytes` gives `bookmark_size` bytes, which is 26, and the same ones on any machine. Each number has its lowest byte first.
+
+| Bytes | Hold |
+|-|-|
+| 0 to 7 | The position |
+| 8 to 15 | The offset |
+| 16 to 19 | The CRC-32 of the stream's bytes before that offset |
+| 20 | How many bits follow the reset code in its last byte, from 0 to 7 |
+| 21 | Those bits, moved down to the lowest places, with zeros above them |
+| 22 to 25 | The CRC-32 of bytes 0 to 21 |
+
+`Bookmark.from_bytes` fails with `bad_bookmark` for any other size, for a wrong CRC, which covers blank memory and any flipped bit, and for a field that's out of range. A position or an offset has to be below 2^62, so that a forged one can't make a decoder's counts overflow.
 
 ## When it starts afresh
 Once the dictionary is full, the encoder judges each window of 32 phrases. It signals a reset if the window covered less than 7/8 of the bytes that the average window has since the last reset, if its codes saved nothing, or if the dictionary has been used for 4,096 phrases.
