@@ -29,7 +29,7 @@ None.
 - An encoder or a decoder handles one stream. If the caller's closure fails, that stream can't be continued: `is_finished` stays false, and any other call but a decoder's `bookmark` panics.
 - A stream has a bookmark at its start, and one for each reset code, even if no design byte lies between two of them. A decoder gives that of the last reset in the bytes that it has consumed, or else the one that it started from, even after an error.
 - Listing a damaged stream's bookmarks fails as unpacking it would. Of the calls for bookmarks, only that one uses the heap.
-- Reading a stored bookmark fails with `bad_bookmark` for the wrong size, blank memory or a flipped bit. So it does for a position or an offset of 2^62 or more, which only forgery can give, and which could make a decoder's counts overflow.
+- Reading a stored bookmark fails with `bad_bookmark` for the wrong size, blank memory or a flipped bit. So it does for a position or an offset of 2^62 or more, which only a forged bookmark can lead to, and which could make a decoder's counts overflow.
 - Resuming at a position before the bookmark's, such as a negative one, fails at once with `before_bookmark`.
 - A resumed decoder checks the whole stream's checksum, and counts offsets from the whole stream's start. The bytes that it skips need no room in the output.
 - A position at the design's very end delivers nothing, and is no error. A later one fails with `too_short` and the design's size, once the checksum has been read and matches. The decoder is then never finished, and all further input, and `finish`, fail with the same error.

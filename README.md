@@ -181,11 +181,11 @@ These were measured on x86-64, on one core at 2.1 GHz. Each speed is the median 
 | | State | Stack in a call | Straight designs | Curved designs | Noise |
 |-|-|-|-|-|-|
 | Encoder | 3,456 bytes | up to 544 bytes | 370 MB/s | 145 MB/s | 50 MB/s |
-| Decoder | 3,456 bytes | up to 528 bytes | 845 MB/s | 535 MB/s | 175 MB/s |
+| Decoder | 3,512 bytes | up to 448 bytes | 845 MB/s | 535 MB/s | 175 MB/s |
 
-The stack is the compiler's limit for any path, with a closure that sends the bytes on and may fail. A whole function that streams through an encoder in a local variable takes up to 4,064 bytes, state included. The four kilobytes leave out your buffers, the code, and the checksum's 8 KB of tables, which never change.
+The stack is the compiler's limit for any path, with a closure that sends the bytes on and may fail. A whole function that streams through an encoder or a decoder in a local variable takes up to 4,064 bytes, state included, even if it resumes and stores bookmarks. `take_up` above takes 4,080, with its step and its bookmarks. The four kilobytes leave out your buffers, the bookmarks that you keep, the code, and the checksum's 8 KB of tables, which never change.
 
-In runs side by side with the version that had none, the checksum cost 1 to 3% of the speed of packing, and 7 to 11% of that of unpacking.
+In runs side by side with the version that had none, the checksum cost 1 to 3% of the speed of packing, and 7 to 11% of that of unpacking. The table is from before there were bookmarks. Side by side, they cost 1 to 4% of the speed of unpacking, about 6% with pieces of 16 bytes, and about 10% with pieces of a single step. `bookmarks` reads 20 to 25 MB of stream a second.
 
 Straight designs pack to about an eighth of their size, curved or slanted ones to about a third, and noise grows by about a fifth. The designs were timed in pieces of 256 bytes, and noise by `pack` and `unpack`. Pieces and buffers of a single step take several times as long. The slowest input that was tried, which is crafted so that every step has the same hash, packs at about 6 MB/s.
 
@@ -195,26 +195,31 @@ One demo streams 40 MB of made-up stitches there and back, and the other times a
     stet build demo/library.stet -o tmp/library && tmp/library
 
 ## What's proved
-proved.stet states these four of the real calls, for every input, every way to cut it and any size of buffer:
+proved.stet states these of the real calls, for every input, every way to cut it and any size of buffer:
 - Whatever goes in comes back exactly, including across width changes and resets.
 - The packed bytes are the same however the input and the output are cut.
 - A stream that's cut short, has an impossible code or a wrong checksum, or has more bytes after its end is reported, with the same error however it's cut. `push` first delivers all that came before the damage. `unpack` fails for nothing else, apart from `max_size`.
 - If any one bit of a packed stream is flipped, or several in the same byte, unpacking all of it ends in an error.
+- Resuming from any bookmark of a stream, even a damaged stream, delivers exactly what unpacking from the start delivers from that position on. It ends in the same way, apart from `too_short`, and with the same last bookmark.
+- A stored bookmark reads back the same if its numbers are below 2^62, as those of any stream that fits in memory are. With any one bit flipped, or several in the same byte, it's refused.
 
 They rest on a model of the format, in model/, which takes a whole design or stream and shares no code with the package. Every call of `pack_some`, `finish_some` and `unpack_some` is proved to keep in step with it, whichever of the tuned paths it takes. So these hold too:
 - The encoder resets exactly when the rule above says, and a stream takes at most 5/4 of its design's size, plus a 600th, plus 8 bytes.
 - The checksum is the CRC-32 that Stet's standard library defines. An encoder isn't finished until it has written all four bytes, nor a decoder until it has read them and they match.
-- The decoder refuses exactly the codes that format.stet calls impossible. After one, or a wrong checksum, it refuses all further input, and `finish` fails.
+- The decoder refuses exactly the codes that format.stet calls impossible. After one, a wrong checksum or `too_short`, it refuses all further input, and `finish` fails.
 - `unpack_some` never consumes a byte past the stream's end.
-- A `_some` call leaves your output alone past the bytes that it says it wrote.
+- A `_some` call leaves your output alone past the bytes that it says it wrote, even while it skips.
+- A decoder always gives the bookmark of the last reset that it has consumed, or else the one that it started from. `bookmarks` lists them all in order, or fails as unpacking does.
+- `Decoder.resume` fails exactly when the position is before the bookmark's.
 
 Apart from the model:
-- No input, however damaged, makes the encoder or the decoder index out of range or overflow. Short of a stream of 2^63 bytes, they panic only if you give `push` or the encoder's `finish` an empty buffer, give an encoder more input after its stream has ended, or go on after your closure has failed.
+- No input, however damaged, and no forged bookmark makes the encoder or the decoder index out of range or overflow. Short of a position or an offset of 2^63, which is 2^62 bytes on from any stored bookmark, they panic only if you give `push` or the encoder's `finish` an empty buffer, give an encoder more input after its stream has ended, or go on after your closure has failed.
 - A `_some` call stops only when its input runs out, its output is full, or the stream ends or is damaged.
 - Every call comes to an end, with any size of buffer, and `unpack` never returns more than `max_size` bytes.
+- A bookmark is stored in the form above, and no bytes but that form are read as one.
 - A step that's written as bytes reads back the same.
 
-The compiler checks that an encoder or a decoder never allocates, unless your closure does.
+The compiler checks that an encoder or a decoder never allocates, unless your closure does. Nor does storing or reading a bookmark.
 
 ### Where the proofs stop
 - What `push` and `finish` hand to a closure is proved for one that collects the bytes. If your closure itself fails with `Damaged`, that says nothing about the stream.
@@ -223,9 +228,12 @@ The compiler checks that an encoder or a decoder never allocates, unless your cl
 - The claims on results are about calls that return, so they don't cover `pack` or `unpack` running out of memory.
 
 ## What's only tested
-- Each one's state and stack fit in 4,096 bytes together. test/memory.sh checks that against the compiler's limit for the deepest call, on the machine that runs it, and weighs `check_and_sew` too. It leaves out your closure.
+- Each one's state and stack fit in 4,096 bytes together. test/memory.sh checks that against the compiler's limit for the deepest call, on the machine that runs it, and weighs `check_and_sew` and two controllers that resume too. It leaves out your closure. `take_up` was only weighed by hand.
 - A stream can't be continued after your closure has failed.
+- Blank memory isn't read as a bookmark.
+- How far apart bookmarks are.
+- The controller above resumes where it should. test/readme.sh runs it.
 - How well designs pack, and how soon a new pattern recovers from an old one.
-- The speed. test/large.stet takes 30 MB each of stitches, noise and three extreme inputs there and back, against the clock.
+- The speed. test/large.stet takes 30 MB each of stitches, noise and three extreme inputs there and back, lists their bookmarks and resumes them, against the clock.
 
-The tests also compare both directions with a slow, plain version (plain.tests), on generated inputs, cuts and damage, including inputs that reach the longest phrase.
+The tests also compare both directions, bookmarks and resuming with a slow, plain version (plain.tests), on generated inputs, cuts and damage, including inputs that reach the longest phrase.
