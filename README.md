@@ -183,9 +183,9 @@ These were measured on x86-64, on one core at 2.1 GHz. Each speed is the median 
 | Encoder | 3,456 bytes | up to 544 bytes | 370 MB/s | 145 MB/s | 50 MB/s |
 | Decoder | 3,512 bytes | up to 448 bytes | 845 MB/s | 535 MB/s | 175 MB/s |
 
-The stack is the compiler's limit for any path, with a closure that sends the bytes on and may fail. A whole function that streams through an encoder or a decoder in a local variable takes up to 4,064 bytes, state included, even if it resumes and stores bookmarks. `take_up` above takes 4,080, with its step and its bookmarks. The four kilobytes leave out your buffers, the bookmarks that you keep, the code, and the checksum's 8 KB of tables, which never change.
+The stack is the compiler's limit for any path, with a closure that sends the bytes on and may fail. The whole functions in test/memory/, which stream through an encoder or a decoder in a local variable, take up to 4,064 bytes, state included, even those that resume and store bookmarks. `take_up` above takes 4,080, with its step and its bookmarks. The four kilobytes leave out your buffers, the bookmarks that you keep, the code, and the checksum's 8 KB of tables, which never change.
 
-In runs side by side with the version that had none, the checksum cost 1 to 3% of the speed of packing, and 7 to 11% of that of unpacking. The table is from before there were bookmarks. Side by side, they cost 1 to 4% of the speed of unpacking, about 6% with pieces of 16 bytes, and about 10% with pieces of a single step. `bookmarks` reads 20 to 25 MB of stream a second.
+In runs side by side with the version that had none, the checksum cost 1 to 3% of the speed of packing, and 7 to 11% of that of unpacking. The table's speeds are from before there were bookmarks. Side by side, bookmarks cost 1 to 4% of the speed of unpacking, about 6% with pieces of 16 bytes, and about 10% with pieces of a single step. Listing them reads about 20 MB of packed stitches a second.
 
 Straight designs pack to about an eighth of their size, curved or slanted ones to about a third, and noise grows by about a fifth. The designs were timed in pieces of 256 bytes, and noise by `pack` and `unpack`. Pieces and buffers of a single step take several times as long. The slowest input that was tried, which is crafted so that every step has the same hash, packs at about 6 MB/s.
 
