@@ -40,7 +40,31 @@ pub fn has_slipped(lengths: [Int]) -> Bool {
   is_below_average or recent <= 40 or lengths.size >= 4096
 }
 
-pub fn pack(input: [u8]) -> List<u8> { to_stream(to_codes(input, has_slipped)) }
+pub fn pack(input: [u8], marked_colors: Bool = false) -> List<u8> {
+  to_stream(if marked_colors { to_marked_codes(input) } else { to_codes(input, has_slipped) })
+}
+
+// Returns the position of each change of color.
+pub fn color_changes(input: [u8]) -> List<Int> {
+  var found = List<Int>()
+  for at in 0..input.size by 2 {
+    if input[at..].starts_with([0x80, 0x03]) { found.push(at) }
+  }
+
+  found
+}
+
+// Each color has the codes that it would have alone, but a reset takes the place of its end code.
+fn to_marked_codes(input: [u8]) -> List<Int> {
+  var codes = List<Int>(), start = 0
+  for end in color_changes(input).filter(at => at > 0) {
+    codes.extend(to_codes(input[start..end], has_slipped))
+    codes[codes.size - 1] = 256
+    start = end
+  }
+
+  codes + to_codes(input[start..], has_slipped)
+}
 
 // Writes any codes, possible or not, one bit at a time, and then their checksum.
 pub fn to_stream(codes: [Int]) -> List<u8> {
@@ -147,4 +171,10 @@ test "the plain version starts afresh after a reset" {
   expect codes == [97, 258, 256, 98, 258, 257]
   expect unpack(to_stream(codes)) == (copy "aaabbb".bytes, :complete)
   expect bookmarks(to_stream(codes)) == [(0, 0), (3, 4)]
+}
+
+test "the plain version marks each change of color but one at the start" {
+  design = [u8(0x80), 3, 0x80, 3, 7, 0x80, 3, 7, 0x80, 3]
+  expect color_changes(design) == [0, 2, 8]
+  expect to_marked_codes(design) == [0x80, 3, 256, 0x80, 3, 7, 258, 7, 256, 0x80, 3, 257]
 }
