@@ -1,6 +1,6 @@
 // Turns bytes into a packed stream, in whatever pieces they arrive.
 
-part proofs/encoder
+part colors, proofs/encoder
 
 import ./checksum { Checksum }
 import ./format {
@@ -13,6 +13,7 @@ import ./model/unpacking { checksum_for }
 import ./outlet { Outlet }
 import ./ratio { RatioWatch, can_count_later }
 import ./roots { Link }
+import ./stitch { command_mark, next_color_byte }
 import ./trie { Phrase, Trie }
 
 pub type Encoder {
@@ -35,6 +36,10 @@ pub type Encoder {
 type CodeEncoder {
   trie: Trie,
   watch: RatioWatch,
+  // In a command, `earlier_phrase` is the phrase from before its first byte. These two take no room
+  // here, since they fill a gap.
+  place: Place,
+  earlier_phrase: StoredPhrase = 0,
   writer: CodeWriter,
   // A phrase isn't written until a byte comes that doesn't extend it. So the end of a piece decides
   // nothing, and the stream is the same however the input is cut.
@@ -60,12 +65,19 @@ type StoredPhrase = u16 where it < 256 or first_entry_code <= it < code_count
 type StoredLength = u16 where 1 <= it <= max_length
 type Stage = empty | matching | ending
 
-pub fn Encoder.new() -> Encoder {
+// With `marked_colors`, the stream has a bookmark at each change of color.
+pub fn Encoder.new(marked_colors: Bool = false) -> Encoder {
   claim never allocates
   claim result.received == [] and result.delivered == []
 
   Encoder {
-    codes: CodeEncoder { trie: Trie(), watch: RatioWatch(), writer: CodeWriter {}, stage: :empty },
+    codes: CodeEncoder {
+      trie: Trie(),
+      watch: RatioWatch(),
+      writer: CodeWriter {},
+      stage: :empty,
+      place: if marked_colors { :first_byte } else { :unmarked },
+    },
   }
 }
 
@@ -150,31 +162,20 @@ inline fn CodeEncoder.pack(edit self, input: [u8], edit output: [u8]) -> Progres
 
   var consumed: Size = 0, written: Size = 0
   match @stage {
+    // A step or two usually just extend the phrase, which is less work than setting up a run.
+    :matching if input.size <= 4 and @place is :unmarked and not @writer.is_full() =>
+      consumed = @extend_phrase(input)
     :matching => {}
     :empty => {
       @phrase = input.first() else return Progress { consumed, written }
       @stage = :matching
+      @place = @place.after(input[..1])
       proof takes_byte(@received, input[0])
       @received = proof_only(@received + [input[0]])
       consumed = 1
     }
     :ending if input.is_empty() => return Progress { consumed, written }
     :ending => input_after_end()
-  }
-
-  // A step or two usually just extend the phrase, which is less work than setting up a run.
-  while input.size <= 4
-      and consumed < input.size
-      and @length < max_length
-      and not @writer.is_full() {
-    invariant consumed <= input.size and @received == old @received + input[..consumed]
-
-    longer = @trie.find(@phrase, input[consumed]) else break
-    proof takes_byte(@received, input[consumed])
-    @received = proof_only(@received + [input[consumed]])
-    @phrase = u16(longer)
-    @length += 1
-    consumed += 1
   }
 
   loop {
@@ -192,6 +193,25 @@ inline fn CodeEncoder.pack(edit self, input: [u8], edit output: [u8]) -> Progres
   }
 }
 
+// Takes as many bytes as extend the phrase, and returns how many that was.
+inline fn CodeEncoder.extend_phrase(edit self, input: [u8]) -> Size {
+  proved require @stage is :matching, @place is :unmarked
+  claim result <= input.size and @received == old @received + input[..result]
+
+  for at, byte in input {
+    invariant @received == old @received + input[..at]
+
+    if @length == max_length { return at }
+    longer = @trie.find(@phrase, byte) else return at
+    proof takes_byte(@received, byte)
+    @received = proof_only(@received + [byte])
+    @phrase = u16(longer)
+    @length += 1
+  }
+
+  input.size
+}
+
 fn input_after_end() -> never {
   panic("an encoder was given input after it was told to finish")
 }
@@ -206,10 +226,16 @@ simd fn CodeEncoder.pack_run(edit self, input: [u8], edit output: [u8]) -> Progr
   claim @delivered == old @delivered + output[..result.written]
   claim output[result.written..] == (old output)[result.written..]
 
+  if @place is :in_command and input[0] == next_color_byte {
+    @change_color()
+    return Progress { consumed: 1, written: 0 }
+  }
+
+  run = input[..@place.run_size(input)]
   if @trie.is_rough {
-    @pack_phrases(input, edit output, is_rough: true)
+    @pack_phrases(run, edit output, is_rough: true)
   } else {
-    @pack_phrases(input, edit output, is_rough: false)
+    @pack_phrases(run, edit output, is_rough: false)
   }
 }
 
@@ -307,6 +333,7 @@ inline fn CodeEncoder.pack_phrases(
     @trie.clear()
   }
 
+  (@place, @earlier_phrase) = (@place.after(input[..at]), @phrase)
   (@phrase, @length, @writer) = (u16(phrase), u16(at - start), writer)
   @received = proof_only(@received + input[..at])
   @delivered = proof_only(@delivered + output[..written])
@@ -395,17 +422,18 @@ inline fn CodeEncoder.drain(edit self, edit output: [u8]) -> Size {
 }
 
 // Holds the bits that haven't been written yet.
-type CodeWriter { bits: u64 = 0, bit_count: Int = 0 } where 0 <= bit_count <= 56
+type CodeWriter { bits: u64 = 0, bit_count: Int = 0 } where 0 <= bit_count <= 60
   claim @bits < 1 << @bit_count
 
 spec fn CodeWriter.waiting(self) -> [Bool] { bits_of(@bits, @bit_count) }
 
-// A writer that isn't full has room for two more codes, and padding.
+// A writer that isn't full has room for two more codes and padding, or for a change of color's
+// three.
 fn CodeWriter.is_full(self) -> Bool { @bit_count >= 32 }
 
 inline fn CodeWriter.write(edit self, code: Code, width: Width) {
   // No code loses a bit, or spills into the next.
-  require @bit_count + width <= 56
+  require @bit_count + width <= 60
   proved require code < 1 << width
   claim @waiting() == (old self).waiting() + bits_of(u64(code), width)
     and @bit_count == old @bit_count + width
@@ -418,6 +446,7 @@ inline fn CodeWriter.write(edit self, code: Code, width: Width) {
 fn CodeWriter.pad(edit self) {
   spec padding = (8 - old @bit_count % 8) % 8
 
+  require @bit_count <= 56
   claim @waiting() == (old self).waiting() + bits_of(0, padding)
     and @bit_count == old @bit_count + padding
 

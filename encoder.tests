@@ -4,12 +4,12 @@ import tasks
 import ./demo/designs
 import ./demo/shop
 import ./plain
-import ./samples { Climb, Cut, Sample, WideCut, bytes_of, noise }
+import ./samples { Climb, Colorful, Cut, Sample, WideCut, bytes_of, colorful_bytes, noise }
 
 // Takes the sizes of the pieces from `cuts`, over and over. An empty piece is harmless at any
 // stage, so it gives one after each of those, and after each call that finishes.
-fn pack_in_pieces(input: [u8], cuts: [Int], room: Size) -> List<u8> {
-  var encoder = Encoder(), buffer = List.filled(room, u8(0)), stream = List<u8>()
+fn pack_in_pieces(input: [u8], cuts: [Int], room: Size, marked_colors: Bool = false) -> List<u8> {
+  var encoder = Encoder(marked_colors), buffer = List.filled(room, u8(0)), stream = List<u8>()
   var at = 0, calls = 0
   while at < input.size {
     size = if calls % 2 == 0 { cuts[calls / 2 % cuts.size] } else { 0 }
@@ -184,9 +184,10 @@ test "a call leaves the rest of the output alone" (sample: Sample, cut: Cut) {
 }
 
 test "input after the end is the caller's mistake" {
+  marked_colors = each(false, true)
   sim.allow_panics(1)
   expect tasks.isolated(() => {
-    var encoder = Encoder(), buffer = [u8(0); 9]
+    var encoder = Encoder(marked_colors), buffer = [u8(0); 9]
     _ = encoder.finish_some(edit buffer)
     encoder.pack_some("a", edit buffer)
   }) fails tasks.StopReport { .. }
@@ -197,4 +198,59 @@ test "but an empty piece after the end isn't input" {
   _ = encoder.finish_some(edit buffer)
   expect encoder.pack_some([], edit buffer) == Progress { consumed: 0, written: 0 }
   expect encoder.is_finished()
+}
+
+test "however it's cut, a marked stream is the plain version's" (
+  patches: Colorful,
+  starts_smooth: Bool,
+  cuts: List<Cut>,
+  room: Cut,
+) {
+  input = (if starts_smooth { smooth_start() } else { [] }) + colorful_bytes(patches)
+  sizes = cuts.map(cut => Int(cut)) + [1000]
+  expect pack_in_pieces(input, sizes, room, marked_colors: true)
+    == plain.pack(input, marked_colors: true)
+}
+
+fn expect_marked_like_plain(input: [u8]) {
+  expected = plain.pack(input, marked_colors: true)
+  for cut in [1, 2, 3, 50_000] {
+    expect pack_in_pieces(input, [cut], 1, marked_colors: true) == expected
+  }
+}
+
+test "a color may end just where the codes widen, the dictionary fills or the ratio slips" {
+  phrases = each(253, 254, 255, 256, 257, 765, 766, 767, 768, 769, 770)
+
+  // Each byte is a phrase. If that would leave half a step, 0 and 1 come again as one phrase.
+  unrepeated = List.filled_by(phrases - 1 - phrases % 2, i => u8.wrap(i * (2 * (i / 256) + 1)))
+
+  // The change's first byte extends only the first of these.
+  color = unrepeated + [u8(0), 1].repeat(phrases % 2) + [each(u8(0x7f), u8(0x40))]
+  expect color.size % 2 == 0 and plain.to_codes(color, _ => false).size == phrases + 1
+  expect_marked_like_plain(color + [0x80, 3, 0x80, 3, 7])
+}
+
+test "a change's first byte may make the longest phrase, or follow it" {
+  // The run's first 32,896 bytes end with a phrase of 256, and those after them are all as long.
+  start = [u8(7)].repeat(each(0, 1))
+  expect_marked_like_plain(start + List.filled(32_896 + each(254..=258), u8(0x80)) + [3, 0x80, 3])
+}
+
+test "a change of color depends on the bytes that are consumed, and not on those offered" (
+  patches: Colorful,
+  offers: List<(Cut, u8)>,
+) {
+  // Whatever a call leaves is never offered again, and it may have no room for output.
+  var encoder = Encoder(marked_colors: true), buffer = [u8(0); 99]
+  var design = List<u8>(), stream = List<u8>()
+  for at, piece in colorful_bytes(patches).chunks(7).list() {
+    (size, room) = offers.get(at % (offers.size + 1)) else (7, 0)
+    progress = encoder.pack_some(piece.first_items(size), edit buffer[..room % 3])
+    design.extend(piece[..progress.consumed])
+    stream.extend(buffer[..progress.written])
+  }
+
+  encoder.finish(edit buffer, bytes => stream.extend(bytes))
+  expect stream == plain.pack(design, marked_colors: true)
 }

@@ -32,6 +32,20 @@ pub fn noise(seed: Int, size: Size) -> List<u8> {
   rng.bytes(size)
 }
 
+// A design with changes of color, and with bytes that only look like them. A piece of odd size puts
+// all that follows out of step.
+pub type Colorful = List<Patch> where it.size <= 10
+pub type Patch = stitches(Piece) | changes(Cut) | command(u8) | lookalikes(seed: u8, size: u8)
+
+pub fn colorful_bytes(patches: [Patch]) -> List<u8> {
+  patches.flat_map(patch => match patch {
+    :stitches(piece) => bytes_of([piece])
+    :changes(count) => [u8(0x80), 3].repeat(count % 4 + 1)
+    :command(byte) => [0x80, byte % 5]
+    :lookalikes(seed, size) => noise(seed, size).map(byte => [u8(0x80), 0x80, 3, 2][byte % 4])
+  })
+}
+
 // Like a Cut, but it may also be longer than any phrase.
 pub type WideCut = tiny(Cut) | wide(Cut)
 

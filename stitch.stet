@@ -7,7 +7,7 @@
 //   0x80  3    change to the next color
 //
 // Moves are relative, so a motif has the same bytes wherever it's sewn, which is what makes a
-// design pack well. The coder itself takes any bytes, and doesn't depend on this format.
+// design pack well. The coder itself takes any bytes, and uses this format only to mark colors.
 
 pub module
 
@@ -16,7 +16,8 @@ must not panic
 pub const step_size = 2
 
 // As a signed byte this is -128, which is no Distance.
-const command_mark: u8 = 0x80
+internal const command_mark: u8 = 0x80
+internal const next_color_byte: u8 = 3
 
 // In tenths of a millimeter.
 pub type Distance = Int where -127 <= it <= 127
@@ -31,7 +32,7 @@ pub fn Step.to_bytes(self) -> [u8; step_size] {
     :lift_needle => [command_mark, 0]
     :lower_needle => [command_mark, 1]
     :trim => [command_mark, 2]
-    :next_color => [command_mark, 3]
+    :next_color => [command_mark, next_color_byte]
   }
 }
 

@@ -38,14 +38,15 @@ TooLarge is Shown {
 
 const buffer_size = 4096
 
-pub fn pack(design: [u8]) -> List<u8> {
+// With `marked_colors`, the stream has a bookmark at each change of color.
+pub fn pack(design: [u8], marked_colors: Bool = false) -> List<u8> {
   claim terminates
   claim packs_to(design, result)
 
   // So a caller can set room aside for the stream, even if the design is noise.
   claim result.size <= design.size * 5 / 4 + design.size / 600 + 8
 
-  var packer = Encoder(), buffer = [u8(0); buffer_size], stream = List<u8>()
+  var packer = Encoder(marked_colors), buffer = [u8(0); buffer_size], stream = List<u8>()
   packer.push(design, edit buffer, bytes => stream.extend(bytes))
   packer.finish(edit buffer, bytes => stream.extend(bytes))
   prove stream == packer.delivered

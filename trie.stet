@@ -127,10 +127,19 @@ const max_smooth_leaves = 200
 pub fn Trie.clear(edit self) {
   claim @entries == []
 
-  var leaves: u32 = 0
-  for node in @nodes { leaves += u32(node.is_leaf()) }
+  // One that isn't full says little, and still has nodes from an earlier one.
+  if @count == max_entries {
+    var leaves: u32 = 0
+    for node in @nodes {
+      leaves += u32(node.is_leaf())
 
-  @is_rough = leaves > max_smooth_leaves + @skipped
+      // Without this the loop is vectorized, which takes more stack.
+      if leaves > max_smooth_leaves + @skipped { break }
+    }
+
+    @is_rough = leaves > max_smooth_leaves + @skipped
+  }
+
   @roots = Roots()
   (@count, @skipped) = (0, 0)
   @entries = proof_only([])
@@ -324,7 +333,7 @@ pub inline fn Trie.skip_entry(edit self) {
 }
 
 // Puts an entry for the phrase plus the byte first in its list.
-inline fn Trie.add_first(edit self, phrase: Phrase, byte: u8, is_rough: Bool) {
+pub inline fn Trie.add_first(edit self, phrase: Phrase, byte: u8, is_rough: Bool) {
   proved require @has(phrase), is_rough == @is_rough, is_rough or @list_for(phrase, byte) == no_link
   proved require longer_code(@entries, phrase, byte) is none
   claim @entries == with_entry(old @entries, Entry { prefix: phrase, byte })

@@ -3,7 +3,7 @@
 import stitchpack { Encoder, Progress }
 import ./line { Jammed, send }
 
-export fn start() -> Encoder { Encoder() }
+export fn start(marked_colors: Bool) -> Encoder { Encoder(marked_colors) }
 
 export fn pack_some(edit encoder: Encoder, input: [u8], edit output: [u8]) -> Progress {
   encoder.pack_some(input, edit output)

@@ -6,8 +6,8 @@ import ./line { Jammed, send }
 
 const piece_size = 16
 
-export fn pack(design: [u8], edit buffer: [u8]) fails Jammed {
-  var encoder = Encoder()
+export fn pack(design: [u8], marked_colors: Bool, edit buffer: [u8]) fails Jammed {
+  var encoder = Encoder(marked_colors)
   for piece in design.chunks(piece_size) { encoder.push(piece, edit buffer, send) }
 
   encoder.finish(edit buffer, send)
