@@ -1,5 +1,6 @@
 // Takes 30 MB of each kind of input through the encoder and back, and times both. Then it lists
-// the stream's bookmarks, and resumes from the middle one.
+// the stream's bookmarks, and resumes from the middle one. It does that with and without marked
+// colors.
 
 import random
 import stitchpack { Decoder }
@@ -16,21 +17,29 @@ fn main() -> u8 {
   var rng = random.new(1)
   noise = rng.bytes(size)
   results = [
-    round_trip("stitches", designs.made_up(1, size)),
-    round_trip("one byte", List.filled(size, u8(7))),
-    round_trip("noise", noise),
+    both_ways("stitches", designs.made_up(1, size)),
+    both_ways("one byte", List.filled(size, u8(7))),
+    both_ways("noise", noise),
+    // A marked encoder takes these a byte at a time, and starts afresh at each of the changes.
+    both_ways("commands", List.filled(size, u8(0x80))),
+    both_ways("changes of color", [u8(0x80), 3].repeat(size / 2)),
     // One phrase is followed by every byte.
-    round_trip("wide lists", List.filled_by(size, i => if i % 2 == 0 { 0 } else { noise[i] })),
+    both_ways("wide lists", List.filled_by(size, i => if i % 2 == 0 { 0 } else { noise[i] })),
     // Every step has the same hash, which makes the encoder's lists as long as they get.
-    round_trip("one hash", noise[..size / 2].flat_map(byte => [byte *% 248, byte]), crafted_limit),
+    both_ways("one hash", noise[..size / 2].flat_map(byte => [byte *% 248, byte]), crafted_limit),
   ]
 
   if results.has(false) { 1 } else { 0 }
 }
 
-fn round_trip(name: Str, design: [u8], time_limit: Duration = usual_limit) -> Bool {
+fn both_ways(name: Str, design: [u8], time_limit: Duration = usual_limit) -> Bool {
+  round_trip(name, design, time_limit, marked_colors: false)
+    and round_trip("{name}, marked", design, time_limit, marked_colors: true)
+}
+
+fn round_trip(name: Str, design: [u8], time_limit: Duration, marked_colors: Bool) -> Bool {
   started = Clock.monotonic()
-  stream = stitchpack.pack(design)
+  stream = stitchpack.pack(design, marked_colors)
   packed = Clock.monotonic()
   unpacked = stitchpack.unpack(stream) catch e {
     Console.print("{name}: {e}")
