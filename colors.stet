@@ -30,6 +30,11 @@ inline fn Place.after(self, run: [u8]) -> Place {
 
 // Takes the second byte of a change of color.
 inline fn CodeEncoder.change_color(edit self) {
+  require not @writer.is_full()
+  proved require @stage is :matching, @place is :in_command
+  claim @received == old @received + [3]
+
+  proof takes_change(@received)
   var entries = @trie.count
   if @length > 1 {
     @writer.write(@earlier_phrase, code_width(entries))
@@ -46,4 +51,5 @@ inline fn CodeEncoder.change_color(edit self) {
   @watch = RatioWatch()
   _ = @watch.should_reset_after(1, 1)
   (@phrase, @length, @place) = (next_color_byte, 1, :first_byte)
+  @received = proof_only(@received + [3])
 }

@@ -8,7 +8,9 @@ import ./format {
   max_entries, max_length, narrow_codes, reset_code,
 }
 import ./model/bits { bits_in, bits_of, bytes_join, word_splits, words_join }
-import ./model/packing { Packer, after_input, code_after, longer_code, packed_bits, packs_to }
+import ./model/packing {
+  Packer, after_input, code_after, is_color_change, longer_code, packed_bits, packs_to,
+}
 import ./model/unpacking { checksum_for }
 import ./outlet { Outlet }
 import ./ratio { RatioWatch, can_count_later }
@@ -22,12 +24,13 @@ pub type Encoder {
   // How many of the checksum's bytes have been written.
   trailer_size: u8 = 0,
   outlet: Outlet = Outlet(),
+  pub readonly is_marked: ProofOnly<Bool>,
   // All that its calls have consumed and written.
   pub readonly received: ProofOnly<List<u8>> = proof_only([]),
   pub readonly delivered: ProofOnly<List<u8>> = proof_only([]),
 } where trailer_size <= checksum_size
   // The checksum covers all the bytes of the codes, and follows them.
-  claim @received == @codes.received
+  claim @received == @codes.received and @is_marked == @codes.is_marked
   claim @checksum.start == 0 and @checksum.covered == @codes.delivered
   claim @delivered == @codes.delivered + checksum_for(@codes.delivered)[..@trailer_size]
   claim @trailer_size == 0 or @codes.is_finished()
@@ -36,8 +39,9 @@ pub type Encoder {
 type CodeEncoder {
   trie: Trie,
   watch: RatioWatch,
-  // In a command, `earlier_phrase` is the phrase from before its first byte. These two take no room
-  // here, since they fill a gap.
+  // In a command, `earlier_phrase` is the phrase from before its first byte. These three take no
+  // room here, since they fill a gap.
+  is_marked: ProofOnly<Bool>,
   place: Place,
   earlier_phrase: StoredPhrase = 0,
   writer: CodeWriter,
@@ -52,14 +56,24 @@ type CodeEncoder {
   claim @trie.has(@phrase)
   claim if @stage is :ending { @writer.bit_count % 8 == 0 }
   // It has got just as far as the model does with those bytes.
-  claim @trie.entries == after_input(@received).entries
-  claim @watch.is_behind(after_input(@received).tally, 0, 0)
+  claim @trie.entries == after_input(@received, @is_marked).entries
+  claim @watch.is_behind(after_input(@received, @is_marked).tally, 0, 0)
   claim if @stage is :empty { @received.size == 0 and @length == 1 }
   claim if @stage is :matching {
-    @phrase == after_input(@received).code and @length == after_input(@received).length
+    @phrase == after_input(@received, @is_marked).code
+      and @length == after_input(@received, @is_marked).length
   }
   claim bits_in(@delivered) + @writer.waiting()
-    == if @stage is :ending { packed_bits(@received) } else { after_input(@received).bits }
+    == if @stage is :ending {
+      packed_bits(@received, @is_marked)
+    } else {
+      after_input(@received, @is_marked).bits
+    }
+  claim @place == place_after(@received, @is_marked)
+  claim if @place is :in_command and @length > 1 {
+    @trie.has(@earlier_phrase)
+      and @earlier_phrase == after_input(@received[..@received.size - 1], @is_marked).code
+  }
 
 type StoredPhrase = u16 where it < 256 or first_entry_code <= it < code_count
 type StoredLength = u16 where 1 <= it <= max_length
@@ -68,7 +82,7 @@ type Stage = empty | matching | ending
 // With `marked_colors`, the stream has a bookmark at each change of color.
 pub fn Encoder.new(marked_colors: Bool = false) -> Encoder {
   claim never allocates
-  claim result.received == [] and result.delivered == []
+  claim result.received == [] and result.delivered == [] and result.is_marked == marked_colors
 
   Encoder {
     codes: CodeEncoder {
@@ -77,7 +91,9 @@ pub fn Encoder.new(marked_colors: Bool = false) -> Encoder {
       writer: CodeWriter {},
       stage: :empty,
       place: if marked_colors { :first_byte } else { :unmarked },
+      is_marked: proof_only(marked_colors),
     },
+    is_marked: proof_only(marked_colors),
   }
 }
 
@@ -103,7 +119,7 @@ pub fn Encoder.push<E>(edit self, piece: [u8], edit buffer: [u8], send: fn([u8])
 pub fn Encoder.finish<E>(edit self, edit buffer: [u8], send: fn([u8]) fails E) fails E {
   require buffer.size > 0
   claim if succeeds {
-    @received == old @received and packs_to(@received, @delivered)
+    @received == old @received and packs_to(@received, @is_marked, @delivered)
   }
 
   while not @is_finished() {
@@ -170,7 +186,7 @@ inline fn CodeEncoder.pack(edit self, input: [u8], edit output: [u8]) -> Progres
       @phrase = input.first() else return Progress { consumed, written }
       @stage = :matching
       @place = @place.after(input[..1])
-      proof takes_byte(@received, input[0])
+      proof takes_byte(@received, @is_marked, input[0])
       @received = proof_only(@received + [input[0]])
       consumed = 1
     }
@@ -203,7 +219,7 @@ inline fn CodeEncoder.extend_phrase(edit self, input: [u8]) -> Size {
 
     if @length == max_length { return at }
     longer = @trie.find(@phrase, byte) else return at
-    proof takes_byte(@received, byte)
+    proof takes_byte(@received, @is_marked, byte)
     @received = proof_only(@received + [byte])
     @phrase = u16(longer)
     @length += 1
@@ -232,6 +248,7 @@ simd fn CodeEncoder.pack_run(edit self, input: [u8], edit output: [u8]) -> Progr
   }
 
   run = input[..@place.run_size(input)]
+  prove is_run(@received, @is_marked, run)
   if @trie.is_rough {
     @pack_phrases(run, edit output, is_rough: true)
   } else {
@@ -248,6 +265,7 @@ inline fn CodeEncoder.pack_phrases(
 ) -> Progress {
   require input.size > 0, not @writer.is_full(), @writer.bit_count < 8 or output.size == 0
   proved require @stage is :matching, is_rough == @trie.is_rough
+  proved require is_run(@received, @is_marked, input)
   claim 0 < result.consumed <= input.size and result.written <= output.size
   claim @received == old @received + input[..result.consumed]
   claim @delivered == old @delivered + output[..result.written]
@@ -261,7 +279,7 @@ inline fn CodeEncoder.pack_phrases(
   // The phrase may have started in an earlier piece. It can't go past `end`.
   var phrase: Phrase = @phrase, start = -Int(@length), end = min(input.size, start + max_length)
   var list: Link = @trie.list_for(phrase, input[0])
-  spec var model = after_input(@received)
+  spec var model = after_input(@received, @is_marked)
   loop {
     invariant at < input.size and start < at <= end and end == min(input.size, start + max_length)
     invariant written <= output.size and 0 < left <= limit
@@ -278,7 +296,7 @@ inline fn CodeEncoder.pack_phrases(
     invariant not writer.is_full() and (writer.bit_count < 8 or output.size == 0)
 
     // It keeps up with the model, apart from the watch.
-    invariant model == after_input(@received + input[..at])
+    invariant model == after_input(@received + input[..at], @is_marked)
       and @trie.has(phrase)
       and is_rough == @trie.is_rough
     invariant phrase == model.code and at - start == model.length and @trie.entries == model.entries
@@ -294,8 +312,8 @@ inline fn CodeEncoder.pack_phrases(
       at = @trie.follow_smooth(edit phrase, list, input, at, end)
     }
 
-    proof follows_phrase(@received, input, from, at, phrase)
-    spec model = after_input(@received + input[..at])
+    proof follows_phrase(@received, @is_marked, input, from, at, phrase)
+    spec model = after_input(@received + input[..at], @is_marked)
 
     // Either the input has run out, or the phrase is as long as one can be.
     if at >= end {
@@ -304,7 +322,7 @@ inline fn CodeEncoder.pack_phrases(
       list = @trie.list_at(input, at)
     }
 
-    proof ends_phrase(@received, input, at)
+    proof ends_phrase(@received, @is_marked, input, at)
     proof can_count_later(@watch, model.tally, limit - left, start + @length, model.length)
     writer.write(phrase, width)
     spec model = model.after_phrase(input[at])
@@ -325,7 +343,7 @@ inline fn CodeEncoder.pack_phrases(
     end = min(input.size, start + max_length)
   }
 
-  prove after_input(@received + input[..at]) == model.after_verdict()
+  prove after_input(@received + input[..at], @is_marked) == model.after_verdict()
   prove @watch.is_behind(model.tally, limit - left, start + @length)
   prove left < limit or not model.tally.has_slipped()
   if @watch.should_reset_after(limit - left, start + @length) {
@@ -333,6 +351,7 @@ inline fn CodeEncoder.pack_phrases(
     @trie.clear()
   }
 
+  proof run_ends(@received, @is_marked, input, at)
   (@place, @earlier_phrase) = (@place.after(input[..at]), @phrase)
   (@phrase, @length, @writer) = (u16(phrase), u16(at - start), writer)
   @received = proof_only(@received + input[..at])
@@ -383,7 +402,7 @@ inline fn CodeEncoder.end(edit self, edit output: [u8]) -> Size {
   written = @drain(edit output)
   if @stage is :ending or @writer.is_full() { return written }
 
-  spec model = after_input(@received)
+  spec model = after_input(@received, @is_marked)
   var entries = @trie.count
   if @stage is :matching {
     @writer.write(@phrase, code_width(entries))
@@ -404,7 +423,7 @@ spec fn CodeEncoder.is_finished(self) -> Bool { @stage is :ending and @writer.bi
 // Whether the whole stream has been written, checksum and all, and no `send` has failed.
 pub fn Encoder.is_finished(self) -> Bool {
   // However the input was cut, that stream is the one that the model gives for it.
-  claim if result { packs_to(@received, @delivered) }
+  claim if result { packs_to(@received, @is_marked, @delivered) }
 
   @trailer_size == checksum_size and not @outlet.has_failed
 }

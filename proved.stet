@@ -18,17 +18,18 @@ import ./model/unpacking { a_changed_stream_is_damaged, a_cut_stream_ends_early,
 import ./stitchpack { TooLarge, pack, unpack }
 
 // Whatever goes in comes back exactly.
-pub fn there_and_back(design: [u8]) -> List<u8> fails Damaged | TooLarge {
+pub fn there_and_back(design: [u8], marked_colors: Bool) -> List<u8> fails Damaged | TooLarge {
   claim succeeds and result == design
 
-  stream = pack(design)
-  proof a_design_comes_back(design, stream)
+  stream = pack(design, marked_colors)
+  proof a_design_comes_back(design, marked_colors, stream)
   unpack(stream)
 }
 
 // It does so however it's cut on the way there, and on the way back.
 pub fn there_and_back_in_pieces(
   design: [u8],
+  marked_colors: Bool,
   design_cuts: [Size],
   stream_cuts: [Size],
   edit buffer: [u8],
@@ -36,19 +37,19 @@ pub fn there_and_back_in_pieces(
   require buffer.size > 0
   claim succeeds and result == design
 
-  stream = pack_in_pieces(design, design_cuts, edit buffer)
-  proof a_design_comes_back(design, stream)
+  stream = pack_in_pieces(design, marked_colors, design_cuts, edit buffer)
+  proof a_design_comes_back(design, marked_colors, stream)
   var returned = List<u8>()
   unpack_in_pieces(stream, stream_cuts, edit buffer, edit returned)
   returned
 }
 
 // A stream that has lost its end never passes for a whole design.
-pub fn unpack_cut_short(design: [u8], size: Size) fails Damaged | TooLarge {
+pub fn unpack_cut_short(design: [u8], marked_colors: Bool, size: Size) fails Damaged | TooLarge {
   claim fails Damaged.ended_early
 
-  stream = pack(design)
-  proof a_design_comes_back(design, stream)
+  stream = pack(design, marked_colors)
+  proof a_design_comes_back(design, marked_colors, stream)
   end = min(size, stream.size - 1)
   proof a_cut_stream_ends_early(stream, end)
   _ = unpack(stream[..end])
@@ -57,6 +58,7 @@ pub fn unpack_cut_short(design: [u8], size: Size) fails Damaged | TooLarge {
 // Nor does one with any one bit flipped, or several in the same byte, however it's cut.
 pub fn unpack_with_flipped_bits(
   design: [u8],
+  marked_colors: Bool,
   offset: Size,
   flips: u8,
   cuts: [Size],
@@ -65,8 +67,8 @@ pub fn unpack_with_flipped_bits(
   require flips != 0, buffer.size > 0
   claim fails
 
-  var stream = pack(design), returned = List<u8>()
-  proof a_design_comes_back(design, stream)
+  var stream = pack(design, marked_colors), returned = List<u8>()
+  proof a_design_comes_back(design, marked_colors, stream)
   at = min(offset, stream.size - 1)
   proof a_changed_stream_is_damaged(stream, at, stream[at] ^ flips)
   stream[at] ^= flips
@@ -74,21 +76,27 @@ pub fn unpack_with_flipped_bits(
 }
 
 // However the design is cut, and whatever the buffer, the caller is sent the same bytes.
-pub fn packs_alike_in_pieces(design: [u8], cuts: [Size], edit buffer: [u8]) -> Bool {
+pub fn packs_alike_in_pieces(
+  design: [u8],
+  marked_colors: Bool,
+  cuts: [Size],
+  edit buffer: [u8],
+) -> Bool {
   require buffer.size > 0
   claim result
 
-  (whole, joined) = (pack(design), pack_in_pieces(design, cuts, edit buffer))
-  proof a_design_has_one_stream(design, whole, joined)
+  (whole, joined) =
+    (pack(design, marked_colors), pack_in_pieces(design, marked_colors, cuts, edit buffer))
+  proof a_design_has_one_stream(design, marked_colors, whole, joined)
   whole == joined
 }
 
-fn pack_in_pieces(design: [u8], cuts: [Size], edit buffer: [u8]) -> List<u8> {
+fn pack_in_pieces(design: [u8], marked_colors: Bool, cuts: [Size], edit buffer: [u8]) -> List<u8> {
   require buffer.size > 0
   claim terminates
-  claim packs_to(design, result)
+  claim packs_to(design, marked_colors, result)
 
-  var encoder = Encoder(), stream = List<u8>(), at: Size = 0
+  var encoder = Encoder(marked_colors), stream = List<u8>(), at: Size = 0
   for cut in cuts {
     end = at + min(cut, design.size - at)
     encoder.push(design[at..end], edit buffer, bytes => stream.extend(bytes))
@@ -236,11 +244,12 @@ pub fn read_with_flipped_bits(bookmark: Bookmark, offset: Size, flips: u8) fails
 }
 
 // No streaming call uses the heap, unless the caller's closure does.
-pub fn stream_without_the_heap(design: [u8], stream: [u8], edit buffer: [u8]) fails Damaged {
+pub fn stream_without_the_heap(design: [u8], marked_colors: Bool, stream: [u8], edit buffer: [u8])
+    fails Damaged {
   require buffer.size > 0
   claim never allocates
 
-  var encoder = Encoder(), decoder = Decoder()
+  var encoder = Encoder(marked_colors), decoder = Decoder()
   encoder.push(design, edit buffer, _ => {})
   encoder.finish(edit buffer, _ => {})
   decoder.push(stream, edit buffer, _ => {})

@@ -14,7 +14,7 @@ import ./decoder
 import ./encoder
 import ./format
 import ./model/bookmarks { one_more_byte }
-import ./model/packing { growth_is_limited, packs_to }
+import ./model/packing { color_changes, growth_is_limited, packs_to }
 import ./model/resuming { Start, marks_of, more_undoes_nothing, starts_at_the_start }
 import ./model/unpacking { ending, unpacked }
 
@@ -41,16 +41,19 @@ const buffer_size = 4096
 // With `marked_colors`, the stream has a bookmark at each change of color.
 pub fn pack(design: [u8], marked_colors: Bool = false) -> List<u8> {
   claim terminates
-  claim packs_to(design, result)
+  claim packs_to(design, marked_colors, result)
 
   // So a caller can set room aside for the stream, even if the design is noise.
-  claim result.size <= design.size * 5 / 4 + design.size / 600 + 8
+  spec marks = if marked_colors { color_changes(design) } else { 0 }
+
+  claim result.size <= design.size * 5 / 4 + design.size / 600 + 8 + marks
+  claim result.size <= design.size * 27 / 16 + 6
 
   var packer = Encoder(marked_colors), buffer = [u8(0); buffer_size], stream = List<u8>()
   packer.push(design, edit buffer, bytes => stream.extend(bytes))
   packer.finish(edit buffer, bytes => stream.extend(bytes))
   prove stream == packer.delivered
-  proof growth_is_limited(design, stream)
+  proof growth_is_limited(design, marked_colors, stream)
   stream
 }
 

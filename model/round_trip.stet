@@ -1,18 +1,18 @@
 // Proves that the model's unpacking undoes its packing.
 
 import ./bits { bits_in, bits_of, bytes_join }
-import ./packing { Entry, Packer, after_input, code_bits, longer_code, packs_to }
+import ./packing { Entry, Packer, after_input, code_bits, is_color_change, longer_code, packs_to }
 import ./unpacking {
   Unpacker, after_bits, ending, entry, ignores_rest, is_phrase_code, phrase_for, reads_code,
   unpacked,
 }
 
-pub proof fn a_design_comes_back(design: [u8], stream: [u8]) {
-  require packs_to(design, stream)
+pub proof fn a_design_comes_back(design: [u8], is_marked: Bool, stream: [u8]) {
+  require packs_to(design, is_marked, stream)
   claim ending(stream) is :complete and unpacked(stream) == design
 
-  packer = after_input(design)
-  stays_in_step(design)
+  packer = after_input(design, is_marked)
+  stays_in_step(design, is_marked)
   if packer.length > 0 {
     reads_phrase(packer, design)
     reads_code(packer.bits + code_bits(packer.code, packer.tally.phrases), 257)
@@ -61,19 +61,44 @@ spec fn has_entries(entries: [Entry], phrases: [List<u8>]) -> Bool {
     }
 }
 
-proof fn stays_in_step(design: [u8]) {
-  claim is_in_step(after_input(design), design)
+proof fn stays_in_step(design: [u8], is_marked: Bool) {
+  claim is_in_step(after_input(design, is_marked), design)
   decreases design.size
 
-  if design.last() is some(byte) {
+  if is_marked and is_color_change(design, design.size - 2) {
+    before = design[..design.size - 2]
+    stays_in_step(before, is_marked)
+    changes_color(after_input(before, is_marked), before)
+    prove design == before + [0x80] + [3]
+  } else if design.last() is some(byte) {
     before = design[..design.size - 1]
-    packer = after_input(before)
-    stays_in_step(before)
-    if packer.length == 256
-        or (packer.length > 0 and longer_code(packer.entries, packer.code, byte) is none) {
-      ends_phrase(packer, before, byte)
-      obeys_verdict(packer.after_phrase(byte), design)
-    }
+    stays_in_step(before, is_marked)
+    takes_byte(after_input(before, is_marked), before, byte)
+  }
+}
+
+proof fn takes_byte(packer: Packer, design: [u8], byte: u8) {
+  require is_in_step(packer, design)
+  claim is_in_step(packer.after_byte(byte), design + [byte])
+
+  if packer.length == 256
+      or (packer.length > 0 and longer_code(packer.entries, packer.code, byte) is none) {
+    ends_phrase(packer, design, byte)
+    obeys_reset(packer.after_phrase(byte), design + [byte])
+  }
+}
+
+proof fn changes_color(packer: Packer, design: [u8]) {
+  require is_in_step(packer, design)
+  claim is_in_step(packer.after_color_change(), design + [0x80] + [3])
+
+  if packer.length == 0 {
+    takes_byte(packer, design, 0x80)
+    takes_byte(packer.after_byte(0x80), design + [0x80], 3)
+  } else {
+    ends_phrase(packer, design, 0x80)
+    obeys_reset(packer.after_phrase(0x80), design + [0x80])
+    takes_byte(packer.after_phrase(0x80).after_reset(), design + [0x80], 3)
   }
 }
 
@@ -87,9 +112,9 @@ proof fn ends_phrase(packer: Packer, design: [u8], byte: u8) {
   prove stands_for(packer.code, phrases + [[byte]], phrases.size - 1)
 }
 
-proof fn obeys_verdict(packer: Packer, design: [u8]) {
+proof fn obeys_reset(packer: Packer, design: [u8]) {
   require is_in_step(packer, design), packer.length == 1, packer.code < 256
-  claim is_in_step(packer.after_verdict(), design)
+  claim is_in_step(packer.after_reset(), design)
 
   reads_code(packer.bits, 256)
 }
