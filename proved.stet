@@ -9,7 +9,8 @@ import ./bookmark { Bookmark, BookmarkError, a_changed_bookmark_is_damaged }
 import ./decoder { Damaged, Decoder, is_damage_in }
 import ./encoder { Encoder }
 import ./model/bookmarks { marks_are_limited, marks_stay, resuming_is_like_unpacking }
-import ./model/packing { a_design_has_one_stream, packs_to }
+import ./model/colors { a_change_has_one_bookmark, no_change_needs_no_mark }
+import ./model/packing { a_design_has_one_stream, is_color_change, packs_to }
 import ./model/resuming {
   Start, ending_at, from_position, marks_of, more_undoes_nothing, starts_at_the_start,
 }
@@ -221,6 +222,44 @@ fn unpack_piece(edit decoder: Decoder, piece: [u8], edit buffer: [u8], edit desi
   }
 
   decoder.push(piece, edit buffer, bytes => design.extend(bytes))
+}
+
+// A marked stream has exactly one bookmark at each change of color.
+pub fn bookmarks_at_change(design: [u8], position: Size) -> Size fails Damaged {
+  proved require is_color_change(design, position)
+  claim succeeds and result == 1
+
+  stream = pack(design, marked_colors: true)
+  proof a_design_comes_back(design, true, stream)
+  proof a_change_has_one_bookmark(design, stream, position)
+  stitchpack.bookmarks(stream).count(bookmark => bookmark.position == position)
+}
+
+// Resuming there delivers that step first, and then the rest of the design, however it's cut.
+pub fn resume_at_change(design: [u8], position: Size, cuts: [Size], edit buffer: [u8]) -> List<u8>
+    fails BookmarkError | Damaged {
+  require buffer.size > 0
+  proved require is_color_change(design, position)
+  claim succeeds and result[..2] == [0x80, 3] and result == design[position..]
+
+  stream = pack(design, marked_colors: true)
+  proof a_design_comes_back(design, true, stream)
+  proof a_change_has_one_bookmark(design, stream, position)
+  found = stitchpack.bookmarks(stream).filter(bookmark => bookmark.position == position)
+  var bookmark = copy found[0], returned = List<u8>()
+  resume_in_pieces(stream, edit bookmark, position, cuts, edit buffer, edit returned)
+  returned
+}
+
+// A design with no change of color packs to the same bytes, marked or not.
+pub fn packs_alike_marked(design: [u8]) -> Bool {
+  proved require every at in 0..design.size { not is_color_change(design, at) }
+  claim result
+
+  (marked, unmarked) = (pack(design, marked_colors: true), pack(design))
+  proof no_change_needs_no_mark(design)
+  proof a_design_has_one_stream(design, false, marked, unmarked)
+  marked == unmarked
 }
 
 // A stored bookmark reads back the same, unless its numbers are beyond any stream's.

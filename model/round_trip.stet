@@ -3,13 +3,14 @@
 import ./bits { bits_in, bits_of, bytes_join }
 import ./packing { Entry, Packer, after_input, code_bits, is_color_change, longer_code, packs_to }
 import ./unpacking {
-  Unpacker, after_bits, ending, entry, ignores_rest, is_phrase_code, phrase_for, reads_code,
-  unpacked,
+  ResetCode, Unpacker, after_bits, ending, entry, ignores_rest, is_phrase_code, phrase_for,
+  reads_code, unpacked,
 }
 
 pub proof fn a_design_comes_back(design: [u8], is_marked: Bool, stream: [u8]) {
   require packs_to(design, is_marked, stream)
   claim ending(stream) is :complete and unpacked(stream) == design
+  claim after_bits(bits_in(stream)).resets == after_bits(after_input(design, is_marked).bits).resets
 
   packer = after_input(design, is_marked)
   stays_in_step(design, is_marked)
@@ -19,11 +20,46 @@ pub proof fn a_design_comes_back(design: [u8], is_marked: Bool, stream: [u8]) {
   }
 
   bits = packer.ended()
+  reader = after_bits(bits)
+  prove reader.stop is some(:end_code) and reader.bits_read == bits.size
   ignores_rest(bits, bits_of(0, (8 - bits.size % 8) % 8))
   size = stream.size - 4
   prove stream == stream[..size] + stream[size..]
   bytes_join(stream[..size], stream[size..])
   ignores_rest(bits_in(stream[..size]), bits_in(stream[size..]))
+  prove after_bits(bits_in(stream)) == reader
+  prove (bits.size + 7) / 8 == size
+}
+
+// Returns how many of the resets that it has written have this position.
+pub spec fn resets_at(packer: Packer, position: Int) -> Int {
+  after_bits(packer.bits).resets.count(reset => reset.position == position)
+}
+
+// A byte can only add a reset just before itself.
+pub proof fn resets_after_byte(design: [u8], byte: u8, at: Int) {
+  spec packer = after_input(design, true)
+
+  require at != design.size or at == 0
+
+  claim resets_at(packer.after_byte(byte), at) == resets_at(packer, at)
+
+  stays_in_step(design, true)
+  if packer.length > 0 {
+    ends_phrase(packer, design, byte)
+    obeys_reset(packer.after_phrase(byte), design + [byte])
+  }
+}
+
+// A change of color adds one there, unless that's the start.
+pub proof fn resets_after_change(design: [u8], at: Int) {
+  spec packer = after_input(design, true)
+
+  claim resets_at(packer.after_color_change(), at)
+    == resets_at(packer, at) + Int(at == design.size and at > 0)
+
+  stays_in_step(design, true)
+  changes_color(packer, design)
 }
 
 // The packer is a phrase ahead of whoever reads its bits. So it knows the last byte of the newest
@@ -89,22 +125,29 @@ proof fn takes_byte(packer: Packer, design: [u8], byte: u8) {
 }
 
 proof fn changes_color(packer: Packer, design: [u8]) {
+  spec resets = after_bits(packer.bits).resets
+  spec end = packer.after_phrase(0x80).after_reset().bits.size
+
   require is_in_step(packer, design)
+
   claim is_in_step(packer.after_color_change(), design + [0x80] + [3])
+  claim after_bits(packer.after_color_change().bits).resets
+    == if design.size == 0 { resets } else { resets + [ResetCode { position: design.size, end }] }
 
   if packer.length == 0 {
     takes_byte(packer, design, 0x80)
-    takes_byte(packer.after_byte(0x80), design + [0x80], 3)
+    ends_phrase(packer.after_byte(0x80), design + [0x80], 3)
   } else {
     ends_phrase(packer, design, 0x80)
     obeys_reset(packer.after_phrase(0x80), design + [0x80])
-    takes_byte(packer.after_phrase(0x80).after_reset(), design + [0x80], 3)
+    ends_phrase(packer.after_phrase(0x80).after_reset(), design + [0x80], 3)
   }
 }
 
 proof fn ends_phrase(packer: Packer, design: [u8], byte: u8) {
   require is_in_step(packer, design), packer.length > 0
   claim is_in_step(packer.after_phrase(byte), design + [byte])
+  claim after_bits(packer.after_phrase(byte).bits).resets == after_bits(packer.bits).resets
 
   phrases = after_bits(packer.bits).phrases + [design[design.size - packer.length..]]
   reads_phrase(packer, design)
@@ -115,6 +158,9 @@ proof fn ends_phrase(packer: Packer, design: [u8], byte: u8) {
 proof fn obeys_reset(packer: Packer, design: [u8]) {
   require is_in_step(packer, design), packer.length == 1, packer.code < 256
   claim is_in_step(packer.after_reset(), design)
+  claim after_bits(packer.after_reset().bits).resets
+    == after_bits(packer.bits).resets
+      + [ResetCode { position: design.size - 1, end: packer.after_reset().bits.size }]
 
   reads_code(packer.bits, 256)
 }
