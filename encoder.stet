@@ -215,8 +215,6 @@ inline fn CodeEncoder.extend_phrase(edit self, input: [u8]) -> Size {
   claim result <= input.size and @received == old @received + input[..result]
 
   for at, byte in input {
-    invariant @received == old @received + input[..at]
-
     if @length == max_length { return at }
     longer = @trie.find(@phrase, byte) else return at
     proof takes_byte(@received, @is_marked, byte)
@@ -248,7 +246,6 @@ simd fn CodeEncoder.pack_run(edit self, input: [u8], edit output: [u8]) -> Progr
   }
 
   run = input[..@place.run_size(input)]
-  prove is_run(@received, @is_marked, run)
   if @trie.is_rough {
     @pack_phrases(run, edit output, is_rough: true)
   } else {

@@ -32,13 +32,10 @@ proof fn a_change_has_one_reset(design: [u8], at: Int) {
     before = design[..design.size - 2]
     a_change_has_one_reset(before, at)
     resets_after_change(before, at)
-    prove after_input(design, true) == after_input(before, true).after_color_change()
   } else if design.last() is some(byte) {
     before = design[..design.size - 1]
     a_change_has_one_reset(before, at)
     if at != before.size or at == 0 { resets_after_byte(before, byte, at) }
-    prove after_input(design, true) == after_input(before, true).after_byte(byte)
-    prove is_color_change(design, at) == is_color_change(before, at)
   }
 }
 

@@ -173,7 +173,6 @@ proof fn bits_are_limited(design: [u8], is_marked: Bool) {
   decreases design.size
 
   if is_marked and is_color_change(design, design.size - 2) {
-    prove color_changes(design[..design.size - 1]) >= color_changes(design[..design.size - 2])
     bits_are_limited(design[..design.size - 2], is_marked)
   } else if design.size > 0 {
     bits_are_limited(design[..design.size - 1], is_marked)

@@ -105,7 +105,6 @@ proof fn stays_in_step(design: [u8], is_marked: Bool) {
     before = design[..design.size - 2]
     stays_in_step(before, is_marked)
     changes_color(after_input(before, is_marked), before)
-    prove design == before + [0x80] + [3]
   } else if design.last() is some(byte) {
     before = design[..design.size - 1]
     stays_in_step(before, is_marked)
@@ -136,11 +135,9 @@ proof fn changes_color(packer: Packer, design: [u8]) {
 
   if packer.length == 0 {
     takes_byte(packer, design, 0x80)
-    ends_phrase(packer.after_byte(0x80), design + [0x80], 3)
   } else {
     ends_phrase(packer, design, 0x80)
     obeys_reset(packer.after_phrase(0x80), design + [0x80])
-    ends_phrase(packer.after_phrase(0x80).after_reset(), design + [0x80], 3)
   }
 }
 

@@ -66,8 +66,6 @@ proof fn ends_phrase(before: [u8], is_marked: Bool, input: [u8], at: Int) {
 
   claim after_input(before + input[..at + 1], is_marked)
     == model.after_phrase(input[at]).after_verdict()
-
-  takes_byte(before + input[..at], is_marked, input[at])
 }
 
 proof fn run_ends(before: [u8], is_marked: Bool, input: [u8], size: Size) {
