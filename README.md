@@ -33,6 +33,7 @@ fn main() {
 | Stream, and be handed the output | `push` for each piece, and then `finish` |
 | Fill a buffer and get control back, as a controller that sews one step at a time does | `pack_some`, `finish_some` and `unpack_some`, with `is_finished` |
 | Take up a design part way | `decoder.bookmark()` as you go, and later `Decoder.resume(bookmark, position)` |
+| Have a bookmark at each change of color | `Encoder(marked_colors: true)` or `pack(design, marked_colors: true)` |
 | Do a whole design at once, on the heap | `pack(design)` and `unpack(stream, max_size)` |
 | List a whole stream's bookmarks, on the heap | `bookmarks(stream)` |
 
@@ -156,7 +157,7 @@ fn main() {
 
 **A bookmark from another stream may deliver wrong stitches before an error shows,** which may not be until the checksum. Nothing in a bookmark says which stream it's from.
 
-In a stream that this package packs, bookmarks are 768 to 4,096 phrases apart. That's 929 to 5,090 bytes of the stream, or at most 5.3 seconds at 9,600 baud, and 768 to 1,015,936 bytes of the design. So with the last two, you can go back at least 384 steps from the newest. A short design has only the one at its start, and another packer's resets may be anywhere.
+In a stream that this package packs without marked colors, bookmarks are 768 to 4,096 phrases apart. That's 929 to 5,090 bytes of the stream, or at most 5.3 seconds at 9,600 baud, and 768 to 1,015,936 bytes of the design. So with the last two, you can go back at least 384 steps from the newest. A short design has only the one at its start, and another packer's resets may be anywhere.
 
 ### The stored form
 `to_bytes` gives `bookmark_size` bytes, which is 26, and the same ones on any machine. Each number has its lowest byte first.
@@ -172,20 +173,61 @@ In a stream that this package packs, bookmarks are 768 to 4,096 phrases apart. T
 
 `Bookmark.from_bytes` fails with `bad_bookmark` for any other size, for a wrong CRC, which covers blank memory and any flipped bit, and for a field that's out of range. A position or an offset has to be below 2^62, so that a forged one can't make a decoder's counts overflow.
 
+## Marking colors
+To sew a color again with no wait, ask for marked colors, by `Encoder(marked_colors: true)` or `pack(design, marked_colors: true)`. The stream then has exactly one bookmark at each change of color, and resuming there delivers that step first. The format is the same, so a decoder needn't be told.
+
+A change of color is the step `80 03`, at an even position. The encoder ends its phrase just before that step and writes a reset, unless the position is 0 or it resets there anyway. So each color has the codes that it would have if it were packed alone, and a design with no change of color packs to the same bytes, marked or not.
+
+```stet
+import local/stitchpack { Bookmark, Decoder, bookmarks, pack }
+import local/stitchpack/stitch { Step, step_size }
+
+// The ratio still adds bookmarks of its own, and those may fall within a step.
+fn starts_color(stream: [u8], bookmark: Bookmark) -> Bool {
+  if bookmark.position % step_size != 0 { return false }
+
+  var decoder = Decoder.resume(bookmark, bookmark.position), step = [u8(0); step_size]
+  progress = decoder.unpack_some(stream[bookmark.offset..], edit step)
+  progress.written == step_size and step == Step.next_color.to_bytes()
+}
+
+fn main() {
+  // Three colors of zigzag, of which the second is long enough for a bookmark of its own.
+  zigzag = [u8(0x28), 0x03, 0xd8, 0x03]
+  var design = zigzag.repeat(1000)
+  for count in [200_000, 1000] {
+    design.extend(Step.next_color.to_bytes())
+    design.extend(zigzag.repeat(count))
+  }
+
+  stream = pack(design, marked_colors: true)
+  found = bookmarks(stream)
+  colors = found.filter(bookmark => starts_color(stream, bookmark))
+  Console.print("{found.map(bookmark => bookmark.position)}")  // [0, 4000, 716898, 804002]
+  Console.print("{colors.map(bookmark => bookmark.position)}")  // [4000, 804002]
+}
+```
+
+**How large it can get.** An unmarked stream takes at most 5/4 of its design's size, plus a 600th, plus 8 bytes. A marked one takes at most that plus a byte for each change of color, and never more than 27/16 of the design's size, plus 6 bytes. So if you set room aside without counting the changes, use the second. A design of nothing but changes comes within 2 bytes of it. Each color has to learn its stitches again, so short colors that are alike can pack far worse than they do unmarked.
+
+**How close its bookmarks can be.** Two changes in a row have bookmarks one step apart, which is 3 or 4 bytes of the stream. If the ratio slips just before a change, two can be only 1 byte of the design apart, and 2 of the stream. They're at most 4,096 phrases apart, as in any stream that this package packs. So a controller can't count on its last two to go back 384 steps, or to have the color's start. Keep the color's bookmark as well, or list them all beforehand.
+
 ## When it starts afresh
-Once the dictionary is full, the encoder judges each window of 32 phrases. It signals a reset if the window covered less than 7/8 of the bytes that the average window has since the last reset, if its codes saved nothing, or if the dictionary has been used for 4,096 phrases.
+Once the dictionary is full, the encoder judges each window of 32 phrases. It signals a reset if the window covered less than 7/8 of the bytes that the average window has since the last reset, if its codes saved nothing, or if the dictionary has been used for 4,096 phrases. With marked colors it also resets at each change of color, and the counts start again there.
 
 ## Memory and speed
 These were measured on x86-64, on one core at 2.1 GHz. Each speed is the median of 11 runs, on a machine whose runs vary by a tenth or more.
 
 | | State | Stack in a call | Straight designs | Curved designs | Noise |
 |-|-|-|-|-|-|
-| Encoder | 3,456 bytes | up to 544 bytes | 370 MB/s | 145 MB/s | 50 MB/s |
+| Encoder | 3,456 bytes | up to 528 bytes | 370 MB/s | 145 MB/s | 50 MB/s |
 | Decoder | 3,512 bytes | up to 448 bytes | 845 MB/s | 535 MB/s | 175 MB/s |
 
 The stack is the compiler's limit for any path, with a closure that sends the bytes on and may fail. The whole functions in test/memory/, which stream through an encoder or a decoder in a local variable, take up to 4,064 bytes, state included, even those that resume and store bookmarks. `take_up` above takes 4,080, with its step and its bookmarks. The four kilobytes leave out your buffers, the bookmarks that you keep, the code, and the checksum's 8 KB of tables, which never change.
 
 In runs side by side with the version that had none, the checksum cost 1 to 3% of the speed of packing, and 7 to 11% of that of unpacking. The table's speeds are from before there were bookmarks. Side by side, bookmarks cost 1 to 4% of the speed of unpacking, about 6% with pieces of 16 bytes, and about 10% with pieces of a single step. Listing them reads about 20 MB of packed stitches a second.
+
+The table is also from before colors could be marked. Side by side, an encoder that isn't asked is up to 4% slower for that, or 6% with a buffer of one byte. One that is asked is up to 12% slower than it was with pieces of 16 bytes or more, and takes up to 1.7 times as long with single steps or a one-byte buffer. A design of nothing but changes packs at about 55 MB/s.
 
 Straight designs pack to about an eighth of their size, curved or slanted ones to about a third, and noise grows by about a fifth. The designs were timed in pieces of 256 bytes, and noise by `pack` and `unpack`. Pieces and buffers of a single step take several times as long. The slowest input that was tried, which is crafted so that every step has the same hash, packs at about 6 MB/s.
 
@@ -195,16 +237,19 @@ One demo streams 40 MB of made-up stitches there and back, and the other times a
     stet build demo/library.stet -o tmp/library && tmp/library
 
 ## What's proved
-proved.stet states these of the real calls, for every input, every way to cut it and any size of buffer:
+proved.stet states these of the real calls, for every input, marked or not, every way to cut it and any size of buffer:
 - Whatever goes in comes back exactly, including across width changes and resets.
 - The packed bytes are the same however the input and the output are cut.
 - A stream that's cut short, has an impossible code or a wrong checksum, or has more bytes after its end is reported, with the same error however it's cut. `push` first delivers all that came before the damage. `unpack` fails for nothing else, apart from `max_size`.
 - If any one bit of a packed stream is flipped, or several in the same byte, unpacking all of it ends in an error.
 - Resuming from any bookmark of a stream, even a damaged stream, delivers exactly what unpacking from the start delivers from that position on. It ends in the same way, apart from `too_short`, and with the same last bookmark.
+- A marked stream has exactly one bookmark at each change of color. Resuming there delivers that step first, and then the rest of the design.
+- A design with no change of color packs to the same bytes, marked or not.
 - A stored bookmark reads back the same if its numbers are below 2^62, as those of any stream that fits in memory are. With any one bit flipped, or several in the same byte, it's refused.
 
 They rest on a model of the format, in model/, which takes a whole design or stream and shares no code with the package. Every call of `pack_some`, `finish_some` and `unpack_some` is proved to keep in step with it, whichever of the tuned paths it takes. So these hold too:
-- The encoder resets exactly when the rule above says, and a stream takes at most 5/4 of its design's size, plus a 600th, plus 8 bytes.
+- The encoder resets exactly when the rules above say.
+- A stream takes at most 5/4 of its design's size, plus a 600th, plus 8 bytes, plus a byte for each change of color if those are marked. Nor does it take more than 27/16 of that size, plus 6 bytes.
 - The checksum is the CRC-32 that Stet's standard library defines. An encoder isn't finished until it has written all four bytes, nor a decoder until it has read them and they match.
 - The decoder refuses exactly the codes that format.stet calls impossible. After one, a wrong checksum or `too_short`, it refuses all further input, and `finish` fails.
 - `unpack_some` never consumes a byte past the stream's end.
@@ -231,9 +276,10 @@ The compiler checks that an encoder or a decoder never allocates, unless your cl
 - Each one's state and stack fit in 4,096 bytes together. test/memory.sh checks that against the compiler's limit for the deepest call, on the machine that runs it, and weighs `check_and_sew` and two controllers that resume too. It leaves out your closure. `take_up` was only weighed by hand.
 - A stream can't be continued after your closure has failed.
 - Blank memory isn't read as a bookmark.
-- How far apart bookmarks are.
-- The controller above resumes where it should. test/readme.sh runs it.
+- How far apart bookmarks are, and how close.
+- Each marked color has the codes that it would have alone. The model starts afresh at each, but that isn't stated as a claim.
+- The controller above resumes where it should, and `starts_color` finds the colors. test/readme.sh runs both.
 - How well designs pack, and how soon a new pattern recovers from an old one.
-- The speed. test/large.stet takes 30 MB each of stitches, noise and three extreme inputs there and back, lists their bookmarks and resumes them, against the clock.
+- The speed. test/large.stet takes 30 MB each of stitches, noise and five extreme inputs there and back, marked and not, lists their bookmarks and resumes them, against the clock.
 
-The tests also compare both directions, bookmarks and resuming with a slow, plain version (plain.tests), on generated inputs, cuts and damage, including inputs that reach the longest phrase.
+The tests also compare both directions, marked colors, bookmarks and resuming with a slow, plain version (plain.tests), on generated inputs, cuts and damage, including inputs that reach the longest phrase.

@@ -129,6 +129,14 @@ test "a long design with many colors" {
   expect marked(design) == plain.pack(design, marked_colors: true)
 }
 
+test "marked bookmarks are as far apart as README.md says" (patches: Colorful) {
+  marks = listed(pack(colorful_bytes(patches), marked_colors: true))
+  for at in 1..marks.size {
+    expect 1 <= marks[at].0 - marks[at - 1].0 <= 1_015_936
+    expect 2 <= marks[at].1 - marks[at - 1].1 <= 5090
+  }
+}
+
 test "a marked stream grows no more than README.md says" (patches: Colorful) {
   design = colorful_bytes(patches)
   size = pack(design, marked_colors: true).size
