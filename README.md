@@ -280,6 +280,6 @@ The compiler checks that an encoder or a decoder never allocates, unless your cl
 - Each marked color has the codes that it would have alone. The model starts afresh at each, but that isn't stated as a claim.
 - The controller above resumes where it should, and `starts_color` finds the colors. test/readme.sh runs both.
 - How well designs pack, and how soon a new pattern recovers from an old one.
-- The speed. test/large.stet takes 30 MB each of stitches, noise and five extreme inputs there and back, marked and not, lists their bookmarks and resumes them, against the clock.
+- The speed. test/large.stet takes 30 MB each of stitches, noise and three extreme inputs there and back, lists their bookmarks and resumes them, against the clock. So it does with marked colors, for stitches, noise and two extremes of their own.
 
 The tests also compare both directions, marked colors, bookmarks and resuming with a slow, plain version (plain.tests), on generated inputs, cuts and damage, including inputs that reach the longest phrase.

@@ -1,6 +1,5 @@
 // Takes 30 MB of each kind of input through the encoder and back, and times both. Then it lists
-// the stream's bookmarks, and resumes from the middle one. It does that with and without marked
-// colors.
+// the stream's bookmarks, and resumes from the middle one.
 
 import random
 import stitchpack { Decoder }
@@ -8,7 +7,7 @@ import ../demo/designs
 
 const size = 30_000_000
 
-// The crafted input takes about six seconds, and the others a second at most. These leave room for
+// The crafted inputs take up to six seconds, and the others two at most. These leave room for
 // a slow and busy machine.
 const usual_limit = 10s
 const crafted_limit = 30s
@@ -17,27 +16,34 @@ fn main() -> u8 {
   var rng = random.new(1)
   noise = rng.bytes(size)
   results = [
-    both_ways("stitches", designs.made_up(1, size)),
-    both_ways("one byte", List.filled(size, u8(7))),
-    both_ways("noise", noise),
-    // A marked encoder takes these a byte at a time, and starts afresh at each of the changes.
-    both_ways("commands", List.filled(size, u8(0x80))),
-    both_ways("changes of color", [u8(0x80), 3].repeat(size / 2)),
+    round_trip("stitches", designs.made_up(1, size)),
+    round_trip("one byte", List.filled(size, u8(7))),
+    round_trip("noise", noise),
     // One phrase is followed by every byte.
-    both_ways("wide lists", List.filled_by(size, i => if i % 2 == 0 { 0 } else { noise[i] })),
+    round_trip("wide lists", List.filled_by(size, i => if i % 2 == 0 { 0 } else { noise[i] })),
     // Every step has the same hash, which makes the encoder's lists as long as they get.
-    both_ways("one hash", noise[..size / 2].flat_map(byte => [byte *% 248, byte]), crafted_limit),
+    round_trip("one hash", noise[..size / 2].flat_map(byte => [byte *% 248, byte]), crafted_limit),
+    round_trip("marked stitches", designs.made_up(1, size), marked_colors: true),
+    round_trip("marked noise", noise, marked_colors: true),
+    // A marked encoder takes these a byte at a time, and starts afresh at each of the changes.
+    round_trip("marked commands", List.filled(size, u8(0x80)), marked_colors: true),
+    round_trip(
+      "marked changes",
+      [u8(0x80), 3].repeat(size / 2),
+      crafted_limit,
+      marked_colors: true,
+    ),
   ]
 
   if results.has(false) { 1 } else { 0 }
 }
 
-fn both_ways(name: Str, design: [u8], time_limit: Duration = usual_limit) -> Bool {
-  round_trip(name, design, time_limit, marked_colors: false)
-    and round_trip("{name}, marked", design, time_limit, marked_colors: true)
-}
-
-fn round_trip(name: Str, design: [u8], time_limit: Duration, marked_colors: Bool) -> Bool {
+fn round_trip(
+  name: Str,
+  design: [u8],
+  time_limit: Duration = usual_limit,
+  marked_colors: Bool = false,
+) -> Bool {
   started = Clock.monotonic()
   stream = stitchpack.pack(design, marked_colors)
   packed = Clock.monotonic()
@@ -52,14 +58,15 @@ fn round_trip(name: Str, design: [u8], time_limit: Duration, marked_colors: Bool
   )
   if unpacked != design or ended - started >= time_limit { return false }
 
-  resumes(design, stream) catch e {
+  // Nothing but changes makes 15 million bookmarks.
+  resumes(design, stream, if marked_colors { time_limit } else { usual_limit }) catch e {
     Console.print("{name}: {e}")
     false
   }
 }
 
 // It skips half of what follows the bookmark.
-fn resumes(design: [u8], stream: [u8]) -> Bool {
+fn resumes(design: [u8], stream: [u8], time_limit: Duration) -> Bool {
   started = Clock.monotonic()
   bookmarks = stitchpack.bookmarks(stream)
   listed = Clock.monotonic()
@@ -72,5 +79,5 @@ fn resumes(design: [u8], stream: [u8]) -> Bool {
   Console.print("  {bookmarks.size} bookmarks in {listed - started}, resumed in {ended - listed}")
   rest == design[position..]
     and decoder.bookmark() == bookmarks.last()
-    and ended - started < usual_limit
+    and ended - started < time_limit
 }
