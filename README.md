@@ -242,23 +242,24 @@ proved.stet states these of the real calls, for every input, marked or not, ever
 - The packed bytes are the same however the input and the output are cut.
 - A stream that's cut short, has an impossible code or a wrong checksum, or has more bytes after its end is reported, with the same error however it's cut. `push` first delivers all that came before the damage. `unpack` fails for nothing else, apart from `max_size`.
 - If any one bit of a packed stream is flipped, or several in the same byte, unpacking all of it ends in an error.
-- Resuming from any bookmark of a stream, even a damaged stream, delivers exactly what unpacking from the start delivers from that position on. It ends in the same way, apart from `too_short`, and with the same last bookmark.
+- Resuming from any of a stream's own bookmarks delivers exactly what unpacking from the start delivers from that position on. It ends in the same way and with the same last bookmark, except that a position past a sound design's end is `too_short`.
 - A marked stream has exactly one bookmark at each change of color. Resuming there delivers that step first, and then the rest of the design.
 - A design with no change of color packs to the same bytes, marked or not.
 - A stored bookmark reads back the same if its numbers are below 2^62, as those of any stream that fits in memory are. With any one bit flipped, or several in the same byte, it's refused.
 
-They rest on a model of the format, in model/, which takes a whole design or stream and shares no code with the package. Every call of `pack_some`, `finish_some` and `unpack_some` is proved to keep in step with it, whichever of the tuned paths it takes. So these hold too:
-- The encoder resets exactly when the rules above say.
-- A stream takes at most 5/4 of its design's size, plus a 600th, plus 8 bytes, plus a byte for each change of color if those are marked. Nor does it take more than 27/16 of that size, plus 6 bytes.
+Those proofs use a plain model of the format, in model/, which shares no code with the package. Every call of `pack_some`, `finish_some` and `unpack_some` is proved to agree with it. So these hold too:
+- The encoder resets exactly as "When it starts afresh" says.
+- An unmarked stream takes at most 5/4 of its design's size, plus a 600th, plus 8 bytes. Marking adds at most a byte to that limit for each change of color. No stream takes more than 27/16 of its design's size, plus 6 bytes.
 - The checksum is the CRC-32 that Stet's standard library defines. An encoder isn't finished until it has written all four bytes, nor a decoder until it has read them and they match.
-- The decoder refuses exactly the codes that format.stet calls impossible. After one, a wrong checksum or `too_short`, it refuses all further input, and `finish` fails.
+- The decoder refuses exactly the codes that format.stet calls impossible. After `impossible_code`, `wrong_checksum` or `too_short`, it refuses all further input, and `finish` fails.
 - `unpack_some` never consumes a byte past the stream's end.
-- A `_some` call leaves your output alone past the bytes that it says it wrote, even while it skips.
+- A `_some` call leaves your output alone past the bytes that it says it wrote, even while it skips to a resumed position.
 - A decoder always gives the bookmark of the last reset that it has consumed, or else the one that it started from. `bookmarks` lists them all in order, or fails as unpacking does.
 - `Decoder.resume` fails exactly when the position is before the bookmark's.
 
-Apart from the model:
-- No input, however damaged, and no forged bookmark makes the encoder or the decoder index out of range or overflow. Short of a position or an offset of 2^63, which is 2^62 bytes on from any stored bookmark, they panic only if you give `push` or the encoder's `finish` an empty buffer, give an encoder more input after its stream has ended, or go on after your closure has failed.
+These are proved without the model:
+- No input, however damaged, and no forged bookmark makes the encoder or the decoder index out of range or overflow.
+- They have only four panics: for an empty buffer given to `push` or the encoder's `finish`, for input after an encoder's stream has ended, for going on after your closure has failed, and for a position or an offset of 2^63, which no real stream reaches.
 - A `_some` call stops only when its input runs out, its output is full, or the stream ends or is damaged.
 - Every call comes to an end, with any size of buffer, and `unpack` never returns more than `max_size` bytes.
 - A bookmark is stored in the form above, and no bytes but that form are read as one.
@@ -267,10 +268,13 @@ Apart from the model:
 The compiler checks that an encoder or a decoder never allocates, unless your closure does. Nor does storing or reading a bookmark.
 
 ### Where the proofs stop
+- A bookmark has to come from the very bytes that you resume, damaged or not. One that was taken after damage can deliver wrong stitches even from a clean copy. Damage that comes later, before a bookmark's offset, isn't seen by a decoder that resumes there.
+- If you use `unpack_some`, check that no bytes are left over, or offer them to it again. Otherwise `finish` succeeds despite extra bytes, and very rarely despite a flipped bit.
+- Damage to more than one byte can, very rarely, leave a stream that looks sound.
 - What `push` and `finish` hand to a closure is proved for one that collects the bytes. If your closure itself fails with `Damaged`, that says nothing about the stream.
-- The `_some` calls are proved to reach no panic but the three that their claims name. That each of those comes only when this page says is for a reader to check.
-- That the model says what format.stet and this page do is for a reader to check. The tests compare the package with a second version of the format, and with streams that were worked by hand.
-- The claims on results are about calls that return, so they don't cover `pack` or `unpack` running out of memory.
+- The rules on results are about calls that return. They don't cover a panic, or `pack`, `unpack` or `bookmarks` running out of memory.
+- Apart from the empty buffer's, it isn't proved that each panic comes only for the reason given.
+- It isn't proved that the model matches format.stet and this page. The tests compare the package with a second version of the format, and with streams that were worked by hand.
 
 ## What's only tested
 - Each one's state and stack fit in 4,096 bytes together. test/memory.sh checks that against the compiler's limit for the deepest call, on the machine that runs it, and weighs `check_and_sew` and two controllers that resume too. It leaves out your closure. `take_up` was only weighed by hand.
