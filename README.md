@@ -41,26 +41,42 @@ Pieces and buffers can be as small as one byte, and output may be cut in the mid
 
 If your closure fails, the bytes that it was given are lost, so `is_finished` stays false and any other call but `bookmark` panics. If you need to retry a send, use the `_some` calls, which leave the bytes in your buffer.
 
+The controllers below are also in controller/, ready to copy. They reach the machine through a port:
+
+```stet file=controller/machine.stet
+// Your firmware provides this. It returns false if the power is failing or the bytes can't be sent.
+pub port Machine {
+  sews(bytes: [u8]) -> Bool
+}
+
+pub data Stopped {}
+
+pub fn sew(bytes: [u8]) fails Stopped {
+  if not Machine.sews(bytes) { fail Stopped {} }
+}
+```
+
 ## Checking a stream before you sew it
 Every stream ends with four bytes of checksum, the CRC-32 of the packed bytes before them. It guards against accidents, and not against tampering, since anyone who changes a stream can give it a new checksum. A stream that was packed before there were checksums fails with `ended_early`.
 
 **Stitches are delivered as they arrive, before the checksum is known.** So a controller that sews as it unpacks may have sewn wrong stitches by the time it gets the error. To avoid that, store the stream and unpack it twice, throwing the stitches away the first time:
 
-```stet
-import local/stitchpack { Decoder }
+```stet file=controller/checking.stet
+import local/stitchpack { Damaged, Decoder }
+import ./machine { Stopped, sew }
 
 // Fails unless the whole stream is sound.
-fn check(stream: [u8], edit buffer: [u8]) {
+pub fn check(stream: [u8], edit buffer: [u8]) fails Damaged {
   var decoder = Decoder()
   decoder.push(stream, edit buffer, _ => {})
   decoder.finish()
 }
 
-fn check_and_sew(stream: [u8], edit buffer: [u8]) {
+export fn check_and_sew(stream: [u8], edit buffer: [u8]) fails Damaged | Stopped {
   check(stream, edit buffer)
 
   var decoder = Decoder()
-  decoder.push(stream, edit buffer, bytes => sew(bytes))
+  decoder.push(stream, edit buffer, sew)
   decoder.finish()
 }
 ```
@@ -76,15 +92,16 @@ A *position* counts the design's bytes, and an *offset* the packed stream's, eac
 
 This controller stores bookmarks as it sews, loses power, and resumes ten steps back. That's before its newest bookmark, which is why it keeps two.
 
-```stet
-import local/stitchpack { Bookmark, Decoder, bookmark_size, pack }
-import local/stitchpack/stitch { step_size }
+```stet file=controller/flash.stet
+import local/stitchpack { Bookmark, bookmark_size }
+
+const blank = [u8(0xff); bookmark_size]
 
 // What survives a power cut. Blank it before each new design.
-data Flash { steps_sewn: Int = 0, slots: [[u8; bookmark_size]; 2] = [[0xff; bookmark_size]; 2] }
+pub data Flash { steps_sewn: Int = 0, slots: [[u8; bookmark_size]; 2] = [blank; 2] }
 
 // Returns the last bookmark at or before the position. A slot may be blank, or half written.
-fn Flash.bookmark_for(self, position: Int) -> Bookmark {
+pub fn Flash.bookmark_for(self, position: Int) -> Bookmark {
   var best = Bookmark.start()
   for slot in @slots {
     bookmark = Bookmark.from_bytes(slot) catch _ { continue }
@@ -95,14 +112,21 @@ fn Flash.bookmark_for(self, position: Int) -> Bookmark {
 }
 
 // Writes a bookmark only if it's new, and then over the older of the two.
-fn Flash.store(edit self, bookmark: Bookmark) {
+pub fn Flash.store(edit self, bookmark: Bookmark) {
   newest = @bookmark_for(Int.max_value())
   if bookmark.offset <= newest.offset { return }
   @slots[if @slots[0] == newest.to_bytes() { 1 } else { 0 }] = bookmark.to_bytes()
 }
+```
+
+```stet file=controller/taking_up.stet
+import local/stitchpack { BookmarkError, Damaged, Decoder }
+import local/stitchpack/stitch { step_size }
+import ./flash { Flash }
+import ./machine { Stopped, sew }
 
 // Sews to the design's end, from ten steps before where it stopped.
-fn take_up(stream: [u8], edit flash: Flash, edit machine: Machine) {
+export fn take_up(stream: [u8], edit flash: Flash) fails BookmarkError | Damaged | Stopped {
   flash.steps_sewn = max(flash.steps_sewn - 10, 0)
   position = flash.steps_sewn * step_size
   bookmark = flash.bookmark_for(position)
@@ -116,7 +140,7 @@ fn take_up(stream: [u8], edit flash: Flash, edit machine: Machine) {
     filled += progress.written
     flash.store(decoder.bookmark())
     if filled == step_size {
-      machine.sew(step)
+      sew(step)
       flash.steps_sewn += 1
       filled = 0
     }
@@ -124,32 +148,33 @@ fn take_up(stream: [u8], edit flash: Flash, edit machine: Machine) {
 
   decoder.finish()
 }
+```
 
-// A stand-in for the machine, which has power for only so many steps.
-data Machine { steps_left: Int, sewn: List<u8> = [] }
-data PowerCut {}
+To try it, controller/bench.stet has a stand-in for the machine:
 
-fn Machine.sew(edit self, step: [u8]) {
-  if @steps_left == 0 { fail PowerCut {} }
-  @steps_left -= 1
-  @sewn.extend(step)
-}
+```stet
+import local/stitchpack { pack }
+import local/stitchpack/stitch { step_size }
+import ./controller/bench { Bench }
+import ./controller/flash { Flash }
+import ./controller/machine { Machine, Stopped }
+import ./controller/taking_up { take_up }
 
 fn main() {
   design = [u8(0x28), 0x03, 0xd8, 0x03].repeat(500_000)
   stream = pack(design)
 
-  // The power fails at position 1,426,186, just after the bookmark at 1,426,178.
-  var flash = Flash {}, machine = Machine { steps_left: 713_093 }
-  take_up(stream, edit flash, edit machine) catch PowerCut(_) {}
+  // The power fails just after the bookmark at 1,426,178.
+  var flash = Flash {}, bench = Bench { power: 1_426_186 }
+  with Machine = edit bench { take_up(stream, edit flash) catch Stopped(_) {} }
 
   position = (flash.steps_sewn - 10) * step_size
   bookmark = flash.bookmark_for(position)
   Console.print("{bookmark.position} at {bookmark.offset}")  // 713089 at 5090
 
-  machine = Machine { steps_left: 1_000_000 }
-  take_up(stream, edit flash, edit machine)
-  Console.print("{machine.sewn == design[position..]}")  // true
+  bench = Bench {}
+  with Machine = edit bench { take_up(stream, edit flash) }
+  Console.print("{bench.sewn == design[position..]}")  // true
 }
 ```
 
@@ -277,12 +302,12 @@ The compiler checks that an encoder or a decoder never allocates, unless your cl
 - It isn't proved that the model matches format.stet and this page. The tests compare the package with a second version of the format, and with streams that were worked by hand.
 
 ## What's only tested
-- Each one's state and stack fit in 4,096 bytes together. test/memory.sh checks that against the compiler's limit for the deepest call, on the machine that runs it, and weighs `check_and_sew` and two controllers that resume too. It leaves out your closure. `take_up` was only weighed by hand.
+- Each one's state and stack fit in 4,096 bytes together. test/memory.sh checks that against the compiler's limit for the deepest call, on the machine that runs it, and weighs `check_and_sew`, `take_up` and two more controllers that resume too. It leaves out your closure.
 - A stream can't be continued after your closure has failed.
 - Blank memory isn't read as a bookmark.
 - How far apart bookmarks are, and how close.
 - Each marked color has the codes that it would have alone. The model starts afresh at each, but that isn't stated as a claim.
-- The controller above resumes where it should, and `starts_color` finds the colors. test/readme.sh runs both.
+- The controller above resumes where it should, and `starts_color` finds the colors. test/readme.sh runs this page's programs, and checks that the files it shows are the ones that are tested.
 - How well designs pack, and how soon a new pattern recovers from an old one.
 - The speed. test/large.stet takes 30 MB each of stitches, noise and three extreme inputs there and back, lists their bookmarks and resumes them, against the clock. So it does with marked colors, for stitches, noise and two extremes of their own.
 

@@ -10,15 +10,16 @@ trap 'rm -rf "$out"' EXIT
 
 # Builds a library, and sets `header` and `stack`.
 build() {
-  stet build --lib c "test/memory/$1.stet" -o "$out/$1"
-  header=$out/$1/$1.h
-  stack=$(sed -n "s/^#define $1_stet_own_stack //p" "$header")
+  name=$(basename "$1")
+  stet build --lib c "$1.stet" -o "$out/$name"
+  header=$out/$name/$name.h
+  stack=$(sed -n "s/^#define ${name}_stet_own_stack //p" "$header")
   : "${stack:?the header gives no size for the stack}"
 }
 
 weigh() {
   library=$1 type=$2
-  build "$library"
+  build "test/memory/$library"
   words=$(sed -n "s/.*uint64_t stet_private\[\([0-9]*\)\]; } ${library}_$type;/\1/p" "$header")
   state=$((8 * ${words:?the header gives no size for the state}))
   total=$((state + stack))
@@ -26,15 +27,15 @@ weigh() {
   [ "$total" -le 4096 ]
 }
 
-build streaming
+build test/memory/streaming
 echo "A whole stream, either way: $stack bytes of stack, including the state"
 [ "$stack" -le 4096 ]
 
-build checking
+build controller/checking
 echo "Checking a stream and then sewing it: $stack bytes of stack, including the state"
 [ "$stack" -le 4096 ]
 
-for library in resuming stepping; do
+for library in controller/taking_up test/memory/resuming test/memory/stepping; do
   build "$library"
   echo "Resuming and storing bookmarks ($library.stet): $stack bytes of stack, including the state"
   [ "$stack" -le 4096 ]

@@ -1,0 +1,17 @@
+import stitchpack { Damaged, Decoder }
+import ./machine { Stopped, sew }
+
+// Fails unless the whole stream is sound.
+pub fn check(stream: [u8], edit buffer: [u8]) fails Damaged {
+  var decoder = Decoder()
+  decoder.push(stream, edit buffer, _ => {})
+  decoder.finish()
+}
+
+export fn check_and_sew(stream: [u8], edit buffer: [u8]) fails Damaged | Stopped {
+  check(stream, edit buffer)
+
+  var decoder = Decoder()
+  decoder.push(stream, edit buffer, sew)
+  decoder.finish()
+}

@@ -1,0 +1,28 @@
+import stitchpack { BookmarkError, Damaged, Decoder }
+import stitchpack/stitch { step_size }
+import ./flash { Flash }
+import ./machine { Stopped, sew }
+
+// Sews to the design's end, from ten steps before where it stopped.
+export fn take_up(stream: [u8], edit flash: Flash) fails BookmarkError | Damaged | Stopped {
+  flash.steps_sewn = max(flash.steps_sewn - 10, 0)
+  position = flash.steps_sewn * step_size
+  bookmark = flash.bookmark_for(position)
+  var decoder = Decoder.resume(bookmark, position), step = [u8(0); step_size]
+  var offset = bookmark.offset, filled = 0
+  loop {
+    // A real controller would ask for the stream from `bookmark.offset` on, and read it as it came.
+    progress = decoder.unpack_some(stream[offset..], edit step[filled..])
+    if progress.consumed == 0 and progress.written == 0 { break }
+    offset += progress.consumed
+    filled += progress.written
+    flash.store(decoder.bookmark())
+    if filled == step_size {
+      sew(step)
+      flash.steps_sewn += 1
+      filled = 0
+    }
+  }
+
+  decoder.finish()
+}
