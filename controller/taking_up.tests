@@ -1,5 +1,5 @@
 import ./bench { Bench }
-import ./cases { clean_stream, two_colors }
+import ./cases { clean_stream, two_colors, with_noise }
 import ./machine { Machine }
 
 with Machine = Bench {}
@@ -17,4 +17,21 @@ test "after a power cut, it resumes from a stored bookmark" {
   (Machine.power, Machine.sewn) = (Int.max_value(), [])
   take_up(stream, edit flash)
   expect Machine.sewn.size == 3002 and Machine.sewn == two_colors()[5000..]
+}
+
+test "a noisy transfer doesn't spoil the next try" {
+  var flash = Flash {}
+  expect take_up(with_noise(clean_stream()), edit flash) fails Damaged.wrong_checksum(405)
+
+  (flash.steps_sewn, Machine.sewn) = (2510, [])
+  take_up(clean_stream(), edit flash)
+  expect Machine.sewn.size == 3002 and Machine.sewn.starts_with([0xd8, 0x03, 0x28, 0x03])
+  expect Machine.sewn == two_colors()[5000..]
+}
+
+test "a copy that ends before the stored bookmark has ended early" {
+  var flash = Flash {}
+  Machine.power = 5020
+  expect take_up(clean_stream(), edit flash) fails Stopped {}
+  expect take_up(clean_stream()[..each(0, 200, 201)], edit flash) fails Damaged.ended_early
 }
