@@ -99,8 +99,13 @@ pub fn Journey.stream(self) -> List<u8> {
     :long(phrases) => Int(phrases) % 1000 + 1
   }
 
-  var stream = plain.to_stream(plain.to_codes(bytes_of(@sample), lengths => lengths.size == period))
-  match @harm {
+  @harm.done_to(
+    plain.to_stream(plain.to_codes(bytes_of(@sample), lengths => lengths.size == period))
+  )
+}
+
+pub fn Harm.done_to(self, take stream: List<u8>) -> List<u8> {
+  match self {
     :unharmed => {}
     :flipped(bit) => stream[Int(bit) / 8 % stream.size] ^= u8(1) << (bit % 8)
     :cut_short(size) => stream.truncate(Int(size) % stream.size)

@@ -5,6 +5,8 @@ import ./machine { Stopped, sew }
 
 // Sews to the design's end, from ten steps before where it stopped.
 export fn take_up(stream: [u8], edit flash: Flash) fails BookmarkError | Damaged | Stopped {
+  claim if fails Damaged(_) { flash.slots == Flash {}.slots }
+
   flash.steps_sewn = max(flash.steps_sewn - 10, 0)
   position = flash.steps_sewn * step_size
   bookmark = flash.bookmark_for(position)

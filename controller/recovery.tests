@@ -1,0 +1,63 @@
+// Any series of noisy transfers and power cuts, through each documented way to unpack.
+
+import stitchpack { Damaged, bookmarks, pack }
+import stitchpack/stitch { step_size }
+import ../samples { Colorful, Harm, colorful_bytes }
+import ./bench { Bench }
+import ./checking { check }
+import ./flash { Flash }
+import ./machine { Machine, Stopped }
+import ./taking_up { take_up }
+
+type Way = only_check | take_up
+type Sewing = Way where it is not :only_check
+data Attempt { way: Way, harm: Harm, step: u16, power: u16? }
+type History = List<Attempt> where it.size <= 5
+
+// Sews from this step, and returns what was sewn.
+fn Way.run(self, stream: [u8], step: Int, power: u16?, edit flash: Flash) -> List<u8> {
+  var buffer = [u8(0); 64], bench = Bench {}
+  if power is some(bytes) { bench.power = bytes }
+  flash.steps_sewn = step + 10
+  with Machine = edit bench {
+    match self {
+      :only_check => check(stream, edit buffer)
+      :take_up => take_up(stream, edit flash)
+    }
+  }
+
+  bench.sewn
+}
+
+test "once damage has been reported, a clean copy sews the right stitches from any position" (
+  patches: Colorful,
+  history: History,
+  way: Sewing,
+  anywhere: u16,
+) {
+  design = colorful_bytes(patches)
+  (stream, steps) = (pack(design, marked_colors: true), design.size / step_size)
+  var flash = Flash {}
+  for attempt in history {
+    received = attempt.harm.done_to(stream)
+    _ = attempt.way.run(received, attempt.step % (steps + 1), attempt.power, edit flash) catch e {
+      if e is not Damaged(_) { continue }
+
+      for step in [0, anywhere % (steps + 1), steps] {
+        var later = copy flash
+        expect way.run(stream, step, none, edit later)
+          == design[step * step_size..steps * step_size]
+      }
+    }
+  }
+}
+
+test "a power cut or a failed send forgets nothing" (patches: Colorful, way: Sewing, power: u16) {
+  stream = pack(colorful_bytes(patches), marked_colors: true)
+  var flash = Flash {}
+  _ = way.run(stream, 0, power, edit flash) catch Stopped(_) {
+    position = flash.steps_sewn * step_size
+    nearest = bookmarks(stream).last_where(bookmark => bookmark.position <= position)
+    expect flash.bookmark_for(position) == nearest
+  }
+}
