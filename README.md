@@ -86,11 +86,11 @@ That still fits in four kilobytes, and either pass can take the stream in pieces
 ## Taking up a design part way
 A *position* counts the design's bytes, and an *offset* the packed stream's, each from 0. A stream has a bookmark at its start, `Bookmark.start()`, and one for each reset. Each has a `position` and an `offset`.
 
-- `decoder.bookmark()` gives that of the last reset in the bytes that it has consumed, or else the one that it started from. You can ask at any time, even after an error or a failed send. It may be ahead of what you've sewn, and one call can pass several.
+- `decoder.bookmark()` gives that of the last reset in the bytes that it has consumed, or else the one that it started from. You can ask at any time, even after an error or a failed send, but one that comes after damage may be wrong. It may be ahead of what you've sewn, and one call can pass several.
 - `Decoder.resume(bookmark, position)` delivers the design from that position on, even within a step. Give it the stream from `bookmark.offset` on. It still checks the whole stream's checksum, and its errors count offsets from the whole stream's start.
 - A position before the bookmark's fails at once with `before_bookmark`. One past the design's end fails with `too_short` and the design's size, once the checksum has matched.
 
-This controller stores bookmarks as it sews, loses power, and resumes ten steps back. That's before its newest bookmark, which is why it keeps two.
+This controller stores bookmarks as it sews, loses power, and resumes ten steps back. That's before its newest bookmark, which is why it keeps two. If unpacking fails, it forgets them.
 
 ```stet file=controller/flash.stet
 import local/stitchpack { Bookmark, bookmark_size }
@@ -117,6 +117,8 @@ pub fn Flash.store(edit self, bookmark: Bookmark) {
   if bookmark.offset <= newest.offset { return }
   @slots[if @slots[0] == newest.to_bytes() { 1 } else { 0 }] = bookmark.to_bytes()
 }
+
+pub fn Flash.forget(edit self) { @slots = [blank; 2] }
 ```
 
 ```stet file=controller/taking_up.stet
@@ -127,26 +129,35 @@ import ./machine { Stopped, sew }
 
 // Sews to the design's end, from ten steps before where it stopped.
 export fn take_up(stream: [u8], edit flash: Flash) fails BookmarkError | Damaged | Stopped {
+  claim if fails Damaged(_) { flash.slots == Flash {}.slots }
+
   flash.steps_sewn = max(flash.steps_sewn - 10, 0)
   position = flash.steps_sewn * step_size
   bookmark = flash.bookmark_for(position)
   var decoder = Decoder.resume(bookmark, position), step = [u8(0); step_size]
-  var offset = bookmark.offset, filled = 0
-  loop {
-    // A real controller would ask for the stream from `bookmark.offset` on, and read it as it came.
-    progress = decoder.unpack_some(stream[offset..], edit step[filled..])
-    if progress.consumed == 0 and progress.written == 0 { break }
-    offset += progress.consumed
-    filled += progress.written
-    flash.store(decoder.bookmark())
-    if filled == step_size {
-      sew(step)
-      flash.steps_sewn += 1
-      filled = 0
-    }
-  }
 
-  decoder.finish()
+  // A real controller would ask for the stream from `bookmark.offset` on, and read it as it came.
+  // A copy that was cut short may have nothing there, and then `finish` fails.
+  var offset = min(bookmark.offset, stream.size), filled = 0
+  {
+    loop {
+      progress = decoder.unpack_some(stream[offset..], edit step[filled..])
+      if progress.consumed == 0 and progress.written == 0 { break }
+      offset += progress.consumed
+      filled += progress.written
+      flash.store(decoder.bookmark())
+      if filled == step_size {
+        sew(step)
+        flash.steps_sewn += 1
+        filled = 0
+      }
+    }
+
+    decoder.finish()
+  } catch Damaged(damage) {
+    flash.forget()
+    fail damage
+  }
 }
 ```
 
@@ -183,6 +194,36 @@ fn main() {
 **A bookmark from another stream may deliver wrong stitches before an error shows,** which may not be until the checksum. Nothing in a bookmark says which stream it's from.
 
 In a stream that this package packs without marked colors, bookmarks are 768 to 4,096 phrases apart. That's 929 to 5,090 bytes of the stream, or at most 5.3 seconds at 9,600 baud, and 768 to 1,015,936 bytes of the design. So with the last two, you can go back at least 384 steps from the newest. A short design has only the one at its start, and another packer's resets may be anywhere.
+
+### After an error
+**When unpacking ends in an error, forget all of that design's stored bookmarks,** and use the stream's start next time. One that was taken after the damage reads back like any other, but has the wrong position or checksum. Resuming from it would sew wrong stitches and fail every time, even from a clean copy. A power cut or a failed send forgets nothing. The count of steps may include wrong ones too, so have the operator choose where to go on.
+
+A check is unpacking too, since an earlier try may have stored bookmarks from the copy that it refuses. So a controller that stores bookmarks makes all of its checks like this:
+
+```stet file=controller/checking_first.stet
+import local/stitchpack { BookmarkError, Damaged }
+import ./checking { check }
+import ./flash { Flash }
+import ./machine { Stopped }
+import ./taking_up { take_up }
+
+export fn check_or_forget(stream: [u8], edit buffer: [u8], edit flash: Flash) fails Damaged {
+  claim if fails { flash.slots == Flash {}.slots } else { flash == old flash }
+
+  check(stream, edit buffer) catch damage {
+    flash.forget()
+    fail damage
+  }
+}
+
+export fn check_and_take_up(stream: [u8], edit buffer: [u8], edit flash: Flash)
+    fails BookmarkError | Damaged | Stopped {
+  check_or_forget(stream, edit buffer, edit flash)
+  take_up(stream, edit flash)
+}
+```
+
+**If the power fails before the error shows, only checking the stream first keeps wrong stitches out.** The controller then still has the bad bookmark, and even a clean copy sews wrong stitches from it, until that try fails in its turn. So check each copy before you sew any of it. Checking a later copy says nothing about the bookmarks that an unchecked one left.
 
 ### The stored form
 `to_bytes` gives `bookmark_size` bytes, which is 26, and the same ones on any machine. Each number has its lowest byte first.

@@ -333,6 +333,8 @@ inline fn add_around_reset(
 
 // Returns the bookmark of the last reset in the bytes that it has consumed, or else the one that it
 // started from. It can be asked at any time, even after an error or a failed send.
+//
+// One that comes after damage may be wrong, so forget those that you stored if unpacking fails.
 pub fn Decoder.bookmark(self) -> Bookmark {
   claim never allocates
   claim never panics

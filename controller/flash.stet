@@ -22,3 +22,5 @@ pub fn Flash.store(edit self, bookmark: Bookmark) {
   if bookmark.offset <= newest.offset { return }
   @slots[if @slots[0] == newest.to_bytes() { 1 } else { 0 }] = bookmark.to_bytes()
 }
+
+pub fn Flash.forget(edit self) { @slots = [blank; 2] }

@@ -4,12 +4,12 @@ import stitchpack { Damaged, bookmarks, pack }
 import stitchpack/stitch { step_size }
 import ../samples { Colorful, Harm, colorful_bytes }
 import ./bench { Bench }
-import ./checking { check }
+import ./checking_first { check_and_take_up, check_or_forget }
 import ./flash { Flash }
 import ./machine { Machine, Stopped }
 import ./taking_up { take_up }
 
-type Way = only_check | take_up
+type Way = only_check | take_up | check_and_take_up
 type Sewing = Way where it is not :only_check
 data Attempt { way: Way, harm: Harm, step: u16, power: u16? }
 type History = List<Attempt> where it.size <= 5
@@ -21,7 +21,8 @@ fn Way.run(self, stream: [u8], step: Int, power: u16?, edit flash: Flash) -> Lis
   flash.steps_sewn = step + 10
   with Machine = edit bench {
     match self {
-      :only_check => check(stream, edit buffer)
+      :only_check => check_or_forget(stream, edit buffer, edit flash)
+      :check_and_take_up => check_and_take_up(stream, edit buffer, edit flash)
       :take_up => take_up(stream, edit flash)
     }
   }

@@ -11,20 +11,27 @@ export fn take_up(stream: [u8], edit flash: Flash) fails BookmarkError | Damaged
   position = flash.steps_sewn * step_size
   bookmark = flash.bookmark_for(position)
   var decoder = Decoder.resume(bookmark, position), step = [u8(0); step_size]
-  var offset = bookmark.offset, filled = 0
-  loop {
-    // A real controller would ask for the stream from `bookmark.offset` on, and read it as it came.
-    progress = decoder.unpack_some(stream[offset..], edit step[filled..])
-    if progress.consumed == 0 and progress.written == 0 { break }
-    offset += progress.consumed
-    filled += progress.written
-    flash.store(decoder.bookmark())
-    if filled == step_size {
-      sew(step)
-      flash.steps_sewn += 1
-      filled = 0
-    }
-  }
 
-  decoder.finish()
+  // A real controller would ask for the stream from `bookmark.offset` on, and read it as it came.
+  // A copy that was cut short may have nothing there, and then `finish` fails.
+  var offset = min(bookmark.offset, stream.size), filled = 0
+  {
+    loop {
+      progress = decoder.unpack_some(stream[offset..], edit step[filled..])
+      if progress.consumed == 0 and progress.written == 0 { break }
+      offset += progress.consumed
+      filled += progress.written
+      flash.store(decoder.bookmark())
+      if filled == step_size {
+        sew(step)
+        flash.steps_sewn += 1
+        filled = 0
+      }
+    }
+
+    decoder.finish()
+  } catch Damaged(damage) {
+    flash.forget()
+    fail damage
+  }
 }

@@ -35,3 +35,17 @@ test "a copy that ends before the stored bookmark has ended early" {
   expect take_up(clean_stream(), edit flash) fails Stopped {}
   expect take_up(clean_stream()[..each(0, 200, 201)], edit flash) fails Damaged.ended_early
 }
+
+test "if the power fails before the error shows, it takes one more error to recover" {
+  var flash = Flash {}
+  Machine.power = 5020
+  expect take_up(with_noise(clean_stream()), edit flash) fails Stopped {}
+
+  (Machine.power, Machine.sewn) = (Int.max_value(), [])
+  expect take_up(clean_stream(), edit flash) fails Damaged.wrong_checksum(405)
+  expect Machine.sewn.starts_with([0x03, 0xd8, 0x03, 0x28])
+
+  (flash.steps_sewn, Machine.sewn) = (2510, [])
+  take_up(clean_stream(), edit flash)
+  expect Machine.sewn == two_colors()[5000..]
+}
