@@ -66,7 +66,7 @@ import local/stitchpack { Damaged, Decoder }
 import ./machine { Stopped, sew }
 
 // Fails unless the whole stream is sound.
-pub fn check(stream: [u8], edit buffer: [u8]) fails Damaged {
+export fn check(stream: [u8], edit buffer: [u8]) fails Damaged {
   var decoder = Decoder()
   decoder.push(stream, edit buffer, _ => {})
   decoder.finish()

@@ -35,6 +35,10 @@ build controller/checking
 echo "Checking a stream and then sewing it: $stack bytes of stack, including the state"
 [ "$stack" -le 4096 ]
 
+build controller/checking_first
+echo "Checking a stream and then taking it up: $stack bytes of stack, including the state"
+[ "$stack" -lt 4608 ]
+
 for library in controller/taking_up test/memory/resuming test/memory/stepping; do
   build "$library"
   echo "Resuming and storing bookmarks ($library.stet): $stack bytes of stack, including the state"
