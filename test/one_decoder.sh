@@ -1,0 +1,54 @@
+#!/bin/sh
+# Checks that nothing in controller/ takes the room of two decoders, wherever it's called from.
+#
+# The compiler merges a function's frame into its caller's or not, by how many callers it has. So
+# this tries each entry point alone, and then a caller of them all, with each as an entry point too.
+set -eu
+. test/memory/scales.sh
+
+# In these copies, nothing is an entry point unless it's asked for.
+for file in controller/*.stet; do
+  sed 's/^export fn/pub fn/' "$file" > "$out/$(basename "$file")"
+done
+
+# A line for each, such as `checking.check(stream, edit buffer)`.
+grep '^export fn' controller/*.stet |
+  sed 's|^controller/||; s/\.stet:export fn /./; s/: [^,)]*//g; s/).*/)/' > "$out/ways"
+
+# Prints an entry point with this name, which makes the calls on its input.
+entry() {
+  echo "export fn $1(stream: [u8], edit buffer: [u8], edit flash: Flash) -> Bool {"
+  sed 's/.*/  & catch _ { return false }/'
+  echo '  stream.size + buffer.size > flash.steps_sewn'
+  echo '}'
+}
+
+# Weighs the code on its input.
+try() {
+  cat > "$out/entries"
+  {
+    echo 'import ./flash { Flash }'
+    sed -n 's|^  \([a-z_]*\)\.[a-z_]*(.*|import ./\1|p' "$out/entries" | sort -u
+    cat "$out/entries"
+  } > "$out/caller.stet"
+  weigh "$out/caller.stet"
+  echo "$1: $x86 bytes on x86-64, and $arm on ARM"
+  [ "$x86" -lt 4608 ] && [ "$arm" -lt 4608 ]
+}
+
+entry in_turn < "$out/ways" > "$out/in_turn"
+try 'All in turn' < "$out/in_turn"
+
+while read -r way; do
+  echo "$way" | entry alone > "$out/alone"
+  try "Just $way" < "$out/alone"
+  cat "$out/in_turn" "$out/alone" | try '  and all in turn'
+done < "$out/ways"
+
+# Here the package's own calls have other callers too.
+{
+  echo 'import /test/memory/stepping'
+  echo 'import /test/memory/unpacking'
+  cat "$out/in_turn"
+  entry again < "$out/ways"
+} | try 'All in turn, twice, among other decoders'
