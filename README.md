@@ -62,11 +62,13 @@ Every stream ends with four bytes of checksum, the CRC-32 of the packed bytes be
 **Stitches are delivered as they arrive, before the checksum is known.** So a controller that sews as it unpacks may have sewn wrong stitches by the time it gets the error. To avoid that, store the stream and unpack it twice, throwing the stitches away the first time:
 
 ```stet file=controller/checking.stet
+import hint
 import local/stitchpack { Damaged, Decoder }
 import ./machine { Stopped, sew }
 
 // Fails unless the whole stream is sound.
 export fn check(stream: [u8], edit buffer: [u8]) fails Damaged {
+  hint.no_inline()
   var decoder = Decoder()
   decoder.push(stream, edit buffer, _ => {})
   decoder.finish()
@@ -74,14 +76,20 @@ export fn check(stream: [u8], edit buffer: [u8]) fails Damaged {
 
 export fn check_and_sew(stream: [u8], edit buffer: [u8]) fails Damaged | Stopped {
   check(stream, edit buffer)
+  sew_all(stream, edit buffer)
+}
 
+fn sew_all(stream: [u8], edit buffer: [u8]) {
+  hint.no_inline()
   var decoder = Decoder()
   decoder.push(stream, edit buffer, sew)
   decoder.finish()
 }
 ```
 
-That still fits in four kilobytes, and either pass can take the stream in pieces. Give the check every byte that you stored. Damage can, very rarely, look like an earlier end with a right checksum, and then only the bytes that are left over show it. `push` reports those, but `unpack_some` leaves them to you.
+**Give each decoder a function of its own, and begin that with `hint.no_inline()`.** A decoder takes its room for as long as its function runs, and the compiler may otherwise merge that function into its caller. So don't call `check` from a function that has a decoder, even before the decoder is made. Written as above, the two passes take the room of one, wherever else you call them from.
+
+On x86-64 that still fits in four kilobytes, and either pass can take the stream in pieces. Give the check every byte that you stored. Damage can, very rarely, look like an earlier end with a right checksum, and then only the bytes that are left over show it. `push` reports those, but `unpack_some` leaves them to you.
 
 ## Taking up a design part way
 A *position* counts the design's bytes, and an *offset* the packed stream's, each from 0. A stream has a bookmark at its start, `Bookmark.start()`, and one for each reset. Each has a `position` and an `offset`.
@@ -122,6 +130,7 @@ pub fn Flash.forget(edit self) { @slots = [blank; 2] }
 ```
 
 ```stet file=controller/taking_up.stet
+import hint
 import local/stitchpack { BookmarkError, Damaged, Decoder }
 import local/stitchpack/stitch { step_size }
 import ./flash { Flash }
@@ -131,6 +140,7 @@ import ./machine { Stopped, sew }
 export fn take_up(stream: [u8], edit flash: Flash) fails BookmarkError | Damaged | Stopped {
   claim if fails Damaged(_) { flash.slots == Flash {}.slots }
 
+  hint.no_inline()
   flash.steps_sewn = max(flash.steps_sewn - 10, 0)
   position = flash.steps_sewn * step_size
   bookmark = flash.bookmark_for(position)

@@ -1,3 +1,4 @@
+import hint
 import stitchpack { BookmarkError, Damaged, Decoder }
 import stitchpack/stitch { step_size }
 import ./flash { Flash }
@@ -7,6 +8,7 @@ import ./machine { Stopped, sew }
 export fn take_up(stream: [u8], edit flash: Flash) fails BookmarkError | Damaged | Stopped {
   claim if fails Damaged(_) { flash.slots == Flash {}.slots }
 
+  hint.no_inline()
   flash.steps_sewn = max(flash.steps_sewn - 10, 0)
   position = flash.steps_sewn * step_size
   bookmark = flash.bookmark_for(position)
