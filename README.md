@@ -105,8 +105,9 @@ import local/stitchpack { Bookmark, bookmark_size }
 
 const blank = [u8(0xff); bookmark_size]
 
-// What survives a power cut. Blank it before each new design.
-pub data Flash { steps_sewn: Int = 0, slots: [[u8; bookmark_size]; 2] = [blank; 2] }
+// What survives a power cut. Blank it before each new design. Two slots are for the newest
+// bookmarks, and the third is for the color's, if you keep that.
+pub data Flash { steps_sewn: Int = 0, slots: [[u8; bookmark_size]; 3] = [blank; 3] }
 
 // Returns the last bookmark at or before the position. A slot may be blank, or half written.
 pub fn Flash.bookmark_for(self, position: Int) -> Bookmark {
@@ -126,7 +127,17 @@ pub fn Flash.store(edit self, bookmark: Bookmark) {
   @slots[if @slots[0] == newest.to_bytes() { 1 } else { 0 }] = bookmark.to_bytes()
 }
 
-pub fn Flash.forget(edit self) { @slots = [blank; 2] }
+pub fn Flash.forget(edit self) { @slots = [blank; 3] }
+
+pub fn Flash.color(self) -> Bookmark? {
+  Bookmark.from_bytes(@slots[2]) catch _ { none }
+}
+
+// The other slots only ever hold bookmarks from within the color that's kept.
+pub fn Flash.start_color(edit self, bookmark: Bookmark) {
+  @forget()
+  @slots[2] = bookmark.to_bytes()
+}
 ```
 
 ```stet file=controller/taking_up.stet
