@@ -1,4 +1,6 @@
-import stitchpack { pack }
+import stitchpack { Bookmark, bookmarks, pack }
+import ../plain
+import ../samples { Colorful, colorful_bytes }
 import ./bench { Bench }
 import ./cases { change, zigzag }
 import ./machine { Machine }
@@ -29,4 +31,42 @@ test "it keeps each color's bookmark in turn, and never the ratio's" {
   Machine.power = Int.max_value()
   sew_colors(stream, edit flash)
   expect flash.kept() == (804_004, 6308) and Machine.sewn == design
+}
+
+// Where the operator goes before the next stretch of sewing, and how long the power then lasts.
+type Move = carry_on | back(steps: u8) | color_again | anywhere(u16) | forget
+type Power = brief(u8) | long(u16)
+type Stretches = List<(Move, Power)> where it.size <= 8
+
+test "wherever it starts and stops, it has the bookmark of the color that it's in" (
+  patches: Colorful,
+  stretches: Stretches,
+) {
+  design = colorful_bytes(patches)
+  (stream, steps) = (pack(design, marked_colors: true), design.size / step_size)
+  (marks, changes) = (bookmarks(stream), plain.color_changes(design))
+  var flash = Flash {}
+  for (move, power) in stretches {
+    match move {
+      :carry_on => {}
+      :back(count) => flash.steps_sewn = max(flash.steps_sewn - count, 0)
+      :color_again => flash.steps_sewn = (flash.color() else Bookmark.start()).position / step_size
+      :anywhere(step) => flash.steps_sewn = step % (steps + 1)
+      :forget => flash.forget()
+    }
+
+    from = flash.steps_sewn * step_size
+    Machine.sewn = []
+    Machine.power = match power {
+      :brief(bytes) => Int(bytes) % 12
+      :long(bytes) => Int(bytes)
+    }
+
+    sew_colors(stream, edit flash) catch Stopped(_) {}
+    to = flash.steps_sewn * step_size
+    start = changes.filter(position => position <= to).last() else 0
+    expect Machine.sewn == design[from..to]
+    expect (flash.color() else Bookmark.start())
+      == marks.first_where(mark => mark.position == start)
+  }
 }

@@ -5,11 +5,12 @@ import stitchpack/stitch { step_size }
 import ../samples { Colorful, Harm, colorful_bytes }
 import ./bench { Bench }
 import ./checking_first { check_and_take_up, check_or_forget }
+import ./colors { sew_colors }
 import ./flash { Flash }
 import ./machine { Machine, Stopped }
 import ./taking_up { take_up }
 
-type Way = only_check | take_up | check_and_take_up
+type Way = only_check | take_up | check_and_take_up | sew_colors
 type Sewing = Way where it is not :only_check
 data Attempt { way: Way, harm: Harm, step: u16, power: u16? }
 type History = List<Attempt> where it.size <= 5
@@ -18,12 +19,13 @@ type History = List<Attempt> where it.size <= 5
 fn Way.run(self, stream: [u8], step: Int, power: u16?, edit flash: Flash) -> List<u8> {
   var buffer = [u8(0); 64], bench = Bench {}
   if power is some(bytes) { bench.power = bytes }
-  flash.steps_sewn = step + 10
+  flash.steps_sewn = if self is :sew_colors { step } else { step + 10 }
   with Machine = edit bench {
     match self {
       :only_check => check_or_forget(stream, edit buffer, edit flash)
       :check_and_take_up => check_and_take_up(stream, edit buffer, edit flash)
       :take_up => take_up(stream, edit flash)
+      :sew_colors => sew_colors(stream, edit flash)
     }
   }
 
