@@ -17,7 +17,8 @@ None.
 11. A stream with marked colors has exactly one bookmark at each change of color, and resuming there delivers that step first.
 12. A design with no change of color packs to the same bytes, marked or not.
 13. Once the documented controller has reported a stream's damage, a clean copy sews the right stitches from any position.
-14. No documented way to check, sew or take up a design takes the room of two decoders, wherever else I call its parts from.
+14. No documented way to check, sew, take up a design or keep a color's bookmark takes the room of two decoders, wherever else I call its parts from.
+15. The documented way to keep a color's bookmark misses no change of color, and never uses the heap.
 
 ## Other rules
 - A stream ends with four bytes, lowest first: the CRC-32 of all the bytes before them. An encoder isn't finished until it has written all four, nor a decoder until it has read them and they match.

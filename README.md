@@ -94,7 +94,7 @@ On x86-64 that still fits in four kilobytes, and either pass can take the stream
 ## Taking up a design part way
 A *position* counts the design's bytes, and an *offset* the packed stream's, each from 0. A stream has a bookmark at its start, `Bookmark.start()`, and one for each reset. Each has a `position` and an `offset`.
 
-- `decoder.bookmark()` gives that of the last reset in the bytes that it has consumed, or else the one that it started from. You can ask at any time, even after an error or a failed send, but one that comes after damage may be wrong. It may be ahead of what you've sewn, and one call can pass several.
+- `decoder.bookmark()` gives that of the last reset in the bytes that it has consumed, or else the one that it started from. You can ask at any time, even after an error or a failed send, but one that comes after damage may be wrong. It may be ahead of what you've sewn, though never of the next byte that the decoder will write, and one call can pass several.
 - `Decoder.resume(bookmark, position)` delivers the design from that position on, even within a step. Give it the stream from `bookmark.offset` on. It still checks the whole stream's checksum, and its errors count offsets from the whole stream's start.
 - A position before the bookmark's fails at once with `before_bookmark`. One past the design's end fails with `too_short` and the design's size, once the checksum has matched.
 
@@ -265,18 +265,74 @@ To sew a color again with no wait, ask for marked colors, by `Encoder(marked_col
 
 A change of color is the step `80 03`, at an even position. The encoder ends its phrase just before that step and writes a reset, unless the position is 0 or it resets there anyway. So each color has the codes that it would have if it were packed alone, and a design with no change of color packs to the same bytes, marked or not.
 
-```stet
-import local/stitchpack { Bookmark, Decoder, bookmarks, pack }
+This controller keeps the current color's bookmark as it sews, with one decoder and no heap, and misses no change of color. Use it in place of `take_up`, for the whole design. It sews from `flash.steps_sewn`, so lower that first to go back. To go back before the color that it has kept, it has to read the stream from its start.
+
+```stet file=controller/colors.stet
+import cost
+import hint
+import local/stitchpack { Bookmark, BookmarkError, Damaged, Decoder }
 import local/stitchpack/stitch { Step, step_size }
+import ./flash { Flash }
+import ./machine { Stopped, sew }
 
-// The ratio still adds bookmarks of its own, and those may fall within a step.
-fn starts_color(stream: [u8], bookmark: Bookmark) -> Bool {
-  if bookmark.position % step_size != 0 { return false }
+// Sews a marked stream from `flash.steps_sewn` to its end, and keeps the color's bookmark.
+export fn sew_colors(stream: [u8], edit flash: Flash) fails BookmarkError | Damaged | Stopped {
+  claim cost.memory() == 0
+  claim if fails Damaged(_) { flash.slots == Flash {}.slots }
 
-  var decoder = Decoder.resume(bookmark, bookmark.position), step = [u8(0); step_size]
-  progress = decoder.unpack_some(stream[bookmark.offset..], edit step)
-  progress.written == step_size and step == Step.next_color.to_bytes()
+  hint.no_inline()
+  position = flash.steps_sewn * step_size
+  if not (flash.color() is some(color) and color.position <= position) {
+    flash.start_color(Bookmark.start())
+  }
+
+  // It looks at every step from the bookmark on, since the decoder's own skipping could pass a
+  // change of color. The ratio adds bookmarks too, and those may fall within a step.
+  var bookmark = flash.bookmark_for(position), at = bookmark.position.round_up(step_size)
+  var decoder = Decoder.resume(bookmark, at), step = [u8(0); step_size]
+  var offset = min(bookmark.offset, stream.size), filled = 0
+  {
+    loop {
+      // Ask between a step's two bytes. Before them, the decoder may not have reached the step's
+      // bookmark, and after them it may have reached the next one.
+      progress = decoder.unpack_some(stream[offset..], edit step[filled..filled + 1])
+      if progress.consumed == 0 and progress.written == 0 { break }
+      offset += progress.consumed
+      filled += progress.written
+      if filled == 1 { bookmark = decoder.bookmark() }
+      if filled < step_size { continue }
+
+      if step == Step.next_color.to_bytes() and bookmark.position == at {
+        flash.start_color(bookmark)
+      } else {
+        flash.store(bookmark)
+      }
+
+      if at >= position {
+        sew(step)
+        flash.steps_sewn += 1
+      }
+
+      at += step_size
+      filled = 0
+    }
+
+    decoder.finish()
+    if at < position { fail Damaged.too_short(at + filled) }
+  } catch Damaged(damage) {
+    flash.forget()
+    fail damage
+  }
 }
+```
+
+```stet
+import local/stitchpack { Bookmark, bookmarks, pack }
+import local/stitchpack/stitch { Step, step_size }
+import ./controller/bench { Bench }
+import ./controller/colors { sew_colors }
+import ./controller/flash { Flash }
+import ./controller/machine { Machine, Stopped }
 
 fn main() {
   // Three colors of zigzag, of which the second is long enough for a bookmark of its own.
@@ -289,15 +345,25 @@ fn main() {
 
   stream = pack(design, marked_colors: true)
   found = bookmarks(stream)
-  colors = found.filter(bookmark => starts_color(stream, bookmark))
   Console.print("{found.map(bookmark => bookmark.position)}")  // [0, 4000, 716898, 804002]
-  Console.print("{colors.map(bookmark => bookmark.position)}")  // [4000, 804002]
+
+  // It stops late in the second color, and sews that color again.
+  var flash = Flash {}, bench = Bench { power: 800_000 }
+  with Machine = edit bench { sew_colors(stream, edit flash) catch Stopped(_) {} }
+
+  color = flash.color() else Bookmark.start()
+  Console.print("{color.position} at {color.offset}")  // 4000 at 201
+
+  flash.steps_sewn = color.position / step_size
+  bench = Bench {}
+  with Machine = edit bench { sew_colors(stream, edit flash) }
+  Console.print("{bench.sewn == design[4000..]}")  // true
 }
 ```
 
 **How large it can get.** An unmarked stream takes at most 5/4 of its design's size, plus a 600th, plus 8 bytes. A marked one takes at most that plus a byte for each change of color, and never more than 27/16 of the design's size, plus 6 bytes. So if you set room aside without counting the changes, use the second. A design of nothing but changes comes within 2 bytes of it. Each color has to learn its stitches again, so short colors that are alike can pack far worse than they do unmarked.
 
-**How close its bookmarks can be.** Two changes in a row have bookmarks one step apart, which is 3 or 4 bytes of the stream. If the ratio slips just before a change, two can be only 1 byte of the design apart, and 2 of the stream. They're at most 4,096 phrases apart, as in any stream that this package packs. So a controller can't count on its last two to go back 384 steps, or to have the color's start. Keep the color's bookmark as well, or list them all beforehand.
+**How close its bookmarks can be.** Two changes in a row have bookmarks one step apart, which is 3 or 4 bytes of the stream. If the ratio slips just before a change, two can be only 1 byte of the design apart, and 2 of the stream. They're at most 4,096 phrases apart, as in any stream that this package packs. So a controller can't count on its last two to go back 384 steps, or to have the color's start. Keep the color's bookmark as well, as `sew_colors` does.
 
 ## When it starts afresh
 Once the dictionary is full, the encoder judges each window of 32 phrases. It signals a reset if the window covered less than 7/8 of the bytes that the average window has since the last reset, if its codes saved nothing, or if the dictionary has been used for 4,096 phrases. With marked colors it also resets at each change of color, and the counts start again there.
@@ -369,7 +435,7 @@ The compiler checks that an encoder or a decoder never allocates, unless your cl
 - Blank memory isn't read as a bookmark.
 - How far apart bookmarks are, and how close.
 - Each marked color has the codes that it would have alone. The model starts afresh at each, but that isn't stated as a claim.
-- The controller above resumes where it should, and `starts_color` finds the colors. test/readme.sh runs this page's programs, and checks that the files it shows are the ones that are tested.
+- The controllers above sew the right stitches, also from a clean copy after damage, and `sew_colors` misses no change of color. Those tests draw designs, damage and power cuts. test/readme.sh runs this page's programs, and checks that the files it shows are the ones that are tested.
 - How well designs pack, and how soon a new pattern recovers from an old one.
 - The speed. test/large.stet takes 30 MB each of stitches, noise and three extreme inputs there and back, lists their bookmarks and resumes them, against the clock. So it does with marked colors, for stitches, noise and two extremes of their own.
 

@@ -105,6 +105,7 @@ type CodeDecoder {
     @stage,
   )
   claim @last_reset.received.is_prefix_of(@received) and @last_reset.follows(@start.mark)
+  claim @last_reset.position <= @position
   // It skips just the bytes before its position.
   claim @first_wanted == @start.position
   claim @position == @start.mark.position + @skipped.size + @delivered.size
@@ -339,6 +340,9 @@ pub fn Decoder.bookmark(self) -> Bookmark {
   claim never allocates
   claim never panics
   claim result.mark() == @start.mark.last_in(@received)
+
+  // So a caller that takes one byte at a time can see the bookmark at each step.
+  claim result.position <= @start.position + @delivered.size
 
   proof has_last_mark(self)
   Reset { position, reader, .. } = @codes.last_reset

@@ -1,3 +1,4 @@
+import cost
 import hint
 import stitchpack { Bookmark, BookmarkError, Damaged, Decoder }
 import stitchpack/stitch { Step, step_size }
@@ -6,39 +7,50 @@ import ./machine { Stopped, sew }
 
 // Sews a marked stream from `flash.steps_sewn` to its end, and keeps the color's bookmark.
 export fn sew_colors(stream: [u8], edit flash: Flash) fails BookmarkError | Damaged | Stopped {
+  claim cost.memory() == 0
+  claim if fails Damaged(_) { flash.slots == Flash {}.slots }
+
   hint.no_inline()
   position = flash.steps_sewn * step_size
-  var bookmark = flash.bookmark_for(position)
-  var decoder = Decoder.resume(bookmark, position), step = [u8(0); step_size]
-  var offset = bookmark.offset, filled = 0
-  loop {
-    progress = decoder.unpack_some(stream[offset..], edit step[filled..])
-    if progress.consumed == 0 and progress.written == 0 { break }
-    offset += progress.consumed
-    filled += progress.written
-    if decoder.bookmark() != bookmark {
-      bookmark = decoder.bookmark()
-      if starts_color(stream, bookmark) {
+  if not (flash.color() is some(color) and color.position <= position) {
+    flash.start_color(Bookmark.start())
+  }
+
+  // It looks at every step from the bookmark on, since the decoder's own skipping could pass a
+  // change of color. The ratio adds bookmarks too, and those may fall within a step.
+  var bookmark = flash.bookmark_for(position), at = bookmark.position.round_up(step_size)
+  var decoder = Decoder.resume(bookmark, at), step = [u8(0); step_size]
+  var offset = min(bookmark.offset, stream.size), filled = 0
+  {
+    loop {
+      // Ask between a step's two bytes. Before them, the decoder may not have reached the step's
+      // bookmark, and after them it may have reached the next one.
+      progress = decoder.unpack_some(stream[offset..], edit step[filled..filled + 1])
+      if progress.consumed == 0 and progress.written == 0 { break }
+      offset += progress.consumed
+      filled += progress.written
+      if filled == 1 { bookmark = decoder.bookmark() }
+      if filled < step_size { continue }
+
+      if step == Step.next_color.to_bytes() and bookmark.position == at {
         flash.start_color(bookmark)
       } else {
         flash.store(bookmark)
       }
-    }
 
-    if filled == step_size {
-      sew(step)
-      flash.steps_sewn += 1
+      if at >= position {
+        sew(step)
+        flash.steps_sewn += 1
+      }
+
+      at += step_size
       filled = 0
     }
+
+    decoder.finish()
+    if at < position { fail Damaged.too_short(at + filled) }
+  } catch Damaged(damage) {
+    flash.forget()
+    fail damage
   }
-
-  decoder.finish()
-}
-
-fn starts_color(stream: [u8], bookmark: Bookmark) -> Bool {
-  if bookmark.position % step_size != 0 { return false }
-
-  var decoder = Decoder.resume(bookmark, bookmark.position), step = [u8(0); step_size]
-  progress = decoder.unpack_some(stream[bookmark.offset..], edit step)
-  progress.written == step_size and step == Step.next_color.to_bytes()
 }

@@ -33,6 +33,28 @@ test "it keeps each color's bookmark in turn, and never the ratio's" {
   expect flash.kept() == (804_004, 6308) and Machine.sewn == design
 }
 
+test "it can start from a bookmark that splits a step" {
+  design = zigzag(200_000)
+  stream = pack(design, marked_colors: true)
+  var flash = Flash {}
+  Machine.power = 713_090
+  expect sew_colors(stream, edit flash) fails Stopped {}
+  expect flash.bookmark_for(713_090).position == 713_089
+
+  Machine.power = Int.max_value()
+  sew_colors(stream, edit flash)
+  expect Machine.sewn == design and flash.kept() == (0, 0)
+}
+
+test "a position past the design's end is an error" {
+  var flash = Flash { steps_sewn: 4 }
+  expect sew_colors(
+    pack(zigzag(1) + change + [0x80], marked_colors: true),
+    edit flash,
+  ) fails Damaged.too_short(7)
+  expect Machine.sewn == [] and flash.kept() is none
+}
+
 // Where the operator goes before the next stretch of sewing, and how long the power then lasts.
 type Move = carry_on | back(steps: u8) | color_again | anywhere(u16) | forget
 type Power = brief(u8) | long(u16)

@@ -39,6 +39,10 @@ build controller/checking_first
 echo "Checking a stream and then taking it up: $stack bytes of stack, including the state"
 [ "$stack" -lt 4608 ]
 
+build controller/colors
+echo "Keeping the color's bookmark: $stack bytes of stack, including the state"
+[ "$stack" -lt 4608 ]
+
 for library in controller/taking_up test/memory/resuming test/memory/stepping; do
   build "$library"
   echo "Resuming and storing bookmarks ($library.stet): $stack bytes of stack, including the state"
