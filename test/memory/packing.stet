@@ -20,3 +20,5 @@ export fn push(edit encoder: Encoder, piece: [u8], edit buffer: [u8]) fails Jamm
 export fn finish(edit encoder: Encoder, edit buffer: [u8]) fails Jammed {
   encoder.finish(edit buffer, send)
 }
+
+export fn is_finished(encoder: Encoder) -> Bool { encoder.is_finished() }

@@ -21,3 +21,9 @@ export fn store_bookmark(decoder: Decoder) fails Jammed { send(decoder.bookmark(
 export fn read_bookmark(stored: [u8]) -> Bookmark fails BookmarkError {
   Bookmark.from_bytes(stored)
 }
+
+export fn start_at(bookmark: Bookmark, position: Int) -> Decoder fails BookmarkError {
+  Decoder.resume(bookmark, position)
+}
+
+export fn is_finished(decoder: Decoder) -> Bool { decoder.is_finished() }
