@@ -8,7 +8,7 @@ None.
 2. I get the same packed bytes however I cut the input, and however small my output buffer is.
 3. A stream that ends early or uses an impossible code is reported as an error, and never passes for a whole design.
 4. No input, however damaged, crashes or hangs my controller. Nor does a forged bookmark.
-5. The encoder and the decoder each work in 4,096 bytes, stack included, and never use the heap, even while a decoder gives bookmarks or resumes. That leaves out my buffers, the bookmarks that I keep, the code and any table that never changes.
+5. A coder's state and the stack of its own calls fit in 4,096 bytes together, by the compiler's limit, on both x86-64 and 64-bit ARM. It never uses the heap, even while a decoder gives bookmarks or resumes. That leaves out my own functions' frames, my buffers, the bookmarks that I keep, the code and any table that never changes.
 6. When the ratio slips, the encoder starts afresh, and an old pattern never spoils the packing of a new one for long.
 7. Tens of megabytes take seconds at most.
 8. If any one bit of a packed stream is flipped, unpacking all of it ends in an error, however it's cut.
@@ -21,6 +21,7 @@ None.
 15. The documented way to keep a color's bookmark misses no change of color, and never uses the heap.
 
 ## Other rules
+- `check_and_sew` and `take_up`, as README.md shows them, each have to fit in 4,096 bytes on x86-64, with their own frames. Any documented controller has to stay below 4,608 there.
 - A stream ends with four bytes, lowest first: the CRC-32 of all the bytes before them. An encoder isn't finished until it has written all four, nor a decoder until it has read them and they match.
 - A stream with fewer than four of those bytes has ended early, whatever they are. So has an empty stream, and one that was packed before there were checksums.
 - An empty design packs to six bytes.

@@ -1,7 +1,9 @@
 # stitchpack
 Packs and unpacks an embroidery machine's needle moves, in whatever pieces they arrive, in four kilobytes of working memory. It's a Lempel-Ziv coder (LZW) with 766 dictionary entries and codes that widen from 9 bits to 10. It takes any bytes, and stitch.stet has a two-byte stitch format that packs well.
 
-Add it to your project with `stet add PATH/TO/stitchpack local/stitchpack`.
+**The four kilobytes are for one coder: its state and the stack of its own calls. Your own functions' frames come on top.** Of 4,096 bytes, an encoder leaves you at least 80, and a decoder at least 136 on x86-64 or 72 on 64-bit ARM. One small helper function can take more than that, so [weigh your controller](#memory).
+
+Add it to your project with `stet add PATH/TO/stitchpack local/stitchpack`. This first example is for a computer, since it holds both coders at once and uses the heap.
 
 ```stet
 import local/stitchpack { Decoder, Encoder }
@@ -89,7 +91,7 @@ fn sew_all(stream: [u8], edit buffer: [u8]) {
 
 **Give each decoder a function of its own, and begin that with `hint.no_inline()`.** A decoder takes its room for as long as its function runs, and the compiler may otherwise merge that function into its caller. So don't call `check` from a function that has a decoder, even before the decoder is made. Written as above, the two passes take the room of one, wherever else you call them from.
 
-On x86-64 that still fits in four kilobytes, and either pass can take the stream in pieces. Give the check every byte that you stored. Damage can, very rarely, look like an earlier end with a right checksum, and then only the bytes that are left over show it. `push` reports those, but `unpack_some` leaves them to you.
+This controller fits in four kilobytes, and either pass can take the stream in pieces. Give the check every byte that you stored. Damage can, very rarely, look like an earlier end with a right checksum, and then only the bytes that are left over show it. `push` reports those, but `unpack_some` leaves them to you.
 
 ## Taking up a design part way
 A *position* counts the design's bytes, and an *offset* the packed stream's, each from 0. A stream has a bookmark at its start, `Bookmark.start()`, and one for each reset. Each has a `position` and an `offset`.
@@ -368,15 +370,88 @@ fn main() {
 ## When it starts afresh
 Once the dictionary is full, the encoder judges each window of 32 phrases. It signals a reset if the window covered less than 7/8 of the bytes that the average window has since the last reset, if its codes saved nothing, or if the dictionary has been used for 4,096 phrases. With marked colors it also resets at each change of color, and the counts start again there.
 
-## Memory and speed
+## Memory
+A coder's state and the stack of its own calls fit in 4,096 bytes together, on both x86-64 and 64-bit ARM. That leaves out your own functions' frames, your buffers, the bookmarks that you keep, the code, and the checksum's 8 KB of tables, which never change.
+
+Each size here is in bytes, and each stack is the compiler's limit for any path, with a closure that sends the bytes on and may fail. The compiler lays out the calls by which of them you use, so the rows for only some give the worst case.
+
+| | State | Its calls on x86-64 | Left for you | Its calls on ARM | Left for you |
+|-|-|-|-|-|-|
+| Encoder, with all its calls in use | 3,456 | 528 | 112 | 528 | 112 |
+| Encoder, with only some | 3,456 | 560 | 80 | 560 | 80 |
+| Decoder, with all its calls in use | 3,512 | 448 | 136 | 480 | 104 |
+| Decoder, with only some | 3,512 | 448 | 136 | 512 | 72 |
+
+These are the limits for whole controllers, with the coder's state and their own frames. Each is for that file and what it imports, and other callers can shift it.
+
+| Controller | x86-64 | ARM |
+|-|-|-|
+| controller/checking.stet: `check_and_sew` and `check` | 4,080 | 4,032 |
+| controller/taking_up.stet: `take_up` | 4,080 | 4,080 |
+| controller/checking_first.stet: `check_and_take_up` and `check_or_forget`, with those above | 4,096 | 4,112 |
+| controller/colors.stet: `sew_colors` | 4,144 | 4,144 |
+| test/memory/streaming.stet: a whole stream either way, with no helper | 4,048 | 4,048 |
+| test/memory/resuming.stet: resuming by `push`, and storing bookmarks | 4,064 | 4,128 |
+| test/memory/stepping.stet: the same by `unpack_some` | 4,000 | 4,064 |
+| test/memory/helped_decoder.stet: a decoder that's fed through one helper | 4,320 | 4,432 |
+| test/memory/helped_encoder.stet: an encoder with two helpers | 4,464 | 4,544 |
+
+So even small helpers cost about 270 to 500 bytes, over streaming with none. These are the last two, where `send` calls a port as `sew` does:
+
+```stet file=test/memory/helped_decoder.stet
+import local/stitchpack { Damaged, Decoder }
+import ./line { Jammed, send }
+
+fn feed(edit decoder: Decoder, bytes: [u8], edit buffer: [u8]) {
+  for piece in bytes.chunks(16) { decoder.push(piece, edit buffer, send) }
+}
+
+export fn run(a: [u8], b: [u8], edit buffer: [u8]) fails Jammed | Damaged {
+  var decoder = Decoder()
+  feed(edit decoder, a, edit buffer)
+  feed(edit decoder, b, edit buffer)
+  decoder.finish()
+}
+```
+
+```stet file=test/memory/helped_encoder.stet
+import local/stitchpack { Encoder }
+import local/stitchpack/stitch { Step }
+import ./line { Jammed, send }
+
+fn put(edit encoder: Encoder, bytes: [u8], edit buffer: [u8]) {
+  encoder.push(bytes, edit buffer, send)
+}
+
+fn put_color(edit encoder: Encoder, color: [u8], edit buffer: [u8]) {
+  put(edit encoder, Step.trim.to_bytes(), edit buffer)
+  put(edit encoder, Step.next_color.to_bytes(), edit buffer)
+  for piece in color.chunks(16) { put(edit encoder, piece, edit buffer) }
+}
+
+export fn run(a: [u8], b: [u8], edit buffer: [u8]) fails Jammed {
+  var encoder = Encoder(marked_colors: true)
+  put_color(edit encoder, a, edit buffer)
+  put_color(edit encoder, b, edit buffer)
+  encoder.finish(edit buffer, send)
+}
+```
+
+### Weighing your own controller
+Mark its entry points `export fn`, and build it as a C library for your processor, which is `x86_64-linux-gnu` or `aarch64-linux-gnu`. Any machine can build for either, since nothing is run. The header then has the limit for its deepest call:
+
+    stet build --lib c --target aarch64-linux-gnu controller/taking_up.stet -o tmp/weighed
+    grep 'define.*own_stack' tmp/weighed/taking_up.h
+
+That counts a coder that's in a local variable, so add the state of one that you keep elsewhere. Add whatever isn't written in Stet too: the C that calls it, your ports' operations, the C library and any interrupt handler. Weigh it again after each change, and for the build that you ship, use `stet release` in place of `stet build`.
+
+## Speed
 These were measured on x86-64, on one core at 2.1 GHz. Each speed is the median of 11 runs, on a machine whose runs vary by a tenth or more.
 
-| | State | Stack in a call | Straight designs | Curved designs | Noise |
-|-|-|-|-|-|-|
-| Encoder | 3,456 bytes | up to 528 bytes | 370 MB/s | 145 MB/s | 50 MB/s |
-| Decoder | 3,512 bytes | up to 448 bytes | 845 MB/s | 535 MB/s | 175 MB/s |
-
-The stack is the compiler's limit for any path, with a closure that sends the bytes on and may fail. The whole functions in test/memory/, which stream through an encoder or a decoder in a local variable, take up to 4,064 bytes, state included, even those that resume and store bookmarks. `take_up` above takes 4,080, with its step and its bookmarks. The four kilobytes leave out your buffers, the bookmarks that you keep, the code, and the checksum's 8 KB of tables, which never change.
+| | Straight designs | Curved designs | Noise |
+|-|-|-|-|
+| Encoder | 370 MB/s | 145 MB/s | 50 MB/s |
+| Decoder | 845 MB/s | 535 MB/s | 175 MB/s |
 
 In runs side by side with the version that had none, the checksum cost 1 to 3% of the speed of packing, and 7 to 11% of that of unpacking. The table's speeds are from before there were bookmarks. Side by side, bookmarks cost 1 to 4% of the speed of unpacking, about 6% with pieces of 16 bytes, and about 10% with pieces of a single step. Listing them reads about 20 MB of packed stitches a second.
 
@@ -430,7 +505,8 @@ The compiler checks that an encoder or a decoder never allocates, unless your cl
 - It isn't proved that the model matches format.stet and this page. The tests compare the package with a second version of the format, and with streams that were worked by hand.
 
 ## What's only tested
-- Each one's state and stack fit in 4,096 bytes together. test/memory.sh checks that against the compiler's limit for the deepest call, on the machine that runs it, and weighs `check_and_sew`, `take_up` and two more controllers that resume too. It leaves out your closure.
+- Each coder's state and its own calls fit in 4,096 bytes together, and the sizes under "Memory" hold. test/memory.sh checks both tables against the compiler's limits for both processors, with all of a coder's calls and with each alone. Other mixes of them were weighed by hand. Nothing has been run on ARM.
+- No function in controller/ takes the room of two decoders. test/one_decoder.sh weighs each with and without other callers.
 - A stream can't be continued after your closure has failed.
 - Blank memory isn't read as a bookmark.
 - How far apart bookmarks are, and how close.
