@@ -12,7 +12,7 @@ None.
 6. When the ratio slips, the encoder starts afresh, and an old pattern never spoils the packing of a new one for long.
 7. Tens of megabytes take seconds at most.
 8. If any one bit of a packed stream is flipped, unpacking all of it ends in an error, however it's cut.
-9. Resuming from any bookmark of a stream delivers exactly what unpacking from the start delivers from that position on, and ends in the same way, apart from `too_short`, however the stream is cut or damaged.
+9. Resuming from any bookmark of a stream delivers exactly what unpacking from the start delivers from that position on, and ends in the same way, apart from `too_short`, however the stream is cut or damaged. The bookmark has to be from those very bytes, since later damage before its offset isn't seen.
 10. A stored bookmark reads back the same, and one with a flipped bit is refused.
 11. A stream with marked colors has exactly one bookmark at each change of color, and resuming there delivers that step first.
 12. A design with no change of color packs to the same bytes, marked or not.
@@ -37,7 +37,7 @@ None.
 - Listing a damaged stream's bookmarks fails as unpacking it would. Of the calls for bookmarks, only that one uses the heap.
 - Reading a stored bookmark fails with `bad_bookmark` for the wrong size, blank memory or a flipped bit. So it does for a position or an offset of 2^62 or more, which only a forged bookmark can lead to, and which could make a decoder's counts overflow.
 - Resuming at a position before the bookmark's, such as a negative one, fails at once with `before_bookmark`.
-- A resumed decoder checks the whole stream's checksum, and counts offsets from the whole stream's start. The bytes that it skips need no room in the output.
+- A resumed decoder carries the checksum on from its bookmark's. It never reads the bytes before that, so it can finish although they're damaged. It counts offsets from the whole stream's start. The bytes that it skips need no room in the output.
 - A position at the design's very end delivers nothing, and is no error. A later one fails with `too_short` and the design's size, once the checksum has been read and matches. The decoder is then never finished, and all further input, and `finish`, fail with the same error.
 - A change of color is the bytes `80 03` at an even position, counted from the design's start, even if they come in different pieces. A design may end in a lone `80`, which is packed like any other byte.
 - With marked colors, the phrase ends just before each change of color, and one reset follows it, even if the ratio slips at that very position. There's none at position 0. Each color then has the codes that it would have if it were packed alone.

@@ -97,7 +97,8 @@ This controller fits in four kilobytes, and either pass can take the stream in p
 A *position* counts the design's bytes, and an *offset* the packed stream's, each from 0. A stream has a bookmark at its start, `Bookmark.start()`, and one for each reset. Each has a `position` and an `offset`.
 
 - `decoder.bookmark()` gives that of the last reset in the bytes that it has consumed, or else the one that it started from. You can ask at any time, even after an error or a failed send, but one that comes after damage may be wrong. It may be ahead of what you've sewn, though never of the next byte that the decoder will write, and one call can pass several.
-- `Decoder.resume(bookmark, position)` delivers the design from that position on, even within a step. Give it the stream from `bookmark.offset` on. It still checks the whole stream's checksum, and its errors count offsets from the whole stream's start.
+- `Decoder.resume(bookmark, position)` delivers the design from that position on, even within a step. Give it the stream from `bookmark.offset` on. Its errors count offsets from the whole stream's start.
+- A resumed decoder checks the checksum only for the bytes that you give it, and takes the bookmark's word for those before. **It never reads those, so it can finish on a stream that's damaged there.** To know that a stored stream is sound, `check` all of it.
 - A position before the bookmark's fails at once with `before_bookmark`. One past the design's end fails with `too_short` and the design's size, once the checksum has matched.
 
 This controller stores bookmarks as it sews, loses power, and resumes ten steps back. That's before its newest bookmark, which is why it keeps two. If unpacking fails, it forgets them.

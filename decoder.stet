@@ -20,7 +20,7 @@ pub type Damaged =
   | impossible_code(offset: Int)
   | trailing_bytes(offset: Int)
   | wrong_checksum(offset: Int)
-  // The stream is sound, but its design has only this many bytes, and ends before the position
+  // The checksum matched, but the design has only this many bytes, and ends before the position
   // that the decoder was to resume at.
   | too_short(size: Int)
 
@@ -131,6 +131,8 @@ pub fn Decoder.new() -> Decoder {
 
 // Returns a decoder that delivers the design from `position` on, which may be within a step. Give
 // it the stream from the bookmark's offset on.
+//
+// It never reads the bytes before that, so it can finish on a stream that's damaged there.
 pub fn Decoder.resume(bookmark: Bookmark, position: Int) -> Decoder fails BookmarkError {
   claim never allocates
   claim never panics
@@ -349,7 +351,8 @@ pub fn Decoder.bookmark(self) -> Bookmark {
   Bookmark(position, reader.offset, @checksum_at_reset, u8(reader.bit_count), u8(reader.bits))
 }
 
-// Whether the whole stream has been read and delivered, and its checksum is right.
+// Whether the stream has been read and delivered to its end, and its checksum is right. If the
+// decoder was resumed, that says nothing about the bytes before its bookmark.
 pub fn Decoder.is_finished(self) -> Bool {
   claim result == (@start.ending(@received) is :complete and not @outlet.has_failed)
   claim if result { @delivered == @start.unpacked(@received) }
@@ -361,7 +364,8 @@ pub fn Decoder.is_finished(self) -> Bool {
     and not @outlet.has_failed
 }
 
-// Call this when there's no more input. It fails unless the stream was whole.
+// Call this when there's no more input. It fails unless the stream was whole, or for a resumed
+// decoder, the part from its bookmark on.
 pub fn Decoder.finish(self) fails Damaged {
   claim succeeds == @is_finished() and succeeds == (@start.ending(@received) is :complete)
   claim if fails damage { @start.ending(@received) == damage.ending() }

@@ -103,13 +103,27 @@ test "an impossible code's offset counts from the whole stream's start" {
     == (output, :impossible_code(6), at_4())
 }
 
-test "damage before the bookmark shows in the checksum" {
+test "damage before a good bookmark isn't seen" {
+  zigzag = long_zigzag()[..4000]
+  design = zigzag + [0x80, 0x03] + zigzag
+  var stream = pack(design, marked_colors: true)
+  bookmark = bookmarks(stream)[1]
+  expect (bookmark.position, bookmark.offset) == (4000, 201)
+
+  stream[109] ^= 1
+  var decoder = Decoder.resume(bookmark, 5000)
+  (output, ending) = push_all(edit decoder, stream[bookmark.offset..], 16, 64)
+  expect output.size == 3002 and output == design[5000..] and ending == :complete
+  expect plain.unpack(stream).1 == :wrong_checksum(405)
+}
+
+test "a bookmark that's taken after damage shows it in the checksum" {
   stream = changed(0, 0x40)
   (output, ending, _) = resume_each_way(stream, bookmark_after(stream[..5]), 4)
   expect output == "CCCDE" and ending == :wrong_checksum(15)
 }
 
-test "so does a bookmark from another stream" {
+test "so does one from another stream" {
   other = changed(0, 0x40)[..12] + [0x97, 0x49, 0xd4, 0xdb]
   expect plain.unpack(other).1 == :complete
 
