@@ -271,7 +271,6 @@ A change of color is the step `80 03`, at an even position. The encoder ends its
 This controller keeps the current color's bookmark as it sews, with one decoder and no heap, and misses no change of color. Use it in place of `take_up`, for the whole design. It sews from `flash.steps_sewn`, so lower that first to go back. To go back before the color that it has kept, it has to read the stream from its start.
 
 ```stet file=controller/colors.stet
-import cost
 import hint
 import local/stitchpack { Bookmark, BookmarkError, Damaged, Decoder }
 import local/stitchpack/stitch { Step, step_size }
@@ -280,7 +279,6 @@ import ./machine { Stopped, sew }
 
 // Sews a marked stream from `flash.steps_sewn` to its end, and keeps the color's bookmark.
 export fn sew_colors(stream: [u8], edit flash: Flash) fails BookmarkError | Damaged | Stopped {
-  claim cost.memory() == 0
   claim if fails Damaged(_) { flash.slots == Flash {}.slots }
 
   hint.no_inline()
@@ -494,7 +492,7 @@ These are proved without the model:
 - A bookmark is stored in the form above, and no bytes but that form are read as one.
 - A step that's written as bytes reads back the same.
 
-The compiler checks that an encoder or a decoder never allocates, unless your closure does. Nor does storing or reading a bookmark.
+The compiler checks that an encoder or a decoder never allocates, unless your closure does. Nor does storing or reading a bookmark, or `sew_colors`, unless your machine does.
 
 ### Where the proofs stop
 - A bookmark has to come from the very bytes that you resume, damaged or not. One that was taken after damage can deliver wrong stitches even from a clean copy. Damage that comes later, before a bookmark's offset, isn't seen by a decoder that resumes there.

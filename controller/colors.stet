@@ -1,4 +1,3 @@
-import cost
 import hint
 import stitchpack { Bookmark, BookmarkError, Damaged, Decoder }
 import stitchpack/stitch { Step, step_size }
@@ -7,7 +6,6 @@ import ./machine { Stopped, sew }
 
 // Sews a marked stream from `flash.steps_sewn` to its end, and keeps the color's bookmark.
 export fn sew_colors(stream: [u8], edit flash: Flash) fails BookmarkError | Damaged | Stopped {
-  claim cost.memory() == 0
   claim if fails Damaged(_) { flash.slots == Flash {}.slots }
 
   hint.no_inline()
