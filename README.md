@@ -64,32 +64,43 @@ Every stream ends with four bytes of checksum, the CRC-32 of the packed bytes be
 **Stitches are delivered as they arrive, before the checksum is known.** So a controller that sews as it unpacks may have sewn wrong stitches by the time it gets the error. To avoid that, store the stream and unpack it twice, throwing the stitches away the first time:
 
 ```stet file=controller/checking.stet
-import hint
 import local/stitchpack { Damaged, Decoder }
 import ./machine { Stopped, sew }
 
-// Fails unless the whole stream is sound.
-export fn check(stream: [u8], edit buffer: [u8]) fails Damaged {
-  hint.no_inline()
-  var decoder = Decoder()
+// Fails unless the whole stream is sound. Being `inline` saves `check_and_sew` a frame.
+pub inline fn check(edit decoder: Decoder, stream: [u8], edit buffer: [u8]) fails Damaged {
+  decoder = Decoder()
   decoder.push(stream, edit buffer, _ => {})
   decoder.finish()
 }
 
-export fn check_and_sew(stream: [u8], edit buffer: [u8]) fails Damaged | Stopped {
-  check(stream, edit buffer)
-  sew_all(stream, edit buffer)
-}
+pub fn check_and_sew(edit decoder: Decoder, stream: [u8], edit buffer: [u8])
+    fails Damaged | Stopped {
+  check(edit decoder, stream, edit buffer)
 
-fn sew_all(stream: [u8], edit buffer: [u8]) {
-  hint.no_inline()
-  var decoder = Decoder()
+  decoder = Decoder()
   decoder.push(stream, edit buffer, sew)
   decoder.finish()
 }
 ```
 
-**Give each decoder a function of its own, and begin that with `hint.no_inline()`.** A decoder takes its room for as long as its function runs, and the compiler may otherwise merge that function into its caller. So don't call `check` from a function that has a decoder, even before the decoder is made. Written as above, the two passes take the room of one, wherever else you call them from.
+**Make one decoder, at the entry point that your firmware calls, and lend it to everything else.** A decoder can take its room for as long as its function runs, even before it's made. So if a function and something that it calls each make one, they may take the room of two. The functions on this page start afresh with the one that they're lent, so you can call them from anywhere:
+
+```stet file=controller/entries/checking.stet
+import local/stitchpack { Damaged, Decoder }
+import ../checking { check, check_and_sew }
+import ../machine { Stopped }
+
+export fn on_download(stream: [u8], edit buffer: [u8]) fails Damaged {
+  var decoder = Decoder()
+  check(edit decoder, stream, edit buffer)
+}
+
+export fn on_start(stream: [u8], edit buffer: [u8]) fails Damaged | Stopped {
+  var decoder = Decoder()
+  check_and_sew(edit decoder, stream, edit buffer)
+}
+```
 
 This controller fits in four kilobytes, and either pass can take the stream in pieces. Give the check every byte that you stored. Damage can, very rarely, look like an earlier end with a right checksum, and then only the bytes that are left over show it. `push` reports those, but `unpack_some` leaves them to you.
 
@@ -144,25 +155,24 @@ pub fn Flash.start_color(edit self, bookmark: Bookmark) {
 ```
 
 ```stet file=controller/taking_up.stet
-import hint
 import local/stitchpack { BookmarkError, Damaged, Decoder }
 import local/stitchpack/stitch { step_size }
 import ./flash { Flash }
 import ./machine { Stopped, sew }
 
 // Sews to the design's end, from ten steps before where it stopped.
-export fn take_up(stream: [u8], edit flash: Flash) fails BookmarkError | Damaged | Stopped {
+pub fn take_up(edit decoder: Decoder, stream: [u8], edit flash: Flash)
+    fails BookmarkError | Damaged | Stopped {
   claim if fails Damaged(_) { flash.slots == Flash {}.slots }
 
-  hint.no_inline()
   flash.steps_sewn = max(flash.steps_sewn - 10, 0)
   position = flash.steps_sewn * step_size
   bookmark = flash.bookmark_for(position)
-  var decoder = Decoder.resume(bookmark, position), step = [u8(0); step_size]
+  decoder = Decoder.resume(bookmark, position)
 
   // A real controller would ask for the stream from `bookmark.offset` on, and read it as it came.
   // A copy that was cut short may have nothing there, and then `finish` fails.
-  var offset = min(bookmark.offset, stream.size), filled = 0
+  var offset = min(bookmark.offset, stream.size), step = [u8(0); step_size], filled = 0
   {
     loop {
       progress = decoder.unpack_some(stream[offset..], edit step[filled..])
@@ -188,7 +198,7 @@ export fn take_up(stream: [u8], edit flash: Flash) fails BookmarkError | Damaged
 To try it, controller/bench.stet has a stand-in for the machine:
 
 ```stet
-import local/stitchpack { pack }
+import local/stitchpack { Decoder, pack }
 import local/stitchpack/stitch { step_size }
 import ./controller/bench { Bench }
 import ./controller/flash { Flash }
@@ -200,15 +210,15 @@ fn main() {
   stream = pack(design)
 
   // The power fails just after the bookmark at 1,426,178.
-  var flash = Flash {}, bench = Bench { power: 1_426_186 }
-  with Machine = edit bench { take_up(stream, edit flash) catch Stopped(_) {} }
+  var decoder = Decoder(), flash = Flash {}, bench = Bench { power: 1_426_186 }
+  with Machine = edit bench { take_up(edit decoder, stream, edit flash) catch Stopped(_) {} }
 
   position = (flash.steps_sewn - 10) * step_size
   bookmark = flash.bookmark_for(position)
   Console.print("{bookmark.position} at {bookmark.offset}")  // 713089 at 5090
 
   bench = Bench {}
-  with Machine = edit bench { take_up(stream, edit flash) }
+  with Machine = edit bench { take_up(edit decoder, stream, edit flash) }
   Console.print("{bench.sewn == design[position..]}")  // true
 }
 ```
@@ -225,25 +235,26 @@ In a stream that this package packs without marked colors, bookmarks are 768 to 
 A check is unpacking too, since an earlier try may have stored bookmarks from the copy that it refuses. So a controller that stores bookmarks makes all of its checks like this:
 
 ```stet file=controller/checking_first.stet
-import local/stitchpack { BookmarkError, Damaged }
+import local/stitchpack { BookmarkError, Damaged, Decoder }
 import ./checking { check }
 import ./flash { Flash }
 import ./machine { Stopped }
 import ./taking_up { take_up }
 
-export fn check_or_forget(stream: [u8], edit buffer: [u8], edit flash: Flash) fails Damaged {
+pub fn check_or_forget(edit decoder: Decoder, stream: [u8], edit buffer: [u8], edit flash: Flash)
+    fails Damaged {
   claim if fails { flash.slots == Flash {}.slots } else { flash == old flash }
 
-  check(stream, edit buffer) catch damage {
+  check(edit decoder, stream, edit buffer) catch damage {
     flash.forget()
     fail damage
   }
 }
 
-export fn check_and_take_up(stream: [u8], edit buffer: [u8], edit flash: Flash)
+pub fn check_and_take_up(edit decoder: Decoder, stream: [u8], edit buffer: [u8], edit flash: Flash)
     fails BookmarkError | Damaged | Stopped {
-  check_or_forget(stream, edit buffer, edit flash)
-  take_up(stream, edit flash)
+  check_or_forget(edit decoder, stream, edit buffer, edit flash)
+  take_up(edit decoder, stream, edit flash)
 }
 ```
 
@@ -271,17 +282,16 @@ A change of color is the step `80 03`, at an even position. The encoder ends its
 This controller keeps the current color's bookmark as it sews, with one decoder and no heap, and misses no change of color. Use it in place of `take_up`, for the whole design. It sews from `flash.steps_sewn`, so lower that first to go back. To go back before the color that it has kept, it has to read the stream from its start.
 
 ```stet file=controller/colors.stet
-import hint
 import local/stitchpack { Bookmark, BookmarkError, Damaged, Decoder }
 import local/stitchpack/stitch { Step, step_size }
 import ./flash { Flash }
 import ./machine { Stopped, sew }
 
 // Sews a marked stream from `flash.steps_sewn` to its end, and keeps the color's bookmark.
-export fn sew_colors(stream: [u8], edit flash: Flash) fails BookmarkError | Damaged | Stopped {
+pub fn sew_colors(edit decoder: Decoder, stream: [u8], edit flash: Flash)
+    fails BookmarkError | Damaged | Stopped {
   claim if fails Damaged(_) { flash.slots == Flash {}.slots }
 
-  hint.no_inline()
   position = flash.steps_sewn * step_size
   if not (flash.color() is some(color) and color.position <= position) {
     flash.start_color(Bookmark.start())
@@ -290,8 +300,8 @@ export fn sew_colors(stream: [u8], edit flash: Flash) fails BookmarkError | Dama
   // It looks at every step from the bookmark on, since the decoder's own skipping could pass a
   // change of color. The ratio adds bookmarks too, and those may fall within a step.
   var bookmark = flash.bookmark_for(position), at = bookmark.position.round_up(step_size)
-  var decoder = Decoder.resume(bookmark, at), step = [u8(0); step_size]
-  var offset = min(bookmark.offset, stream.size), filled = 0
+  decoder = Decoder.resume(bookmark, at)
+  var offset = min(bookmark.offset, stream.size), step = [u8(0); step_size], filled = 0
   {
     loop {
       // Ask between a step's two bytes. Before them, the decoder may not have reached the step's
@@ -328,7 +338,7 @@ export fn sew_colors(stream: [u8], edit flash: Flash) fails BookmarkError | Dama
 ```
 
 ```stet
-import local/stitchpack { Bookmark, bookmarks, pack }
+import local/stitchpack { Bookmark, Decoder, bookmarks, pack }
 import local/stitchpack/stitch { Step, step_size }
 import ./controller/bench { Bench }
 import ./controller/colors { sew_colors }
@@ -349,15 +359,15 @@ fn main() {
   Console.print("{found.map(bookmark => bookmark.position)}")  // [0, 4000, 716898, 804002]
 
   // It stops late in the second color, and sews that color again.
-  var flash = Flash {}, bench = Bench { power: 800_000 }
-  with Machine = edit bench { sew_colors(stream, edit flash) catch Stopped(_) {} }
+  var decoder = Decoder(), flash = Flash {}, bench = Bench { power: 800_000 }
+  with Machine = edit bench { sew_colors(edit decoder, stream, edit flash) catch Stopped(_) {} }
 
   color = flash.color() else Bookmark.start()
   Console.print("{color.position} at {color.offset}")  // 4000 at 201
 
   flash.steps_sewn = color.position / step_size
   bench = Bench {}
-  with Machine = edit bench { sew_colors(stream, edit flash) }
+  with Machine = edit bench { sew_colors(edit decoder, stream, edit flash) }
   Console.print("{bench.sewn == design[4000..]}")  // true
 }
 ```
@@ -381,14 +391,14 @@ Each size here is in bytes, and each stack is the compiler's limit for any path,
 | Decoder, with all its calls in use | 3,512 | 448 | 136 | 480 | 104 |
 | Decoder, with only some | 3,512 | 448 | 136 | 512 | 72 |
 
-These are the limits for whole controllers, with the coder's state and their own frames. Each is for that file and what it imports, and other callers can shift it.
+These are the limits for whole controllers, with the coder's state and their own frames. Those in controller/entries/ only make a decoder and call the functions that this page shows. Other callers can shift a limit, so weigh your own.
 
 | Controller | x86-64 | ARM |
 |-|-|-|
-| controller/checking.stet: `check_and_sew` and `check` | 4,080 | 4,032 |
-| controller/taking_up.stet: `take_up` | 4,080 | 4,080 |
-| controller/checking_first.stet: `check_and_take_up` and `check_or_forget`, with those above | 4,096 | 4,112 |
-| controller/colors.stet: `sew_colors` | 4,144 | 4,144 |
+| controller/entries/checking.stet: `check_and_sew` and `check` | 4,016 | 3,984 |
+| controller/entries/taking_up.stet: `take_up` | 4,032 | 4,048 |
+| controller/entries/checking_first.stet: `check_and_take_up`, `check_or_forget` and `take_up` | 4,160 | 4,144 |
+| controller/entries/colors.stet: `sew_colors` | 4,080 | 4,096 |
 | test/memory/streaming.stet: a whole stream either way, with no helper | 4,048 | 4,048 |
 | test/memory/resuming.stet: resuming by `push`, and storing bookmarks | 4,064 | 4,128 |
 | test/memory/stepping.stet: the same by `unpack_some` | 4,000 | 4,064 |
@@ -439,7 +449,7 @@ export fn run(a: [u8], b: [u8], edit buffer: [u8]) fails Jammed {
 ### Weighing your own controller
 Mark its entry points `export fn`, and build it as a C library for your processor, which is `x86_64-linux-gnu` or `aarch64-linux-gnu`. Any machine can build for either, since nothing is run. The header then has the limit for its deepest call:
 
-    stet build --lib c --target aarch64-linux-gnu controller/taking_up.stet -o tmp/weighed
+    stet build --lib c --target aarch64-linux-gnu controller/entries/taking_up.stet -o tmp/weighed
     grep 'define.*own_stack' tmp/weighed/taking_up.h
 
 That counts a coder that's in a local variable, so add the state of one that you keep elsewhere. Add whatever isn't written in Stet too: the C that calls it, your ports' operations, the C library and any interrupt handler. Weigh it again after each change, and for the build that you ship, use `stet release` in place of `stet build`.
@@ -505,7 +515,7 @@ The compiler checks that an encoder or a decoder never allocates, unless your cl
 
 ## What's only tested
 - Each coder's state and its own calls fit in 4,096 bytes together, and the sizes under "Memory" hold. test/memory.sh checks both tables against the compiler's limits for both processors, with all of a coder's calls and with each alone. Other mixes of them were weighed by hand. Nothing has been run on ARM.
-- No function in controller/ takes the room of two decoders. test/one_decoder.sh weighs each with and without other callers.
+- No function in controller/ takes the room of a second decoder. test/one_decoder.sh weighs each with and without other callers.
 - A stream can't be continued after your closure has failed.
 - Blank memory isn't read as a bookmark.
 - How far apart bookmarks are, and how close.

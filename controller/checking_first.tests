@@ -5,15 +5,20 @@ import ./machine { Machine }
 with Machine = Bench {}
 
 test "a check that fails forgets what an unchecked try stored" {
-  var flash = Flash {}, buffer = [u8(0); 64]
+  var decoder = Decoder(), flash = Flash {}, buffer = [u8(0); 64]
   noisy = with_noise(clean_stream())
   Machine.power = 5020
-  expect take_up(noisy, edit flash) fails Stopped {}
+  expect take_up(edit decoder, noisy, edit flash) fails Stopped {}
 
   (Machine.power, Machine.sewn) = (Int.max_value(), [])
-  expect check_and_take_up(noisy, edit buffer, edit flash) fails Damaged.wrong_checksum(405)
+  expect check_and_take_up(
+    edit decoder,
+    noisy,
+    edit buffer,
+    edit flash,
+  ) fails Damaged.wrong_checksum(405)
   expect Machine.sewn == []
 
-  check_and_take_up(clean_stream(), edit buffer, edit flash)
+  check_and_take_up(edit decoder, clean_stream(), edit buffer, edit flash)
   expect Machine.sewn == two_colors()[5000..]
 }

@@ -1,14 +1,13 @@
-import hint
 import stitchpack { Bookmark, BookmarkError, Damaged, Decoder }
 import stitchpack/stitch { Step, step_size }
 import ./flash { Flash }
 import ./machine { Stopped, sew }
 
 // Sews a marked stream from `flash.steps_sewn` to its end, and keeps the color's bookmark.
-export fn sew_colors(stream: [u8], edit flash: Flash) fails BookmarkError | Damaged | Stopped {
+pub fn sew_colors(edit decoder: Decoder, stream: [u8], edit flash: Flash)
+    fails BookmarkError | Damaged | Stopped {
   claim if fails Damaged(_) { flash.slots == Flash {}.slots }
 
-  hint.no_inline()
   position = flash.steps_sewn * step_size
   if not (flash.color() is some(color) and color.position <= position) {
     flash.start_color(Bookmark.start())
@@ -17,8 +16,8 @@ export fn sew_colors(stream: [u8], edit flash: Flash) fails BookmarkError | Dama
   // It looks at every step from the bookmark on, since the decoder's own skipping could pass a
   // change of color. The ratio adds bookmarks too, and those may fall within a step.
   var bookmark = flash.bookmark_for(position), at = bookmark.position.round_up(step_size)
-  var decoder = Decoder.resume(bookmark, at), step = [u8(0); step_size]
-  var offset = min(bookmark.offset, stream.size), filled = 0
+  decoder = Decoder.resume(bookmark, at)
+  var offset = min(bookmark.offset, stream.size), step = [u8(0); step_size], filled = 0
   {
     loop {
       // Ask between a step's two bytes. Before them, the decoder may not have reached the step's

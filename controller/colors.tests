@@ -15,7 +15,7 @@ test "it keeps each color's bookmark in turn, and never the ratio's" {
   expect stream.size == 6513 and stream.ends_with([0x27, 0x34, 0xd8, 0xf7])
 
   // The power fails as it's about to sew the step at each position. The ratio slips at 716,898.
-  var flash = Flash {}
+  var decoder = Decoder(), flash = Flash {}
   for (position, color) in [
     (4000, (4000, 201)),
     (716_898, (4000, 201)),
@@ -24,31 +24,32 @@ test "it keeps each color's bookmark in turn, and never the ratio's" {
     (804_004, (804_004, 6308)),
   ] {
     Machine.power = position - Machine.sewn.size
-    expect sew_colors(stream, edit flash) fails Stopped {}
+    expect sew_colors(edit decoder, stream, edit flash) fails Stopped {}
     expect flash.kept() == color
   }
 
   Machine.power = Int.max_value()
-  sew_colors(stream, edit flash)
+  sew_colors(edit decoder, stream, edit flash)
   expect flash.kept() == (804_004, 6308) and Machine.sewn == design
 }
 
 test "it can start from a bookmark that splits a step" {
   design = zigzag(200_000)
   stream = pack(design, marked_colors: true)
-  var flash = Flash {}
+  var decoder = Decoder(), flash = Flash {}
   Machine.power = 713_090
-  expect sew_colors(stream, edit flash) fails Stopped {}
+  expect sew_colors(edit decoder, stream, edit flash) fails Stopped {}
   expect flash.bookmark_for(713_090).position == 713_089
 
   Machine.power = Int.max_value()
-  sew_colors(stream, edit flash)
+  sew_colors(edit decoder, stream, edit flash)
   expect Machine.sewn == design and flash.kept() == (0, 0)
 }
 
 test "a position past the design's end is an error" {
-  var flash = Flash { steps_sewn: 4 }
+  var decoder = Decoder(), flash = Flash { steps_sewn: 4 }
   expect sew_colors(
+    edit decoder,
     pack(zigzag(1) + change + [0x80], marked_colors: true),
     edit flash,
   ) fails Damaged.too_short(7)
@@ -67,7 +68,7 @@ test "wherever it starts and stops, it has the bookmark of the color that it's i
   design = colorful_bytes(patches)
   (stream, steps) = (pack(design, marked_colors: true), design.size / step_size)
   (marks, changes) = (bookmarks(stream), plain.color_changes(design))
-  var flash = Flash {}
+  var decoder = Decoder(), flash = Flash {}
   for (move, power) in stretches {
     match move {
       :carry_on => {}
@@ -84,7 +85,7 @@ test "wherever it starts and stops, it has the bookmark of the color that it's i
       :long(bytes) => Int(bytes)
     }
 
-    sew_colors(stream, edit flash) catch Stopped(_) {}
+    sew_colors(edit decoder, stream, edit flash) catch Stopped(_) {}
     to = flash.steps_sewn * step_size
     start = changes.filter(position => position <= to).last() else 0
     expect Machine.sewn == design[from..to]

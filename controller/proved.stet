@@ -1,6 +1,6 @@
 // A rule of NOTES.md, proved of the real controller. Nothing runs this function.
 
-import stitchpack { BookmarkError, Damaged }
+import stitchpack { BookmarkError, Damaged, Decoder }
 import ./colors { sew_colors }
 import ./flash { Flash }
 import ./machine { Machine, Stopped }
@@ -16,5 +16,6 @@ pub fn keep_colors_without_the_heap(stream: [u8], edit flash: Flash, has_power: 
     fails BookmarkError | Damaged | Stopped {
   claim never allocates
 
-  with Machine = Dummy { has_power } { sew_colors(stream, edit flash) }
+  var decoder = Decoder()
+  with Machine = Dummy { has_power } { sew_colors(edit decoder, stream, edit flash) }
 }

@@ -1,6 +1,6 @@
 // Any series of noisy transfers and power cuts, through each documented way to unpack.
 
-import stitchpack { Damaged, bookmarks, pack }
+import stitchpack { Damaged, Decoder, bookmarks, pack }
 import stitchpack/stitch { step_size }
 import ../samples { Colorful, Harm, colorful_bytes }
 import ./bench { Bench }
@@ -17,15 +17,15 @@ type History = List<Attempt> where it.size <= 5
 
 // Sews from this step, and returns what was sewn.
 fn Way.run(self, stream: [u8], step: Int, power: u16?, edit flash: Flash) -> List<u8> {
-  var buffer = [u8(0); 64], bench = Bench {}
+  var decoder = Decoder(), buffer = [u8(0); 64], bench = Bench {}
   if power is some(bytes) { bench.power = bytes }
   flash.steps_sewn = if self is :sew_colors { step } else { step + 10 }
   with Machine = edit bench {
     match self {
-      :only_check => check_or_forget(stream, edit buffer, edit flash)
-      :check_and_take_up => check_and_take_up(stream, edit buffer, edit flash)
-      :take_up => take_up(stream, edit flash)
-      :sew_colors => sew_colors(stream, edit flash)
+      :only_check => check_or_forget(edit decoder, stream, edit buffer, edit flash)
+      :check_and_take_up => check_and_take_up(edit decoder, stream, edit buffer, edit flash)
+      :take_up => take_up(edit decoder, stream, edit flash)
+      :sew_colors => sew_colors(edit decoder, stream, edit flash)
     }
   }
 

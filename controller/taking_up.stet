@@ -1,22 +1,21 @@
-import hint
 import stitchpack { BookmarkError, Damaged, Decoder }
 import stitchpack/stitch { step_size }
 import ./flash { Flash }
 import ./machine { Stopped, sew }
 
 // Sews to the design's end, from ten steps before where it stopped.
-export fn take_up(stream: [u8], edit flash: Flash) fails BookmarkError | Damaged | Stopped {
+pub fn take_up(edit decoder: Decoder, stream: [u8], edit flash: Flash)
+    fails BookmarkError | Damaged | Stopped {
   claim if fails Damaged(_) { flash.slots == Flash {}.slots }
 
-  hint.no_inline()
   flash.steps_sewn = max(flash.steps_sewn - 10, 0)
   position = flash.steps_sewn * step_size
   bookmark = flash.bookmark_for(position)
-  var decoder = Decoder.resume(bookmark, position), step = [u8(0); step_size]
+  decoder = Decoder.resume(bookmark, position)
 
   // A real controller would ask for the stream from `bookmark.offset` on, and read it as it came.
   // A copy that was cut short may have nothing there, and then `finish` fails.
-  var offset = min(bookmark.offset, stream.size), filled = 0
+  var offset = min(bookmark.offset, stream.size), step = [u8(0); step_size], filled = 0
   {
     loop {
       progress = decoder.unpack_some(stream[offset..], edit step[filled..])

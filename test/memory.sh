@@ -67,6 +67,6 @@ controller() {
 coder Encoder packing
 coder Decoder unpacking
 
-for file in $(grep -l '^export fn' controller/*.stet test/memory/*.stet | grep -v 'packing.stet'); do
+for file in $(grep -l '^export fn' controller/entries/*.stet test/memory/*.stet | grep -v 'packing.stet'); do
   controller "$file"
 done

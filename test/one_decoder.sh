@@ -2,22 +2,21 @@
 # Checks that nothing in controller/ takes the room of two decoders, wherever it's called from.
 #
 # The compiler merges a function's frame into its caller's or not, by how many callers it has. So
-# this tries each entry point alone, and then a caller of them all, with each as an entry point too.
+# this tries each function alone, and then a caller of them all, with a second caller for each.
 set -eu
 . test/memory/scales.sh
 
-# In these copies, nothing is an entry point unless it's asked for.
-for file in controller/*.stet; do
-  sed 's/^export fn/pub fn/' "$file" > "$out/$(basename "$file")"
-done
-
-# A line for each, such as `checking.check(stream, edit buffer)`.
-grep '^export fn' controller/*.stet |
-  sed 's|^controller/||; s/\.stet:export fn /./; s/: [^,)]*//g; s/).*/)/' > "$out/ways"
+# A line for each function that takes a stream, such as `taking_up.take_up(edit decoder, stream, …)`.
+for file in $(ls controller/*.stet | grep -v proved.stet); do
+  tr -s '\n ' ' ' < "$file" | grep -oE 'pub (inline )?fn [a-z_]+\([^)]*stream: [^)]*\)' |
+    sed "s/.* fn /$(basename "$file" .stet)./; s/: [^,)]*//g"
+done > "$out/ways"
+[ -s "$out/ways" ]
 
 # Prints an entry point with this name, which makes the calls on its input.
 entry() {
   echo "export fn $1(stream: [u8], edit buffer: [u8], edit flash: Flash) -> Bool {"
+  echo '  var decoder = Decoder()'
   sed 's/.*/  & catch _ { return false }/'
   echo '  stream.size + buffer.size > flash.steps_sewn'
   echo '}'
@@ -27,8 +26,9 @@ entry() {
 try() {
   cat > "$out/entries"
   {
-    echo 'import ./flash { Flash }'
-    sed -n 's|^  \([a-z_]*\)\.[a-z_]*(.*|import ./\1|p' "$out/entries" | sort -u
+    echo 'import stitchpack { Decoder }'
+    echo 'import /controller/flash { Flash }'
+    sed -n 's|^  \([a-z_]*\)\.[a-z_]*(.*|import /controller/\1|p' "$out/entries" | sort -u
     cat "$out/entries"
   } > "$out/caller.stet"
   weigh "$out/caller.stet"
