@@ -22,6 +22,7 @@ None.
 
 ## Other rules
 - `check_and_sew` and `take_up`, as README.md shows them, each have to fit in 4,096 bytes on x86-64, with their own frames. Any documented controller has to stay below 4,608 there.
+- To the documented controllers, a copy that ends before their stored bookmark has ended early. That's an error like any other, so they forget their bookmarks, and so they do for `too_short`.
 - A stream ends with four bytes, lowest first: the CRC-32 of all the bytes before them. An encoder isn't finished until it has written all four, nor a decoder until it has read them and they match.
 - A stream with fewer than four of those bytes has ended early, whatever they are. So has an empty stream, and one that was packed before there were checksums.
 - An empty design packs to six bytes.

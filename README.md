@@ -491,7 +491,7 @@ Those proofs use a plain model of the format, in model/, which shares no code wi
 - The decoder refuses exactly the codes that format.stet calls impossible. After `impossible_code`, `wrong_checksum` or `too_short`, it refuses all further input, and `finish` fails.
 - `unpack_some` never consumes a byte past the stream's end.
 - A `_some` call leaves your output alone past the bytes that it says it wrote, even while it skips to a resumed position.
-- A decoder always gives the bookmark of the last reset that it has consumed, or else the one that it started from. `bookmarks` lists them all in order, or fails as unpacking does.
+- A decoder always gives the bookmark of the last reset that it has consumed, or else the one that it started from, and that's never ahead of the next byte that it will write. `bookmarks` lists them all in order, or fails as unpacking does.
 - `Decoder.resume` fails exactly when the position is before the bookmark's.
 
 These are proved without the model:
@@ -501,6 +501,7 @@ These are proved without the model:
 - Every call comes to an end, with any size of buffer, and `unpack` never returns more than `max_size` bytes.
 - A bookmark is stored in the form above, and no bytes but that form are read as one.
 - A step that's written as bytes reads back the same.
+- When `take_up`, `sew_colors` or `check_or_forget` reports damage, it leaves no bookmark stored.
 
 The compiler checks that an encoder or a decoder never allocates, unless your closure does. Nor does storing or reading a bookmark, or `sew_colors`, unless your machine does.
 
