@@ -19,7 +19,7 @@ fn listed(stream: [u8]) -> List<(Int, Int)> {
 // Returns the marked stream, which has to be the same in pieces, and has to come back.
 fn marked(design: [u8]) -> List<u8> {
   stream = pack(design, marked_colors: true)
-  for (cut, room) in [(1, 1), (2, 64), (3, 2), (1000, 7)] {
+  for (cut, room) in [(1, 1), (2, 1), (3, 1), (4, 1), (2, 64), (3, 2), (1000, 7)] {
     var encoder = Encoder(marked_colors: true), buffer = List.filled(room, u8(0)), sent = List<u8>()
     for piece in design.chunks(cut) { encoder.push(piece, edit buffer, part => sent.extend(part)) }
 
@@ -51,9 +51,16 @@ test "one at the start needs no reset, but one that follows another or comes las
   expect listed(stream) == [(0, 0), (2, 4), (4, 7)]
 }
 
+test "a change may follow a step that has a command's first byte twice" {
+  stream = marked(from_hex("80808003"))
+  expect codec.hex(stream) == "800001043420204dc2f02a"
+  expect listed(stream) == [(0, 0), (2, 4)]
+}
+
 test "those bytes at an odd position aren't a change, and nor is another command" {
   (design_hex, stream_hex) = each(
     ("28800328", "28000d4011109140a396"),
+    ("80800303", "80000d1810105b9d5818"),
     ("2803800280008001", "28060012000800a0000101d0037cab"),
     ("", "01012813c52f"),
   )

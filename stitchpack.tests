@@ -100,6 +100,13 @@ test "max_size limits what's unpacked" {
     == "the stream unpacks to more than max_size, which is 9 bytes"
 }
 
+test "a max_size of 0 allows only the empty design" {
+  expect unpack([0x01, 0x01, 0x28, 0x13, 0xc5, 0x2f], max_size: 0) == []
+  expect unpack([0x41, 0x02, 0x02, 0x4b, 0x3d, 0x21, 0x52], max_size: 0) fails TooLarge {
+    max_size: 0,
+  }
+}
+
 test "a stream that's too large is stopped before its checksum is read" {
   var stream = pack("abababa")
   stream[9] ^= 1

@@ -2,7 +2,7 @@ import stitchpack { Bookmark, bookmarks, pack }
 import ../plain
 import ../samples { Colorful, colorful_bytes }
 import ./bench { Bench }
-import ./cases { change, zigzag }
+import ./cases { change, clean_stream, two_colors, zigzag }
 import ./machine { Machine }
 
 with Machine = Bench {}
@@ -54,6 +54,28 @@ test "a position past the design's end is an error" {
     edit flash,
   ) fails Damaged.too_short(7)
   expect Machine.sewn == [] and flash.kept() is none
+}
+
+test "trailing bytes show after the whole design, and leave no bookmark stored" {
+  var decoder = Decoder(), flash = Flash {}
+  stream = clean_stream() + [0]
+  expect sew_colors(edit decoder, stream, edit flash) fails Damaged.trailing_bytes(406)
+  expect Machine.sewn == two_colors() and flash.slots == Flash {}.slots
+}
+
+test "half a step at the design's end isn't sewn" {
+  var decoder = Decoder(), flash = Flash {}
+  sew_colors(edit decoder, pack(zigzag(1) + [0x28]), edit flash)
+  expect Machine.sewn == zigzag(1) and flash.steps_sewn == 2
+}
+
+test "an unmarked stream is sewn, and the color's bookmark stays at its start" {
+  stream = pack(two_colors())
+  expect stream.size == 290 and stream.ends_with([0x57, 0xb8, 0xcb, 0xcf])
+
+  var decoder = Decoder(), flash = Flash {}
+  sew_colors(edit decoder, stream, edit flash)
+  expect Machine.sewn == two_colors() and flash.kept() == (0, 0)
 }
 
 // Where the operator goes before the next stretch of sewing, and how long the power then lasts.
