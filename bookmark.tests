@@ -2,10 +2,10 @@ import codec
 import crc
 import ./decoder { Damaged, Decoder }
 import ./driving { bookmark_after }
+import ./harming { forged, with_bit_flipped }
+import ./known { flush_reset, idle_resets, long_zigzag, two_resets }
 import ./plain
-import ./samples {
-  Cut, Journey, Sample, bytes_of, flush_reset, forged, idle_resets, long_zigzag, noise, two_resets,
-}
+import ./samples { Cut, Journey, Sample, bytes_of, noise, unrepeated }
 import ./stitchpack { bookmarks, pack, unpack }
 
 fn Bookmark.numbers(self) -> (Int, Int) { (@position, @offset) }
@@ -102,10 +102,7 @@ test "bookmarks are as far apart as README.md says" (sample: Sample, seed: u8) {
 
 test "and they can be just that far, or that near" {
   expect gaps(List.filled(1_100_000, u8(7))) == [(1_015_936, 5090)]
-
-  // No pair of bytes comes twice between resets.
-  unrepeated = List.filled_by(2000, i => u8.wrap(i * (i / 256 * 2 + 1)))
-  expect gaps(unrepeated) == [(768, 930), (768, 929)]
+  expect gaps(unrepeated(2000)) == [(768, 930), (768, 929)]
 }
 
 test "a stored bookmark that was worked out with zlib's CRC" {
@@ -125,9 +122,7 @@ test "but not with a flipped bit, or a byte more or less" {
     expect Bookmark.from_bytes(stored[..stored.size - 1]) fails :bad_bookmark
     expect Bookmark.from_bytes(stored + [0]) fails :bad_bookmark
     for bit in 0..8 * stored.size {
-      var flipped = copy stored
-      flipped[bit / 8] ^= u8(1) << (bit % 8)
-      expect Bookmark.from_bytes(flipped) fails :bad_bookmark
+      expect Bookmark.from_bytes(with_bit_flipped(stored, bit)) fails :bad_bookmark
     }
   }
 }

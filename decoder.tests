@@ -1,4 +1,6 @@
 import ./driving { push_all }
+import ./harming { with_bit_flipped }
+import ./known { zigzag }
 import ./plain
 import ./samples { Climb, Cut, Sample, WideCut, bytes_of, noise }
 
@@ -120,12 +122,6 @@ test "any bytes are read as the plain version reads them" (stream: [u8], piece: 
   expect unpack_in_pieces(stream, piece, room) == plain.unpack(stream)
 }
 
-fn with_bit_flipped(stream: [u8], bit: Size) -> List<u8> {
-  var flipped = copy stream
-  flipped[bit / 8] ^= u8(1) << (bit % 8)
-  flipped
-}
-
 test "so is a stream with a flipped bit" (sample: Sample, bit: u16, piece: Cut, room: Cut) {
   intact = plain.to_stream(plain.to_codes(bytes_of(sample), lengths => lengths.size == 900))
   stream = with_bit_flipped(intact, Int(bit) % (8 * intact.size))
@@ -142,13 +138,13 @@ fn unpack_each_way(stream: [u8]) -> (List<u8>, plain.Ending) {
 const stream_of_41: [u8] = [0x41, 0x02, 0x02, 0x4b, 0x3d, 0x21, 0x52]
 
 test "a changed move is delivered, and then the checksum is wrong" {
-  var stream = plain.pack([u8(0x28), 0x03, 0xd8, 0x03].repeat(3))
+  var stream = plain.pack(zigzag(3))
   stream[0] = 0x29
   expect unpack_each_way(stream) == ([u8(0x29), 0x03, 0xd8, 0x03].repeat(3), :wrong_checksum(14))
 }
 
 test "each bit of a stream, flipped alone, gives some error" {
-  stream = plain.pack([u8(0x28), 0x03, 0xd8, 0x03].repeat(3))
+  stream = plain.pack(zigzag(3))
   (piece, room) = (each(1..=15), each(1, 5, 64))
   for bit in 0..120 {
     flipped = with_bit_flipped(stream, bit)

@@ -4,7 +4,9 @@ import tasks
 import ./demo/designs
 import ./demo/shop
 import ./plain
-import ./samples { Climb, Colorful, Cut, Sample, WideCut, bytes_of, colorful_bytes, noise }
+import ./samples {
+  Climb, Colorful, Cut, Sample, WideCut, bytes_of, colorful_bytes, noise, unrepeated,
+}
 
 // Takes the sizes of the pieces from `cuts`, over and over. An empty piece is harmless at any
 // stage, so it gives one after each of those, and after each call that finishes.
@@ -71,9 +73,8 @@ test "however the input is cut, the stream is the plain version's" (
 }
 
 test "a stream may end just where the codes widen, or the dictionary fills" {
-  // No pair of bytes comes twice, so each byte is a phrase.
   size = each(253, 254, 255, 256, 257, 765, 766, 767, 768, 769)
-  input = List.filled_by(size, i => u8.wrap(i * (2 * (i / 256) + 1)))
+  input = unrepeated(size)
   expect plain.to_codes(input, _ => false).size == size + 1
   expect pack_in_pieces(input, [each(1, 1000)], 1) == plain.pack(input)
 }
@@ -223,10 +224,10 @@ test "a color may end just where the codes widen, the dictionary fills or the ra
   phrases = each(253, 254, 255, 256, 257, 765, 766, 767, 768, 769, 770)
 
   // Each byte is a phrase. If that would leave half a step, 0 and 1 come again as one phrase.
-  unrepeated = List.filled_by(phrases - 1 - phrases % 2, i => u8.wrap(i * (2 * (i / 256) + 1)))
+  start = unrepeated(phrases - 1 - phrases % 2)
 
   // The change's first byte extends only the first of these.
-  color = unrepeated + [u8(0), 1].repeat(phrases % 2) + [each(u8(0x7f), u8(0x40))]
+  color = start + [u8(0), 1].repeat(phrases % 2) + [each(u8(0x7f), u8(0x40))]
   expect color.size % 2 == 0 and plain.to_codes(color, _ => false).size == phrases + 1
   expect_marked_like_plain(color + [0x80, 3, 0x80, 3, 7])
 }

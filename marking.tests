@@ -3,13 +3,11 @@
 import codec
 import ./demo/designs
 import ./driving { push_all }
+import ./known { change, long_zigzag, zigzag }
 import ./plain
-import ./samples { Colorful, Cut, colorful_bytes, long_zigzag }
+import ./samples { Colorful, Cut, colorful_bytes }
 import ./stitchpack { Decoder, Encoder, bookmarks, pack, unpack }
 
-const change: [u8] = [0x80, 0x03]
-
-fn zigzag(count: Size) -> List<u8> { [u8(0x28), 0x03, 0xd8, 0x03].repeat(count) }
 fn from_hex(text: Str) -> List<u8> { codec.from_hex(text) else panic("that isn't hex") }
 
 fn listed(stream: [u8]) -> List<(Int, Int)> {

@@ -1,8 +1,10 @@
 // Taking up a design part way.
 
 import ./driving { bookmark_after, pull_all, push_all }
+import ./harming { forged, with_noise }
+import ./known { flush_reset, idle_resets, long_zigzag, two_colors, two_colors_marked, two_resets }
 import ./plain { Ending }
-import ./samples { Cut, Journey, flush_reset, forged, idle_resets, long_zigzag, two_resets }
+import ./samples { Cut, Journey }
 import ./stitchpack { Bookmark, BookmarkError, Decoder, bookmarks, pack }
 
 test "resuming gives what unpacking from the start does, whatever the stream" (
@@ -104,16 +106,13 @@ test "an impossible code's offset counts from the whole stream's start" {
 }
 
 test "damage before a good bookmark isn't seen" {
-  zigzag = long_zigzag()[..4000]
-  design = zigzag + [0x80, 0x03] + zigzag
-  var stream = pack(design, marked_colors: true)
-  bookmark = bookmarks(stream)[1]
+  bookmark = bookmarks(two_colors_marked())[1]
   expect (bookmark.position, bookmark.offset) == (4000, 201)
 
-  stream[109] ^= 1
+  stream = with_noise(two_colors_marked())
   var decoder = Decoder.resume(bookmark, 5000)
   (output, ending) = push_all(edit decoder, stream[bookmark.offset..], 16, 64)
-  expect output.size == 3002 and output == design[5000..] and ending == :complete
+  expect output.size == 3002 and output == two_colors()[5000..] and ending == :complete
   expect plain.unpack(stream).1 == :wrong_checksum(405)
 }
 

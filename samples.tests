@@ -1,8 +1,9 @@
-// Inputs that take the coder through all of its states.
+// Generated inputs that take the coder through all of its states.
 
-import crc
 import random
 import ./demo/designs
+import ./harming { Harm }
+import ./known { change }
 import ./plain
 
 pub type Piece =
@@ -32,6 +33,11 @@ pub fn noise(seed: Int, size: Size) -> List<u8> {
   rng.bytes(size)
 }
 
+// No pair of bytes comes twice before the dictionary is full, so each byte is a phrase.
+pub fn unrepeated(size: Size) -> List<u8> {
+  List.filled_by(size, i => u8.wrap(i * (2 * (i / 256) + 1)))
+}
+
 // A design with changes of color, and with bytes that only look like them. A piece of odd size puts
 // all that follows out of step.
 pub type Colorful = List<Patch> where it.size <= 10
@@ -40,7 +46,7 @@ pub type Patch = stitches(Piece) | changes(Cut) | command(u8) | lookalikes(seed:
 pub fn colorful_bytes(patches: [Patch]) -> List<u8> {
   patches.flat_map(patch => match patch {
     :stitches(piece) => bytes_of([piece])
-    :changes(count) => [u8(0x80), 3].repeat(count % 4 + 1)
+    :changes(count) => change.repeat(count % 4 + 1)
     :command(byte) => [0x80, byte % 5]
     :lookalikes(seed, size) => noise(seed, size).map(byte => [u8(0x80), 0x80, 3, 2][byte % 4])
   })
@@ -91,7 +97,6 @@ pub fn Climb.bytes(self) -> List<u8> {
 pub data Journey { sample: Sample, period: Period, harm: Harm }
 
 pub type Period = short(Cut) | long(u16)
-pub type Harm = unharmed | flipped(bit: u16) | cut_short(size: u16) | trailing(u8)
 
 pub fn Journey.stream(self) -> List<u8> {
   period = match @period {
@@ -102,41 +107,4 @@ pub fn Journey.stream(self) -> List<u8> {
   @harm.done_to(
     plain.to_stream(plain.to_codes(bytes_of(@sample), lengths => lengths.size == period))
   )
-}
-
-pub fn Harm.done_to(self, take stream: List<u8>) -> List<u8> {
-  match self {
-    :unharmed => {}
-    :flipped(bit) => stream[Int(bit) / 8 % stream.size] ^= u8(1) << (bit % 8)
-    :cut_short(size) => stream.truncate(Int(size) % stream.size)
-    :trailing(byte) => stream.push(byte)
-  }
-
-  stream
-}
-
-// It unpacks to ABABCCCDE, with a reset after ABAB and another after CCC.
-pub const two_resets: [u8] = [
-  0x41, 0x84, 0x08, 0x04, 0x38, 0x44, 0x20, 0x40, 0x22, 0x45, 0x02, 0x02, 0xf8, 0x05, 0x71, 0x40,
-]
-
-// It unpacks to A, with two resets before that and one after.
-pub const idle_resets: [u8] = [0x00, 0x01, 0x06, 0x01, 0x18, 0x10, 0xc5, 0x35, 0xa7, 0x37]
-
-// It unpacks to AAAAAAAB, and the reset before the B ends on a byte's last bit.
-pub const flush_reset: [u8] = [
-  0x41, 0x82, 0x04, 0x09, 0x12, 0x24, 0x48, 0x10, 0x80, 0x42, 0x02, 0x02, 0xee, 0x7f, 0x2e, 0x9e,
-]
-
-pub fn long_zigzag() -> List<u8> { [u8(0x28), 0x03, 0xd8, 0x03].repeat(1_000_000) }
-
-// Returns a stored bookmark with any fields at all, and the right CRC for them.
-pub fn forged(position: u64, offset: u64, checksum: u32, bit_count: u8, bits: u8) -> List<u8> {
-  var stored = List<u8>()
-  stored.put_le64(position)
-  stored.put_le64(offset)
-  stored.put_le32(checksum)
-  stored.extend([bit_count, bits])
-  stored.put_le32(crc.crc32(0, stored))
-  stored
 }

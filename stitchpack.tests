@@ -3,6 +3,7 @@ import codec
 import sim
 import tasks
 import ./demo/designs
+import ./harming { with_bit_flipped }
 import ./plain
 import ./samples { Cut, Sample, bytes_of, noise }
 import ./stitch { Step }
@@ -108,8 +109,7 @@ test "a max_size of 0 allows only the empty design" {
 }
 
 test "a stream that's too large is stopped before its checksum is read" {
-  var stream = pack("abababa")
-  stream[9] ^= 1
+  stream = with_bit_flipped(pack("abababa"), 8 * 9)
   expect unpack(stream, max_size: 6) fails TooLarge { max_size: 6 }
   expect unpack(stream, max_size: 7) fails Damaged.wrong_checksum(9)
 }

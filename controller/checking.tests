@@ -1,6 +1,7 @@
 import stitchpack { Damaged, pack }
+import ../harming { with_noise }
+import ../known { zigzag }
 import ./bench { Bench }
-import ./cases { with_noise, zigzag }
 import ./machine { Machine }
 
 with Machine = Bench {}

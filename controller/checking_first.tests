@@ -1,12 +1,13 @@
+import ../harming { with_noise }
+import ../known { two_colors, two_colors_marked }
 import ./bench { Bench }
-import ./cases { clean_stream, two_colors, with_noise }
 import ./machine { Machine }
 
 with Machine = Bench {}
 
 test "a check that fails forgets what an unchecked try stored" {
   var decoder = Decoder(), flash = Flash {}, buffer = [u8(0); 64]
-  noisy = with_noise(clean_stream())
+  noisy = with_noise(two_colors_marked())
   Machine.power = 5020
   expect take_up(edit decoder, noisy, edit flash) fails Stopped {}
 
@@ -19,6 +20,6 @@ test "a check that fails forgets what an unchecked try stored" {
   ) fails Damaged.wrong_checksum(405)
   expect Machine.sewn == []
 
-  check_and_take_up(edit decoder, clean_stream(), edit buffer, edit flash)
+  check_and_take_up(edit decoder, two_colors_marked(), edit buffer, edit flash)
   expect Machine.sewn == two_colors()[5000..]
 }

@@ -1,8 +1,8 @@
 import stitchpack { Bookmark, bookmarks, pack }
+import ../known { change, two_colors, two_colors_marked, zigzag }
 import ../plain
 import ../samples { Colorful, colorful_bytes }
 import ./bench { Bench }
-import ./cases { change, clean_stream, two_colors, zigzag }
 import ./machine { Machine }
 
 with Machine = Bench {}
@@ -58,7 +58,7 @@ test "a position past the design's end is an error" {
 
 test "trailing bytes show after the whole design, and leave no bookmark stored" {
   var decoder = Decoder(), flash = Flash {}
-  stream = clean_stream() + [0]
+  stream = two_colors_marked() + [0]
   expect sew_colors(edit decoder, stream, edit flash) fails Damaged.trailing_bytes(406)
   expect Machine.sewn == two_colors() and flash.slots == Flash {}.slots
 }

@@ -2,7 +2,8 @@
 
 import stitchpack { Damaged, Decoder, bookmarks, pack }
 import stitchpack/stitch { step_size }
-import ../samples { Colorful, Harm, colorful_bytes }
+import ../harming { Harm }
+import ../samples { Colorful, colorful_bytes }
 import ./bench { Bench }
 import ./checking_first { check_and_take_up, check_or_forget }
 import ./colors { sew_colors }
