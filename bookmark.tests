@@ -1,7 +1,7 @@
 import codec
 import crc
 import ./decoder { Damaged, Decoder }
-import ./driving { bookmark_after }
+import ./driving { Jammed, bookmark_after, listed }
 import ./harming { forged, with_bit_flipped }
 import ./known { flush_reset, idle_resets, long_zigzag, two_resets }
 import ./plain
@@ -39,15 +39,11 @@ test "it does so between any two calls, whatever the stream" (
   expect last.checksum == crc.crc32(0, stream[..last.offset])
 }
 
-data Jammed {}
-
 test "it still does after a failed send, which may have lost bytes from before the bookmark" {
   var decoder = Decoder(), buffer = [u8(0); 5]
   expect decoder.push(two_resets, edit buffer, _ => fail Jammed {}) fails Jammed {}
   expect decoder.bookmark() == bookmark_after(two_resets[..5])
 }
-
-fn listed(stream: [u8]) -> List<(Int, Int)> { bookmarks(stream).map(mark => mark.numbers()) }
 
 test "the bookmarks of streams that were worked by hand" {
   expect listed(two_resets) == [(0, 0), (4, 5), (7, 8)]

@@ -1,32 +1,25 @@
-import ./driving { push_all }
+import ./driving { unpack_by_push }
 import ./harming { with_bit_flipped }
 import ./known { zigzag }
 import ./plain
 import ./samples { Climb, Cut, Sample, WideCut, bytes_of, noise }
 
-// Returns what the plain version does: all that can be unpacked, and how the stream ended.
-fn unpack_in_pieces(stream: [u8], piece_size: Size, room: Size) -> (List<u8>, plain.Ending) {
-  var decoder = Decoder()
-  push_all(edit decoder, stream, piece_size, room)
-}
-
 test "a stream that was worked by hand" {
   stream: [u8] = [0x61, 0xc4, 0x08, 0x24, 0x18, 0x10, 0xa9, 0x7d, 0xa3, 0x0b]
-  expect unpack_in_pieces(stream, each(1, 6, 10), each(1, 2, 7))
-    == (copy "abababa".bytes, :complete)
+  expect unpack_by_push(stream, each(1, 6, 10), each(1, 2, 7)) == (copy "abababa".bytes, :complete)
 }
 
 test "a stream may reset at any point" (sample: Sample, period: u16, piece: Cut, room: Cut) {
   input = bytes_of(sample)
   stream = plain.to_stream(plain.to_codes(input, lengths => lengths.size > period))
-  expect unpack_in_pieces(stream, piece, room) == (input, :complete)
+  expect unpack_by_push(stream, piece, room) == (input, :complete)
 }
 
 test "a reset just where the codes widen, or the dictionary fills" {
   input = noise(1, 1700)
   period = each(254, 255, 256, 765, 766, 767)
   stream = plain.to_stream(plain.to_codes(input, lengths => lengths.size == period))
-  expect unpack_in_pieces(stream, 100, 100) == (input, :complete)
+  expect unpack_by_push(stream, 100, 100) == (input, :complete)
 }
 
 test "the longest possible phrase, and one that's a byte longer" {
@@ -34,10 +27,10 @@ test "the longest possible phrase, and one that's a byte longer" {
   start = [7] + List.filled_by(255, i => 258 + i)
   room = each(100, 255, 256)
   so_far = List.filled(256 * 257 / 2, u8(7))
-  again = unpack_in_pieces(plain.to_stream(start + [512, 257]), 9, room)
+  again = unpack_by_push(plain.to_stream(start + [512, 257]), 9, room)
   expect again == (so_far + so_far[..256], :complete)
 
-  too_long = unpack_in_pieces(plain.to_stream(start + [513, 257]), 9, room)
+  too_long = unpack_by_push(plain.to_stream(start + [513, 257]), 9, room)
   expect too_long == (so_far, :impossible_code(289))
 }
 
@@ -50,42 +43,42 @@ test "however it's cut, a stream that reaches the longest phrase is read as the 
   set_time_limit(120s)
   input = climb.bytes()
   codes = plain.to_codes(input, _ => false)
-  expect unpack_in_pieces(plain.to_stream(codes), piece.size(), room.size()) == (input, :complete)
+  expect unpack_by_push(plain.to_stream(codes), piece.size(), room.size()) == (input, :complete)
 
   // No encoder would go on like this. Some of these recent entries are a byte too long to use.
   phrases = codes[..codes.size - 1]
   stream =
     plain.to_stream(phrases + entries_back.map(back => 257 + phrases.size - back % 32) + [257])
-  expect unpack_in_pieces(stream, piece.size(), room.size()) == plain.unpack(stream)
+  expect unpack_by_push(stream, piece.size(), room.size()) == plain.unpack(stream)
 }
 
 test "phrases of every length, with any room for them" {
   // The phrases grow by a byte at a time, to about 150.
   input = noise(5, 3).repeat(11_000)
   stream = plain.to_stream(plain.to_codes(input, _ => false))
-  expect unpack_in_pieces(stream, each(5, 1000), each(8, 9, 10, 61, 62, 256)) == (input, :complete)
+  expect unpack_by_push(stream, each(5, 1000), each(8, 9, 10, 61, 62, 256)) == (input, :complete)
 }
 
 test "a stream that's cut short anywhere ends early" {
   stream = plain.to_stream(plain.to_codes(noise(2, 400), lengths => lengths.size == 300))
   for size in 0..stream.size {
-    expect unpack_in_pieces(stream[..size], 64, 64).1 == :ended_early
+    expect unpack_by_push(stream[..size], 64, 64).1 == :ended_early
   }
 }
 
 test "the newest entry is possible, and the code after it isn't" {
   phrases = each(1, 2, 253, 255, 256, 765)
   start = List.filled(phrases, 65)
-  expect unpack_in_pieces(plain.to_stream(start + [257 + phrases, 257]), 64, 64).1 == :complete
+  expect unpack_by_push(plain.to_stream(start + [257 + phrases, 257]), 64, 64).1 == :complete
 
-  (output, ending) = unpack_in_pieces(plain.to_stream(start + [258 + phrases, 257]), 64, 64)
+  (output, ending) = unpack_by_push(plain.to_stream(start + [258 + phrases, 257]), 64, 64)
   expect ending is :impossible_code(_)
   expect output.size == phrases
 }
 
 test "no entry exists at the start, or after a reset" {
-  expect unpack_in_pieces(plain.to_stream([258, 257]), 9, 9).1 == :impossible_code(1)
-  expect unpack_in_pieces(plain.to_stream([1, 2, 256, 258, 257]), 9, 9).1 == :impossible_code(4)
+  expect unpack_by_push(plain.to_stream([258, 257]), 9, 9).1 == :impossible_code(1)
+  expect unpack_by_push(plain.to_stream([1, 2, 256, 258, 257]), 9, 9).1 == :impossible_code(4)
 }
 
 test "a decoder that has met an impossible code keeps failing" {
@@ -119,20 +112,20 @@ test "a call reads only the codes that it needs, and leaves the rest of the outp
 }
 
 test "any bytes are read as the plain version reads them" (stream: [u8], piece: Cut, room: Cut) {
-  expect unpack_in_pieces(stream, piece, room) == plain.unpack(stream)
+  expect unpack_by_push(stream, piece, room) == plain.unpack(stream)
 }
 
 test "so is a stream with a flipped bit" (sample: Sample, bit: u16, piece: Cut, room: Cut) {
   intact = plain.to_stream(plain.to_codes(bytes_of(sample), lengths => lengths.size == 900))
   stream = with_bit_flipped(intact, Int(bit) % (8 * intact.size))
-  outcome = unpack_in_pieces(stream, piece, room)
+  outcome = unpack_by_push(stream, piece, room)
   expect outcome == plain.unpack(stream)
   expect outcome.1 != :complete
 }
 
 // Tries every size of piece, with buffers from one byte to more than these designs need.
 fn unpack_each_way(stream: [u8]) -> (List<u8>, plain.Ending) {
-  unpack_in_pieces(stream, each(1..=stream.size), each(1, 2, 5, 64))
+  unpack_by_push(stream, each(1..=stream.size), each(1, 2, 5, 64))
 }
 
 const stream_of_41: [u8] = [0x41, 0x02, 0x02, 0x4b, 0x3d, 0x21, 0x52]
@@ -148,7 +141,7 @@ test "each bit of a stream, flipped alone, gives some error" {
   (piece, room) = (each(1..=15), each(1, 5, 64))
   for bit in 0..120 {
     flipped = with_bit_flipped(stream, bit)
-    expect unpack_in_pieces(flipped, piece, room).1 != :complete
+    expect unpack_by_push(flipped, piece, room).1 != :complete
   }
 }
 
@@ -160,7 +153,7 @@ test "so does a flip that makes an earlier end, whose checksum is right" {
 
 test "with only part of a checksum, right or wrong, the stream has ended early" {
   expect unpack_each_way(stream_of_41[..each(3..=6)]) == ([0x41], :ended_early)
-  expect unpack_in_pieces([0x41, 0x02, 0x02, 0, 0, 0], each(1, 4, 6), 1) == ([0x41], :ended_early)
+  expect unpack_by_push([0x41, 0x02, 0x02, 0, 0, 0], each(1, 4, 6), 1) == ([0x41], :ended_early)
 }
 
 test "a decoder isn't finished until the checksum's last byte, and reads no further" {

@@ -3,38 +3,16 @@ import sim
 import tasks
 import ./demo/designs
 import ./demo/shop
+import ./driving { pack_by_pull }
 import ./plain
 import ./samples {
   Climb, Colorful, Cut, Sample, WideCut, bytes_of, colorful_bytes, noise, unrepeated,
 }
 
-// Takes the sizes of the pieces from `cuts`, over and over. An empty piece is harmless at any
-// stage, so it gives one after each of those, and after each call that finishes.
-fn pack_in_pieces(input: [u8], cuts: [Int], room: Size, marked_colors: Bool = false) -> List<u8> {
-  var encoder = Encoder(marked_colors), buffer = List.filled(room, u8(0)), stream = List<u8>()
-  var at = 0, calls = 0
-  while at < input.size {
-    size = if calls % 2 == 0 { cuts[calls / 2 % cuts.size] } else { 0 }
-    progress = encoder.pack_some(input[at..].first_items(size), edit buffer)
-    stream.extend(buffer[..progress.written])
-    at += progress.consumed
-    calls += 1
-  }
-
-  while not encoder.is_finished() {
-    written = encoder.finish_some(edit buffer)
-    stream.extend(buffer[..written])
-    progress = encoder.pack_some([], edit buffer)
-    stream.extend(buffer[..progress.written])
-  }
-
-  stream
-}
-
 test "streams that were worked by hand" {
-  expect pack_in_pieces("", [1], 1) == [0x01, 0x01, 0x28, 0x13, 0xc5, 0x2f]
-  expect pack_in_pieces("a", [1], 1) == [0x61, 0x02, 0x02, 0xab, 0x7b, 0x6c, 0x6a]
-  expect pack_in_pieces("abababa", [each(1, 7)], each(1, 9))
+  expect pack_by_pull("", [1], 1) == [0x01, 0x01, 0x28, 0x13, 0xc5, 0x2f]
+  expect pack_by_pull("a", [1], 1) == [0x61, 0x02, 0x02, 0xab, 0x7b, 0x6c, 0x6a]
+  expect pack_by_pull("abababa", [each(1, 7)], each(1, 9))
     == [0x61, 0xc4, 0x08, 0x24, 0x18, 0x10, 0xa9, 0x7d, 0xa3, 0x0b]
 }
 
@@ -69,29 +47,29 @@ test "however the input is cut, the stream is the plain version's" (
   room: Cut,
 ) {
   input = (if starts_smooth { smooth_start() } else { [] }) + bytes_of(sample)
-  expect pack_in_pieces(input, cuts.map(cut => Int(cut)) + [1000], room) == plain.pack(input)
+  expect pack_by_pull(input, cuts.map(cut => Int(cut)) + [1000], room) == plain.pack(input)
 }
 
 test "a stream may end just where the codes widen, or the dictionary fills" {
   size = each(253, 254, 255, 256, 257, 765, 766, 767, 768, 769)
   input = unrepeated(size)
   expect plain.to_codes(input, _ => false).size == size + 1
-  expect pack_in_pieces(input, [each(1, 1000)], 1) == plain.pack(input)
+  expect pack_by_pull(input, [each(1, 1000)], 1) == plain.pack(input)
 }
 
 test "a long design, with many resets" {
   input = designs.made_up(5, 200_000)
   expect plain.to_codes(input, plain.has_slipped).count(code => code == 256) >= 10
-  expect pack_in_pieces(input, [each(1, 4096)], 3) == plain.pack(input)
+  expect pack_by_pull(input, [each(1, 4096)], 3) == plain.pack(input)
 }
 
 test "a shop's straight and curved designs" (seed: u8, is_curved: Bool) {
   var rng = random.new(seed)
   input = shop.design(edit rng, 20_000, is_curved)
-  expect pack_in_pieces(input, [256], 256) == plain.pack(input)
+  expect pack_by_pull(input, [256], 256) == plain.pack(input)
 }
 
-fn packed_size(input: [u8]) -> Size { pack_in_pieces(input, [999], 99).size }
+fn packed_size(input: [u8]) -> Size { pack_by_pull(input, [999], 99).size }
 
 // How many more bytes it takes to pack the two together than apart.
 fn waste(before: [u8], after: [u8]) -> Int {
@@ -113,7 +91,7 @@ test "a dictionary that's only a little use is replaced once it's old" {
 test "a run that reaches the longest phrase, and one that then changes" {
   last_run = List.filled(each(255, 256, 257, 1000), u8(7))
   input = each_start() + List.filled(40_000, u8(7)) + [8] + last_run
-  expect pack_in_pieces(input, [each(1, 256, 50_000)], 5) == plain.pack(input)
+  expect pack_by_pull(input, [each(1, 256, 50_000)], 5) == plain.pack(input)
 }
 
 test "however it's cut, so is the stream of an input that reaches the longest phrase" (
@@ -133,17 +111,17 @@ test "however it's cut, so is the stream of an input that reaches the longest ph
 
   expect longest == 256
   cuts = ([first_cut] + more_cuts).map(cut => Int(cut.size()))
-  expect pack_in_pieces(input, cuts, room.size()) == plain.to_stream(codes)
+  expect pack_by_pull(input, cuts, room.size()) == plain.to_stream(codes)
 }
 
 test "one phrase may be extended by every byte" {
   input = each_start() + noise(3, 1500).flat_map(byte => [byte, 0])
-  expect pack_in_pieces(input, [100], 100) == plain.pack(input)
+  expect pack_by_pull(input, [100], 100) == plain.pack(input)
 }
 
 test "two-byte phrases may all have the same hash" {
   input = each_start() + noise(3, 1500).flat_map(byte => [byte *% 248, byte])
-  expect pack_in_pieces(input, [100], 100) == plain.pack(input)
+  expect pack_by_pull(input, [100], 100) == plain.pack(input)
 }
 
 test "an empty piece at the start changes nothing" {
@@ -209,14 +187,14 @@ test "however it's cut, a marked stream is the plain version's" (
 ) {
   input = (if starts_smooth { smooth_start() } else { [] }) + colorful_bytes(patches)
   sizes = cuts.map(cut => Int(cut)) + [1000]
-  expect pack_in_pieces(input, sizes, room, marked_colors: true)
+  expect pack_by_pull(input, sizes, room, marked_colors: true)
     == plain.pack(input, marked_colors: true)
 }
 
 fn expect_marked_like_plain(input: [u8]) {
   expected = plain.pack(input, marked_colors: true)
   for cut in [1, 2, 3, 50_000] {
-    expect pack_in_pieces(input, [cut], 1, marked_colors: true) == expected
+    expect pack_by_pull(input, [cut], 1, marked_colors: true) == expected
   }
 }
 

@@ -2,27 +2,19 @@
 
 import codec
 import ./demo/designs
-import ./driving { push_all }
+import ./driving { listed, pack_by_push, push_all }
 import ./known { change, long_zigzag, zigzag }
 import ./plain
 import ./samples { Colorful, Cut, colorful_bytes }
-import ./stitchpack { Decoder, Encoder, bookmarks, pack, unpack }
+import ./stitchpack { Decoder, bookmarks, pack, unpack }
 
 fn from_hex(text: Str) -> List<u8> { codec.from_hex(text) else panic("that isn't hex") }
-
-fn listed(stream: [u8]) -> List<(Int, Int)> {
-  bookmarks(stream).map(bookmark => (bookmark.position, bookmark.offset))
-}
 
 // Returns the marked stream, which has to be the same in pieces, and has to come back.
 fn marked(design: [u8]) -> List<u8> {
   stream = pack(design, marked_colors: true)
   for (cut, room) in [(1, 1), (2, 1), (3, 1), (4, 1), (2, 64), (3, 2), (1000, 7)] {
-    var encoder = Encoder(marked_colors: true), buffer = List.filled(room, u8(0)), sent = List<u8>()
-    for piece in design.chunks(cut) { encoder.push(piece, edit buffer, part => sent.extend(part)) }
-
-    encoder.finish(edit buffer, part => sent.extend(part))
-    expect sent == stream
+    expect pack_by_push(design, cut, room, marked_colors: true) == stream
   }
 
   expect unpack(stream) == design

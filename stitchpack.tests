@@ -3,6 +3,7 @@ import codec
 import sim
 import tasks
 import ./demo/designs
+import ./driving { Jammed, pack_by_push, unpack_by_push }
 import ./harming { with_bit_flipped }
 import ./plain
 import ./samples { Cut, Sample, bytes_of, noise }
@@ -38,14 +39,7 @@ test "pushing pieces gives the same stream as packing it whole" (
   room: Cut,
 ) {
   design = bytes_of(sample)
-  var packer = Encoder(), buffer = List.filled(room, u8(0)), sent = List<List<u8>>()
-  for piece in design.chunks(cut) {
-    packer.push(piece, edit buffer, part => sent.push(copy part))
-  }
-
-  packer.finish(edit buffer, part => sent.push(copy part))
-  expect sent.flatten() == pack(design)
-  expect sent.all(part => part.size > 0)
+  expect pack_by_push(design, cut, room) == pack(design)
 }
 
 test "designs whose streams are known, with pieces and buffers of every size" {
@@ -69,18 +63,8 @@ test "README.md's zigzag" {
 
 // Streams the design there and back, and returns what it packed to.
 fn round_trip(design: [u8], cut: Size, room: Size) -> List<u8> {
-  var packer = Encoder(), buffer = List.filled(room, u8(0)), stream = List<u8>()
-  for piece in design.chunks(cut) { packer.push(piece, edit buffer, part => stream.extend(part)) }
-
-  packer.finish(edit buffer, part => stream.extend(part))
-
-  var unpacker = Decoder(), returned = List<u8>()
-  for piece in stream.chunks(cut) {
-    unpacker.push(piece, edit buffer, part => returned.extend(part))
-  }
-
-  unpacker.finish()
-  expect returned == design
+  stream = pack_by_push(design, cut, room)
+  expect unpack_by_push(stream, cut, room) == (copy design, :complete)
   stream
 }
 
@@ -113,8 +97,6 @@ test "a stream that's too large is stopped before its checksum is read" {
   expect unpack(stream, max_size: 6) fails TooLarge { max_size: 6 }
   expect unpack(stream, max_size: 7) fails Damaged.wrong_checksum(9)
 }
-
-data Jammed {}
 
 test "a failure to send reaches the caller" {
   var packer = Encoder(), unpacker = Decoder(), buffer = [u8(0); 2]
