@@ -1,6 +1,7 @@
 import codec
 import crc
-import ./decoder { Damaged, Decoder }
+import ./damaged { Damaged }
+import ./decoder { Decoder }
 import ./driving { Jammed, bookmark_after, listed }
 import ./harming { forged, with_bit_flipped }
 import ./known { flush_reset, idle_resets, long_zigzag, two_resets }

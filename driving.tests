@@ -4,7 +4,8 @@
 // when it fills the caller's buffer. `room` is the size of that buffer.
 
 import ./bookmark { Bookmark }
-import ./decoder { Damaged, Decoder }
+import ./damaged { Damaged }
+import ./decoder { Decoder }
 import ./encoder { Encoder }
 import ./plain { Ending }
 import ./stitchpack { bookmarks }

@@ -6,7 +6,8 @@
 must only panic explicitly
 
 import ./bookmark { Bookmark, BookmarkError, a_changed_bookmark_is_damaged }
-import ./decoder { Damaged, Decoder, is_damage_in }
+import ./damaged { Damaged, is_damage_in }
+import ./decoder { Decoder }
 import ./encoder { Encoder }
 import ./model/bookmarks { marks_are_limited, marks_stay, resuming_is_like_unpacking }
 import ./model/colors { a_change_has_one_bookmark, no_change_needs_no_mark }

@@ -12,6 +12,7 @@ must only panic explicitly
 
 import system
 import ./bookmark
+import ./damaged
 import ./decoder
 import ./encoder
 import ./format
@@ -24,7 +25,7 @@ pub type Encoder = encoder.Encoder
 pub type Decoder = decoder.Decoder
 pub type Bookmark = bookmark.Bookmark
 pub type BookmarkError = bookmark.BookmarkError
-pub type Damaged = decoder.Damaged
+pub type Damaged = damaged.Damaged
 pub type Progress = format.Progress
 
 // How many bytes a stored bookmark takes.
@@ -68,7 +69,7 @@ pub fn unpack(stream: [u8], max_size: Size = system.default_decode_limit) -> Lis
   // It returns just what the stream unpacks to, and fails only if that's damaged or too large.
   claim succeeds == (ending(stream) is :complete and unpacked(stream).size <= max_size)
   claim if succeeds { result == unpacked(stream) }
-  claim if fails Damaged(damage) { decoder.is_damage_in(stream, damage) }
+  claim if fails Damaged(damage) { damaged.is_damage_in(stream, damage) }
   claim if fails TooLarge(_) { unpacked(stream).size > max_size }
 
   var unpacker = Decoder(), buffer = [u8(0); buffer_size], design = List<u8>()
@@ -88,7 +89,7 @@ pub fn bookmarks(stream: [u8]) -> List<Bookmark> fails Damaged {
   claim terminates
   claim succeeds == (ending(stream) is :complete)
   claim if succeeds { result.map(item => item.mark()) == marks_of(stream) }
-  claim if fails damage { decoder.is_damage_in(stream, damage) }
+  claim if fails damage { damaged.is_damage_in(stream, damage) }
 
   var unpacker = Decoder()
   var buffer = [u8(0); buffer_size]
