@@ -6,8 +6,8 @@ part encoder/codes, encoder/colors, encoder/writer, proofs/encoder
 
 import ./checksum { Checksum }
 import ./format {
-  Code, Progress, Width, checksum_size, code_count, code_width, end_code, first_entry_code,
-  max_entries, max_length, narrow_codes, reset_code,
+  Code, EntryCount, Progress, Width, checksum_size, code_count, code_width, end_code,
+  first_entry_code, max_entries, max_length, narrow_codes, reset_code,
 }
 import ./model/bits { bits_in, bits_of, bytes_join, word_splits, words_join }
 import ./model/packing {

@@ -38,6 +38,13 @@ pub fn RatioWatch.new() -> RatioWatch {
   RatioWatch {}
 }
 
+// Returns a new watch that has counted one phrase, of one byte. That's far too soon for a verdict.
+pub fn RatioWatch.after_one_byte() -> RatioWatch {
+  claim result.is_behind(Tally {}.after_phrase(1), 0, 0)
+
+  RatioWatch { phrases: 1, window_bytes: 1 }
+}
+
 // Returns how many phrases can be counted at once. Those before the first window that's judged are
 // all counted as one window.
 pub fn RatioWatch.phrases_until_verdict(self) -> Int {

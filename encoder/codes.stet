@@ -6,10 +6,10 @@ part of encoder
 type CodeEncoder {
   trie: Trie,
   watch: RatioWatch,
-  // In a command, `earlier_phrase` is the phrase from before its first byte. These three take no
-  // room here, since they fill a gap.
   is_marked: ProofOnly<Bool>,
+  // This field and the next fill the gap before `writer`, so they take no room here.
   place: Place,
+  // While `place` is in a command, this is the phrase from before that command's first byte.
   earlier_phrase: StoredPhrase = 0,
   writer: CodeWriter,
   // A phrase isn't written until a byte comes that doesn't extend it. So the end of a piece decides
@@ -248,19 +248,20 @@ inline fn CodeEncoder.end(edit self, edit output: [u8]) -> Size {
   if @stage is :ending or @writer.is_full() { return written }
 
   spec model = after_input(@received, @is_marked)
-  var entries = @trie.count
-  if @stage is :matching {
-    @writer.write(@phrase, code_width(entries))
-
-    // The decoder starts an entry for every phrase, even the last.
-    entries = min(entries + 1, max_entries)
-  }
-
+  entries = if @stage is :matching { @write_last_phrase(@phrase) } else { @trie.count }
   @writer.write(end_code, code_width(entries))
   prove bits_in(@delivered) + @writer.waiting() == model.ended()
   @writer.pad()
   @stage = :ending
   written + @drain(edit output[written..])
+}
+
+// Writes the phrase that comes just before the end code or a color's reset, and returns how many
+// entries the decoder then has, which sets the width of that code. The decoder starts an entry for
+// every phrase, even this one, though the trie will never need it.
+inline fn CodeEncoder.write_last_phrase(edit self, phrase: Phrase) -> EntryCount {
+  @writer.write(phrase, code_width(@trie.count))
+  min(@trie.count + 1, max_entries)
 }
 
 spec fn CodeEncoder.is_finished(self) -> Bool { @stage is :ending and @writer.bit_count == 0 }

@@ -35,11 +35,9 @@ inline fn CodeEncoder.change_color(edit self) {
   claim @received == old @received + [3]
 
   proof takes_change(@received)
-  var entries = @trie.count
-  if @length > 1 {
-    @writer.write(@earlier_phrase, code_width(entries))
-    entries = min(entries + 1, max_entries)
-  }
+
+  // If the step's first byte began a phrase, the one before it has already been written.
+  entries = if @length > 1 { @write_last_phrase(@earlier_phrase) } else { @trie.count }
 
   // With no entries, this is the design's start or the ratio has just slipped.
   if entries > 0 { @writer.write(reset_code, code_width(entries)) }
@@ -48,8 +46,7 @@ inline fn CodeEncoder.change_color(edit self) {
   @trie.clear()
   @trie.add_first(command_mark, next_color_byte, @trie.is_rough)
   @writer.write(command_mark, code_width(0))
-  @watch = RatioWatch()
-  _ = @watch.should_reset_after(1, 1)
+  @watch = RatioWatch.after_one_byte()
   (@phrase, @length, @place) = (next_color_byte, 1, :first_byte)
   @received = proof_only(@received + [3])
 }
