@@ -59,7 +59,7 @@ test "a stream may end just where the codes widen, or the dictionary fills" {
 
 test "a long design, with many resets" {
   input = designs.made_up(5, 200_000)
-  expect plain.to_codes(input, plain.has_slipped).count(code => code == 256) >= 10
+  expect plain.to_codes(input, plain.is_reset_due).count(code => code == 256) >= 10
   expect pack_by_pull(input, [each(1, 4096)], 3) == plain.pack(input)
 }
 
@@ -106,7 +106,7 @@ test "however it's cut, so is the stream of an input that reaches the longest ph
   var longest = 0
   codes = plain.to_codes(input, lengths => {
     longest = max(longest, lengths[lengths.size - 1])
-    plain.has_slipped(lengths)
+    plain.is_reset_due(lengths)
   })
 
   expect longest == 256

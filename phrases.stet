@@ -21,18 +21,18 @@ type Slot = Int where 0 <= it < slot_count
 
 // A stem's slot in the high 10 bits, and a length in the low 6. A length above 61 is stored as 62
 // if it's even, and 63 if it's odd.
-type Link = u16 where it < slot_count * 64
-type StoredLength = Int where 0 <= it < 64
+type StemLink = u16 where it < slot_count * 64
+type CappedLength = Int where 0 <= it < 64
 
 pub const max_short_length = 61
 pub type ShortLength = Int where 0 <= it <= max_short_length
 
-fn make_link(stem: Slot, length: StoredLength) -> Link { u16(stem * 64 + length) }
-fn stem_of(link: Link) -> Slot { Int(link) >> 6 }
-fn length_of(link: Link) -> StoredLength { Int(link) & 63 }
+fn make_link(stem: Slot, length: CappedLength) -> StemLink { u16(stem * 64 + length) }
+fn stem_of(link: StemLink) -> Slot { Int(link) >> 6 }
+fn length_of(link: StemLink) -> CappedLength { Int(link) & 63 }
 
 // Returns the link for a phrase that's one byte longer than the one in `slot`.
-inline fn extended(link: Link, slot: Slot) -> Link {
+inline fn extended(link: StemLink, slot: Slot) -> StemLink {
   proved require length_of(link) < 63
 
   as_stem = slot * 64 + length_of(link)
@@ -41,7 +41,7 @@ inline fn extended(link: Link, slot: Slot) -> Link {
 
 pub type Phrases {
   // These are apart so that following links never has to wait for a byte that's being learned.
-  links: [Link; slot_count],
+  links: [StemLink; slot_count],
   pairs: [u16; slot_count],
   // The slot that's filled next. The entry before it is still waiting for its last byte, which is
   // the first of the next phrase.
@@ -58,7 +58,7 @@ pub type Phrases {
 
 // So following stems always leads to a phrase's first two bytes, in as many steps as its length
 // says.
-spec fn has_earlier_stem(links: [Link; slot_count], slot: Slot, link: Link) -> Bool {
+spec fn has_earlier_stem(links: [StemLink; slot_count], slot: Slot, link: StemLink) -> Bool {
   stem = stem_of(link)
   length = length_of(link)
   if length <= 2 { return length == 2 and stem == slot }
@@ -232,7 +232,7 @@ inline fn Phrases.find(edit self, code: Code) -> Slot? {
 // Completes the newest entry and starts another, given a phrase's last two bytes and first two.
 inline fn Phrases.learn(
   edit self,
-  link: Link,
+  link: StemLink,
   last_pair: u16,
   first_pair: u16,
   phrase: ProofOnly<List<u8>>,

@@ -32,7 +32,7 @@ pub fn to_codes(input: [u8], should_reset: fn([Int]) -> Bool) -> List<Int> {
 }
 
 // The encoder's rule for a slipping ratio, in README.md's words.
-pub fn has_slipped(lengths: [Int]) -> Bool {
+pub fn is_reset_due(lengths: [Int]) -> Bool {
   if lengths.size < 766 or lengths.size % 32 != 0 { return false }
 
   recent = lengths.last_items(32).sum()
@@ -41,7 +41,7 @@ pub fn has_slipped(lengths: [Int]) -> Bool {
 }
 
 pub fn pack(input: [u8], marked_colors: Bool = false) -> List<u8> {
-  to_stream(if marked_colors { to_marked_codes(input) } else { to_codes(input, has_slipped) })
+  to_stream(if marked_colors { to_marked_codes(input) } else { to_codes(input, is_reset_due) })
 }
 
 // Returns the position of each change of color.
@@ -58,12 +58,12 @@ pub fn color_changes(input: [u8]) -> List<Int> {
 fn to_marked_codes(input: [u8]) -> List<Int> {
   var codes = List<Int>(), start = 0
   for end in color_changes(input).filter(at => at > 0) {
-    codes.extend(to_codes(input[start..end], has_slipped))
+    codes.extend(to_codes(input[start..end], is_reset_due))
     codes[codes.size - 1] = 256
     start = end
   }
 
-  codes + to_codes(input[start..], has_slipped)
+  codes + to_codes(input[start..], is_reset_due)
 }
 
 // Writes any codes, possible or not, one bit at a time, and then their checksum.

@@ -1,4 +1,5 @@
 // Judges when the compression ratio has slipped, so that the dictionary should start afresh.
+// That's when a window is below the average or saves nothing, or the dictionary is too old.
 //
 // It counts phrases, and never pieces of input, so its verdicts don't depend on how the input is
 // cut. The decoder just obeys the reset code, so this rule can change without breaking old streams.
@@ -11,7 +12,8 @@ const window = 32
 const first_window_start = max_entries / window * window
 
 // A dictionary that was mostly learned from rough stitches gives a poor but steady ratio on smooth
-// ones that follow. No slip would ever show that, so none is kept for more phrases than this.
+// ones that follow. No window would fall below its average, so no dictionary is kept for more
+// phrases than this.
 const max_age = 4096
 
 type PhraseCount = u16 where it <= max_age
@@ -62,7 +64,8 @@ pub proof fn can_count_later(
 ) {
   require 0 <= phrases < watch.phrases_until_verdict(), watch.is_behind(tally, phrases, bytes)
   claim watch.is_behind(tally.after_phrase(length), phrases + 1, bytes + length)
-  claim phrases + 1 == watch.phrases_until_verdict() or not tally.after_phrase(length).has_slipped()
+  claim phrases + 1 == watch.phrases_until_verdict()
+    or not tally.after_phrase(length).is_reset_due()
 }
 
 // Counts phrases that were written, and the bytes that they covered. Returns true, and starts
@@ -71,7 +74,7 @@ pub fn RatioWatch.should_reset_after(edit self, phrases: Int, bytes: Int) -> Boo
   proved require 0 <= phrases <= @phrases_until_verdict(), 0 <= bytes <= phrases * max_length
   claim every tally: Tally {
     if (old self).is_behind(tally, phrases, bytes) {
-      result == (phrases > 0 and tally.has_slipped())
+      result == (phrases > 0 and tally.is_reset_due())
         and @is_behind(if result { Tally {} } else { tally }, 0, 0)
     }
   }
@@ -84,7 +87,7 @@ pub fn RatioWatch.should_reset_after(edit self, phrases: Int, bytes: Int) -> Boo
   recent = replace(edit @window_bytes, 0)
   @bytes += recent
   if @phrases < max_entries { return false }
-  if not (has_slipped(recent, @bytes, @phrases / window)
+  if not (is_below_average(recent, @bytes, @phrases / window)
       or saves_nothing(recent)
       or @phrases == max_age) {
     return false
@@ -96,11 +99,11 @@ pub fn RatioWatch.should_reset_after(edit self, phrases: Int, bytes: Int) -> Boo
 
 // Whether a window's bytes are below 7/8 of the average window's. That average includes the time
 // spent learning, so it's about what a fresh start would give.
-fn has_slipped(recent: ByteCount, total: ByteCount, windows: Int) -> Bool {
+fn is_below_average(recent: ByteCount, total: ByteCount, windows: Int) -> Bool {
   require 0 <= windows <= max_age / window
 
   8 * Int(recent) * windows < 7 * Int(total)
 }
 
-// A dictionary that was learned from noise has no ratio to slip from, and is worth nothing.
+// A dictionary that was learned from noise stays at its average, but is worth nothing.
 fn saves_nothing(recent: ByteCount) -> Bool { 8 * Int(recent) <= window * code_width(max_entries) }

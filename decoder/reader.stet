@@ -39,16 +39,16 @@ fn CodeReader.read(edit self, input: [u8], edit at: Size, width: Width) -> Code?
   code
 }
 
-// Moves on to a bit of the input, as if all the codes before it had been read. Returns how many
-// bytes that takes.
-inline fn CodeReader.skip_to(edit self, input: [u8], position: Size) -> Size {
-  require 0 < position <= 8 * input.size
+// Moves on to where this many bits of the input have been used, as if their codes had been read.
+// Returns how many bytes that takes.
+inline fn CodeReader.skip_to(edit self, input: [u8], bits_used: Size) -> Size {
+  require 0 < bits_used <= 8 * input.size
   proved require @offset <= Int.max_value() - input.size
-  claim result == (position + 7) / 8 and @offset == old @offset + result
-  claim @bit_count == 8 * result - position and @waiting() == bits_in(input)[position..8 * result]
+  claim result == (bits_used + 7) / 8 and @offset == old @offset + result
+  claim @bit_count == 8 * result - bits_used and @waiting() == bits_in(input)[bits_used..8 * result]
 
-  size = (position + 7) / 8
-  @bit_count = i32(8 * size - position)
+  size = (bits_used + 7) / 8
+  @bit_count = i32(8 * size - bits_used)
   @bits = u32(input[size - 1]) >> (8 - @bit_count)
 
   @offset += size

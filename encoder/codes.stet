@@ -223,7 +223,7 @@ inline fn CodeEncoder.pack_phrases(
 
   prove after_input(@received + input[..at], @is_marked) == model.after_verdict()
   prove @watch.is_behind(model.tally, limit - left, start + @length)
-  prove left < limit or not model.tally.has_slipped()
+  prove left < limit or not model.tally.is_reset_due()
   if @watch.should_reset_after(limit - left, start + @length) {
     writer.write(reset_code, code_width(@trie.count))
     @trie.clear()

@@ -40,7 +40,7 @@ pub spec fn Tally.after_phrase(self, length: Int) -> Tally {
   Tally { phrases: @phrases + 1, bytes: @bytes + length, recent }
 }
 
-pub spec fn Tally.has_slipped(self) -> Bool {
+pub spec fn Tally.is_reset_due(self) -> Bool {
   if @phrases < 766 or @phrases % 32 != 0 { return false }
 
   is_below_average = 8 * @recent * (@phrases / 32) < 7 * @bytes
@@ -82,7 +82,7 @@ pub spec fn Packer.after_phrase(self, byte: u8) -> Packer {
 }
 
 pub spec fn Packer.after_verdict(self) -> Packer {
-  if @tally.has_slipped() { @after_reset() } else { self }
+  if @tally.is_reset_due() { @after_reset() } else { self }
 }
 
 pub spec fn Packer.after_reset(self) -> Packer {
@@ -105,7 +105,7 @@ pub spec fn after_input(design: [u8], is_marked: Bool) -> Packer {
 
   claim 0 <= result.length <= 256 and (result.length == 0) == (design.size == 0)
   claim result.tally.phrases >= 0 and result.entries.size == min(result.tally.phrases, 766)
-  claim not result.tally.has_slipped()
+  claim not result.tally.is_reset_due()
 
   last = design.last() else return Packer {}
   if is_marked and is_color_change(design, design.size - 2) {

@@ -10,7 +10,7 @@ spec fn stem_size(size: Int) -> Int {
 }
 
 // Whether it's the link for this phrase, in this slot.
-spec fn is_link_for(link: Link, seen: [List<u8>], slot: Int, phrase: [u8]) -> Bool {
+spec fn is_link_for(link: StemLink, seen: [List<u8>], slot: Int, phrase: [u8]) -> Bool {
   stem = stem_of(link)
   if length_of(link) != min(phrase.size, 62 + phrase.size % 2) { return false }
   if phrase.size <= 2 { return stem == slot }
@@ -27,7 +27,7 @@ spec fn is_pair_for(pair: u16, phrase: [u8], size: Int) -> Bool {
 }
 
 spec fn holds(
-  links: [Link; slot_count],
+  links: [StemLink; slot_count],
   pairs: [u16; slot_count],
   seen: [List<u8>],
   slot: Slot,
@@ -36,7 +36,11 @@ spec fn holds(
   is_link_for(links[slot], seen, slot, phrase) and is_pair_for(pairs[slot], phrase, phrase.size)
 }
 
-spec fn has_entries(links: [Link; slot_count], pairs: [u16; slot_count], seen: [List<u8>]) -> Bool {
+spec fn has_entries(
+  links: [StemLink; slot_count],
+  pairs: [u16; slot_count],
+  seen: [List<u8>],
+) -> Bool {
   every n in 0..min(seen.size, max_entries) {
     seen[n].size > 0 and holds(links, pairs, seen, first_entry_slot + n, entry(seen, n))
   }
