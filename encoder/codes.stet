@@ -248,20 +248,13 @@ inline fn CodeEncoder.end(edit self, edit output: [u8]) -> Size {
   if @stage is :ending or @writer.is_full() { return written }
 
   spec model = after_input(@received, @is_marked)
-  entries = if @stage is :matching { @write_last_phrase(@phrase) } else { @trie.count }
+  var entries = @trie.count
+  if @stage is :matching { entries = @writer.write_last_phrase(@phrase, entries) }
   @writer.write(end_code, code_width(entries))
   prove bits_in(@delivered) + @writer.waiting() == model.ended()
   @writer.pad()
   @stage = :ending
   written + @drain(edit output[written..])
-}
-
-// Writes the phrase that comes just before the end code or a color's reset, and returns how many
-// entries the decoder then has, which sets the width of that code. The decoder starts an entry for
-// every phrase, even this one, though the trie will never need it.
-inline fn CodeEncoder.write_last_phrase(edit self, phrase: Phrase) -> EntryCount {
-  @writer.write(phrase, code_width(@trie.count))
-  min(@trie.count + 1, max_entries)
 }
 
 spec fn CodeEncoder.is_finished(self) -> Bool { @stage is :ending and @writer.bit_count == 0 }

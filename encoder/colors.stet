@@ -37,7 +37,10 @@ inline fn CodeEncoder.change_color(edit self) {
   proof takes_change(@received)
 
   // If the step's first byte began a phrase, the one before it has already been written.
-  entries = if @length > 1 { @write_last_phrase(@earlier_phrase) } else { @trie.count }
+  var entries = @trie.count
+  if @length > 1 {
+    entries = @writer.write_last_phrase(@earlier_phrase, entries)
+  }
 
   // With no entries, this is the design's start or the ratio has just slipped.
   if entries > 0 { @writer.write(reset_code, code_width(entries)) }

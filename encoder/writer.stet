@@ -24,6 +24,24 @@ inline fn CodeWriter.write(edit self, code: Code, width: Width) {
   @bit_count += width
 }
 
+// Writes the phrase that comes just before the end code or a color's reset, and returns how many
+// entries the decoder then has, which sets the width of that code. The decoder starts an entry for
+// every phrase, even this one, though the encoder will never need it.
+inline fn CodeWriter.write_last_phrase(
+  edit self,
+  phrase: Phrase,
+  entries: EntryCount,
+) -> EntryCount {
+  require not @is_full()
+  proved require phrase < first_entry_code + entries
+  claim @waiting() == (old self).waiting() + bits_of(u64(phrase), code_width(entries))
+    and @bit_count == old @bit_count + code_width(entries)
+  claim result == min(entries + 1, max_entries)
+
+  @write(phrase, code_width(entries))
+  min(entries + 1, max_entries)
+}
+
 fn CodeWriter.pad(edit self) {
   spec padding = (8 - old @bit_count % 8) % 8
 
