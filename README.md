@@ -119,9 +119,19 @@ import local/stitchpack { Bookmark, bookmark_size }
 
 const blank = [u8(0xff); bookmark_size]
 
-// What survives a power cut. Blank it before each new design. Two slots are for the newest
-// bookmarks, and the third is for the color's, if you keep that.
-pub data Flash { steps_sewn: Int = 0, slots: [[u8; bookmark_size]; 3] = [blank; 3] }
+// The two newest bookmarks take turns in the recent slots. The color's slot has the one at the
+// current color's start, if you keep that.
+const first_recent_slot = 0
+const second_recent_slot = 1
+const color_slot = 2
+const slot_count = 3
+
+// What survives a power cut. Blank it before each new design.
+pub data Flash {
+  // Lower this to go back, but never below 0.
+  steps_sewn: Int = 0,
+  slots: [[u8; bookmark_size]; slot_count] = [blank; slot_count],
+}
 
 // Returns the last bookmark at or before the position. A slot may be blank, or half written.
 pub fn Flash.bookmark_for(self, position: Int) -> Bookmark {
@@ -134,23 +144,25 @@ pub fn Flash.bookmark_for(self, position: Int) -> Bookmark {
   best
 }
 
-// Writes a bookmark only if it's new, and then over the older of the two.
+// Writes a bookmark only if it's new, and then over the older of the two recent ones.
 pub fn Flash.store(edit self, bookmark: Bookmark) {
   newest = @bookmark_for(Int.max_value())
   if bookmark.offset <= newest.offset { return }
-  @slots[if @slots[0] == newest.to_bytes() { 1 } else { 0 }] = bookmark.to_bytes()
+
+  is_first_newer = @slots[first_recent_slot] == newest.to_bytes()
+  @slots[if is_first_newer { second_recent_slot } else { first_recent_slot }] = bookmark.to_bytes()
 }
 
-pub fn Flash.forget(edit self) { @slots = [blank; 3] }
+pub fn Flash.forget(edit self) { @slots = [blank; slot_count] }
 
 pub fn Flash.color(self) -> Bookmark? {
-  Bookmark.from_bytes(@slots[2]) catch _ { none }
+  Bookmark.from_bytes(@slots[color_slot]) catch _ { none }
 }
 
-// The other slots only ever hold bookmarks from within the color that's kept.
+// The recent slots only ever hold bookmarks from within the color that's kept.
 pub fn Flash.start_color(edit self, bookmark: Bookmark) {
   @forget()
-  @slots[2] = bookmark.to_bytes()
+  @slots[color_slot] = bookmark.to_bytes()
 }
 ```
 
@@ -160,12 +172,15 @@ import local/stitchpack/stitch { step_size }
 import ./flash { Flash }
 import ./machine { Stopped, sew }
 
-// Sews to the design's end, from ten steps before where it stopped.
+// After a thread break or a power cut, it sews this many steps again, so as to leave no gap.
+pub const overlap_steps = 10
+
+// Sews to the design's end, from `overlap_steps` before where it stopped.
 pub fn take_up(edit decoder: Decoder, stream: [u8], edit flash: Flash)
     fails BookmarkError | Damaged | Stopped {
   claim if fails Damaged(_) { flash.slots == Flash {}.slots }
 
-  flash.steps_sewn = max(flash.steps_sewn - 10, 0)
+  flash.steps_sewn = max(flash.steps_sewn - overlap_steps, 0)
   position = flash.steps_sewn * step_size
   bookmark = flash.bookmark_for(position)
   decoder = Decoder.resume(bookmark, position)
@@ -288,6 +303,7 @@ import ./flash { Flash }
 import ./machine { Stopped, sew }
 
 // Sews a marked stream from `flash.steps_sewn` to its end, and keeps the color's bookmark.
+// Unlike `take_up`, it has no overlap, so that a color can be sewn again from its very start.
 pub fn sew_colors(edit decoder: Decoder, stream: [u8], edit flash: Flash)
     fails BookmarkError | Damaged | Stopped {
   claim if fails Damaged(_) { flash.slots == Flash {}.slots }

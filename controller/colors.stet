@@ -4,6 +4,7 @@ import ./flash { Flash }
 import ./machine { Stopped, sew }
 
 // Sews a marked stream from `flash.steps_sewn` to its end, and keeps the color's bookmark.
+// Unlike `take_up`, it has no overlap, so that a color can be sewn again from its very start.
 pub fn sew_colors(edit decoder: Decoder, stream: [u8], edit flash: Flash)
     fails BookmarkError | Damaged | Stopped {
   claim if fails Damaged(_) { flash.slots == Flash {}.slots }

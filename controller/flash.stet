@@ -2,9 +2,19 @@ import stitchpack { Bookmark, bookmark_size }
 
 const blank = [u8(0xff); bookmark_size]
 
-// What survives a power cut. Blank it before each new design. Two slots are for the newest
-// bookmarks, and the third is for the color's, if you keep that.
-pub data Flash { steps_sewn: Int = 0, slots: [[u8; bookmark_size]; 3] = [blank; 3] }
+// The two newest bookmarks take turns in the recent slots. The color's slot has the one at the
+// current color's start, if you keep that.
+const first_recent_slot = 0
+const second_recent_slot = 1
+const color_slot = 2
+const slot_count = 3
+
+// What survives a power cut. Blank it before each new design.
+pub data Flash {
+  // Lower this to go back, but never below 0.
+  steps_sewn: Int = 0,
+  slots: [[u8; bookmark_size]; slot_count] = [blank; slot_count],
+}
 
 // Returns the last bookmark at or before the position. A slot may be blank, or half written.
 pub fn Flash.bookmark_for(self, position: Int) -> Bookmark {
@@ -17,21 +27,23 @@ pub fn Flash.bookmark_for(self, position: Int) -> Bookmark {
   best
 }
 
-// Writes a bookmark only if it's new, and then over the older of the two.
+// Writes a bookmark only if it's new, and then over the older of the two recent ones.
 pub fn Flash.store(edit self, bookmark: Bookmark) {
   newest = @bookmark_for(Int.max_value())
   if bookmark.offset <= newest.offset { return }
-  @slots[if @slots[0] == newest.to_bytes() { 1 } else { 0 }] = bookmark.to_bytes()
+
+  is_first_newer = @slots[first_recent_slot] == newest.to_bytes()
+  @slots[if is_first_newer { second_recent_slot } else { first_recent_slot }] = bookmark.to_bytes()
 }
 
-pub fn Flash.forget(edit self) { @slots = [blank; 3] }
+pub fn Flash.forget(edit self) { @slots = [blank; slot_count] }
 
 pub fn Flash.color(self) -> Bookmark? {
-  Bookmark.from_bytes(@slots[2]) catch _ { none }
+  Bookmark.from_bytes(@slots[color_slot]) catch _ { none }
 }
 
-// The other slots only ever hold bookmarks from within the color that's kept.
+// The recent slots only ever hold bookmarks from within the color that's kept.
 pub fn Flash.start_color(edit self, bookmark: Bookmark) {
   @forget()
-  @slots[2] = bookmark.to_bytes()
+  @slots[color_slot] = bookmark.to_bytes()
 }

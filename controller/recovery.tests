@@ -9,7 +9,7 @@ import ./checking_first { check_and_take_up, check_or_forget }
 import ./colors { sew_colors }
 import ./flash { Flash }
 import ./machine { Machine, Stopped }
-import ./taking_up { take_up }
+import ./taking_up { overlap_steps, take_up }
 
 type Way = only_check | take_up | check_and_take_up | sew_colors
 type Sewing = Way where it is not :only_check
@@ -20,7 +20,9 @@ type History = List<Attempt> where it.size <= 5
 fn Way.run(self, stream: [u8], step: Int, power: u16?, edit flash: Flash) -> List<u8> {
   var decoder = Decoder(), buffer = [u8(0); 64], bench = Bench {}
   if power is some(bytes) { bench.power = bytes }
-  flash.steps_sewn = if self is :sew_colors { step } else { step + 10 }
+
+  // `take_up` goes back by its overlap before it sews, and `sew_colors` has none.
+  flash.steps_sewn = if self is :sew_colors { step } else { step + overlap_steps }
   with Machine = edit bench {
     match self {
       :only_check => check_or_forget(edit decoder, stream, edit buffer, edit flash)

@@ -3,12 +3,15 @@ import stitchpack/stitch { step_size }
 import ./flash { Flash }
 import ./machine { Stopped, sew }
 
-// Sews to the design's end, from ten steps before where it stopped.
+// After a thread break or a power cut, it sews this many steps again, so as to leave no gap.
+pub const overlap_steps = 10
+
+// Sews to the design's end, from `overlap_steps` before where it stopped.
 pub fn take_up(edit decoder: Decoder, stream: [u8], edit flash: Flash)
     fails BookmarkError | Damaged | Stopped {
   claim if fails Damaged(_) { flash.slots == Flash {}.slots }
 
-  flash.steps_sewn = max(flash.steps_sewn - 10, 0)
+  flash.steps_sewn = max(flash.steps_sewn - overlap_steps, 0)
   position = flash.steps_sewn * step_size
   bookmark = flash.bookmark_for(position)
   decoder = Decoder.resume(bookmark, position)
