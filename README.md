@@ -115,7 +115,7 @@ A *position* counts the design's bytes, and an *offset* the packed stream's, eac
 This controller stores bookmarks as it sews, loses power, and resumes ten steps back. That's before its newest bookmark, which is why it keeps two. If unpacking fails, it forgets them.
 
 ```stet file=controller/flash.stet
-import local/stitchpack { Bookmark, bookmark_size }
+import local/stitchpack { Bookmark, Damaged, bookmark_size }
 
 const blank = [u8(0xff); bookmark_size]
 
@@ -155,6 +155,16 @@ pub fn Flash.store(edit self, bookmark: Bookmark) {
 
 pub fn Flash.forget(edit self) { @slots = [blank; slot_count] }
 
+// Lends itself to some work that unpacks, and forgets its bookmarks if that finds damage. One that
+// was taken after the damage would spoil every later try, even from a clean copy.
+pub inline fn Flash.forget_on_damage<E>(edit self, work: fn(edit Flash) fails E | Damaged)
+    fails E | Damaged {
+  work(edit self) catch Damaged(damage) {
+    @forget()
+    fail damage
+  }
+}
+
 pub fn Flash.color(self) -> Bookmark? {
   Bookmark.from_bytes(@slots[color_slot]) catch _ { none }
 }
@@ -166,10 +176,40 @@ pub fn Flash.start_color(edit self, bookmark: Bookmark) {
 }
 ```
 
+```stet file=controller/gathering.stet
+// What `take_up` and `sew_colors` share to gather a step, since a decoder may stop within one.
+//
+// Each keeps its own loop and variables. Sharing those as well, in a record or behind a closure,
+// takes up to 80 bytes more of the stack.
+
+import local/stitchpack { Bookmark, Damaged, Decoder }
+
+// A real controller would ask for the stream from the bookmark's offset on, and read it as it came.
+// A copy that was cut short may have nothing there, and then the decoder's `finish` fails.
+internal inline fn first_offset(stream: [u8], bookmark: Bookmark) -> Int {
+  min(bookmark.offset, stream.size)
+}
+
+// Unpacks into the part of a step that's missing, and moves `offset` on. Returns how many bytes it
+// wrote, which may be 0, or none once the stream has no more to give.
+internal inline fn gather(
+  edit decoder: Decoder,
+  stream: [u8],
+  edit offset: Int,
+  edit missing: [u8],
+) -> Size? fails Damaged {
+  progress = decoder.unpack_some(stream[offset..], edit missing)
+  if progress.consumed == 0 and progress.written == 0 { return none }
+  offset += progress.consumed
+  progress.written
+}
+```
+
 ```stet file=controller/taking_up.stet
 import local/stitchpack { BookmarkError, Damaged, Decoder }
 import local/stitchpack/stitch { step_size }
 import ./flash { Flash }
+import ./gathering { first_offset, gather }
 import ./machine { Stopped, sew }
 
 // After a thread break or a power cut, it sews this many steps again, so as to leave no gap.
@@ -184,29 +224,20 @@ pub fn take_up(edit decoder: Decoder, stream: [u8], edit flash: Flash)
   position = flash.steps_sewn * step_size
   bookmark = flash.bookmark_for(position)
   decoder = Decoder.resume(bookmark, position)
-
-  // A real controller would ask for the stream from `bookmark.offset` on, and read it as it came.
-  // A copy that was cut short may have nothing there, and then `finish` fails.
-  var offset = min(bookmark.offset, stream.size), step = [u8(0); step_size], filled = 0
-  {
+  var offset = first_offset(stream, bookmark), step = [u8(0); step_size], filled = 0
+  flash.forget_on_damage((edit kept) => {
     loop {
-      progress = decoder.unpack_some(stream[offset..], edit step[filled..])
-      if progress.consumed == 0 and progress.written == 0 { break }
-      offset += progress.consumed
-      filled += progress.written
-      flash.store(decoder.bookmark())
+      filled += gather(edit decoder, stream, edit offset, edit step[filled..]) else break
+      kept.store(decoder.bookmark())
       if filled == step_size {
         sew(step)
-        flash.steps_sewn += 1
+        kept.steps_sewn += 1
         filled = 0
       }
     }
 
     decoder.finish()
-  } catch Damaged(damage) {
-    flash.forget()
-    fail damage
-  }
+  })
 }
 ```
 
@@ -260,10 +291,7 @@ pub fn check_or_forget(edit decoder: Decoder, stream: [u8], edit buffer: [u8], e
     fails Damaged {
   claim if fails { flash.slots == Flash {}.slots } else { flash == old flash }
 
-  check(edit decoder, stream, edit buffer) catch damage {
-    flash.forget()
-    fail damage
-  }
+  flash.forget_on_damage((edit _flash) => check(edit decoder, stream, edit buffer))
 }
 
 pub fn check_and_take_up(edit decoder: Decoder, stream: [u8], edit buffer: [u8], edit flash: Flash)
@@ -300,6 +328,7 @@ This controller keeps the current color's bookmark as it sews, with one decoder 
 import local/stitchpack { Bookmark, BookmarkError, Damaged, Decoder }
 import local/stitchpack/stitch { Step, step_size }
 import ./flash { Flash }
+import ./gathering { first_offset, gather }
 import ./machine { Stopped, sew }
 
 // Sews a marked stream from `flash.steps_sewn` to its end, and keeps the color's bookmark.
@@ -317,27 +346,24 @@ pub fn sew_colors(edit decoder: Decoder, stream: [u8], edit flash: Flash)
   // change of color. The ratio adds bookmarks too, and those may fall within a step.
   var bookmark = flash.bookmark_for(position), at = bookmark.position.round_up(step_size)
   decoder = Decoder.resume(bookmark, at)
-  var offset = min(bookmark.offset, stream.size), step = [u8(0); step_size], filled = 0
-  {
+  var offset = first_offset(stream, bookmark), step = [u8(0); step_size], filled = 0
+  flash.forget_on_damage((edit kept) => {
     loop {
       // Ask between a step's two bytes. Before them, the decoder may not have reached the step's
       // bookmark, and after them it may have reached the next one.
-      progress = decoder.unpack_some(stream[offset..], edit step[filled..filled + 1])
-      if progress.consumed == 0 and progress.written == 0 { break }
-      offset += progress.consumed
-      filled += progress.written
+      filled += gather(edit decoder, stream, edit offset, edit step[filled..filled + 1]) else break
       if filled == 1 { bookmark = decoder.bookmark() }
       if filled < step_size { continue }
 
       if step == Step.next_color.to_bytes() and bookmark.position == at {
-        flash.start_color(bookmark)
+        kept.start_color(bookmark)
       } else {
-        flash.store(bookmark)
+        kept.store(bookmark)
       }
 
       if at >= position {
         sew(step)
-        flash.steps_sewn += 1
+        kept.steps_sewn += 1
       }
 
       at += step_size
@@ -346,10 +372,7 @@ pub fn sew_colors(edit decoder: Decoder, stream: [u8], edit flash: Flash)
 
     decoder.finish()
     if at < position { fail Damaged.too_short(at + filled) }
-  } catch Damaged(damage) {
-    flash.forget()
-    fail damage
-  }
+  })
 }
 ```
 

@@ -8,10 +8,7 @@ pub fn check_or_forget(edit decoder: Decoder, stream: [u8], edit buffer: [u8], e
     fails Damaged {
   claim if fails { flash.slots == Flash {}.slots } else { flash == old flash }
 
-  check(edit decoder, stream, edit buffer) catch damage {
-    flash.forget()
-    fail damage
-  }
+  flash.forget_on_damage((edit _flash) => check(edit decoder, stream, edit buffer))
 }
 
 pub fn check_and_take_up(edit decoder: Decoder, stream: [u8], edit buffer: [u8], edit flash: Flash)

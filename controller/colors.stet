@@ -1,6 +1,7 @@
 import stitchpack { Bookmark, BookmarkError, Damaged, Decoder }
 import stitchpack/stitch { Step, step_size }
 import ./flash { Flash }
+import ./gathering { first_offset, gather }
 import ./machine { Stopped, sew }
 
 // Sews a marked stream from `flash.steps_sewn` to its end, and keeps the color's bookmark.
@@ -18,27 +19,24 @@ pub fn sew_colors(edit decoder: Decoder, stream: [u8], edit flash: Flash)
   // change of color. The ratio adds bookmarks too, and those may fall within a step.
   var bookmark = flash.bookmark_for(position), at = bookmark.position.round_up(step_size)
   decoder = Decoder.resume(bookmark, at)
-  var offset = min(bookmark.offset, stream.size), step = [u8(0); step_size], filled = 0
-  {
+  var offset = first_offset(stream, bookmark), step = [u8(0); step_size], filled = 0
+  flash.forget_on_damage((edit kept) => {
     loop {
       // Ask between a step's two bytes. Before them, the decoder may not have reached the step's
       // bookmark, and after them it may have reached the next one.
-      progress = decoder.unpack_some(stream[offset..], edit step[filled..filled + 1])
-      if progress.consumed == 0 and progress.written == 0 { break }
-      offset += progress.consumed
-      filled += progress.written
+      filled += gather(edit decoder, stream, edit offset, edit step[filled..filled + 1]) else break
       if filled == 1 { bookmark = decoder.bookmark() }
       if filled < step_size { continue }
 
       if step == Step.next_color.to_bytes() and bookmark.position == at {
-        flash.start_color(bookmark)
+        kept.start_color(bookmark)
       } else {
-        flash.store(bookmark)
+        kept.store(bookmark)
       }
 
       if at >= position {
         sew(step)
-        flash.steps_sewn += 1
+        kept.steps_sewn += 1
       }
 
       at += step_size
@@ -47,8 +45,5 @@ pub fn sew_colors(edit decoder: Decoder, stream: [u8], edit flash: Flash)
 
     decoder.finish()
     if at < position { fail Damaged.too_short(at + filled) }
-  } catch Damaged(damage) {
-    flash.forget()
-    fail damage
-  }
+  })
 }

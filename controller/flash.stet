@@ -1,4 +1,4 @@
-import stitchpack { Bookmark, bookmark_size }
+import stitchpack { Bookmark, Damaged, bookmark_size }
 
 const blank = [u8(0xff); bookmark_size]
 
@@ -37,6 +37,16 @@ pub fn Flash.store(edit self, bookmark: Bookmark) {
 }
 
 pub fn Flash.forget(edit self) { @slots = [blank; slot_count] }
+
+// Lends itself to some work that unpacks, and forgets its bookmarks if that finds damage. One that
+// was taken after the damage would spoil every later try, even from a clean copy.
+pub inline fn Flash.forget_on_damage<E>(edit self, work: fn(edit Flash) fails E | Damaged)
+    fails E | Damaged {
+  work(edit self) catch Damaged(damage) {
+    @forget()
+    fail damage
+  }
+}
 
 pub fn Flash.color(self) -> Bookmark? {
   Bookmark.from_bytes(@slots[color_slot]) catch _ { none }

@@ -1,6 +1,7 @@
 import stitchpack { BookmarkError, Damaged, Decoder }
 import stitchpack/stitch { step_size }
 import ./flash { Flash }
+import ./gathering { first_offset, gather }
 import ./machine { Stopped, sew }
 
 // After a thread break or a power cut, it sews this many steps again, so as to leave no gap.
@@ -15,27 +16,18 @@ pub fn take_up(edit decoder: Decoder, stream: [u8], edit flash: Flash)
   position = flash.steps_sewn * step_size
   bookmark = flash.bookmark_for(position)
   decoder = Decoder.resume(bookmark, position)
-
-  // A real controller would ask for the stream from `bookmark.offset` on, and read it as it came.
-  // A copy that was cut short may have nothing there, and then `finish` fails.
-  var offset = min(bookmark.offset, stream.size), step = [u8(0); step_size], filled = 0
-  {
+  var offset = first_offset(stream, bookmark), step = [u8(0); step_size], filled = 0
+  flash.forget_on_damage((edit kept) => {
     loop {
-      progress = decoder.unpack_some(stream[offset..], edit step[filled..])
-      if progress.consumed == 0 and progress.written == 0 { break }
-      offset += progress.consumed
-      filled += progress.written
-      flash.store(decoder.bookmark())
+      filled += gather(edit decoder, stream, edit offset, edit step[filled..]) else break
+      kept.store(decoder.bookmark())
       if filled == step_size {
         sew(step)
-        flash.steps_sewn += 1
+        kept.steps_sewn += 1
         filled = 0
       }
     }
 
     decoder.finish()
-  } catch Damaged(damage) {
-    flash.forget()
-    fail damage
-  }
+  })
 }
