@@ -438,23 +438,23 @@ These are the limits for whole controllers, with the coder's state and their own
 | controller/entries/taking_up.stet: `take_up` | 4,032 | 4,048 |
 | controller/entries/checking_first.stet: `check_and_take_up`, `check_or_forget` and `take_up` | 4,160 | 4,144 |
 | controller/entries/colors.stet: `sew_colors` | 4,080 | 4,096 |
-| test/memory/streaming.stet: a whole stream either way, with no helper | 4,048 | 4,048 |
-| test/memory/resuming.stet: resuming by `push`, and storing bookmarks | 4,064 | 4,128 |
-| test/memory/stepping.stet: the same by `unpack_some` | 4,000 | 4,064 |
-| test/memory/helped_decoder.stet: a decoder that's fed through one helper | 4,320 | 4,432 |
-| test/memory/helped_encoder.stet: an encoder with two helpers | 4,464 | 4,544 |
+| test/memory/controllers/streaming.stet: a whole stream either way, with no helper | 4,048 | 4,048 |
+| test/memory/controllers/resuming.stet: resuming by `push`, and storing bookmarks | 4,064 | 4,128 |
+| test/memory/controllers/stepping.stet: the same by `unpack_some` | 4,000 | 4,064 |
+| test/memory/controllers/helped_decoder.stet: a decoder that's fed through one helper | 4,320 | 4,432 |
+| test/memory/controllers/helped_encoder.stet: an encoder with two helpers | 4,464 | 4,544 |
 
-So even small helpers cost about 270 to 500 bytes, over streaming with none. These are the last two, where `send` calls a port as `sew` does:
+So even small helpers cost about 270 to 500 bytes, over streaming with none. These are the last two:
 
-```stet file=test/memory/helped_decoder.stet
+```stet file=test/memory/controllers/helped_decoder.stet
 import local/stitchpack { Damaged, Decoder }
-import ./line { Jammed, send }
+import /controller/machine { Stopped, sew }
 
 fn feed(edit decoder: Decoder, bytes: [u8], edit buffer: [u8]) {
-  for piece in bytes.chunks(16) { decoder.push(piece, edit buffer, send) }
+  for piece in bytes.chunks(16) { decoder.push(piece, edit buffer, sew) }
 }
 
-export fn run(a: [u8], b: [u8], edit buffer: [u8]) fails Jammed | Damaged {
+export fn run(a: [u8], b: [u8], edit buffer: [u8]) fails Stopped | Damaged {
   var decoder = Decoder()
   feed(edit decoder, a, edit buffer)
   feed(edit decoder, b, edit buffer)
@@ -462,13 +462,13 @@ export fn run(a: [u8], b: [u8], edit buffer: [u8]) fails Jammed | Damaged {
 }
 ```
 
-```stet file=test/memory/helped_encoder.stet
+```stet file=test/memory/controllers/helped_encoder.stet
 import local/stitchpack { Encoder }
 import local/stitchpack/stitch { Step }
-import ./line { Jammed, send }
+import /controller/machine { Stopped, sew }
 
 fn put(edit encoder: Encoder, bytes: [u8], edit buffer: [u8]) {
-  encoder.push(bytes, edit buffer, send)
+  encoder.push(bytes, edit buffer, sew)
 }
 
 fn put_color(edit encoder: Encoder, color: [u8], edit buffer: [u8]) {
@@ -477,11 +477,11 @@ fn put_color(edit encoder: Encoder, color: [u8], edit buffer: [u8]) {
   for piece in color.chunks(16) { put(edit encoder, piece, edit buffer) }
 }
 
-export fn run(a: [u8], b: [u8], edit buffer: [u8]) fails Jammed {
+export fn run(a: [u8], b: [u8], edit buffer: [u8]) fails Stopped {
   var encoder = Encoder(marked_colors: true)
   put_color(edit encoder, a, edit buffer)
   put_color(edit encoder, b, edit buffer)
-  encoder.finish(edit buffer, send)
+  encoder.finish(edit buffer, sew)
 }
 ```
 

@@ -1,4 +1,3 @@
-import bytes
 import codec
 import sim
 import tasks
@@ -183,9 +182,4 @@ test "wherever a send fails, the decoder never finishes, and refuses every call"
       :unpack_some => _ = unpacker.unpack_some(more, edit buffer)
     }
   }) fails tasks.StopReport { .. }
-}
-
-test "the encoder and the decoder each fit in four kilobytes" {
-  expect (try bytes.memory_size(Encoder())) <= 4096
-  expect (try bytes.memory_size(Decoder())) <= 4096
 }

@@ -6,14 +6,20 @@
 set -eu
 . test/memory/scales.sh
 
-# A line for each function that takes a stream, such as `taking_up.take_up(edit decoder, stream, …)`.
-for file in $(ls controller/*.stet | grep -v proved.stet); do
+# A line for each `pub` function that takes a stream, as in `colors.sew_colors(edit decoder, …)`.
+for file in controller/*.stet; do
+  # This one only states a rule, and nothing calls it.
+  [ "$file" != controller/proved.stet ] || continue
+
   tr -s '\n ' ' ' < "$file" | grep -oE 'pub (inline )?fn [a-z_]+\([^)]*stream: [^)]*\)' |
     sed "s/.* fn /$(basename "$file" .stet)./; s/: [^,)]*//g"
 done > "$out/ways"
 [ -s "$out/ways" ]
 
 # Prints an entry point with this name, which makes the calls on its input.
+#
+# Its result means nothing. It only reads every parameter after the calls, as a caller with more to
+# do would, so that the frame has to keep them. With a plain `true`, it weighs up to 64 bytes less.
 entry() {
   echo "export fn $1(stream: [u8], edit buffer: [u8], edit flash: Flash) -> Bool {"
   echo '  var decoder = Decoder()'
@@ -33,7 +39,7 @@ try() {
   } > "$out/caller.stet"
   weigh "$out/caller.stet"
   echo "$1: $x86 bytes on x86-64, and $arm on ARM"
-  [ "$x86" -lt 4608 ] && [ "$arm" -lt 4608 ]
+  [ "$x86" -le "$most_for_any" ] && [ "$arm" -le "$most_for_any" ]
 }
 
 entry in_turn < "$out/ways" > "$out/in_turn"
@@ -47,8 +53,8 @@ done < "$out/ways"
 
 # Here the package's own calls have other callers too.
 {
-  echo 'import /test/memory/stepping'
-  echo 'import /test/memory/unpacking'
+  echo 'import /test/memory/controllers/stepping'
+  echo 'import /test/memory/calls/decoder as decoder_calls'
   cat "$out/in_turn"
   entry again < "$out/ways"
 } | try 'All in turn, twice, among other decoders'

@@ -7,6 +7,9 @@ mkdir -p tmp
 out=$(mktemp -d tmp/weighing_XXXXXX)
 trap 'rm -rf "$out"' EXIT
 
+# Every controller stays below 4,608 bytes. Two decoders would take over 7,000.
+most_for_any=4607
+
 build_for() {
   rm -rf "${out:?}/$1"
   stet build --lib c --name weighed --target "$1-linux-gnu" "$2" -o "$out/$1" 2> "$out/$1.log" ||

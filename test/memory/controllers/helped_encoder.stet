@@ -1,9 +1,9 @@
 import stitchpack { Encoder }
 import stitchpack/stitch { Step }
-import ./line { Jammed, send }
+import /controller/machine { Stopped, sew }
 
 fn put(edit encoder: Encoder, bytes: [u8], edit buffer: [u8]) {
-  encoder.push(bytes, edit buffer, send)
+  encoder.push(bytes, edit buffer, sew)
 }
 
 fn put_color(edit encoder: Encoder, color: [u8], edit buffer: [u8]) {
@@ -12,9 +12,9 @@ fn put_color(edit encoder: Encoder, color: [u8], edit buffer: [u8]) {
   for piece in color.chunks(16) { put(edit encoder, piece, edit buffer) }
 }
 
-export fn run(a: [u8], b: [u8], edit buffer: [u8]) fails Jammed {
+export fn run(a: [u8], b: [u8], edit buffer: [u8]) fails Stopped {
   var encoder = Encoder(marked_colors: true)
   put_color(edit encoder, a, edit buffer)
   put_color(edit encoder, b, edit buffer)
-  encoder.finish(edit buffer, send)
+  encoder.finish(edit buffer, sew)
 }

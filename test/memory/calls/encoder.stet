@@ -1,7 +1,7 @@
 // Each way to stream through an encoder, for memory.sh to weigh.
 
 import stitchpack { Encoder, Progress }
-import ./line { Jammed, send }
+import /controller/machine { Stopped, sew }
 
 export fn start(marked_colors: Bool) -> Encoder { Encoder(marked_colors) }
 
@@ -13,12 +13,12 @@ export fn finish_some(edit encoder: Encoder, edit output: [u8]) -> Size {
   encoder.finish_some(edit output)
 }
 
-export fn push(edit encoder: Encoder, piece: [u8], edit buffer: [u8]) fails Jammed {
-  encoder.push(piece, edit buffer, send)
+export fn push(edit encoder: Encoder, piece: [u8], edit buffer: [u8]) fails Stopped {
+  encoder.push(piece, edit buffer, sew)
 }
 
-export fn finish(edit encoder: Encoder, edit buffer: [u8]) fails Jammed {
-  encoder.finish(edit buffer, send)
+export fn finish(edit encoder: Encoder, edit buffer: [u8]) fails Stopped {
+  encoder.finish(edit buffer, sew)
 }
 
 export fn is_finished(encoder: Encoder) -> Bool { encoder.is_finished() }
