@@ -2,8 +2,8 @@
 
 import cli
 import random
-import stitchpack { Decoder, Encoder }
 import ./shop
+import ./streaming { Megabytes, bytes_in, pack_pieces, unpack_pieces }
 
 // Packs and unpacks a library of made-up embroidery designs.
 data Options {
@@ -12,11 +12,6 @@ data Options {
 }
 
 Options is cli.Cli
-
-type Megabytes = u32 where it > 0
-
-// The size of each piece of input, and of the output buffer.
-const piece_size = 256
 
 type Totals {
   size: Int = 0,
@@ -28,7 +23,7 @@ type Totals {
 fn main() -> u8 {
   options = cli.read<Options>("library") catch e { return cli.report(e) }
   var rng = random.new(options.seed), straight = Totals {}, curved = Totals {}
-  var left = Int(options.megabytes) * 1_000_000, is_curved = false
+  var left = bytes_in(options.megabytes), is_curved = false
   var stream = List<u8>(), unpacked = List<u8>()
   while left > 0 {
     design = shop.design(edit rng, min(2 * rng.between(10_000, 1_000_000), left), is_curved)
@@ -62,24 +57,4 @@ fn main() -> u8 {
 fn Totals.text(self) -> Text {
   sizes = "{@size.with_commas()} bytes to {@packed_size.with_commas()}"
   "{sizes} in {@packing.ms()} ms, and back in {@unpacking.ms()} ms"
-}
-
-fn pack_pieces(design: [u8], edit stream: List<u8>) {
-  var encoder = Encoder(), buffer = [u8(0); piece_size]
-  stream.clear()
-  for piece in design.chunks(piece_size) {
-    encoder.push(piece, edit buffer, bytes => stream.extend(bytes))
-  }
-
-  encoder.finish(edit buffer, bytes => stream.extend(bytes))
-}
-
-fn unpack_pieces(stream: [u8], edit design: List<u8>) {
-  var decoder = Decoder(), buffer = [u8(0); piece_size]
-  design.clear()
-  for piece in stream.chunks(piece_size) {
-    decoder.push(piece, edit buffer, bytes => design.extend(bytes))
-  }
-
-  decoder.finish()
 }

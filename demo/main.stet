@@ -1,8 +1,8 @@
 // Streams a made-up design through the encoder and the decoder, and reports sizes and speeds.
 
 import cli
-import stitchpack { Decoder, Encoder }
 import ./designs
+import ./streaming { Megabytes, bytes_in, pack_pieces, unpack_pieces }
 
 // Packs and unpacks a made-up embroidery design.
 data Options {
@@ -12,19 +12,15 @@ data Options {
 
 Options is cli.Cli
 
-type Megabytes = u32 where it > 0
-
-// The data arrives in packets, as it would over a serial line.
-const packet_size = 256
-
 fn main() -> u8 {
   options = cli.read<Options>("demo") catch e { return cli.report(e) }
-  design = designs.made_up(options.seed, Int(options.megabytes) * 1_000_000)
+  design = designs.made_up(options.seed, bytes_in(options.megabytes))
+  var stream = List<u8>(), unpacked = List<u8>()
 
   started = Clock.monotonic()
-  stream = pack_packets(design)
+  pack_pieces(design, edit stream)
   packed = Clock.monotonic()
-  unpacked = unpack_packets(stream)
+  unpack_pieces(stream, edit unpacked)
   ended = Clock.monotonic()
 
   ratio = (F64(design.size) / F64(stream.size)).to_fixed(1)
@@ -38,24 +34,4 @@ fn main() -> u8 {
 
   Console.print("every stitch came back")
   0
-}
-
-fn pack_packets(design: [u8]) -> List<u8> {
-  var encoder = Encoder(), buffer = [u8(0); packet_size], stream = List<u8>()
-  for packet in design.chunks(packet_size) {
-    encoder.push(packet, edit buffer, bytes => stream.extend(bytes))
-  }
-
-  encoder.finish(edit buffer, bytes => stream.extend(bytes))
-  stream
-}
-
-fn unpack_packets(stream: [u8]) -> List<u8> {
-  var decoder = Decoder(), buffer = [u8(0); packet_size], design = List<u8>()
-  for packet in stream.chunks(packet_size) {
-    decoder.push(packet, edit buffer, bytes => design.extend(bytes))
-  }
-
-  decoder.finish()  // Without this, a stream that was cut short would go unnoticed.
-  design
 }
