@@ -1,3 +1,5 @@
+import stitchpack/stitch { Step }
+
 test "a made-up design has the size that was asked for, and is all steps" (seed: u8) {
   design = made_up(seed, 60_000)
   expect design.size == 60_000
