@@ -91,7 +91,7 @@ fn gaps(design: [u8]) -> List<(Int, Int)> {
   List.filled_by(marks.size - 1, i => (marks[i + 1].0 - marks[i].0, marks[i + 1].1 - marks[i].1))
 }
 
-test "bookmarks are as far apart as README.md says" (sample: Sample, seed: u8) {
+test "bookmarks are as far apart as docs/streams.md says" (sample: Sample, seed: u8) {
   for (bytes, packed_bytes) in gaps(bytes_of(sample) + noise(seed, 3000)) {
     expect 768 <= bytes <= 1_015_936 and 929 <= packed_bytes <= 5090
   }

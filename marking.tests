@@ -126,7 +126,7 @@ test "a long design with many colors" {
   expect marked(design) == plain.pack(design, marked_colors: true)
 }
 
-test "marked bookmarks are as far apart as README.md says" (patches: Colorful) {
+test "marked bookmarks are as far apart as docs/streams.md says" (patches: Colorful) {
   marks = listed(pack(colorful_bytes(patches), marked_colors: true))
   for at in 1..marks.size {
     expect 1 <= marks[at].0 - marks[at - 1].0 <= 1_015_936
@@ -134,7 +134,7 @@ test "marked bookmarks are as far apart as README.md says" (patches: Colorful) {
   }
 }
 
-test "a marked stream grows no more than README.md says" (patches: Colorful) {
+test "a marked stream grows no more than docs/streams.md says" (patches: Colorful) {
   design = colorful_bytes(patches)
   size = pack(design, marked_colors: true).size
   expect size <= design.size * 5 / 4 + design.size / 600 + 8 + plain.color_changes(design).size

@@ -31,7 +31,7 @@ pub fn to_codes(input: [u8], should_reset: fn([Int]) -> Bool) -> List<Int> {
   codes + [257]
 }
 
-// The encoder's rule for a slipping ratio, in README.md's words.
+// The encoder's rule for a slipping ratio, in the words of docs/streams.md.
 pub fn is_reset_due(lengths: [Int]) -> Bool {
   if lengths.size < 766 or lengths.size % 32 != 0 { return false }
 

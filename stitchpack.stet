@@ -1,6 +1,6 @@
 // Packs and unpacks an embroidery machine's needle moves in four kilobytes of working memory.
 // That's a coder's state and the stack of its own calls. The caller's frames come on top, and
-// README.md says how much room is left for them.
+// docs/memory.md says how much room is left for them.
 //
 // An Encoder and a Decoder take a stream in pieces, and never use the heap. `pack`, `unpack` and
 // `bookmarks` are for a computer with a heap. format.stet describes the packed stream.

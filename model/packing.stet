@@ -1,8 +1,8 @@
 // What any bytes pack to, as the claims mean it. It's only for proofs.
 //
-// It's written from format.stet's description and README.md's rules for starting afresh, and shares
-// no code or constant with the package. It takes one byte or one change of color at a time, so it
-// knows nothing of pieces or buffers.
+// It's written from format.stet's description and the rules for starting afresh in docs/streams.md,
+// and shares no code or constant with the package. It takes one byte or one change of color at a
+// time, so it knows nothing of pieces or buffers.
 
 import ./bits { bits_in, bits_of, same_bits_are_same_bytes }
 import ./unpacking { checksum_for, width_after }

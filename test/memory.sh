@@ -1,6 +1,6 @@
 #!/bin/sh
 # Checks that a coder and its own calls fit in four kilobytes, on x86-64 and on 64-bit ARM, and that
-# they and every controller take no more than README.md's tables say.
+# they and every controller take no more than the tables in docs/memory.md say.
 #
 # memory/calls/ lists each coder's calls, and memory/controllers/ has whole controllers. They all
 # send their bytes to the machine's port. With a closure that does nothing, the compiler would drop
@@ -8,7 +8,7 @@
 set -eu
 . test/memory/scales.sh
 
-page=README.md
+page=docs/memory.md
 
 refuse() {
   echo "$1" >&2

@@ -1,5 +1,5 @@
-// A whole stream each way, for memory.sh to weigh. As in README.md, the state is a local variable,
-// so the stack has everything: the state, its padding, any copy of it, and all the frames.
+// A whole stream each way, for memory.sh to weigh. The state is a local variable, so the stack has
+// everything: the state, its padding, any copy of it, and all the frames.
 
 import stitchpack { Damaged, Decoder, Encoder }
 import /controller/machine { Stopped, sew }
