@@ -1,9 +1,18 @@
 # stitchpack
-Packs and unpacks an embroidery machine's needle moves, in whatever pieces they arrive, in four kilobytes of working memory. It's a Lempel-Ziv coder (LZW) with 766 dictionary entries and codes that widen from 9 bits to 10. It takes any bytes, and stitch.stet has a two-byte stitch format that packs well.
+This package packs and unpacks an embroidery machine's needle moves, in whatever pieces they arrive, in four kilobytes of working memory. It's for a machine's controller that has little room to spare, and for the computer that sends it designs.
 
-**The four kilobytes are for one coder: its state and the stack of its own calls. Your own functions' frames come on top.** Of 4,096 bytes, an encoder leaves you at least 80, and a decoder at least 136 on x86-64 or 72 on 64-bit ARM. One small helper function can take more than that, so [weigh your controller](docs/memory.md).
+A *design* is the bytes that you pack, and a *stream* is what they pack to. Any bytes will do, but stitch.stet has a format that packs well, in which each *step* of the needle takes two bytes. The method is Lempel-Ziv (LZW), with a dictionary of 766 entries and codes that widen from 9 bits to 10. When the dictionary stops paying its way, the encoder signals a *reset* and starts afresh. Straight designs pack to about an eighth of their size, and curved or slanted ones to about a third. Noise grows by about a fifth.
 
-Add it to your project with `stet add PATH/TO/stitchpack local/stitchpack`. This first example is for a computer, since it holds both coders at once and uses the heap.
+**The four kilobytes are for one coder: its state and the stack of its own calls. Your own functions' frames come on top.** Of 4,096 bytes, an encoder leaves you at least 80, and a decoder at least 136 on x86-64 or 72 on 64-bit ARM. One small helper function can take more than that, so [weigh your controller](docs/memory.md#weighing-your-own-controller).
+
+## Packing and unpacking a design
+To try it, make a project and add the package to it:
+
+    stet new my_project tool empty
+    cd my_project
+    stet add PATH/TO/stitchpack local/stitchpack
+
+Then put this program in src/main.stet, and run it with `stet run src/main.stet`. It's for a computer, since it holds both coders at once and uses the heap.
 
 ```stet
 import local/stitchpack { Decoder, Encoder }
@@ -30,16 +39,16 @@ fn main() {
 }
 ```
 
-| To | Call |
-|-|-|
-| Stream, and be handed the output | `push` for each piece, and then `finish` |
-| Fill a buffer and get control back, as a controller that sews one step at a time does | `pack_some`, `finish_some` and `unpack_some`, with `is_finished` |
-| Take up a design part way | `decoder.bookmark()` as you go, and later `Decoder.resume(bookmark, position)` |
-| Have a bookmark at each change of color | `Encoder(marked_colors: true)` or `pack(design, marked_colors: true)` |
-| Do a whole design at once, on the heap | `pack(design)` and `unpack(stream, max_size)` |
-| List a whole stream's bookmarks, on the heap | `bookmarks(stream)` |
+The closure is handed the output, at most a buffer at a time. Pieces and buffers can be as small as one byte, and output may be cut in the middle of a step.
 
-Pieces and buffers can be as small as one byte, and output may be cut in the middle of a step. Unpacking fails with `ended_early`, `impossible_code`, `wrong_checksum` or `trailing_bytes`, for the first thing that's wrong. format.stet describes the stream.
+There are other ways to do it:
+- If you have a heap and the whole design, call `pack(design)` and `unpack(stream)`. Give `unpack` a `max_size` as well if you don't trust the stream.
+- If you want to fill a buffer and get control back, as a controller that sews one step at a time does, call `pack_some`, `finish_some` and `unpack_some`, and ask `is_finished`.
+- If you need to take up a design part way, keep a *bookmark*, which is a place where a decoder can start. There's one at each reset. Call `decoder.bookmark()` as you go, and later `Decoder.resume(bookmark, position)`. On a computer, `bookmarks(stream)` lists them all, on the heap.
+- If you want a bookmark at each change of color, pass `marked_colors: true` to `Encoder` or `pack`. Such a stream is called *marked*.
+
+### When something goes wrong
+Unpacking a damaged stream fails with `ended_early`, `impossible_code`, `wrong_checksum` or `trailing_bytes`, for the first thing that's wrong. The checksum comes last, so a decoder may deliver wrong stitches before it fails. To avoid that, [check the stream before you sew it](docs/controllers.md#checking-a-stream-before-you-sew-it).
 
 If your closure fails, the bytes that it was given are lost, so `is_finished` stays false and any other call but `bookmark` panics. If you need to retry a send, use the `_some` calls, which leave the bytes in your buffer.
 
@@ -49,26 +58,28 @@ If your closure fails, the bytes that it was given are lost, so `is_finished` st
 - [Memory](docs/memory.md) gives the size of each coder and controller, and says how to weigh your own.
 
 ## Speed
-These were measured on x86-64, on one core at 2.1 GHz. Each speed is the median of 11 runs, on a machine whose runs vary by a tenth or more.
+These speeds are in megabytes of design a second, on one x86-64 core at 2.1 GHz. Each is the median of 11 runs, on a machine whose runs vary by a quarter or more.
 
-| | Straight designs | Curved designs | Noise |
-|-|-|-|-|
-| Encoder | 370 MB/s | 145 MB/s | 50 MB/s |
-| Decoder | 845 MB/s | 535 MB/s | 175 MB/s |
+| Design | Packing | Unpacking |
+|-|-|-|
+| Straight stitches | 310 | 720 |
+| Curved stitches | 120 | 450 |
+| Mixed stitches | 240 | 680 |
+| Mixed stitches, with marked colors | 230 | 640 |
+| Noise | 41 | 150 |
+| Nothing but changes of color, marked | 55 | 52 |
+| Steps that are crafted to have one hash, which is the slowest input that was tried | 6 | 260 |
 
-In runs side by side with the version that had none, the checksum cost 1 to 3% of the speed of packing, and 7 to 11% of that of unpacking. The table's speeds are from before there were bookmarks. Side by side, bookmarks cost 1 to 4% of the speed of unpacking, about 6% with pieces of 16 bytes, and about 10% with pieces of a single step. Listing them reads about 20 MB of packed stitches a second.
+The first two rows are for pieces of 256 bytes, and the rest are for `pack` and `unpack`. Pieces and buffers of a single step take several times as long. Listing bookmarks reads about 20 MB of packed stitches a second.
 
-The table is also from before colors could be marked. Side by side, an encoder that isn't asked is up to 4% slower for that, or 6% with a buffer of one byte. One that is asked is up to 12% slower than it was with pieces of 16 bytes or more, and takes up to 1.7 times as long with single steps or a one-byte buffer. A design of nothing but changes packs at about 55 MB/s.
+The first of these programs times the first two rows, and the second times the rest. The third is a shorter demo, which streams 40 MB there and back.
 
-Straight designs pack to about an eighth of their size, curved or slanted ones to about a third, and noise grows by about a fifth. The designs were timed in pieces of 256 bytes, and noise by `pack` and `unpack`. Pieces and buffers of a single step take several times as long. The slowest input that was tried, which is crafted so that every step has the same hash, packs at about 6 MB/s.
-
-One demo streams 40 MB of made-up stitches there and back, and the other times a shop's library of 400 MB:
-
-    stet build demo/main.stet -o tmp/demo && tmp/demo
     stet build demo/library.stet -o tmp/library && tmp/library
+    stet build test/large.stet -o tmp/large && tmp/large
+    stet build demo/main.stet -o tmp/demo && tmp/demo
 
 ## What's proved
-proved.stet states these of the real calls, for every input, marked or not, every way to cut it and any size of buffer:
+The compiler proves these rules, which proved.stet states of the real calls. They hold for every input, marked or not, every way to cut it and any size of buffer:
 - Whatever goes in comes back exactly, including across width changes and resets.
 - The packed bytes are the same however the input and the output are cut.
 - A stream that's cut short, has an impossible code or a wrong checksum, or has more bytes after its end is reported, with the same error however it's cut. `push` first delivers all that came before the damage. `unpack` fails for nothing else, apart from `max_size`.
@@ -113,10 +124,10 @@ The compiler checks that an encoder or a decoder never allocates, unless your cl
 - No function in controller/ takes the room of a second decoder. test/one_decoder.sh weighs each with and without other callers.
 - A stream can't be continued after your closure has failed.
 - Blank memory isn't read as a bookmark.
-- How far apart bookmarks are, and how close.
+- Bookmarks are as far apart, and as close, as [their page](docs/streams.md) says.
 - Each marked color has the codes that it would have alone. The model starts afresh at each, but that isn't stated as a claim.
 - The controllers sew the right stitches, also from a clean copy after damage, and `sew_colors` misses no change of color. Those tests draw designs, damage and power cuts. test/pages.sh runs the programs on this page and in docs/, and checks that the files shown there are the ones that are tested.
-- How well designs pack, and how soon a new pattern recovers from an old one.
-- The speed. test/large.stet takes 30 MB each of stitches, noise and three extreme inputs there and back, lists their bookmarks and resumes them, against the clock. So it does with marked colors, for stitches, noise and two extremes of their own.
+- Designs pack well, and a new pattern soon recovers from an old one.
+- Tens of megabytes take seconds. test/large.stet takes 30 MB each of stitches, noise and three extreme inputs there and back, lists their bookmarks and resumes them, against the clock. It does the same with marked colors, for stitches, noise and two extremes of their own. No test checks the table of speeds.
 
 The tests also compare both directions, marked colors, bookmarks and resuming with a slow, plain version (plain.tests), on generated inputs, cuts and damage, including inputs that reach the longest phrase.
