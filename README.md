@@ -126,7 +126,7 @@ The compiler checks that an encoder or a decoder never allocates, unless your cl
 - Blank memory isn't read as a bookmark.
 - Bookmarks are as far apart, and as close, as [their page](docs/streams.md) says.
 - Each marked color has the codes that it would have alone. The model starts afresh at each, but that isn't stated as a claim.
-- The controllers sew the right stitches, also from a clean copy after damage, and `sew_colors` misses no change of color. Those tests draw designs, damage and power cuts. test/pages.sh runs the programs on this page and in docs/, and checks that the files shown there are the ones that are tested.
+- The controllers sew the right stitches, also from a clean copy after damage, and `sew_colors` misses no change of color. Those tests draw designs, damage and power cuts. test/pages.sh runs the programs on this page and in docs/, and checks that the files shown there are the ones that are tested. slow/new_user.sh, which is run by hand, follows the pages' commands in a new project.
 - Designs pack well, and a new pattern soon recovers from an old one.
 - Tens of megabytes take seconds. test/large.stet takes 30 MB each of stitches, noise and three extreme inputs there and back, lists their bookmarks and resumes them, against the clock. It does the same with marked colors, for stitches, noise and two extremes of their own. No test checks the table of speeds.
 

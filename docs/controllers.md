@@ -1,6 +1,17 @@
 # Controllers
 The folder controller/ has code for a machine that checks a stream, takes up a design after a power cut, or sews a color again. This page shows that code. [Streams, bookmarks and marked colors](streams.md) explains the calls that it makes, and [Memory](memory.md) says how much stack it takes.
 
+## Copying them into your project
+The controllers aren't part of what `stet add` installs, so copy them. Take the .stet files in controller/ and controller/entries/, and leave the .tests files, which need this project's own test helpers. Then change each `import stitchpack` to `import local/stitchpack`, or to whatever name you added the package by. The copy won't build until you do. From the top of your project, these commands do both:
+
+    mkdir -p src/controller/entries
+    cp PATH/TO/stitchpack/controller/*.stet src/controller
+    cp PATH/TO/stitchpack/controller/entries/*.stet src/controller/entries
+    sed -i.old 's|^import stitchpack|import local/stitchpack|' src/controller/*.stet src/controller/*/*.stet
+    rm src/controller/*.old src/controller/*/*.old
+
+The files on this page are shown with that change made, and its two programs go in src/main.stet. Your firmware has to provide the port below, and keep a `Flash` where it survives a power cut. It doesn't need bench.stet, which is only for trying things out, or proved.stet, which only states a rule.
+
 ## The machine
 The controllers reach the machine through a port:
 
@@ -62,7 +73,7 @@ export fn on_start(stream: [u8], edit buffer: [u8]) fails Damaged | Stopped {
 This controller fits in four kilobytes, and either pass can take the stream in pieces. Give the check every byte that you stored. Damage can, very rarely, look like an earlier end with a right checksum, and then only the bytes that are left over show it. `push` reports those, but `unpack_some` leaves them to you.
 
 ## Taking up a design part way
-This controller stores [bookmarks](streams.md#bookmarks) as it sews, loses power, and resumes ten steps back. That's before its newest bookmark, which is why it keeps two. If unpacking fails, it forgets them.
+This controller stores [bookmarks](streams.md#bookmarks) as it sews, loses power, and resumes ten steps back. That's before its newest bookmark, which is why it keeps two. If unpacking fails, it forgets them. It sews only whole steps, so half a step at a design's end isn't sewn, and the same goes for `sew_colors`.
 
 ```stet file=controller/flash.stet
 import local/stitchpack { Bookmark, Damaged, bookmark_size }
@@ -250,7 +261,7 @@ pub fn check_and_take_up(edit decoder: Decoder, stream: [u8], edit buffer: [u8],
 **If the power fails before the error shows, only checking the stream first keeps wrong stitches out.** The controller then still has the bad bookmark, and even a clean copy sews wrong stitches from it, until that try fails in its turn. So check each copy before you sew any of it. Checking a later copy says nothing about the bookmarks that an unchecked one left.
 
 ## Sewing a color again
-This controller is for a stream with [marked colors](streams.md#marking-colors). It keeps the current color's bookmark as it sews, with one decoder and no heap, and misses no change of color. Use it in place of `take_up`, for the whole design. It sews from `flash.steps_sewn`, so lower that first to go back. To go back before the color that it has kept, it has to read the stream from its start.
+This controller is for a stream with [marked colors](streams.md#marking-colors). It keeps the current color's bookmark as it sews, with one decoder and no heap, and misses no change of color. Use it in place of `take_up`, for the whole design. It sews from `flash.steps_sewn`, so lower that first to go back. **The count mustn't go below 0,** or it will no longer match what has been sewn. To go back before the color that it has kept, it has to read the stream from its start.
 
 ```stet file=controller/colors.stet
 import local/stitchpack { Bookmark, BookmarkError, Damaged, Decoder }

@@ -66,9 +66,9 @@ export fn run(a: [u8], b: [u8], edit buffer: [u8]) fails Stopped {
 ```
 
 ## Weighing your own controller
-Mark its entry points `export fn`, and build it as a C library for your processor, which is `x86_64-linux-gnu` or `aarch64-linux-gnu`. Any machine can build for either, since nothing is run. The header then has the limit for its deepest call:
+Mark its entry points `export fn`, and build it as a C library for your processor, which is `x86_64-linux-gnu` or `aarch64-linux-gnu`. Any machine can build for either, since nothing is run. The header then has the limit for its deepest call. This weighs [your copy](controllers.md#copying-them-into-your-project) of `take_up`:
 
-    stet build --lib c --target aarch64-linux-gnu controller/entries/taking_up.stet -o tmp/weighed
+    stet build --lib c --target aarch64-linux-gnu src/controller/entries/taking_up.stet -o tmp/weighed
     grep 'define.*own_stack' tmp/weighed/taking_up.h
 
 That counts a coder that's in a local variable, so add the state of one that you keep elsewhere. Add whatever isn't written in Stet too: the C that calls it, your ports' operations, the C library and any interrupt handler. Weigh it again after each change, and for the build that you ship, use `stet release` in place of `stet build`.
